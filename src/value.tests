@@ -1,0 +1,28 @@
+import json
+
+test "numbers, escapes and repeated names are written back as they came" {
+  source = each(
+    `[1.50,-0,1E+400,123456789012345678901234567890]`,
+    `{"a":null,"b":{},"c":[],"d":"","e":"é\n\""}`,
+    `["cut \ud83d","\u0000"]`,
+    `{"a":1,"a":2}`,
+    `{"\ud83d":1,"\ud83e":2}`,
+  )
+  expect parse(source).json() == source
+}
+
+test "only what a table can't hold is irregular" {
+  expect parse(each(`"\ud83d"`, `"a\u0000"`, `{"a":1,"a":1}`, `{"\u0000":1}`)) is :irregular(_)
+  expect parse(`"\ud83d\ude00 \ufffd"`) == :text("😀 \u{fffd}")
+}
+
+test "the order of a list matters, and the order of members doesn't" {
+  expect parse(`{"a":1,"b":2}`) == parse(`{"b":2,"a":1}`)
+  expect parse(`[1,2]`) != parse(`[2,1]`)
+  expect parse(`{"a":null}`) != parse(`{}`)
+}
+
+test "any JSON is written back as it came" (sample: json.Sample) {
+  source = sample.tree().json()
+  expect parse(source).json() == source
+}
