@@ -1,0 +1,71 @@
+// Turns the names in documents into names for tables and columns.
+import unicode
+import ./source { Step }
+
+// Tables become files, so a name has to stay well below a file name's 255 bytes.
+const max_name_bytes = 120
+
+// Splits a name such as "avatarURLPath" or "avatar-url_path" into lower-case words.
+pub fn words(name: Str) -> List<Text> {
+  characters = name.char_list()
+  var found = List<Text>(), word = ""
+  for at, character in characters {
+    is_in_word = character.is_digit() or unicode.is_letter(character)
+    if not word.is_empty() and (not is_in_word or starts_camel_word(characters, at)) {
+      found.push(unicode.lower(word))
+      word.clear()
+    }
+
+    if is_in_word { word.push_char(character) }
+  }
+
+  if not word.is_empty() { found.push(unicode.lower(word)) }
+  found
+}
+
+fn starts_camel_word(characters: [Char], at: Int) -> Bool {
+  if characters[at] is not 'A'..='Z' { return false }
+  if characters[at - 1] is not 'A'..='Z' { return true }
+
+  // A capital ends a run of capitals if a word goes on from it. The s of "userIDs" isn't a word.
+  match characters[at + 1..] {
+    ['s'] => false
+    ['a'..='z', ..] => true
+    else => false
+  }
+}
+
+pub fn step_words(steps: [Step]) -> List<Text> {
+  steps.flat_map(step => words(step.field_name() else ""))
+}
+
+// The names that are in use among the tables, or among the columns of one table.
+pub type Names { taken: Set<Text> = Set() }
+
+pub fn Names.new() -> Names { Names {} }
+
+// Joins the words into a name that isn't in use. It never starts with an underscore, which is left
+// for the tool's own tables and columns.
+pub fn Names.add(edit self, name_words: [Text]) -> Text {
+  // No name is given out twice.
+  claim not (old @taken).has(result) and @taken.has(result)
+  claim every name in old @taken { @taken.has(name) }
+
+  base = base_name(name_words)
+  var name = copy base, number = 1
+  while @taken.has(name) {
+    number += 1
+    name = "{base}_{number}"
+  }
+
+  @taken.add(name)
+  name
+}
+
+fn base_name(name_words: [Text]) -> Text {
+  if name_words.is_empty() { return "value" }
+
+  // SQLite keeps names that start with "sqlite_" for itself.
+  prefix = if name_words[0] == "sqlite" { "my_" } else { "" }
+  prefix + name_words.join("_").first_bytes(max_name_bytes)
+}

@@ -1,0 +1,49 @@
+// Paths into documents, such as users.orders[].price, which say where a column comes from.
+import json { Json }
+
+// An item is any item of a list, and an entry is any member of an object whose keys are data.
+pub type Step = member(Text) | item | entry
+
+pub data Source { collection: Text, steps: List<Step> = [] }
+
+pub Source is Json
+
+const plain_bytes = ascii_set_where(c => c is 'a'..='z' | 'A'..='Z' | '0'..='9' | '_' | '-' | '$')
+
+pub fn Source.then(self, take step: Step) -> Source {
+  Source { collection: @collection, steps: @steps + [step] }
+}
+
+// Odd names are quoted, so that no two paths have the same text.
+pub fn Source.path(self) -> Text {
+  var path = quote_if_odd(@collection)
+  for step in @steps {
+    match step {
+      :member(name) => path.add(".{quote_if_odd(name)}")
+      :item => path.add("[]")
+      :entry => path.add(".*")
+    }
+  }
+
+  path
+}
+
+fn quote_if_odd(name: Str) -> Text {
+  if not name.is_empty() and name.bytes.all(byte => plain_bytes.has(byte)) {
+    name
+  } else {
+    json.quote(name)
+  }
+}
+
+// The steps after the last list or keyed object, which are those that stay in one table's row.
+pub fn Source.steps_in_row(self) -> [Step] {
+  last_fork = @steps.find_last_where(step => step is :item | :entry) else return @steps
+  @steps[last_fork + 1..]
+}
+
+// MongoDB's exports wrap some values in an object, as in {"$oid": "..."}. That's not a field.
+pub fn Step.field_name(self) -> Str? {
+  :member(name) = self else return none
+  if name is "$oid" | "$date" | "$uuid" or name.starts_with("$number") { none } else { name }
+}
