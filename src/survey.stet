@@ -1,0 +1,196 @@
+// Lays out the tables, from all the values that the export has at each path.
+import ./column_type { Kind, choose_type, kind_of }
+import ./database { Blank, Column, Database, Home, Record, Role, Slot, Table }
+import ./documents { Collection }
+import ./names { Names }
+import ./source { Source }
+import ./value { Members, Value }
+
+// Anything beyond these goes to the overflow file. SQLite allows 2,000 columns in a table.
+const max_columns = 1900
+const max_steps = 64
+const max_steps_in_row = 16
+
+type Surveyor {
+  database: Database = Database {},
+  table_names: Names = Names.new(),
+  column_names: List<Names> = [],  // One for each table.
+}
+
+// Returns empty tables. The first ones are the collections', in the same order.
+pub fn survey(collections: [Collection]) -> Database {
+  var surveyor = Surveyor {}
+
+  // Collections are named first, so that a child table never takes the name of one.
+  for collection in collections {
+    source = Source { collection: collection.name }
+    _ = surveyor.add_table(names.words(collection.name), source, :collection)
+  }
+
+  for index, collection in collections {
+    var values = List<read Value>()
+    for document in collection.documents { values.push(document) }
+    surveyor.plan_rows(index, values)
+  }
+
+  surveyor.database
+}
+
+fn Surveyor.add_table(edit self, name_words: [Text], take source: Source, role: Role) -> Size {
+  @database.tables.push(Table { name: @table_names.add(name_words), source, role })
+  @database.slots.push(Slot { path: "", homes: [], blank: :missing })  // Until `plan_rows`.
+  @column_names.push(Names.new())
+  @database.tables.size - 1
+}
+
+fn Surveyor.plan_rows(edit self, table: Size, values: [read Value]) {
+  source = copy @database.tables[table].source
+  slot = @plan_slot(table, source, values, 0)
+  @database.slots[table] = slot
+}
+
+fn Surveyor.plan_slot(
+  edit self,
+  table: Size,
+  source: Source,
+  values: [read Value],
+  missing_count: Int,
+) -> Slot {
+  var by_kind = Map<Kind, List<read Value>>()
+  for candidate in values {
+    if kind_of(candidate) is some(kind) { by_kind.get_or_insert(kind, []).push(candidate) }
+  }
+
+  var homes = List<Home>()
+  for kind in kinds_with_homes(by_kind) {
+    if @plan_home(table, source, kind, by_kind[kind]) is some(home) { homes.push(home) }
+  }
+
+  // A field that's always null still gets a column, since the app will expect one.
+  if by_kind.is_empty() and not values.is_empty() and @has_room(table) {
+    homes.push(:column(@add_column(table, source, :text)))
+  }
+
+  blank = commonest_blank(values, missing_count, homes)
+  Slot { path: source.path(), homes, blank }
+}
+
+// The commonest kind has a home. So has any other with ten values and a tenth of the total, which
+// is how a field looks when its type was changed along the way. The rest are misfits.
+fn kinds_with_homes(by_kind: Map<Kind, List<read Value>>) -> List<Kind> {
+  counts = Kind.all.filter_map(kind => (kind, (try by_kind.get(kind)).size))
+  total = counts.sum(((_, count)) => count)
+  var kinds = List<Kind>()
+  for (kind, count) in counts.sorted_by(((_, count)) => -count) {
+    if kinds.is_empty() or (count >= 10 and count * 10 >= total) { kinds.push(kind) }
+  }
+
+  kinds
+}
+
+fn Surveyor.plan_home(
+  edit self,
+  table: Size,
+  source: Source,
+  kind: Kind,
+  values: [read Value],
+) -> Home? {
+  match kind {
+    :text | :number | :boolean => {
+      if not @has_room(table) { return none }
+      :column(@add_column(table, source, choose_type(kind, values)))
+    }
+    :list => {
+      if source.steps.size >= max_steps { return none }
+      :list(@plan_list(table, source, values))
+    }
+    :object => {
+      if source.steps.size >= max_steps or source.steps_in_row().size >= max_steps_in_row {
+        return none
+      }
+
+      :object(@plan_record(table, source, values))
+    }
+  }
+}
+
+fn Surveyor.has_room(self, table: Size) -> Bool {
+  @database.tables[table].columns.size < max_columns
+}
+
+fn Surveyor.add_column(
+  edit self,
+  table: Size,
+  source: Source,
+  column_type: column_type.ColumnType,
+) -> Size {
+  edit columns = @database.tables[table].columns
+  var name_words = names.step_words(source.steps_in_row())
+
+  // A field's second column is named for its type, as in zip and zip_integer.
+  if columns.any(column => column.source == source) { name_words.push(column_type.name) }
+  columns.push(Column { name: @column_names[table].add(name_words), column_type, source })
+  columns.size - 1
+}
+
+// A child table is named for its parent and its field, or else for what its rows are.
+fn Surveyor.child_words(self, parent: Size, source: Source, fallback: Str) -> List<Text> {
+  field_words = names.step_words(source.steps_in_row())
+  var name_words = names.words(@database.tables[parent].name)
+  if field_words.is_empty() { name_words.push(fallback) } else { name_words.append(field_words) }
+  name_words
+}
+
+fn Surveyor.plan_list(edit self, parent: Size, source: Source, lists: [read Value]) -> Size {
+  var values = List<read Value>()
+  for list in lists {
+    :list(items) = list else panic("the values were grouped by kind")
+    for item in items { values.push(item) }
+  }
+
+  child = @add_table(@child_words(parent, source, "items"), source.then(:item), :items(parent))
+  @plan_rows(child, values)
+  child
+}
+
+fn Surveyor.plan_record(edit self, table: Size, source: Source, objects: [read Value]) -> Record {
+  var by_name = Map<Text, List<read Value>>()
+  for object in objects {
+    :object(members) = object else panic("the values were grouped by kind")
+    for name, member in members { by_name.get_or_insert(name, []).push(member) }
+  }
+
+  var fields = Map<Text, Slot>()
+  for name, values in by_name {
+    fields[name] = @plan_slot(table, source.then(:member(name)), values, objects.size - values.size)
+  }
+
+  Record { fields }
+}
+
+// Every other blank needs a line in the overflow file, so the commonest keeps that file short.
+fn commonest_blank(values: [read Value], missing_count: Int, homes: [Home]) -> Blank {
+  var counts = List<(Blank, Int)>()
+  counts.push((:missing, missing_count))
+  counts.push((:null, values.count(candidate => candidate is :null)))
+  if homes.any(home => home is :list(_)) {
+    counts.push((:list, values.count(candidate => candidate is :list([]))))
+  }
+
+  if homes.any(home => home is :object(_)) {
+    counts.push(
+      (:object, values.count(candidate => candidate is :object(_) and is_hollow(candidate)))
+    )
+  }
+
+  counts.sort_by(((_, count)) => -count)
+  counts[0].0
+}
+
+fn is_hollow(candidate: Value) -> Bool {
+  match candidate {
+    :null | :list([]) => true
+    :object(members) => members.all((_, member) => is_hollow(member))
+    else => false
+  }
+}

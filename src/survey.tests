@@ -1,0 +1,54 @@
+import ./samples { collection, numbered }
+
+fn outline_of(collections: [Collection]) -> List<Text> {
+  survey(collections).tables.map(table => {
+    columns = table.columns.map(column => "{column.name} {column.column_type.name}")
+    "{table.name}({columns.join(", ")})"
+  })
+}
+
+fn outline(source: Str) -> List<Text> { outline_of([collection("c", source)]) }
+
+test "objects are flattened, and fields from every document are found" {
+  expect outline(`{"_id":{"$oid":"a1"},"home":{"zipCode":"02134"}} {"age":3,"gone":null}`)
+    == ["c(id text, home_zip_code text, age integer, gone text)"]
+}
+
+test "lists become child tables, at any depth" {
+  expect outline(`{"tags":["a"],"orders":[{"lines":[{"qty":1}]}],"grid":[[1.5]]}`) == [
+    "c()",
+    "c_tags(value text)",
+    "c_orders()",
+    "c_orders_lines(qty integer)",
+    "c_grid()",
+    "c_grid_items(value real)",
+  ]
+}
+
+test "a rare kind of value gets no column, and a common one does" {
+  strings = `{"zip":"02134"}`.repeat(90)
+  expect outline(strings + `{"zip":1}`.repeat(9)) == ["c(zip text)"]
+  expect outline(strings + `{"zip":1}`.repeat(10)) == ["c(zip text, zip_integer integer)"]
+  expect outline(strings.repeat(2) + `{"zip":1}`.repeat(10)) == ["c(zip text)"]
+  expect outline(strings + `{"zip":["a"]}`.repeat(10)) == ["c(zip text)", "c_zip(value text)"]
+}
+
+test "a child table doesn't take a collection's name" {
+  expect outline_of([collection("a", `{"b":[1]}`), collection("a_b", `{"x":1}`)])
+    == ["a()", "a_b(x integer)", "a_b_2(value integer)"]
+}
+
+test "a blank means what it most often means" {
+  slot = survey([
+    collection("c", `{"a":null,"b":[],"c":{},"d":1} {"a":null,"b":[],"c":{}} {"a":1}`),
+  ]).slots[0]
+  [:object(record)] = slot.homes else panic("documents are objects")
+  expect record.fields.map((_, field) => field.blank) == [:null, :list, :object, :missing]
+}
+
+test "no table is wider than SQLite allows" {
+  group = numbered(30, number => `"f` + "x".repeat(number) + `":1,`) + `"z":"z"`
+  document =
+    "\{" + numbered(70, number => `"g` + "x".repeat(number) + `":{` + group + "},") + `"id":1}`
+  expect survey([collection("c", document.repeat(2))]).tables[0].columns.size == 1900
+}
