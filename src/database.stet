@@ -2,17 +2,34 @@
 import json { Json }
 import ./column_type { ColumnType }
 import ./source { Source }
+import ./value { Value }
 
 // `slots[i]` lays out the value that one row of `tables[i]` stands for. A table comes after its
 // parent. Rows are counted from 0 here, and from 1 in everything that's written.
 pub data Database { tables: List<Table> = [], slots: List<Slot> = [] }
 
-pub data Table { name: Text, source: Source, role: Role, columns: List<Column> = [] }
+pub data Table {
+  name: Text,
+  source: Source,
+  role: Role,
+  columns: List<Column> = [],
+  row_count: Size = 0,
+  parent_rows: List<Size> = [],   // One for each row of a child table. They never go down.
+  overflow: List<Overflow> = [],  // In the order of their rows.
+}
 
 // What a row is: a document, or an item of a list in the parent table.
 pub type Role = collection | items(parent: Size)
 
-pub data Column { name: Text, column_type: ColumnType, source: Source }
+pub data Column { name: Text, column_type: ColumnType, source: Source, cells: List<Cell> = [] }
+
+// A column lists just the cells that aren't NULL, in the order of their rows.
+pub data Cell { row: Size, text: Text }
+
+// What a row has at a slot's path, where the tables can't show it. No value means that it's
+// missing. A misfit says why the value has no home. Without one, this is just a blank of the less
+// usual sort.
+pub data Overflow { row: Size, path: Text, value: Value?, misfit: Text? = none }
 
 // One place in a row's value, such as a field. It has a home for each kind of value that it takes.
 pub data Slot { path: Text, homes: List<Home>, blank: Blank }
@@ -38,4 +55,16 @@ pub fn Table.parent(self) -> Size? {
     :collection => none
     :items(parent) => parent
   }
+}
+
+pub fn Column.cell_at(self, row: Size) -> Str? {
+  // In a column with no NULLs, a row's cell is at its own index.
+  if @cells.get(row) is some(cell) and cell.row == row { return cell.text }
+  cell = try @cells.get(@cells.partition_point(cell => cell.row < row))
+  if cell.row == row { cell.text } else { none }
+}
+
+// The rows of a child table that belong to one row of its parent are always side by side.
+pub fn Table.first_row_under(self, parent_row: Int) -> Size {
+  @parent_rows.partition_point(other => other < parent_row)
 }

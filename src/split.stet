@@ -1,0 +1,109 @@
+// Splits documents into rows. rebuild.stet is the inverse.
+import ./column_type { kind_of }
+import ./database { Blank, Cell, Database, Home, Overflow, Record, Slot, Table }
+import ./documents { Collection }
+import ./survey
+import ./value { Members, Value }
+
+type Splitter { slots: [Slot], tables: List<Table> }
+
+// A row that's being filled.
+data Place { table: Size, row: Size }
+
+// What became of a value. A blank one leaves no trace in its home.
+type Outcome = stored | blank(Blank) | homeless
+
+pub fn split(collections: [Collection]) -> Database {
+  Database { tables, slots } = take survey.survey(collections)
+  var splitter = Splitter { slots, tables }
+  for table, collection in collections {
+    for document in collection.documents { splitter.add_row(table, document) }
+  }
+
+  filled = take splitter.tables
+  Database { tables: filled, slots }
+}
+
+fn Splitter.add_row(edit self, table: Size, row_value: Value) {
+  place = Place { table, row: @tables[table].row_count }
+  @tables[table].row_count += 1
+  slots = @slots
+  _ = @put(place, slots[table], row_value)
+}
+
+fn Splitter.add_child_row(edit self, parent: Place, child: Size, row_value: Value) {
+  @tables[child].parent_rows.push(parent.row)
+  @add_row(child, row_value)
+}
+
+// Returns whether this left a trace: a cell, a child row or a line of overflow. If it didn't, the
+// value is the slot's blank.
+fn Splitter.put(edit self, place: Place, slot: Slot, found: read Value?) -> Bool {
+  outcome = if found is some(present) {
+    @put_in_homes(place, slot, present)
+  } else {
+    :blank(:missing)
+  }
+
+  misfit: Text? = match outcome {
+    :stored => return true
+    :blank(blank) if blank == slot.blank => return false
+    :blank(_) => none
+    :homeless => @misfit_reason(place, slot, found else panic("a missing value is blank"))
+  }
+
+  @tables[place.table].overflow.push(Overflow {
+    row: place.row,
+    path: slot.path,
+    value: found,
+    misfit,
+  })
+
+  true
+}
+
+fn Splitter.put_in_homes(edit self, place: Place, slot: Slot, present: Value) -> Outcome {
+  if present is :null { return :blank(:null) }
+  for home in slot.homes {
+    match home {
+      :column(index) => {
+        edit column = @tables[place.table].columns[index]
+        text = column.column_type.cell_for(present) else continue
+        column.cells.push(Cell { row: place.row, text })
+        return :stored
+      }
+      :list(child) => {
+        :list(items) = present else continue
+        for item in items { @add_child_row(place, child, item) }
+        return if items.is_empty() { :blank(:list) } else { :stored }
+      }
+      :object(record) => {
+        :object(members) = present else continue
+        return if @put_members(place, record, members) { :stored } else { :blank(:object) }
+      }
+    }
+  }
+
+  :homeless
+}
+
+fn Splitter.put_members(edit self, place: Place, record: Record, members: Members) -> Bool {
+  var has_trace = false
+  for name, slot in record.fields {
+    if @put(place, slot, members.get(name)) { has_trace = true }
+  }
+
+  has_trace
+}
+
+fn Splitter.misfit_reason(self, place: Place, slot: Slot, present: Value) -> Text {
+  kind = kind_of(present) else return "has a NUL, half a surrogate pair or a repeated name"
+  if slot.homes.is_empty() { return "is too deep, or its table has too many columns" }
+  expected = slot.homes.map(home => match home {
+    :column(index) => @tables[place.table].columns[index].column_type.phrase
+    :list(_) => "a list"
+    :object(_) => "an object"
+  })
+
+  "is {kind.phrase}, where the tables take {expected.join(" or ")}"
+}
