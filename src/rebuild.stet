@@ -1,0 +1,97 @@
+// Puts documents back together from their rows and overflow. split.stet is the inverse.
+import ./database { Database, Home, Record, Slot, Table }
+import ./documents { Collection }
+import ./value { Members, Value }
+
+// The tables or the overflow aren't as `split` left them.
+pub data Damaged { reason: Text }
+
+// `used` counts the rows, cells and lines of overflow that have gone into documents.
+type Rebuilder { database: read Database, used: Int = 0 }
+
+pub fn rebuild(database: Database) -> List<Collection> {
+  var rebuilder = Rebuilder { database }, collections = List<Collection>()
+  for index, table in database.tables {
+    if table.role is not :collection { continue }
+    var documents = List<Value>()
+    for row in 0..table.row_count { documents.push(rebuilder.row_value(index, row)) }
+    collections.push(Collection { name: table.source.collection, documents })
+  }
+
+  if rebuilder.used != database.tables.sum(piece_count) {
+    fail Damaged { reason: "some rows, cells or lines of overflow belong to no document" }
+  }
+
+  collections
+}
+
+fn piece_count(table: Table) -> Int {
+  table.row_count + table.overflow.size + table.columns.sum(column => column.cells.size)
+}
+
+fn Rebuilder.row_value(edit self, table: Size, row: Size) -> Value {
+  database = @database
+  @used += 1
+  @slot_value(table, row, database.slots[table])
+    else fail Damaged { reason: "row {row + 1} of {database.tables[table].name} has no value" }
+}
+
+// Returns none if the value is missing.
+fn Rebuilder.slot_value(edit self, table: Size, row: Size, slot: Slot) -> Value? {
+  database = @database
+  overflow = database.tables[table].overflow
+  for entry in overflow[overflow.partition_point(entry => entry.row < row)..] {
+    if entry.row != row { break }
+    if entry.path == slot.path {
+      @used += 1
+      return entry.value
+    }
+  }
+
+  // A home holds the value if reading it uses something up.
+  var blank_object: Value? = none
+  for home in slot.homes {
+    used_before = @used
+    found = @home_value(table, row, home)
+    if @used > used_before { return found }
+    if home is :object(_) { blank_object = found }
+  }
+
+  match slot.blank {
+    :missing => none
+    :null => Value.null
+    :list => Value.list([])
+    :object => blank_object
+  }
+}
+
+fn Rebuilder.home_value(edit self, table: Size, row: Size, home: Home) -> Value? {
+  database = @database
+  match home {
+    :column(index) => {
+      column = database.tables[table].columns[index]
+      cell = try column.cell_at(row)
+      @used += 1
+      column.column_type.value_of(cell)
+    }
+    :list(child) => {
+      var items = List<Value>()
+      child_table = database.tables[child]
+      for child_row in child_table.first_row_under(row)..child_table.first_row_under(row + 1) {
+        items.push(@row_value(child, child_row))
+      }
+
+      Value.list(items)
+    }
+    :object(record) => Value.object(Box.of(@members(table, row, record)))
+  }
+}
+
+fn Rebuilder.members(edit self, table: Size, row: Size, record: Record) -> Members {
+  var members = Members()
+  for name, slot in record.fields {
+    if @slot_value(table, row, slot) is some(member) { members[name] = member }
+  }
+
+  members
+}
