@@ -50,6 +50,13 @@ pub table Blank | phrase: Str {
 
 pub Slot is Json
 
+pub Table is Json {
+  skip parent_rows
+  skip overflow
+}
+
+pub Column is Json { skip cells }
+
 pub fn Table.parent(self) -> Size? {
   match @role {
     :collection => none
@@ -68,3 +75,20 @@ pub fn Column.cell_at(self, row: Size) -> Str? {
 pub fn Table.first_row_under(self, parent_row: Int) -> Size {
   @parent_rows.partition_point(other => other < parent_row)
 }
+
+// The tool's own columns, which come before a table's others. They all hold integers.
+pub fn Table.link_names(self) -> List<Text> {
+  match @role {
+    :collection => ["_row"]
+    :items(_) => ["_row", "_parent", "_position"]
+  }
+}
+
+pub fn Table.link_values(self, row: Size) -> List<Int> {
+  match @role {
+    :collection => [row + 1]
+    :items(_) => [row + 1, @parent_rows[row] + 1, row - @first_row_under(@parent_rows[row]) + 1]
+  }
+}
+
+pub fn Table.header(self) -> List<Text> { @link_names() + @columns.map(column => column.name) }

@@ -1,0 +1,66 @@
+import ./documents { Collection }
+import ./rebuild { rebuild }
+import ./samples { Sample, collection, collections_of }
+import ./split { split }
+
+data NoSuchFile {}
+
+fn rebuild_from(files: Files) -> List<Collection> {
+  rebuild(decode(name => copy (files.get(name) else fail NoSuchFile {})))
+}
+
+fn small_files() -> Files {
+  source =
+    `{"zip":"02134","n":1,"tags":["b","a"]} {"zip":"","n":"x","tags":[]} {"n":3,"tags":["c,d"]}`
+  encode(split([collection("c", source + `{"zip":null,"n":4,"tags":[]}`)]))
+}
+
+test "the files are plain CSV and JSON Lines" {
+  files = small_files()
+  expect files["tables/c.csv"] == "_row,zip,n\n1,02134,1\n2,\"\",\n3,,3\n4,,4\n"
+  expect files["tables/c_tags.csv"]
+    == "_row,_parent,_position,value\n1,1,1,b\n2,1,2,a\n3,3,1,\"c,d\"\n"
+  expect files["overflow.jsonl"].lines() == [
+    `{"table":"c","row":2,"path":"c.n","value":"x","misfit":"is a string, where the tables take a 64-bit integer"}`,
+    `{"table":"c","row":4,"path":"c.zip","value":null}`,
+  ]
+}
+
+test "the files alone rebuild every document" (samples: List<(Sample, Bool)>) {
+  original = collections_of(samples)
+  expect rebuild_from(encode(split(original))) == original
+}
+
+test "the deepest layout can be read back" {
+  original = [collection("c", `{"a":`.repeat(40) + "1" + "}".repeat(40))]
+  expect rebuild_from(encode(split(original))) == original
+}
+
+test "a file that has lost its last line is refused" {
+  var files = small_files()
+  name = each("tables/c.csv", "tables/c_tags.csv", "tables/_layout.csv", "overflow.jsonl")
+  lines = files[name].lines()
+  files[name] = lines[..lines.size - 1].join("\n")
+  expect rebuild_from(files) fails Damaged { .. }
+}
+
+test "a row that's out of place or mistyped is refused, with its line" {
+  var files = small_files()
+  (name, before, after, reason) = each(
+    ("tables/c.csv", "3,,3", "3,,03", "line 4 has a value in n that isn't a 64-bit integer"),
+    ("tables/c.csv", "3,,3", "3,3", "line 4 doesn't have 3 cells"),
+    ("tables/c_tags.csv", "2,1,2", "2,1,1", "line 3 is out of order, or follows a gap"),
+  )
+  files[name] = files[name].replace(before, after)
+  expect rebuild_from(files) fails Damaged { reason: "{name}: {reason}" }
+}
+
+test "no damage to one byte causes a panic" (file: u8, position: u16, new_byte: Ascii?) {
+  var files = small_files()
+  name = files.keys()[Int(file) % files.size]
+  var contents = copy files[name].bytes
+  at = Int(position) % contents.size
+  if new_byte is some(byte) { contents[at] = byte } else { contents.truncate(at) }
+  files[name] = contents.utf8_lossy()
+  _ = rebuild_from(files) catch _ { return }
+}
