@@ -78,3 +78,9 @@ fn value_end(source: [u8], start: Size) -> Size {
 
   source.size
 }
+
+pub fn Collection.json_lines(self) -> Text {
+  var out = ""
+  for document in @documents { out.add("{document.json()}\n") }
+  out
+}

@@ -36,8 +36,12 @@ pub fn layout_table(database: Database) -> Table {
       overflow_count: table.overflow.size,
     }
 
+    text = json.encode_deep(definition) catch TooDeep {} {
+      panic("the survey limits a row's depth")
+    }
+
     layout.columns[0].cells.push(Cell { row, text: table.name })
-    layout.columns[1].cells.push(Cell { row, text: json.encode_deep(definition) })
+    layout.columns[1].cells.push(Cell { row, text })
   }
 
   layout
