@@ -4,13 +4,16 @@ import ./documents { Collection }
 import ./files { Files }
 import ./rebuild
 import ./split
+import ./sql
 
 pub data Conversion { files: Files, summary: Text }
 
 pub fn convert(collections: [Collection]) -> Conversion {
   database = split.split(collections)
-  output = files.encode(database)
+  var output = files.encode(database)
   check_rebuilds(output, collections)
+  output["schema.sql"] = sql.schema(database)
+  output["rows.sql"] = sql.rows(database)
   Conversion { files: output, summary: summary(collections, database) }
 }
 

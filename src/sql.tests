@@ -1,0 +1,41 @@
+import ./samples { collection }
+import ./split { split }
+
+const orders = `{"order":1,"zip":"02134","paid":true,"tags":["it's"]} {"order":2,"tags":[]}`
+
+test "the schema has a table for each collection and list" {
+  expect schema(split([collection("orders", orders)])).contains("""
+    -- Each row is one of orders
+    CREATE TABLE "orders" (
+      "_row" INTEGER PRIMARY KEY,
+      "order" INTEGER NOT NULL,
+      "zip" TEXT,
+      "paid" BOOLEAN
+    );
+
+    -- Each row is one of orders.tags[]
+    CREATE TABLE "orders_tags" (
+      "_row" INTEGER PRIMARY KEY,
+      "_parent" INTEGER NOT NULL REFERENCES "orders" ("_row"),
+      "_position" INTEGER NOT NULL,
+      "value" TEXT NOT NULL,
+      UNIQUE ("_parent", "_position")
+    );
+    """)
+}
+
+test "each row is an INSERT" {
+  expect rows(split([collection("orders", orders)])).lines()[..4] == [
+    "BEGIN;",
+    `INSERT INTO "orders" VALUES (1,1,'02134',1);`,
+    `INSERT INTO "orders" VALUES (2,2,NULL,NULL);`,
+    `INSERT INTO "orders_tags" VALUES (1,1,1,'it''s');`,
+  ]
+}
+
+test "what SQLite would misread is spelled another way" {
+  expect literal(:real, "27.849634") == "27.849633999999998"
+  expect literal(:real, "1.50") == "1.5"
+  expect literal(:numeral, "1e400") == "'1e400'"
+  expect literal(:text, "a\r\n") == "CAST(X'610d0a' AS TEXT)"
+}

@@ -1,0 +1,149 @@
+#!/usr/bin/env python3
+"""Loads the program's SQL with the sqlite3 command, and rebuilds the documents from that database.
+
+The rebuilding here shares no code with the program's, and reads values as SQLite stored them.
+"""
+import json
+import os
+import random
+import shutil
+import sqlite3
+import subprocess
+from decimal import Decimal
+from pathlib import Path
+
+MISSING = object()
+
+NAMES = ["a", "A", "a_b", "a.b", "id", "_row", "", "select", "true", "rowid", 'x"y', "a\nb", "é",
+         "2024-01-01", "2024-01-02", "7", "07"]
+STRINGS = ["", "007", "1e5", " 1", "NULL", "it's", '"', "a,b", "a\r\nb\r", "\n.quit\ngo\n/\n;\n", "\\.",
+           "\ufeffé😀", "\x1a\x1b\x7f", "\0", "\ud83d", "2024-02-29", "2024-02-29T10:00:00.120+02:00"]
+NUMBERS = ["0", "-0", "-0.0", "1", "1.50", "27.849634", "0.30000000000000004", "1e3", "1e400", "5e-324",
+           "9007199254740993", "9223372036854775807", "-9223372036854775808", "9223372036854775808",
+           "0.12345678901234567890123"]
+
+
+def parse(text):
+    """Numbers are tagged, since Python takes 1 for True, and keep their sign even at zero."""
+    return json.loads(text, parse_int=number, parse_float=number)
+
+
+def number(digits):
+    return ("number", Decimal(digits), Decimal(digits).is_signed())
+
+
+def random_json(rng, depth):
+    roll = rng.random()
+    if depth > 0 and roll < 0.2:
+        return "[" + ",".join(random_json(rng, depth - 1) for _ in range(rng.randrange(4))) + "]"
+    if depth > 0 and roll < 0.45:
+        return random_object(rng, depth - 1)
+    return rng.choice([json.dumps(rng.choice(STRINGS)), rng.choice(NUMBERS),
+                       rng.choice(["null", "true", "false"])])
+
+
+def random_object(rng, depth):
+    names = rng.sample(NAMES, rng.randrange(5))
+    return "{" + ",".join(f"{json.dumps(name)}:{random_json(rng, depth)}" for name in names) + "}"
+
+
+class Rebuilder:
+    def __init__(self, database, overflow_text):
+        self.database = database
+        self.layout = [json.loads(definition) for _, _, definition
+                       in database.execute("SELECT * FROM _layout ORDER BY _row")]
+        self.overflow = {}
+        for line in overflow_text.split("\n")[:-1]:
+            entry = parse(line)
+            self.overflow[entry["table"], entry["row"][1], entry["path"]] = entry.get("value", MISSING)
+
+    def rows(self, index, clause, *arguments):
+        name = self.layout[index]["table"]["name"]
+        return self.database.execute(f'SELECT * FROM "{name}" {clause}', arguments).fetchall()
+
+    def row_value(self, index, row):
+        return self.slot_value(index, row, self.layout[index]["slot"])[0]
+
+    def slot_value(self, index, row, slot):
+        """Returns the value, and whether the tables or the overflow had anything for it."""
+        table = self.layout[index]["table"]
+        key = (table["name"], row["_row"], slot["path"])
+        if key in self.overflow:
+            return self.overflow[key], True
+        blanks = {"missing": MISSING, "null": None, "list": []}
+        for home in slot["homes"]:
+            if "column" in home:
+                column = table["columns"][home["column"]]
+                if row[column["name"]] is not None:
+                    return cell_value(column["column_type"], row[column["name"]]), True
+            elif "list" in home:
+                children = self.rows(home["list"], "WHERE _parent = ? ORDER BY _position", row["_row"])
+                if children:
+                    return [self.row_value(home["list"], child) for child in children], True
+            else:
+                blanks["object"], has_trace = self.members(index, row, home["object"])
+                if has_trace:
+                    return blanks["object"], True
+        return blanks[slot["blank"]], False
+
+    def members(self, index, row, record):
+        found = {name: self.slot_value(index, row, slot) for name, slot in record["fields"].items()}
+        members = {name: value for name, (value, _) in found.items() if value is not MISSING}
+        return members, any(has_trace for _, has_trace in found.values())
+
+
+def cell_value(column_type, cell):
+    if column_type == "boolean":
+        return {0: False, 1: True}[cell]
+    return number(str(cell)) if column_type in ("integer", "real", "numeral") else cell
+
+
+def check(label, collections):
+    os.makedirs(f"{label}/export")
+    for name, lines in collections.items():
+        Path(f"{label}/export/{name}.jsonl").write_text("\n".join(lines), encoding="utf-8")
+    subprocess.run([os.environ["PROGRAM"], "convert", f"{label}/export", "--out", f"{label}/out"],
+                   check=True, stdout=subprocess.DEVNULL)
+    script = b"".join(Path(f"{label}/out/{name}.sql").read_bytes() for name in ["schema", "rows"])
+    subprocess.run(["sqlite3", "-bail", f"{label}/app.db"], check=True,
+                   input=b"PRAGMA synchronous = OFF;\nPRAGMA foreign_keys = ON;\n" + script)
+
+    database = sqlite3.connect(f"{label}/app.db")
+    database.row_factory = sqlite3.Row
+    assert database.execute("PRAGMA foreign_key_check").fetchall() == [], label
+    rebuilder = Rebuilder(database, Path(f"{label}/out/overflow.jsonl").read_bytes().decode())
+    roots = {definition["table"]["source"]["collection"]: index
+             for index, definition in enumerate(rebuilder.layout)
+             if definition["table"]["role"] == "collection"}
+    for name, lines in collections.items():
+        rows = rebuilder.rows(roots[name], "ORDER BY _row")
+        assert len(rows) == len(lines), (label, name)
+        for row, line in zip(rows, lines):
+            assert rebuilder.row_value(roots[name], row) == parse(line), (label, name, line)
+    return database
+
+
+def main():
+    if shutil.which("sqlite3") is None:
+        Path(os.environ["SKIP_FILE"]).write_text("sqlite3 isn't installed")
+        return
+
+    # Each odd value gets a column to itself, so that it's stored as the type that it suggests.
+    alone = [json.dumps(text) for text in STRINGS] + NUMBERS
+    check("alone", {f"c{index}": [value] for index, value in enumerate(alone)})
+    check("names", {name: ['{"a":[1]}'] for name in ["sqlite_master", "_layout", "A", "a", "a\nb", "?"]})
+
+    rng = random.Random(1)
+    decimals = [repr(round(rng.uniform(-100, 100), rng.randint(1, 15))) for _ in range(30000)]
+    decimals += [repr(rng.uniform(1, 10) * 10.0 ** rng.randint(-249, 14)) for _ in range(10000)]
+    database = check("decimals", {"c": decimals})
+    stored = database.execute("SELECT count(*) FROM c WHERE typeof(value) = 'real'").fetchone()[0]
+    assert stored == len(decimals) - decimals.count("-0.0")  # REAL would lose that sign.
+
+    for seed in range(40):
+        rng = random.Random(seed)
+        size = rng.choice([1, 5, 150])
+        check(f"seed{seed}", {name: [random_object(rng, 2) for _ in range(size)] for name in "ab"})
+
+
+main()
