@@ -1,0 +1,134 @@
+// Tells the keys that are really data, such as dates and ids, from the names of fields. A wrong
+// guess makes an awkward table, and loses nothing.
+import ./column_type { Kind, kind_of }
+import ./names
+import ./value { Value }
+
+// The values that each key has, among all the objects at one path.
+pub type ByKey = Map<Text, List<read Value>>
+
+// An object with more names than this is used as a dictionary, whatever they look like.
+const max_fields = 500
+
+const months: List<Text> = [
+  "january", "february", "march", "april", "may", "june",
+  "july", "august", "september", "october", "november", "december",
+]
+
+// An object may have both sorts of key, as {"2024-01-01": 3, "unit": "km"} does.
+pub fn find(by_key: ByKey, object_count: Int) -> Set<Text> {
+  var data_keys = Set<Text>(), words = List<Text>()
+  for key, _ in by_key {
+    if looks_like_data(key) { data_keys.add(key) } else { words.push(key) }
+  }
+
+  if data_keys.size > words.size {
+    // Among ids, the odd one that looks like a word is an id too.
+    data_kind = main_kind(by_key, data_keys.keys())
+    data_keys.extend(words.filter(word => {
+      not is_common(by_key[word].size, object_count) and main_kind(by_key, [word]) == data_kind
+    }))
+  } else if is_vocabulary(by_key, words, object_count) {
+    data_keys.extend(words)
+  }
+
+  words.retain(word => not data_keys.has(word))
+  if words.size > max_fields {
+    rare = words.filter(word => not is_common(by_key[word].size, object_count))
+    data_keys.extend(if words.size - rare.size > max_fields { words } else { rare })
+  }
+
+  data_keys
+}
+
+fn is_common(count: Int, object_count: Int) -> Bool { count >= 2 and count * 2 >= object_count }
+
+// Dates, numbers, addresses and generated ids are data, even one at a time.
+pub fn looks_like_data(key: Str) -> Bool {
+  has_digit = key.bytes.any(byte => byte.is_digit())
+  has_letter = key.bytes.any(byte => byte.is_letter() or byte >= 128)
+  is_address = key.starts_with("/") or key.contains("://") or (key.find('@') else 0) > 0
+  (has_digit and (not has_letter or is_year(key.first_bytes(4)) or names_a_month(key)))
+    or is_address
+    or looks_generated(key)
+}
+
+fn is_year(word: Str) -> Bool { word.size == 4 and word.bytes.all(byte => byte.is_digit()) }
+
+// As in "Mon Jan 01 2024".
+fn names_a_month(key: Str) -> Bool {
+  words = names.words(key)
+  words.any(word => is_year(word))
+    and words.any(word => word.size >= 3 and months.any(month => month.starts_with(word)))
+}
+
+// A long run of hex digits, or a jumble that changes case more often than camelCase does.
+fn looks_generated(key: Str) -> Bool {
+  if key.size < 16 { return false }
+  if key.bytes.all(byte => byte == '-' or byte.to_digit(16) is not none) { return true }
+  var changes = 0
+  for at in 1..key.size {
+    is_new_word = key[at - 1] is 'a'..='z' and key[at] is 'A'..='Z'
+    if is_new_word or key[at - 1].is_digit() != key[at].is_digit() { changes += 1 }
+  }
+
+  changes * 3 >= key.size
+}
+
+// Returns the kind that nine in ten of these keys' values have, nulls aside, if there is one.
+fn main_kind(by_key: ByKey, keys: [Text]) -> Kind? {
+  var counts = Map<Kind, Int>()
+  for key in keys {
+    for member in by_key[key] {
+      if kind_of(member) is some(kind) { counts.increment(kind) }
+    }
+  }
+
+  total = counts.values().sum()
+  for kind, count in counts {
+    if count * 10 >= total * 9 { return kind }
+  }
+
+  none
+}
+
+// Words, such as tags and user names, are data if their values are alike and the words are too
+// many or too changeable to be a record's fields.
+fn is_vocabulary(by_key: ByKey, words: [Text], object_count: Int) -> Bool {
+  if words.size < 3 { return false }
+  kind = main_kind(by_key, words) else return false
+  if words.all(word => without_digits(word) == without_digits(words[0])) { return true }
+
+  // A record has some field, such as its id, that it nearly always carries.
+  if words.any(word => by_key[word].size >= 2 and by_key[word].size * 10 >= object_count * 9) {
+    return false
+  }
+
+  member_count = words.sum(word => by_key[word].size)
+  is_sparse = member_count * 3 <= words.size * object_count
+  seldom_repeats = member_count * 2 <= words.size * 3
+  if is_sparse and words.size >= 8 { return true }
+  if kind is :object {
+    return (is_sparse or seldom_repeats) and are_alike_records(by_key, words)
+  }
+
+  seldom_repeats and words.size >= 20
+}
+
+fn without_digits(word: Str) -> List<u8> { word.bytes.filter(byte => not byte.is_digit()) }
+
+// Returns whether most members of these objects are fields that most of the objects have.
+fn are_alike_records(by_key: ByKey, keys: [Text]) -> Bool {
+  var counts = Map<Text, Int>(), object_count = 0
+  for key in keys {
+    for member in by_key[key] {
+      :object(members) = member else continue
+      object_count += 1
+      for name, _ in members { counts.increment(name) }
+    }
+  }
+
+  shared =
+    counts.filter((name, count) => is_common(count, object_count) and not looks_like_data(name))
+  shared.values().sum() * 3 > counts.values().sum() * 2
+}

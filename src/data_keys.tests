@@ -1,0 +1,83 @@
+import ./samples { collection, numbered }
+
+fn found_in(source: Str) -> List<Text> {
+  objects = collection("c", source).documents
+  var by_key = ByKey()
+  for object in objects {
+    :object(members) = object else panic("the sample has only objects")
+    for key, member in members { by_key.get_or_insert(key, []).push(member) }
+  }
+
+  find(by_key, objects.size).keys()
+}
+
+// A different word for each number, with no digits in it.
+fn word(number: Int) -> Text { "\"w" + "o".repeat(number) + "\"" }
+
+test "dates, numbers, addresses and ids look like data" {
+  expect looks_like_data(
+    each(
+      "2024-01-31",
+      "31/01/2024",
+      "2024-W05",
+      "2024-01-31T10:00:00Z",
+      "Mon Jan 01 2024",
+      "17",
+      "10.0.0.1",
+      "ann@example.com",
+      "https://example.com",
+      "/pricing",
+      "507f1f77bcf86cd799439011",
+      "f47ac10b-58cc-4372-a567-0e02b2c3d479",
+      "-Nq3xK9aZbT7uW2eRfGh",
+    )
+  )
+}
+
+test "the names of fields don't" {
+  expect not looks_like_data(
+    each(
+      "",
+      "name",
+      "line1",
+      "sha256",
+      "2fa",
+      "@type",
+      "$oid",
+      "market_2024",
+      "名前1",
+      "isEmailVerifiedAt2",
+      "shipping_address_line_2",
+      "lastPasswordResetRequestedAt",
+    )
+  )
+}
+
+test "a field beside data keys stays a field" {
+  expect found_in(`{"2024-01":3,"2024-02":4,"unit":"km"}`) == ["2024-01", "2024-02"]
+  expect found_in(`{"1":3,"2":4,"total":7} {"3":1,"total":1}`) == ["1", "2", "3"]
+  expect found_in(`{"1":true,"2":true} {"guest":true}`) == ["1", "2", "guest"]
+}
+
+test "words are data when they keep changing" {
+  expect found_in(numbered(8, number => "\{{word(number)}:1}")).size == 8
+  expect found_in(`{"u1":true,"u2":true} {"u3":true}`).size == 3
+  expect found_in(`{"ann":{"age":1},"bo":{"age":2},"cy":{"age":3}}`).size == 3
+  expect found_in("\{" + numbered(19, number => "{word(number)}:1,") + `"z":1}`).size == 20
+}
+
+test "records aren't data, however much they drift" {
+  expect found_in(numbered(30, number => `{"id":"x",` + word(number) + `:"y"}`)).is_empty()
+  expect found_in(
+    each(
+      `{"line1":"a","line2":"b","line3":"c","city":"d"}`,
+      `{"home":{"city":"a"},"work":{"city":"b"},"other":{"city":"c"}}`.repeat(2),
+      `{"users":[{"id":1}],"posts":[{"id":1}],"tags":[{"id":1}]}`,
+      `{"users":{"1":1},"settings":{"1":1},"online":{"1":1}}`,
+    )
+  ).is_empty()
+}
+
+test "an object with hundreds of names keeps only its common ones as fields" {
+  expect found_in(numbered(600, number => `{"id":1,` + word(number) + `:"y"}`)).size == 600
+}
