@@ -100,6 +100,16 @@ fn is_exact_as_real(digits: Str) -> Bool {
   written.compare(printed) == 0
 }
 
+// Chooses the type for the keys of an object. It has to hold every one.
+pub fn choose_key_type(keys: [Text]) -> ColumnType {
+  claim every key in keys { result.allows(key) }
+
+  if keys.all(key => ColumnType.integer.allows(key)) { return :integer }
+  if keys.all(key => ColumnType.date.allows(key)) { return :date }
+  if keys.all(key => ColumnType.timestamp.allows(key)) { return :timestamp }
+  :text
+}
+
 // Chooses the type for a column's values, which are all of one scalar kind. A narrow type is
 // chosen if it holds 19 in 20 of them, so that one "n/a" doesn't turn a column of dates into text.
 pub fn choose_type(kind: Kind, values: [read Value]) -> ColumnType {

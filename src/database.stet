@@ -18,8 +18,9 @@ pub data Table {
   overflow: List<Overflow> = [],  // In the order of their rows.
 }
 
-// What a row is: a document, or an item of a list in the parent table.
-pub type Role = collection | items(parent: Size)
+// What a row is: a document, an item of a list in the parent table, or a member of an object there
+// whose keys are data. The first column of a table of entries holds the key.
+pub type Role = collection | items(parent: Size) | entries(parent: Size)
 
 pub data Column { name: Text, column_type: ColumnType, source: Source, cells: List<Cell> = [] }
 
@@ -37,7 +38,8 @@ pub data Slot { path: Text, homes: List<Home>, blank: Blank }
 // An object is flattened into its row, and a list has a table of its own.
 pub type Home = column(Size) | object(Record) | list(child: Size)
 
-pub data Record { fields: Map<Text, Slot> }
+// Any member that isn't one of the fields is a row of the table `entries`.
+pub data Record { fields: Map<Text, Slot>, entries: Size? }
 
 // What a slot holds when its homes have nothing and the overflow file doesn't mention it. A blank
 // object is one whose fields are all blank.
@@ -60,7 +62,7 @@ pub Column is Json { skip cells }
 pub fn Table.parent(self) -> Size? {
   match @role {
     :collection => none
-    :items(parent) => parent
+    :items(parent) | :entries(parent) => parent
   }
 }
 
@@ -81,12 +83,14 @@ pub fn Table.link_names(self) -> List<Text> {
   match @role {
     :collection => ["_row"]
     :items(_) => ["_row", "_parent", "_position"]
+    :entries(_) => ["_row", "_parent"]
   }
 }
 
 pub fn Table.link_values(self, row: Size) -> List<Int> {
   match @role {
     :collection => [row + 1]
+    :entries(_) => [row + 1, @parent_rows[row] + 1]
     :items(_) => [row + 1, @parent_rows[row] + 1, row - @first_row_under(@parent_rows[row]) + 1]
   }
 }

@@ -134,8 +134,16 @@ fn has_valid_homes(slot: Slot, table: Size, tables: [Table]) -> Bool {
   slot.homes.all(home => match home {
     :column(index) => index < tables[table].columns.size
     :list(child) => child < tables.size and tables[child].role == :items(table)
-    :object(record) => record.fields.all((_, field) => has_valid_homes(field, table, tables))
+    :object(record) => {
+      record.fields.all((_, field) => has_valid_homes(field, table, tables))
+        and (record.entries.map(child => is_entries_of(child, table, tables)) else true)
+    }
   })
+}
+
+fn is_entries_of(child: Size, parent: Size, tables: [Table]) -> Bool {
+  entries = tables.get(child) else return false
+  entries.role == :entries(parent) and not entries.columns.is_empty()
 }
 
 fn decode_rows(edit table: Table, contents: Str) {

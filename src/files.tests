@@ -26,6 +26,22 @@ test "the files are plain CSV and JSON Lines" {
   ]
 }
 
+fn keyed_files() -> Files {
+  encode(split([collection("c", `{"2024-01-02":5,"2024-01-01":null} [1]`)]))
+}
+
+test "an entry's row has its key" {
+  expect keyed_files()["tables/c_entries.csv"]
+    == "_row,_parent,_key,value\n1,1,2024-01-02,5\n2,1,2024-01-01,\n"
+}
+
+test "a key that's lost or repeated is refused" {
+  var files = keyed_files()
+  (key, problem) = each(("", "has no _key"), ("2024-01-02", "repeats a key"))
+  files["tables/c_entries.csv"] = files["tables/c_entries.csv"].replace("2024-01-01", key)
+  expect rebuild_from(files) fails Damaged { reason: "row 2 of c_entries {problem}" }
+}
+
 test "the files alone rebuild every document" (samples: List<(Sample, Bool)>) {
   original = collections_of(samples)
   expect rebuild_from(encode(split(original))) == original
@@ -55,8 +71,13 @@ test "a row that's out of place or mistyped is refused, with its line" {
   expect rebuild_from(files) fails Damaged { reason: "{name}: {reason}" }
 }
 
-test "no damage to one byte causes a panic" (file: u8, position: u16, new_byte: Ascii?) {
-  var files = small_files()
+test "no damage to one byte causes a panic" (
+  is_keyed: Bool,
+  file: u8,
+  position: u16,
+  new_byte: Ascii?,
+) {
+  var files = if is_keyed { keyed_files() } else { small_files() }
   name = files.keys()[Int(file) % files.size]
   var contents = copy files[name].bytes
   at = Int(position) % contents.size

@@ -93,5 +93,19 @@ fn Rebuilder.members(edit self, table: Size, row: Size, record: Record) -> Membe
     if @slot_value(table, row, slot) is some(member) { members[name] = member }
   }
 
+  child = record.entries else return members
+  database = @database
+  entries = database.tables[child]
+  for entry in entries.first_row_under(row)..entries.first_row_under(row + 1) {
+    key = entries.columns[0].cell_at(entry)
+      else fail Damaged { reason: "row {entry + 1} of {entries.name} has no _key" }
+    if members.has(key) {
+      fail Damaged { reason: "row {entry + 1} of {entries.name} repeats a key" }
+    }
+
+    @used += 1
+    members[key] = @row_value(child, entry)
+  }
+
   members
 }

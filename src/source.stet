@@ -1,8 +1,9 @@
 // Paths into documents, such as users.orders[].price, which say where a column comes from.
 import json { Json }
 
-// An item is any item of a list, and an entry is any member of an object whose keys are data.
-pub type Step = member(Text) | item | entry
+// An item is any item of a list. In an object whose keys are data, a key is any of those, and an
+// entry is the value beside it.
+pub type Step = member(Text) | item | key | entry
 
 pub data Source { collection: Text, steps: List<Step> = [] }
 
@@ -21,6 +22,7 @@ pub fn Source.path(self) -> Text {
     match step {
       :member(name) => path.add(".{quote_if_odd(name)}")
       :item => path.add("[]")
+      :key => path.add(".(key)")
       :entry => path.add(".*")
     }
   }
@@ -38,7 +40,7 @@ fn quote_if_odd(name: Str) -> Text {
 
 // The steps after the last list or keyed object, which are those that stay in one table's row.
 pub fn Source.steps_in_row(self) -> [Step] {
-  last_fork = @steps.find_last_where(step => step is :item | :entry) else return @steps
+  last_fork = @steps.find_last_where(step => step is not :member(_)) else return @steps
   @steps[last_fork + 1..]
 }
 

@@ -93,6 +93,15 @@ fn Splitter.put_members(edit self, place: Place, record: Record, members: Member
     if @put(place, slot, members.get(name)) { has_trace = true }
   }
 
+  child = record.entries else return has_trace
+  for key, member in members {
+    if record.fields.has(key) { continue }
+    edit entries = @tables[child]
+    entries.columns[0].cells.push(Cell { row: entries.row_count, text: key })
+    @add_child_row(place, child, member)
+    has_trace = true
+  }
+
   has_trace
 }
 

@@ -31,6 +31,7 @@ fn create_table(database: Database, table: Table) -> Text {
       lines.push(`"_position" INTEGER NOT NULL`)
       constraints.push(`UNIQUE ("_parent", "_position")`)
     }
+    :entries(_) => constraints.push(`UNIQUE ("_parent", "_key")`)
   }
 
   for column in table.columns { lines.push(column_definition(table, column)) }

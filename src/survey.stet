@@ -1,5 +1,6 @@
 // Lays out the tables, from all the values that the export has at each path.
-import ./column_type { Kind, choose_type, kind_of }
+import ./column_type { Kind, choose_key_type, choose_type, kind_of }
+import ./data_keys { ByKey }
 import ./database { Blank, Column, Database, Home, Record, Role, Slot, Table }
 import ./documents { Collection }
 import ./names { Names }
@@ -154,18 +155,42 @@ fn Surveyor.plan_list(edit self, parent: Size, source: Source, lists: [read Valu
 }
 
 fn Surveyor.plan_record(edit self, table: Size, source: Source, objects: [read Value]) -> Record {
-  var by_name = Map<Text, List<read Value>>()
+  var by_name = ByKey()
   for object in objects {
     :object(members) = object else panic("the values were grouped by kind")
     for name, member in members { by_name.get_or_insert(name, []).push(member) }
   }
 
+  keys = data_keys.find(by_name, objects.size)
   var fields = Map<Text, Slot>()
   for name, values in by_name {
+    if keys.has(name) { continue }
     fields[name] = @plan_slot(table, source.then(:member(name)), values, objects.size - values.size)
   }
 
-  Record { fields }
+  if keys.is_empty() { return Record { fields, entries: none } }
+  Record { fields, entries: @plan_entries(table, source, keys.keys(), by_name) }
+}
+
+fn Surveyor.plan_entries(
+  edit self,
+  parent: Size,
+  source: Source,
+  keys: [Text],
+  by_key: ByKey,
+) -> Size {
+  var values = List<read Value>()
+  for key in keys { values.extend(by_key[key]) }
+  child = @add_table(@child_words(parent, source, "entries"), source.then(:entry), :entries(parent))
+  key_column = Column {
+    name: "_key",
+    column_type: choose_key_type(keys),
+    source: source.then(:key),
+  }
+
+  @database.tables[child].columns.push(key_column)
+  @plan_rows(child, values)
+  child
 }
 
 // Every other blank needs a line in the overflow file, so the commonest keeps that file short.

@@ -25,6 +25,13 @@ test "lists become child tables, at any depth" {
   ]
 }
 
+test "an object whose keys are data becomes a table, with a typed key" {
+  expect outline(`{"km":{"2024-01-01":1,"2024-01-02":2.5,"unit":"km"}}`)
+    == ["c(km_unit text)", "c_km(_key date, value real)"]
+  expect outline(`{"by":{"7":{"key":"a"}}}`) == ["c()", "c_by(_key integer, key text)"]
+  expect outline(`{"7":1,"07":2}`) == ["c()", "c_entries(_key text, value integer)"]
+}
+
 test "a rare kind of value gets no column, and a common one does" {
   strings = `{"zip":"02134"}`.repeat(90)
   expect outline(strings + `{"zip":1}`.repeat(9)) == ["c(zip text)"]

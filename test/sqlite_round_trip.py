@@ -89,7 +89,10 @@ class Rebuilder:
     def members(self, index, row, record):
         found = {name: self.slot_value(index, row, slot) for name, slot in record["fields"].items()}
         members = {name: value for name, (value, _) in found.items() if value is not MISSING}
-        return members, any(has_trace for _, has_trace in found.values())
+        child = record.get("entries")
+        entries = [] if child is None else self.rows(child, "WHERE _parent = ?", row["_row"])
+        members.update({str(entry["_key"]): self.row_value(child, entry) for entry in entries})
+        return members, bool(entries) or any(has_trace for _, has_trace in found.values())
 
 
 def cell_value(column_type, cell):
