@@ -24,6 +24,8 @@ pub type Role = collection | items(parent: Size) | entries(parent: Size)
 
 pub data Column { name: Text, column_type: ColumnType, source: Source, cells: List<Cell> = [] }
 
+pub data ColumnId { table: Size, column: Size }
+
 // A column lists just the cells that aren't NULL, in the order of their rows.
 pub data Cell { row: Size, text: Text }
 
@@ -58,6 +60,8 @@ pub Table is Json {
 }
 
 pub Column is Json { skip cells }
+
+pub fn Database.column(self, id: ColumnId) -> read Column { @tables[id.table].columns[id.column] }
 
 pub fn Table.parent(self) -> Size? {
   match @role {

@@ -15,6 +15,20 @@ pub fn Source.then(self, take step: Step) -> Source {
   Source { collection: @collection, steps: @steps + [step] }
 }
 
+pub fn Source.cut_to(self, depth: Int) -> Source {
+  Source { collection: @collection, steps: copy @steps[..depth] }
+}
+
+// Returns the last field's name and the number of steps that reach it. With no field, that's the
+// collection's name.
+pub fn Source.last_name(self) -> (Int, Str) {
+  for at, step in reverse @steps {
+    if step.field_name() is some(name) { return (at + 1, name) }
+  }
+
+  (0, @collection)
+}
+
 // Odd names are quoted, so that no two paths have the same text.
 pub fn Source.path(self) -> Text {
   var path = quote_if_odd(@collection)
