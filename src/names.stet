@@ -39,6 +39,22 @@ pub fn step_words(steps: [Step]) -> List<Text> {
   steps.flat_map(step => words(step.field_name() else ""))
 }
 
+// Returns a form that an English noun shares with its plural. It needn't be a word itself.
+pub fn stem(word: Str) -> Text {
+  if word == "people" { return "person" }
+  bare = without_plural_s(without_plural_s(word).trim_suffix("e"))
+  if bare.strip_suffix("i") is some(start) { "{start}y" } else { bare }
+}
+
+fn without_plural_s(word: Str) -> Str {
+  if word.ends_with("ss") { word } else { word.trim_suffix("s") }
+}
+
+pub fn is_plural(word: Str) -> Bool {
+  word == "people"
+    or (word.ends_with("s") and not word.ends_with("ss") and not word.ends_with("us"))
+}
+
 // The names that are in use among the tables, or among the columns of one table.
 pub type Names { taken: Set<Text> = Set() }
 

@@ -12,6 +12,13 @@ test "MongoDB's wrappers are left out of a name" {
   expect step_words([:member("sentAt"), :member("$date"), :member("$numberLong")]) == ["sent", "at"]
 }
 
+test "a noun and its plural have the same stem" {
+  for pair in "user:users category:categories movie:movies box:boxes status:statuses course:courses address:addresses person:people".words() {
+    (one, some(many)) = pair.cut(':') else panic("that's a pair")
+    expect stem(one) == stem(many) and is_plural(many) and not is_plural(one)
+  }
+}
+
 test "a name that's taken, reserved, empty or long is changed" {
   var names = Names.new()
   expect names.add(["id"]) == "id"

@@ -1,0 +1,78 @@
+import ./samples { collection }
+import ./split { split }
+
+// Each argument is a collection's name, a space and its documents. A "?" marks what's only
+// possible.
+fn proposed(sources: [Str]) -> List<Text> {
+  database = split(sources.map(source => collection(source.cut(' ').0, source.cut(' ').1 else "")))
+  proposals = propose(database)
+  proposals.likely.map(proposal => describe(database, proposal))
+    + proposals.possible.map(proposal => "{describe(database, proposal)}?")
+}
+
+fn describe(database: Database, proposal: Proposal) -> Text {
+  "{proposal.field.path()} > {database.column(proposal.key).source.path()}"
+}
+
+const users = `users {"id":1,"email":"a@x"} {"id":2,"email":"b@x"} {"id":3,"email":"c@x"}`
+
+test "a field that's named for a collection, or for a person's role, refers to it" {
+  name = each(
+    "user_id",
+    "userId",
+    "userid",
+    "user",
+    "target_user_id",
+    "author_id",
+    "assignee",
+    "createdBy",
+  )
+  expect proposed([users, `posts {"id":1,"` + name + `":2} {"id":2}`])
+    == ["posts.{name} > users.id"]
+}
+
+test "ids are found in lists, in objects and as keys" {
+  expect proposed([users, `teams {"users":[1,2],"owner":{"id":3},"by_user":{"1":2}}`])
+    == ["teams.owner.id > users.id", "teams.users > users.id", "teams.by_user.(key) > users.id"]
+}
+
+test "small numbers that happen to match aren't references" {
+  expect proposed([users, `posts {"id":1,"stars":2,"users":3} {"id":2,"stars":1,"users":1}`])
+    .is_empty()
+  expect proposed([users, `posts {"plan_id":1}`]) == ["posts.plan_id > users.id?"]
+}
+
+test "distinctive values need no name" {
+  expect proposed([users, `posts {"contact":"b@x"}`]) == ["posts.contact > users.email"]
+  expect proposed([
+    `a {"_id":{"$oid":"f1"}} {"_id":{"$oid":"f2"}}`,
+    `b {"x":{"$oid":"f1"}} {"x":"f2"}`,
+  ]) == ["b.x > a._id.$oid"]
+}
+
+test "a field can refer to a name, but a copied name doesn't" {
+  tags = `tags {"name":"go"} {"name":"c"}`
+  expect proposed([tags, `posts {"tag":"go"}`]) == ["posts.tag > tags.name"]
+  expect proposed([tags, `posts {"tag":{"name":"go"},"language":"c"}`]).is_empty()
+}
+
+test "the name wins over another collection that has all the values" {
+  expect proposed([users, `posts {"id":8} {"id":9}`, `likes {"user_id":8} {"user_id":9}`])
+    == ["likes.user_id > users.id"]
+}
+
+test "a field that fits two collections equally is only possible" {
+  expect proposed([`a {"id":"k"} {"id":"l"}`, `b {"id":"k"} {"id":"m"}`, `c {"x":"k"}`])
+    == ["c.x > a.id?", "c.x > b.id?"]
+}
+
+test "a collection can refer to itself, but a copy of its id doesn't" {
+  expect proposed([`c {"id":1,"parent_id":null} {"id":2,"parent_id":1}`]) == ["c.parent_id > c.id"]
+  expect proposed([`db {"users":[{"id":1,"username":"ann"}]}`]).is_empty()
+  expect proposed([`c {"id":"k","old_id":"k"} {"id":"l"}`]).is_empty()
+}
+
+test "the collections of a database in one document refer to each other" {
+  expect proposed([`db {"users":{"u1":{"n":1},"u2":{"n":1},"u3":{"n":1}},"posts":[{"user":"u2"}]}`])
+    == ["db.posts[].user > db.users.(key)"]
+}
