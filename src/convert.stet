@@ -3,6 +3,8 @@ import ./database { Database }
 import ./documents { Collection }
 import ./files { Files }
 import ./rebuild
+import ./reference_search
+import ./references
 import ./split
 import ./sql
 
@@ -12,7 +14,10 @@ pub fn convert(collections: [Collection]) -> Conversion {
   database = split.split(collections)
   var output = files.encode(database)
   check_rebuilds(output, collections)
-  output["schema.sql"] = sql.schema(database)
+
+  proposals = reference_search.propose(database)
+  verdicts = references.decide(database, proposals.likely)
+  output["schema.sql"] = sql.schema(database, verdicts.declared)
   output["rows.sql"] = sql.rows(database)
   Conversion { files: output, summary: summary(collections, database) }
 }

@@ -2,23 +2,34 @@
 import codec
 import printf
 import ./column_type { ColumnType }
-import ./database { Column, Database, Table }
+import ./database { ColumnId, Database, Table }
 import ./files
+import ./references { Proposal }
 
-// A name holds only letters, digits and underscores, but may be a keyword.
+// A name holds no quotes, but may be a keyword.
 pub fn quote_name(name: Str) -> Text { "\"{name}\"" }
 
-pub fn schema(database: Database) -> Text {
+// The key that each column refers to.
+type ForeignKeys = Map<ColumnId, ColumnId>
+
+pub fn schema(database: Database, declared: [Proposal]) -> Text {
+  var foreign_keys = ForeignKeys()
+  for reference in declared {
+    for id in reference.columns { foreign_keys[id] = reference.key }
+  }
+
   var out = "-- Table definitions for SQLite. Load rows.sql after this file.\n"
-  for table in database.tables {
-    out.add("\n-- Each row is one of {table.source.path()}\n{create_table(database, table)}")
+  for index, table in database.tables {
+    out.add("\n-- Each row is one of {table.source.path()}\n")
+    out.add(create_table(database, index, foreign_keys))
   }
 
   out.add("\n-- Where each field went. With overflow.jsonl, this rebuilds the documents.\n")
-  out + create_table(database, files.layout_table(database))
+  out + create_table(Database { tables: [files.layout_table(database)] }, 0, ForeignKeys())
 }
 
-fn create_table(database: Database, table: Table) -> Text {
+fn create_table(database: Database, index: Size, foreign_keys: ForeignKeys) -> Text {
+  table = database.tables[index]
   var lines: List<Text> = [`"_row" INTEGER PRIMARY KEY`], constraints = List<Text>()
   if table.parent() is some(parent) {
     parent_name = quote_name(database.tables[parent].name)
@@ -34,13 +45,33 @@ fn create_table(database: Database, table: Table) -> Text {
     :entries(_) => constraints.push(`UNIQUE ("_parent", "_key")`)
   }
 
-  for column in table.columns { lines.push(column_definition(table, column)) }
-  "CREATE TABLE {quote_name(table.name)} (\n  {(lines + constraints).join(",\n  ")}\n);\n"
+  var indexes = ""
+  for column_index, column in table.columns {
+    id = ColumnId { table: index, column: column_index }
+    var line = "{quote_name(column.name)} {column.column_type.sql}"
+    if column.cells.size == table.row_count { line.add(" NOT NULL") }
+    if foreign_keys.any((_, key) => key == id) { line.add(" UNIQUE") }
+    if foreign_keys.get(id) is some(key) {
+      line.add(" {references_clause(database, key)}")
+      indexes.add(create_index(table, column.name))
+    }
+
+    lines.push(line)
+  }
+
+  "CREATE TABLE {quote_name(table.name)} (\n  {(lines + constraints).join(",\n  ")}\n);\n{indexes}"
 }
 
-fn column_definition(table: Table, column: Column) -> Text {
-  not_null = if column.cells.size == table.row_count { " NOT NULL" } else { "" }
-  "{quote_name(column.name)} {column.column_type.sql}{not_null}"
+// It's deferred, since a row may refer to one that's inserted later.
+fn references_clause(database: Database, key: ColumnId) -> Text {
+  table = quote_name(database.tables[key.table].name)
+  "REFERENCES {table} ({quote_name(database.column(key).name)}) DEFERRABLE INITIALLY DEFERRED"
+}
+
+// The dot keeps an index's name apart from every table's.
+fn create_index(table: Table, column: Str) -> Text {
+  name = quote_name("{table.name}.{column}")
+  "CREATE INDEX {name} ON {quote_name(table.name)} ({quote_name(column)});\n"
 }
 
 pub fn rows(database: Database) -> Text {

@@ -4,7 +4,7 @@ import ./split { split }
 const orders = `{"order":1,"zip":"02134","paid":true,"tags":["it's"]} {"order":2,"tags":[]}`
 
 test "the schema has a table for each collection and list" {
-  expect schema(split([collection("orders", orders)])).contains("""
+  expect schema(split([collection("orders", orders)]), []).contains("""
     -- Each row is one of orders
     CREATE TABLE "orders" (
       "_row" INTEGER PRIMARY KEY,
@@ -22,6 +22,19 @@ test "the schema has a table for each collection and list" {
       UNIQUE ("_parent", "_position")
     );
     """)
+}
+
+test "a reference is a foreign key, to a unique column" {
+  database = split([collection("c", `{"id":1} {"id":2,"up":1}`)])
+  id = ColumnId { table: 0, column: 1 }
+  key = ColumnId { table: 0, column: 0 }
+  reference = Proposal { field: database.column(id).source, columns: [id], key }
+  expect schema(database, [reference]).lines()[5..9] == [
+    `  "id" INTEGER NOT NULL UNIQUE,`,
+    `  "up" INTEGER REFERENCES "c" ("id") DEFERRABLE INITIALLY DEFERRED`,
+    ");",
+    `CREATE INDEX "c.up" ON "c" ("up");`,
+  ]
 }
 
 test "each row is an INSERT" {

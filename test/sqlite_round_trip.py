@@ -126,6 +126,24 @@ def check(label, collections):
     return database
 
 
+def check_references(seed):
+    """Spoils one id in about half of the fields, and expects just the others to be declared."""
+    rng = random.Random(seed)
+    users = [{"id": number} for number in range(1, 31)]
+    posts = [{"id": number, "user_id": rng.randint(1, 30), "parent_id": rng.choice([None, 40]),
+              "friend_ids": [rng.randint(1, 30)]} for number in range(1, 41)]
+    fields = {"user_id": "users", "parent_id": "posts", "friend_ids": "users"}
+    spoiled = [field for field in fields if rng.random() < 0.5]
+    for field in spoiled:
+        rng.choice(posts)[field] = rng.choice([99, "1", 1.5, [99], {"id": 99}, True])
+    database = check(f"references{seed}", {"posts": list(map(json.dumps, posts)),
+                                           "users": list(map(json.dumps, users))})
+    declared = {{"value": "friend_ids"}.get(key["from"], key["from"]): key["table"]
+                for table in ["posts", "posts_friend_ids"]
+                for key in database.execute(f"PRAGMA foreign_key_list({table})") if key["to"] == "id"}
+    assert declared == {field: fields[field] for field in fields if field not in spoiled}, seed
+
+
 def main():
     if shutil.which("sqlite3") is None:
         Path(os.environ["SKIP_FILE"]).write_text("sqlite3 isn't installed")
@@ -144,6 +162,7 @@ def main():
     assert stored == len(decimals) - decimals.count("-0.0")  # REAL would lose that sign.
 
     for seed in range(40):
+        check_references(seed)
         rng = random.Random(seed)
         size = rng.choice([1, 5, 150])
         check(f"seed{seed}", {name: [random_object(rng, 2) for _ in range(size)] for name in "ab"})
