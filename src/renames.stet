@@ -1,0 +1,199 @@
+// Notices fields that were probably renamed: documents have one or the other, and something ties
+// the two together. Nothing is merged, since this is only a guess.
+import ./column_type { Kind }
+import ./database { Cell, Database }
+import ./names
+import ./source { Source }
+
+// One name for a field. It's a column of the table, or else a child table.
+pub data Spelling { source: Source, name: Text, is_column: Bool, row_count: Int }
+
+pub table Clue | weight: Int | phrase: Str {
+  same_words   | 8           | "the names have the same words"
+  similar_name | 4           | "the names are similar"
+  same_values  | 2           | "they hold the same values"
+  succession   | 1           | "one starts where the other stops"
+}
+
+pub data Rename { table: Size, older: Spelling, newer: Spelling, clues: List<Clue> }
+
+// Where one name occurs in a table. A child table has rows here, and no cells.
+data Trail { spelling: Spelling, words: List<Text>, kind: Kind, rows: List<Size>, cells: [Cell] }
+
+data Pair { older: Size, newer: Size, clues: List<Clue> }
+
+// With fewer rows than this under either name, only the names themselves count as a clue.
+const min_rows = 3
+
+pub fn find(database: Database) -> List<Rename> {
+  var renames = List<Rename>()
+  for index, table in database.tables {
+    // An export is usually in the order that its documents were made.
+    trails = trails_in(database, index).sorted_by(trail => trail.middle_row())
+    for pair in best_pairs(trails, table.row_count) {
+      (older, newer) = (trails[pair.older].spelling, trails[pair.newer].spelling)
+      renames.push(Rename { table: index, older, newer, clues: pair.clues })
+    }
+  }
+
+  renames
+}
+
+fn trails_in(database: Database, table: Size) -> List<Trail> {
+  var trails = List<Trail>()
+  for column in database.tables[table].columns {
+    rows = column.cells.map(cell => cell.row)
+    spelling = Spelling {
+      source: column.source,
+      name: column.name,
+      is_column: true,
+      row_count: rows.size,
+    }
+
+    words = names.step_words(column.source.steps_in_row())
+    trails.push(Trail { spelling, words, kind: column.column_type.kind, rows, cells: column.cells })
+  }
+
+  for child in database.tables {
+    if child.parent() != table { continue }
+    var rows = copy child.parent_rows
+    rows.dedup()
+    source = child.source.cut_to(child.source.steps.size - 1)
+    spelling = Spelling { source, name: child.name, is_column: false, row_count: rows.size }
+    kind: Kind = if child.role is :items(_) { :list } else { :object }
+    trails.push(Trail {
+      spelling,
+      words: names.step_words(source.steps_in_row()),
+      kind,
+      rows,
+      cells: [],
+    })
+  }
+
+  trails.retain(trail => not trail.rows.is_empty() and not trail.words.is_empty())
+  trails
+}
+
+fn Trail.middle_row(self) -> Size { @rows[@rows.size / 2] }
+
+// The average distance from one of its rows to the next, rounded up.
+fn Trail.spacing(self) -> Int { (@rows[@rows.size - 1] - @rows[0] + 1).ceil_div(@rows.size) }
+
+fn Trail.average_size(self) -> Int { @cells.sum(cell => cell.text.size) / @rows.size }
+
+// A name has at most one successor and one predecessor, so the best-supported pairs go first.
+fn best_pairs(trails: [Trail], row_count: Int) -> List<Pair> {
+  var pairs = List<Pair>()
+  for newer in 0..trails.size {
+    for older in 0..newer {
+      clues = clues_for(trails[older], trails[newer], row_count)
+      if not clues.is_empty() { pairs.push(Pair { older, newer, clues }) }
+    }
+  }
+
+  pairs.sort_by(pair => {
+    older = trails[pair.older]
+    newer = trails[pair.newer]
+    size_gap = (newer.average_size() - older.average_size()).abs()
+    (-pair.clues.sum(clue => clue.weight), size_gap, newer.middle_row() - older.middle_row())
+  })
+
+  var chosen = List<Pair>()
+  for pair in pairs {
+    if not chosen.any(other => other.older == pair.older or other.newer == pair.newer) {
+      chosen.push(pair)
+    }
+  }
+
+  chosen
+}
+
+fn clues_for(older: Trail, newer: Trail, row_count: Int) -> List<Clue> {
+  var clues = List<Clue>()
+
+  // A field that kept its name and changed its shape wasn't renamed.
+  (old_steps, new_steps) = (older.spelling.source.steps[..], newer.spelling.source.steps[..])
+  if old_steps.starts_with(new_steps) or new_steps.starts_with(old_steps) { return clues }
+  overlap = agreeing_overlap(older, newer) else return clues
+  (old_only, new_only) = (older.rows.size - overlap, newer.rows.size - overlap)
+  if old_only == 0 or new_only == 0 { return clues }
+
+  has_same_words = older.words.join("") == newer.words.join("")
+  if has_same_words { clues.push(:same_words) }
+  if older.kind != newer.kind { return clues }
+
+  // Two rare fields would seldom meet anyway, so it shows nothing that they don't.
+  covered = old_only + new_only + overlap
+  are_kept_apart = covered * 2 >= row_count or old_only * new_only >= 3 * row_count
+  if not has_same_words and are_kept_apart and are_similar(older.words, newer.words) {
+    clues.push(:similar_name)
+  }
+
+  if min(old_only, new_only) < min_rows { return clues }
+  if covered * 20 >= row_count * 19 and share_values(older, newer) { clues.push(:same_values) }
+  if is_succession(older, newer, overlap) { clues.push(:succession) }
+  clues
+}
+
+// Returns how many rows have both names, or none if one has them with different values. An app may
+// write both for a while.
+fn agreeing_overlap(older: Trail, newer: Trail) -> Int? {
+  var overlap = 0, at = 0
+  for index, row in older.rows {
+    while at < newer.rows.size and newer.rows[at] < row { at += 1 }
+    if at == newer.rows.size { break }
+    if newer.rows[at] != row { continue }
+    if (try older.cells.get(index)).text != (try newer.cells.get(at)).text { return none }
+    overlap += 1
+  }
+
+  overlap
+}
+
+// One name has a word more, as with name and full_name, or they differ in a word that's misspelled
+// or shortened, as with qty and quantity.
+fn are_similar(first: [Text], second: [Text]) -> Bool {
+  only_first = words_not_in(second, first)
+  only_second = words_not_in(first, second)
+  (short, long) = if only_first.size <= only_second.size {
+    (only_first, only_second)
+  } else {
+    (only_second, only_first)
+  }
+
+  if short.is_empty() { return true }
+  short.size >= 3
+    and is_subsequence(short, long)
+    and (short[0] == long[0] or long.size == short.size + 1)
+}
+
+fn words_not_in(others: [Text], words: [Text]) -> Text {
+  words.filter(word => not others.any(other => names.stem(other) == names.stem(word))).join("")
+}
+
+fn is_subsequence(short: [u8], long: [u8]) -> Bool {
+  var matched = 0
+  for byte in long {
+    if short.get(matched) == byte { matched += 1 }
+  }
+
+  matched == short.size
+}
+
+fn share_values(older: Trail, newer: Trail) -> Bool {
+  if older.kind is :boolean { return false }
+  old_values = Set.of(older.cells.map(cell => cell.text[..]))
+  new_values = Set.of(newer.cells.map(cell => cell.text[..]))
+  shared = old_values.count(text => new_values.has(text))
+  shared >= 2 and shared * 2 >= min(old_values.size, new_values.size)
+}
+
+// The newer name picks up about where the older one ends, and is about as frequent.
+fn is_succession(older: Trail, newer: Trail, overlap: Int) -> Bool {
+  old_end = older.rows[older.rows.size - 1]
+  (dense, sparse) = (min(older.spacing(), newer.spacing()), max(older.spacing(), newer.spacing()))
+  older.rows[older.rows.size - 1 - overlap] < newer.rows[0]
+    and old_end < newer.rows[overlap]
+    and newer.rows[0] - old_end <= 4 * sparse
+    and sparse <= 2 * dense
+}

@@ -1,0 +1,63 @@
+import ./samples { collection, numbered }
+import ./split { split }
+
+fn found_in(source: Str) -> List<Text> {
+  find(split([collection("c", source)])).map(rename => {
+    clues = rename.clues.map(clue => clue.name).join(" ")
+    "{rename.older.source.path()} > {rename.newer.source.path()}: {clues}"
+  })
+}
+
+// Documents `first` to `last`, each with its own value under every name.
+fn run(first: Int, last: Int, fields: [Str]) -> Text {
+  numbered(last - first + 1, offset => {
+    members = fields.map(name => "\"{name}\":\"v{first + offset}\"")
+    "\{{members.join(",")}}"
+  })
+}
+
+test "similar names that never meet are a rename" {
+  (before, after) =
+    each(("name", "fullName"), ("mail", "email"), ("qty", "quantity"), ("adress", "address"))
+  expect found_in(run(1, 1, [before]) + run(2, 2, [after]))
+    == ["c.{before} > c.{after}: similar_name"]
+  expect found_in(`{"user_id":1} {"userId":"1"}`) == ["c.user_id > c.userId: same_words"]
+}
+
+test "lists are renamed too, and fields move into objects" {
+  expect found_in(`{"tag_list":["a"]} {"tags":["b"]}`) == ["c.tag_list > c.tags: similar_name"]
+  expect found_in(`{"city":"a"} {"address":{"city":"b"}}`)
+    == ["c.city > c.address.city: similar_name"]
+}
+
+test "unlike names are a rename if one takes over from the other" {
+  expect found_in(run(1, 5, ["zip"]) + run(6, 9, ["postcode"]))
+    == ["c.zip > c.postcode: succession"]
+  expect found_in(run(1, 5, ["zip"]) + run(6, 7, ["zip", "postcode"]) + run(8, 12, ["postcode"]))
+    == ["c.zip > c.postcode: succession"]
+  expect found_in(run(1, 5, ["zip"]) + run(6, 30, []) + run(31, 35, ["postcode"])).is_empty()
+}
+
+test "unlike names are a rename if they share their values, in any order" {
+  expect found_in(`{"plan":"free"} {"tier":"pro"} {"plan":"pro"} {"tier":"free"}`.repeat(2))
+    == ["c.plan > c.tier: same_values"]
+}
+
+test "a field that was renamed twice gives two steps" {
+  expect found_in(run(1, 3, ["name"]) + run(4, 6, ["fullName"]) + run(7, 9, ["full_name"])) == [
+    "c.fullName > c.full_name: same_words succession",
+    "c.name > c.fullName: similar_name succession",
+  ]
+}
+
+test "fields that meet, or are just alternatives, aren't a rename" {
+  expect found_in(
+    each(
+      `{"name":"a"} {"name":"a","fullName":"b"} {"fullName":"b"}`,
+      `{"shipped_at":"a"} {"canceled_at":"b"}`.repeat(5),
+      `{"line1":"a"} {"line2":"b"}`,
+      `{"note":"a"} {"note_color":"b"}` + `{"id":1}`.repeat(20),
+      `{"address":"a"}`.repeat(10) + `{"address":{"city":"b"}}`.repeat(10),
+    )
+  ).is_empty()
+}
