@@ -1,10 +1,11 @@
 // Turns collections into the files of the output folder.
-import ./database { Database }
 import ./documents { Collection }
 import ./files { Files }
 import ./rebuild
 import ./reference_search
 import ./references
+import ./renames
+import ./report { Findings }
 import ./split
 import ./sql
 
@@ -16,10 +17,16 @@ pub fn convert(collections: [Collection]) -> Conversion {
   check_rebuilds(output, collections)
 
   proposals = reference_search.propose(database)
-  verdicts = references.decide(database, proposals.likely)
-  output["schema.sql"] = sql.schema(database, verdicts.declared)
+  findings = Findings {
+    verdicts: references.decide(database, proposals.likely),
+    possible: references.decide(database, proposals.possible).declared,
+    renames: renames.find(database),
+  }
+
+  output["schema.sql"] = sql.schema(database, findings.verdicts.declared)
   output["rows.sql"] = sql.rows(database)
-  Conversion { files: output, summary: summary(collections, database) }
+  output["report.txt"] = report.write(database, findings)
+  Conversion { files: output, summary: report.summary(database, findings) }
 }
 
 // The user may delete the export afterward, so every run rebuilds it from the very text to be
@@ -30,14 +37,4 @@ fn check_rebuilds(output: Files, collections: [Collection]) {
   }
 
   if rebuilt[..] != collections { panic("the tables don't rebuild the documents") }
-}
-
-fn summary(collections: [Collection], database: Database) -> Text {
-  document_count = collections.sum(collection => collection.documents.size)
-  row_count = database.tables.sum(table => table.row_count)
-  misfit_count =
-    database.tables.sum(table => table.overflow.count(entry => entry.misfit is not none))
-  "{document_count.with_noun("document", "documents")} became {row_count.with_noun("row", "rows")}"
-    + " in {database.tables.size.with_noun("table", "tables")}."
-    + " {misfit_count.with_noun("value", "values")} did not fit."
 }

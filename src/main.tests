@@ -22,8 +22,11 @@ fn refusal(exit_code: Int, message: Str) -> CommandResult {
 test "an export is converted and rebuilt" with scenarios {
   with_export(() => {
     export = each("export", "export/", "export/users.jsonl export/posts.json")
-    expect run_command("convert {export} --out db")
-      == CommandResult { stdout: "5 documents became 7 rows in 3 tables. 1 value did not fit.\n" }
+    expect run_command("convert {export} --out db") == CommandResult {
+      stdout: "5 documents became 7 rows in 3 tables. 1 value did not fit.\n"
+        + "1 reference declared, 0 not declared, 0 likely renames.\n",
+    }
+
     expect read_file("db/tables/users.csv") == "_row,id,zip\n1,1,02134\n2,2,\n"
     expect run_command("rebuild db --out back")
       == CommandResult { stdout: "Rebuilt 5 documents.\n" }

@@ -1,0 +1,147 @@
+// The report for a person to read: what didn't fit, what was guessed, and where each field went.
+import printf
+import unicode
+import ./database { Database, Overflow, Table }
+import ./references { Obstacle, Proposal, Refusal, Verdicts }
+import ./renames { Rename, Spelling }
+import ./sql { quote_name }
+
+// `possible` holds the references that resolve, but that may do so by chance.
+pub data Findings { verdicts: Verdicts, possible: List<Proposal>, renames: List<Rename> }
+
+// The overflow file has them all, and in full.
+const max_examples = 10
+const max_example_bytes = 80
+
+pub fn summary(database: Database, findings: Findings) -> Text {
+  documents =
+    database.tables.sum(table => if table.role is :collection { table.row_count } else { 0 })
+  rows = database.tables.sum(table => table.row_count)
+  misfits = database.tables.sum(table => table.overflow.count(entry => entry.misfit is not none))
+  declared = findings.verdicts.declared.size.with_noun("reference", "references")
+  undeclared = findings.verdicts.refused.size + findings.possible.size
+  renamed = findings.renames.size.with_noun("likely rename", "likely renames")
+  "{documents.with_noun("document", "documents")} became {rows.with_noun("row", "rows")}"
+    + " in {database.tables.size.with_noun("table", "tables")}."
+    + " {misfits.with_noun("value", "values")} did not fit.\n"
+    + "{declared} declared, {undeclared} not declared, {renamed}."
+}
+
+pub fn write(database: Database, findings: Findings) -> Text {
+  declared = findings.verdicts.declared.map(reference => arrow(database, reference))
+  refused = findings.verdicts.refused.flat_map(refusal => refusal_lines(database, refusal))
+  possible = findings.possible.flat_map(reference => {
+    [arrow(database, reference), "  every value resolves, but that may be chance"]
+  })
+
+  summary(database, findings)
+    + "\n"
+    + section(
+      "Values that did not fit",
+      database.tables.flat_map(table => misfit_lines(database, table)),
+    )
+    + section("References", declared)
+    + section("References that were not declared", refused + possible)
+    + section("Likely renames", findings.renames.flat_map(rename => rename_lines(database, rename)))
+    + section("Tables", database.tables.flat_map(table => table_lines(table)))
+}
+
+fn section(title: Str, lines: [Text]) -> Text {
+  var out = "\n{title}\n{"-".repeat(title.size)}\n"
+  if lines.is_empty() { out.add("None.\n") }
+  for line in lines { out.add("{printf.replace_control_chars(line)}\n") }
+  out
+}
+
+fn shorten(text: Str) -> Text {
+  if text.size > max_example_bytes { "{text.first_bytes(max_example_bytes)}..." } else { text }
+}
+
+fn misfit_lines(database: Database, table: Table) -> List<Text> {
+  var groups = Map<(Text, Text), List<read Overflow>>(), lines = List<Text>()
+  for entry in table.overflow {
+    if entry.misfit is some(reason) { groups.get_or_insert((entry.path, reason), []).push(entry) }
+  }
+
+  for (path, reason), entries in groups {
+    lines.push("{path}: {entries.size.with_noun("value", "values, each of which")} {reason}")
+    for entry in entries.first_items(max_examples) {
+      misfit = entry.value else panic("a misfit has a value")
+      lines.push("  {location(database, table, entry.row)}: {shorten(misfit.json())}")
+    }
+
+    if entries.size > max_examples {
+      lines.push("  and {(entries.size - max_examples).with_commas()} more in overflow.jsonl")
+    }
+  }
+
+  lines
+}
+
+fn location(database: Database, table: Table, row: Size) -> Text {
+  document = "document {document_row(database, table, row) + 1}"
+  if table.role is :collection { document } else { "{document}, row {row + 1} of {table.name}" }
+}
+
+fn document_row(database: Database, table: Table, row: Size) -> Size {
+  parent = table.parent() else return row
+  document_row(database, database.tables[parent], table.parent_rows[row])
+}
+
+fn arrow(database: Database, reference: Proposal) -> Text {
+  "{reference.field.path()} -> {database.column(reference.key).source.path()}"
+}
+
+fn refusal_lines(database: Database, refusal: Refusal) -> List<Text> {
+  reason = match refusal.obstacle {
+    :dangling(count, example) => {
+      "{count.with_noun("value does", "values do")} not resolve, such as {shorten(example)}"
+    }
+    :repeated_key(example) => "the key isn't unique: {shorten(example)} is in more than one row"
+    :other_type => "the field has values of another type than the key's"
+    :misfits(count) => "it has {count.with_noun("value", "values")} that did not fit"
+  }
+
+  [arrow(database, refusal.proposal), "  {reason}"]
+}
+
+fn rename_lines(database: Database, rename: Rename) -> List<Text> {
+  var lines: List<Text> = [
+    "{usage(rename.older)} -> {usage(rename.newer)}",
+    "  {rename.clues.map(clue => clue.phrase).join(", and ")}",
+  ]
+
+  if rename.older.is_column and rename.newer.is_column {
+    columns = "{quote_name(rename.newer.name)}, {quote_name(rename.older.name)}"
+    table = quote_name(database.tables[rename.table].name)
+    lines.push("  to read them as one: SELECT coalesce({columns}) FROM {table};")
+  }
+
+  lines
+}
+
+fn usage(spelling: Spelling) -> Text {
+  "{spelling.source.path()} ({spelling.row_count.with_noun("row", "rows")})"
+}
+
+fn table_lines(table: Table) -> List<Text> {
+  origin = match table.role {
+    :collection => "a collection"
+    :items(_) => "a list"
+    :entries(_) => "an object whose keys are data"
+  }
+
+  rows = table.row_count.with_noun("row", "rows")
+  columns = table.columns.map(column => {
+    filled = "{column.cells.size.with_commas()} filled"
+    cells: List<Text> = [column.name, column.column_type.name, filled, column.source.path()]
+    cells
+  })
+
+  var lines: List<Text> = ["{table.name}: {rows} from {table.source.path()}, {origin}"]
+  for line in unicode.format_table(columns, [:left, :left, :right, :left]).lines() {
+    lines.push("  {line}")
+  }
+
+  lines
+}
