@@ -32,9 +32,20 @@ pub fn convert(collections: [Collection]) -> Conversion {
 // The user may delete the export afterward, so every run rebuilds it from the very text to be
 // saved.
 fn check_rebuilds(output: Files, collections: [Collection]) {
-  rebuilt = rebuild.rebuild(files.decode(name => copy output[name])) catch e {
+  var matched = List.filled(collections.size, 0)
+  {
+    rebuild.each_document(files.decode(name => copy output[name]), (table, document) => {
+      if document != collections[table].documents[matched[table]] {
+        panic("the tables rebuild a document wrongly")
+      }
+
+      matched[table] += 1
+    })
+  } catch e {
     panic("the tables can't be read back: {e.reason}")
   }
 
-  if rebuilt[..] != collections { panic("the tables don't rebuild the documents") }
+  if matched != collections.map(collection => Int(collection.documents.size)) {
+    panic("the tables leave out a document")
+  }
 }

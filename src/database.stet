@@ -63,6 +63,10 @@ pub Column is Json { skip cells }
 
 pub fn Database.column(self, id: ColumnId) -> read Column { @tables[id.table].columns[id.column] }
 
+pub fn Database.document_count(self) -> Int {
+  @tables.sum(table => if table.role is :collection { table.row_count } else { 0 })
+}
+
 pub fn Table.parent(self) -> Size? {
   match @role {
     :collection => none

@@ -1,4 +1,4 @@
-// Reads the documents of a collection from a file's bytes, and writes them back.
+// Reads the documents of a collection from a file's bytes.
 import ./value { Value }
 
 pub data Collection { name: Text, documents: List<Value> }
@@ -77,10 +77,4 @@ fn value_end(source: [u8], start: Size) -> Size {
   }
 
   source.size
-}
-
-pub fn Collection.json_lines(self) -> Text {
-  var out = ""
-  for document in @documents { out.add("{document.json()}\n") }
-  out
 }

@@ -1,12 +1,11 @@
 import ./documents { Collection }
-import ./rebuild { rebuild }
-import ./samples { Sample, collection, collections_of }
+import ./samples { Sample, collection, collections_of, rebuilt }
 import ./split { split }
 
 data NoSuchFile {}
 
 fn rebuild_from(files: Files) -> List<Collection> {
-  rebuild(decode(name => copy (files.get(name) else fail NoSuchFile {})))
+  rebuilt(decode(name => copy (files.get(name) else fail NoSuchFile {})))
 }
 
 fn small_files() -> Files {

@@ -94,10 +94,10 @@ fn run_rebuild(folder: Path, out: Path) {
     io.read_text(folder.inside(name) else fail BadInput { message: "{name} isn't in the folder" })
   })
 
-  collections = rebuild.rebuild(database)
-  save_folder(out, Map.of(collections, each => ("{each.name}.jsonl", each.json_lines())))
-  count = collections.sum(collection => collection.documents.size)
-  Console.print("Rebuilt {count.with_noun("document", "documents")}.")
+  var output = Files()
+  for (name, lines) in rebuild.json_lines(database).into_list() { output["{name}.jsonl"] = lines }
+  save_folder(out, output)
+  Console.print("Rebuilt {database.document_count().with_noun("document", "documents")}.")
 }
 
 fn save_failure_message(failure: error.Error) -> Text {

@@ -1,6 +1,5 @@
 // Puts documents back together from their rows and overflow. split.stet is the inverse.
 import ./database { Database, Home, Record, Slot, Table }
-import ./documents { Collection }
 import ./value { Members, Value }
 
 // The tables or the overflow aren't as `split` left them.
@@ -9,20 +8,32 @@ pub data Damaged { reason: Text }
 // `used` counts the rows, cells and lines of overflow that have gone into documents.
 type Rebuilder { database: read Database, used: Int = 0 }
 
-pub fn rebuild(database: Database) -> List<Collection> {
-  var rebuilder = Rebuilder { database }, collections = List<Collection>()
+// Calls `visit` with each document in turn, and its collection's table. Documents take far more
+// memory than tables do, so they aren't collected.
+pub fn each_document(database: Database, visit: fn(Size, Value)) {
+  var rebuilder = Rebuilder { database }
   for index, table in database.tables {
     if table.role is not :collection { continue }
-    var documents = List<Value>()
-    for row in 0..table.row_count { documents.push(rebuilder.row_value(index, row)) }
-    collections.push(Collection { name: table.source.collection, documents })
+    for row in 0..table.row_count { visit(index, rebuilder.row_value(index, row)) }
   }
 
   if rebuilder.used != database.tables.sum(piece_count) {
     fail Damaged { reason: "some rows, cells or lines of overflow belong to no document" }
   }
+}
 
-  collections
+// Returns each collection's documents as JSON Lines, by the collection's name.
+pub fn json_lines(database: Database) -> Map<Text, Text> {
+  var by_name = Map<Text, Text>()
+  for table in database.tables {
+    if table.role is :collection { by_name[table.source.collection] = "" }
+  }
+
+  each_document(database, (table, document) => {
+    by_name[database.tables[table].source.collection].add("{document.json()}\n")
+  })
+
+  by_name
 }
 
 fn piece_count(table: Table) -> Int {

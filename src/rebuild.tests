@@ -1,6 +1,6 @@
 import json
 import ./database { Cell }
-import ./samples { Sample, collection, collections_of }
+import ./samples { Sample, collection, collections_of, rebuilt }
 import ./split { split }
 
 table Shape | member: Str {
@@ -23,7 +23,7 @@ test "any three blank or nearly blank documents come back apart" {
       for third in Shape.all {
         source = [first, second, third].map(shape => "\{{shape.member}}").join("\n")
         original = [collection("c", source)]
-        expect rebuild(split(original)) == original
+        expect rebuilt(split(original)) == original
       }
     }
   }
@@ -31,12 +31,12 @@ test "any three blank or nearly blank documents come back apart" {
 
 test "documents of conflicting shapes come back" (samples: List<(Sample, Bool)>) {
   original = collections_of(samples)
-  expect rebuild(split(original)) == original
+  expect rebuilt(split(original)) == original
 }
 
 test "any JSON comes back" (samples: List<json.Sample>) {
   original = [collection("c", samples.map(sample => sample.tree().json()).join("\n"))]
-  expect rebuild(split(original)) == original
+  expect rebuilt(split(original)) == original
 }
 
 test "what's too deep for the tables comes back from the overflow" {
@@ -44,11 +44,11 @@ test "what's too deep for the tables comes back from the overflow" {
   original = [collection("c", open.repeat(200) + "1" + close.repeat(200))]
   database = split(original)
   expect database.tables.sum(table => table.overflow.size) == 1
-  expect rebuild(database) == original
+  expect rebuilt(database) == original
 }
 
 test "a cell that the overflow contradicts isn't passed over" {
   var database = split([collection("c", `{"a":1} {"a":2} {"a":"3"}`)])
   database.tables[0].columns[0].cells.push(Cell { row: 2, text: "3" })
-  expect rebuild(database) fails Damaged { .. }
+  expect rebuilt(database) fails Damaged { .. }
 }

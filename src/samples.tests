@@ -1,9 +1,16 @@
 // Helpers that the tests of several modules share.
+import ./database { Database }
 import ./documents { Collection }
+import ./rebuild
 
 // Makes a collection from JSON documents that are written one after another.
 pub fn collection(name: Str, source: Str) -> Collection {
   documents.parse_collection("{name}.jsonl", source)
+}
+
+// Rebuilds the documents as the rebuild command does, and reads them again.
+pub fn rebuilt(database: Database) -> List<Collection> {
+  rebuild.json_lines(database).map((name, lines) => collection(name, lines))
 }
 
 // Writes `count` documents, numbered from 1.
