@@ -99,8 +99,10 @@ fn is_vocabulary(by_key: ByKey, words: [Text], object_count: Int) -> Bool {
   kind = main_kind(by_key, words) else return false
   if words.all(word => without_digits(word) == without_digits(words[0])) { return true }
 
-  // A record has some field, such as its id, that it nearly always carries.
-  if words.any(word => by_key[word].size >= 2 and by_key[word].size * 10 >= object_count * 9) {
+  // A record has some field, such as its id, that it nearly always carries. Records of optional
+  // strings, such as profiles, are so usual that half of the time is enough for them.
+  tenths = if kind is :text { 5 } else { 9 }
+  if words.any(word => by_key[word].size >= 2 and by_key[word].size * 10 >= object_count * tenths) {
     return false
   }
 

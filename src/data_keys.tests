@@ -78,6 +78,12 @@ test "records aren't data, however much they drift" {
   ).is_empty()
 }
 
+test "a profile of optional strings is a record, and counts of tags are data" {
+  profiles = numbered(8, number => "\{{word(number)}:\"x\"}") + `{"bio":"x"}`.repeat(12)
+  expect found_in(profiles).is_empty()
+  expect found_in(profiles.replace(`"x"`, "1")).size == 9
+}
+
 test "an object with hundreds of names keeps only its common ones as fields" {
   expect found_in(numbered(600, number => `{"id":1,` + word(number) + `:"y"}`)).size == 600
 }
