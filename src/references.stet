@@ -1,4 +1,4 @@
-// Decides which of the proposed references can be declared. This is the only way to declare one.
+// Decides which of the proposed references can be declared.
 import json
 import ./database { Column, ColumnId, Database }
 import ./source { Source }

@@ -154,6 +154,9 @@ def main():
     check("alone", {f"c{index}": [value] for index, value in enumerate(alone)})
     check("names", {name: ['{"a":[1]}'] for name in ["sqlite_master", "_layout", "A", "a", "a\nb", "?"]})
 
+    group = {"f" * size: 1 for size in range(1, 31)}
+    check("wide", {"c": [json.dumps({"g" * size: group for size in range(1, 71)})] * 2})
+
     rng = random.Random(1)
     decimals = [repr(round(rng.uniform(-100, 100), rng.randint(1, 15))) for _ in range(30000)]
     decimals += [repr(rng.uniform(1, 10) * 10.0 ** rng.randint(-249, 14)) for _ in range(10000)]
