@@ -65,6 +65,7 @@ fn names_a_month(key: Str) -> Bool {
 // A long run of hex digits, or a jumble that changes case more often than camelCase does.
 fn looks_generated(key: Str) -> Bool {
   if key.size < 16 { return false }
+  if key.size == 20 and key.starts_with("-") { return true }  // One of Firebase's push ids.
   if key.bytes.all(byte => byte == '-' or byte.to_digit(16) is not none) { return true }
   var changes = 0
   for at in 1..key.size {

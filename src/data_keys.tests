@@ -30,6 +30,8 @@ test "dates, numbers, addresses and ids look like data" {
       "507f1f77bcf86cd799439011",
       "f47ac10b-58cc-4372-a567-0e02b2c3d479",
       "-Nq3xK9aZbT7uW2eRfGh",
+      "-Nq3xLmnopqrstuvwxyz",
+      "hG7tR2sDq9WzXcVbNm4K1LpOi8Uy",
     )
   )
 }
