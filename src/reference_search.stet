@@ -7,8 +7,15 @@ import ./source { Source }
 // A possible reference has too little evidence to be declared, even if it resolves.
 pub data Proposals { likely: List<Proposal> = [], possible: List<Proposal> = [] }
 
-// A column that may identify the documents of a collection.
-data Key { id: ColumnId, word: Text, collection_stems: List<Text>, values: Set<Text> }
+// A column that may identify the documents of a collection. One that's called "id" or has no
+// repeats is credible. Any other, such as the email of an order, is more likely a reference itself.
+data Key {
+  id: ColumnId,
+  word: Text,
+  collection_stems: List<Text>,
+  values: Set<Text>,
+  is_credible: Bool,
+}
 
 // Why a field may refer to a key, from the weakest reason to the strongest. Small numbers match by
 // chance all the time, so `id_suffix` is never enough.
@@ -28,7 +35,13 @@ pub fn propose(database: Database) -> Proposals {
   keys = find_keys(database)
   var proposals = Proposals {}
   for source, columns in group_by_field(database) {
-    field = Field { database, source, columns, is_key: keys.any(key => columns.has(key.id)) }
+    field = Field {
+      database,
+      source,
+      columns,
+      is_key: keys.any(key => key.is_credible and columns.has(key.id)),
+    }
+
     var candidates = keys.filter_map(key => field.candidate(key))
     candidates.sort_by(candidate => (-Int(candidate.evidence), -candidate.hits))
     best = candidates.first() else continue
@@ -67,7 +80,8 @@ fn find_keys(database: Database) -> List<Key> {
       var values = Set<Text>()
       for cell in column.cells { values.add(cell.text) }
       id = ColumnId { table: index, column: column_index }
-      keys.push(Key { id, word, collection_stems, values })
+      is_credible = word == "id" or values.size == column.cells.size
+      keys.push(Key { id, word, collection_stems, values, is_credible })
     }
   }
 
@@ -115,6 +129,7 @@ fn Field.candidate(self, key: Key) -> Candidate? {
   // `category` may refer to a category by name, but `author.name` is just a copy of one.
   if key.word == "name" and has_suffix { return none }
   evidence = try @evidence(key, subject, has_suffix)
+  if not key.is_credible and evidence is not :same_name { return none }
 
   // A name like user_id is worth a line in the report even if nothing resolves.
   if not (evidence is :same_name and has_suffix) {

@@ -56,6 +56,12 @@ test "a field can refer to a name, but a copied name doesn't" {
   expect proposed([tags, `posts {"tag":{"name":"go"},"language":"c"}`]).is_empty()
 }
 
+test "a field with a key's name and repeated values is a reference, and not a key" {
+  orders = `orders {"email":"a@x"} {"email":"b@x"} {"email":"c@x"} {"email":"a@x"}`
+  expect proposed([users, orders, `mail {"to":"a@x"}`])
+    == ["orders.email > users.email", "mail.to > users.email"]
+}
+
 test "the name wins over another collection that has all the values" {
   expect proposed([users, `posts {"id":8} {"id":9}`, `likes {"user_id":8} {"user_id":9}`])
     == ["likes.user_id > users.id"]
