@@ -41,3 +41,132 @@ test "any documents are converted, and the report counts the overflow file's mis
   count = output["overflow.jsonl"].count(`,"misfit":`)
   expect output["report.txt"].contains(" {count.with_noun("value", "values")} did not fit.\n")
 }
+
+const two_users = `{"id":"u1"} {"id":"u2"}`
+
+fn convert_posts(posts: Str, users: Str = two_users) -> Conversion {
+  convert([collection("users", users), collection("posts", posts)])
+}
+
+fn authors(author: Str, count: Int = 10) -> Text { (`{"author":` + author + "}").repeat(count) }
+
+// Returns the lines under one of the report's titles.
+fn Conversion.section(self, title: Str) -> List<Text> {
+  (_, rest) = @files["report.txt"].cut_text("\n{title}\n{"-".repeat(title.size)}\n")
+  body = (rest else panic("the report has every section")).cut_text("\n\n").0
+  if body == "None." { [] } else { body.lines().map(line => copy line) }
+}
+
+fn Conversion.declared(self) -> List<Text> { @section("References") }
+fn Conversion.not_declared(self) -> List<Text> { @section("References that were not declared") }
+fn Conversion.foreign_key_count(self) -> Int { @files["schema.sql"].count(`REFERENCES "users"`) }
+
+test "a field that also holds objects gets no reference" {
+  (posts, field, sizes) = each(
+    (
+      authors(`"u1"`) + authors(`{"id":"gone","name":"Cy"}`),
+      "author",
+      "22 documents became 22 rows in 2 tables",
+    ),
+    (
+      `{"friends":["u1"]}`.repeat(10)
+        + numbered(10, n => `{"friends":{"g` + "{n - 1}" + `":true}}`),
+      "friends",
+      "22 documents became 42 rows in 4 tables",
+    ),
+    (
+      `{"members":[`
+        + `"u1",`.repeat(9)
+        + `"u1"]}`
+        + `{"members":[`
+        + `{"id":"gone","rank":1},`.repeat(9)
+        + `{"id":"gone","rank":1}]}`,
+      "members",
+      "4 documents became 24 rows in 3 tables",
+    ),
+  )
+  conversion = convert_posts(posts)
+  expect conversion.summary
+    == "{sizes}. 0 values did not fit.\n0 references declared, 1 not declared, 0 likely renames."
+  expect conversion.not_declared()
+    == ["posts.{field} -> users.id", "  it has 10 values that are objects"]
+  expect conversion.foreign_key_count() == 0
+}
+
+test "one object among MongoDB's wrappers is enough, whatever is inside it" {
+  object = each(`{"karma":3}`, `{"karma":null}`, `{"$oid":"a1","karma":3}`)
+  conversion = convert_posts(
+    `{"user":{"$oid":"a1"}} {"user":{"$oid":"a2"}} {"user":` + object + "}",
+    users: `{"_id":{"$oid":"a1"}} {"_id":{"$oid":"a2"}}`,
+  )
+  expect conversion.summary
+    == "5 documents became 5 rows in 2 tables. 0 values did not fit.\n"
+      + "0 references declared, 1 not declared, 0 likely renames."
+  expect conversion.not_declared()
+    == ["posts.user -> users._id.$oid", "  it has 1 value that is an object"]
+  expect conversion.foreign_key_count() == 0
+}
+
+test "a field inside the objects, and their keys, are judged on their own" {
+  (objects, inner) = each(
+    (authors(`{"id":"u2","name":"Bo"}`), "id"),
+    (authors(`{"u1":true,"u2":true,"u3":true}`), "(key)"),
+  )
+  conversion = convert_posts(authors(`"u1"`) + objects, users: two_users + `{"id":"u3"}`)
+  expect conversion.declared() == ["posts.author.{inner} -> users.id"]
+  expect conversion.not_declared()
+    == ["posts.author -> users.id", "  it has 10 values that are objects"]
+  expect conversion.foreign_key_count() == 1
+}
+
+test "a field whose values all resolve keeps its reference, in any shape" {
+  blanks = `{"author":null} {} {"author":[]} {"author":{}}`
+  conversion =
+    convert_posts(authors(`"u1"`) + authors(`{"$oid":"u2"}`) + authors(`["u1","u2"]`) + blanks)
+  expect conversion.summary
+    == "36 documents became 56 rows in 3 tables. 0 values did not fit.\n"
+      + "1 reference declared, 0 not declared, 0 likely renames."
+  expect conversion.foreign_key_count() == 3
+}
+
+test "any other reason is given before the objects" {
+  (others, reason) = each(
+    (authors(`"gone"`, 1), "1 value does not resolve, such as gone"),
+    (authors("7"), "the field has values of another type than the key's"),
+    (authors("7", 1), "it has 1 value that did not fit"),
+    (authors(`[{"n":1}]`) + authors(`["gone"]`, 1), "it has 1 value that did not fit"),
+  )
+  expect convert_posts(authors(`"u1"`) + authors(`{"n":1}`) + others).not_declared()
+    == ["posts.author -> users.id", "  {reason}"]
+}
+
+test "the report doesn't say that every value resolves, of a possible reference with objects" {
+  posts = `{"plan_id":1} {"plan_id":{"n":1}}`.repeat(10)
+  expect convert_posts(posts, users: `{"id":1}`).not_declared()
+    == ["posts.plan_id -> users.id", "  it has 10 values that are objects"]
+}
+
+test "a value that's in none of the field's columns still has to resolve" {
+  (others, reason) = each(
+    (authors(`{"id":null}`), "it has 10 values that are objects"),
+    (authors(`{"n":1}`, 9), "it has 9 values that did not fit"),
+    (authors(`["\u0000"]`), "it has 10 values that did not fit"),
+    (authors(`{"$oid":"\u0000"}`), "it has 10 values that did not fit"),
+    (authors("[[]]") + authors(each(`["gone"]`, "[\{}]"), 1), "it has 1 value that did not fit"),
+    // These names are wrappers, and are also taken for keys that are data.
+    (
+      authors(`{"$number1":"gone","$number2":null,"$number3":null}`),
+      "10 values do not resolve, such as gone",
+    ),
+  )
+  conversion = convert_posts(authors(`"u1"`) + others)
+  expect conversion.not_declared() == ["posts.author -> users.id", "  {reason}"]
+  expect conversion.foreign_key_count() == 0
+}
+
+test "the values beside keys that are data are a field, and named fields aren't part of it" {
+  shifts = `{"shifts":{"2024-01-01":"u1","note":{"n":1}}}`.repeat(10)
+  expect convert_posts(shifts).declared() == ["posts.shifts.* -> users.id"]
+  expect convert_posts(shifts + `{"shifts":{"2024-01-02":{"n":1}}}`.repeat(10)).not_declared()
+    == ["posts.shifts.* -> users.id", "  it has 10 values that are objects"]
+}
