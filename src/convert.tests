@@ -170,3 +170,111 @@ test "the values beside keys that are data are a field, and named fields aren't 
   expect convert_posts(shifts + `{"shifts":{"2024-01-02":{"n":1}}}`.repeat(10)).not_declared()
     == ["posts.shifts.* -> users.id", "  it has 10 values that are objects"]
 }
+
+// What a document may hold in a field that refers to `two_users`.
+type Shape = leaf(Leaf) | list(List<Shape>) | wrapped(Wrapper, Shape)
+
+type Wrapper = oid | uuid
+type Meaning = resolves | need_not_resolve | dangles | object
+
+table Leaf | source: Str                  | meaning: Meaning {
+  first    | `"u1"`                       | :resolves
+  second   | `"u2"`                       | :resolves
+  null     | "null"                       | :need_not_resolve
+  empty    | `{}`                         | :need_not_resolve
+  gone     | `"gone"`                     | :dangles
+  number   | "7"                          | :dangles
+  broken   | `"\ud83d"`                   | :dangles
+  record   | `{"id":"u2","of":[{"n":1}]}` | :object
+  hollow   | `{"id":null}`                | :object
+  keyed    | `{"7":"u1","8":"u2"}`        | :object
+  mixed    | `{"$oid":"u1","karma":3}`    | :object
+}
+
+// A second kind of value is a misfit until there are ten of it.
+table Copies | count: Int {
+  one        | 1
+  nine       | 9
+  ten        | 10
+  twenty     | 20
+}
+
+table Nesting | before: Str      | after: Str | path: Str {
+  top         | ""               | ""         | "posts"
+  in_object   | `{"a":`          | "}"        | "posts.a"
+  in_list     | `{"a":[`         | "]}"       | "posts.a[]"
+  in_entry    | `{"2024-01-01":` | "}"        | "posts.*"
+}
+
+// No more than this, so that the ids which every export starts with stay a tenth of the field.
+type Drift = List<(Shape, Copies)> where it.size <= 4
+
+fn Shape.json(self) -> Text {
+  match self {
+    :leaf(leaf) => leaf.source
+    :list(items) => "[" + items.map(item => item.json()).join(",") + "]"
+    :wrapped(wrapper, inner) => "\{\"${wrapper.name}\":{inner.json()}}"
+  }
+}
+
+fn Shape.count(self, meaning: Meaning) -> Int {
+  match self {
+    :leaf(leaf) => if leaf.meaning == meaning { 1 } else { 0 }
+    :list(items) => items.sum(item => item.count(meaning))
+    :wrapped(_, inner) => inner.count(meaning)
+  }
+}
+
+// Returns whether the report has a misfit in the field, or in its lists and wrappers.
+fn Conversion.has_misfit_in(self, field: Str) -> Bool {
+  @section("Values that did not fit").any(line => {
+    line
+      .replace("[]", "")
+      .replace(".$oid", "")
+      .replace(".$uuid", "")
+      .starts_with("{field.replace("[]", "")}: ")
+  })
+}
+
+fn check_reference(nesting: Nesting, drift: [(Shape, Copies)]) {
+  document = nesting.before + `{"user_id":VALUE}` + nesting.after
+  var posts = document.replace("VALUE", `"u1"`).repeat(10), objects = 0, dangling = 0
+  for (shape, copies) in drift {
+    posts.add(document.replace("VALUE", shape.json()).repeat(copies.count))
+    objects += shape.count(:object) * copies.count
+    dangling += shape.count(:dangles) * copies.count
+  }
+
+  conversion = convert_posts(posts)
+  field = "{nesting.path}.user_id"
+  arrow = "{field} -> users.id"
+  has_other_reason = dangling > 0 or conversion.has_misfit_in(field)
+  is_sound = objects == 0 and not has_other_reason
+  expect conversion.declared().has(arrow) == is_sound
+
+  lines = conversion.not_declared()
+  reason = lines.find(arrow).map(at => copy lines[at + 1])
+  expect (reason is none) == is_sound
+  counted = "  it has {objects.with_noun("value that is an object", "values that are objects")}"
+  if has_other_reason {
+    expect reason is some(text) and not text.contains("object") and not text.contains("every value")
+  } else if objects > 0 {
+    expect reason == counted
+  }
+}
+
+test "a reference is declared just when every value resolves, whatever the shapes" (
+  nesting: Nesting,
+  drift: Drift,
+) {
+  check_reference(nesting, drift)
+}
+
+test "each sort of value is judged in a list and a wrapper, both as a misfit and with a home" {
+  leaf = Shape.leaf(each(Leaf.all))
+  in_list = Shape.list([leaf])
+  wrapped = Shape.wrapped(:oid, leaf)
+  for shape in [leaf, in_list, wrapped, :list([wrapped]), :wrapped(:oid, in_list)] {
+    for copies in [Copies.nine, :ten] { check_reference(:top, [(shape, copies)]) }
+  }
+}
