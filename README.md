@@ -36,7 +36,7 @@ The export is held in memory. One of 117 MB and 600,000 documents took 6 seconds
 
 **Proved:**
 - A value that's put in a cell reads back from that cell unchanged. A string value goes in as it is, and never into a numeric or boolean column. That SQLite then keeps it unchanged is only tested.
-- A reference passes its check only if each cell of its columns is in exactly one row of the key, and has the key's type. Finding a field's columns, refusing a field that has values in the overflow file, and writing the foreign keys are only tested.
+- A reference passes its check only if each cell of its columns is in exactly one row of the key, and has the key's type, and only if each value that was found for the field in the documents is one of the key's, so that none is an object. Finding a field's columns and values, refusing a field that has misfits, keeping a reference whose values all resolve, and writing the foreign keys are only tested.
 
 **Checked on every run:** before `convert` saves anything, it rebuilds every document from the text of the CSV and overflow files, and compares it with the original. If one differed, it would stop and save nothing.
 

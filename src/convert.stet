@@ -17,11 +17,12 @@ pub fn convert(collections: [Collection]) -> Conversion {
   check_rebuilds(output, collections)
 
   proposals = reference_search.propose(database)
-  findings = Findings {
-    verdicts: references.decide(database, proposals.likely),
-    possible: references.decide(database, proposals.possible).declared,
-    renames: renames.find(database),
-  }
+  var verdicts = references.decide(database, collections, proposals.likely)
+  possible = references.decide(database, collections, proposals.possible)
+
+  // A weak guess that's refused isn't worth a line, unless only objects stand in its way.
+  verdicts.refused.append(possible.refused.filter(refusal => refusal.obstacle is :objects(_)))
+  findings = Findings { verdicts, possible: possible.declared, renames: renames.find(database) }
 
   output["schema.sql"] = sql.schema(database, findings.verdicts.declared)
   output["rows.sql"] = sql.rows(database)

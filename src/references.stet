@@ -1,7 +1,10 @@
 // Decides which of the proposed references can be declared.
 import json
 import ./database { Column, ColumnId, Database }
+import ./documents { Collection }
+import ./field_values
 import ./source { Source }
+import ./value { Value }
 
 // A field may have several columns, as when it held an id in some documents and a list of them in
 // others. They're declared together or not at all.
@@ -12,6 +15,7 @@ pub type Obstacle =
   | repeated_key(example: Text)
   | other_type
   | misfits(count: Int)
+  | objects(count: Int)
 
 pub data Refusal { proposal: Proposal, obstacle: Obstacle }
 pub data Verdicts { declared: List<Proposal> = [], refused: List<Refusal> = [] }
@@ -46,12 +50,28 @@ spec fn is_sound(database: Database, proposal: Proposal) -> Bool {
   }
 }
 
-pub fn decide(database: Database, proposals: [Proposal]) -> Verdicts {
+// Each value is the very one that some cell of the key stands for, so none is an object.
+spec fn are_in_key(values: [read Value], key: Column) -> Bool {
+  every held in values {
+    any target in key.cells { key.column_type.value_of(target.text) == held }
+  }
+}
+
+spec fn has_only_ids(database: Database, collections: [Collection], proposal: Proposal) -> Bool {
+  is_in(database, proposal.key)
+    and are_in_key(
+      field_values.find(database, collections, proposal.field).values,
+      database.tables[proposal.key.table].columns[proposal.key.column],
+    )
+}
+
+pub fn decide(database: Database, collections: [Collection], proposals: [Proposal]) -> Verdicts {
   claim every proposal in result.declared { is_sound(database, proposal) }
+  claim every proposal in result.declared { has_only_ids(database, collections, proposal) }
 
   var verdicts = Verdicts {}
   for proposal in proposals {
-    if find_obstacle(database, proposal) is some(obstacle) {
+    if find_obstacle(database, collections, proposal) is some(obstacle) {
       verdicts.refused.push(Refusal { proposal, obstacle })
     } else {
       verdicts.declared.push(proposal)
@@ -61,16 +81,19 @@ pub fn decide(database: Database, proposals: [Proposal]) -> Verdicts {
   verdicts
 }
 
-fn find_obstacle(database: Database, proposal: Proposal) -> Obstacle? {
+fn find_obstacle(database: Database, collections: [Collection], proposal: Proposal) -> Obstacle? {
   claim if result is none { is_sound(database, proposal) }
+  claim if result is none { has_only_ids(database, collections, proposal) }
 
   for id in proposal.columns {
     obstacle = column_obstacle(database.column(id), database.column(proposal.key))
     if obstacle is not none { return obstacle }
   }
 
-  count = misfit_count(database, proposal)
-  if count > 0 { :misfits(count) } else { none }
+  field = field_values.find(database, collections, proposal.field)
+  count = misfit_count(database, proposal.field, field.paths)
+  if count > 0 { return :misfits(count) }
+  value_obstacle(field.values, database.column(proposal.key))
 }
 
 fn column_obstacle(column: Column, key: Column) -> Obstacle? {
@@ -91,16 +114,34 @@ fn column_obstacle(column: Column, key: Column) -> Obstacle? {
   :dangling(column.cells.count(cell => not targets.has(cell.text)), first.text)
 }
 
-// A value in the overflow file is one of the field's values too, and it resolves to nothing. It may
-// be at the field's own path, or inside a larger misfit, such as an object where a list should be.
-fn misfit_count(database: Database, proposal: Proposal) -> Int {
-  (name_depth, name) = proposal.field.last_name()
-  var is_within_field = Map<Text, Bool>()
-  for id in proposal.columns {
-    source = database.column(id).source
-    for depth in 0..=source.steps.size {
-      is_within_field[source.cut_to(depth).path()] = depth >= name_depth
+// The cells aren't all of a field's values. An object is in none of its columns, and nor is what a
+// wrapper holds if its name was taken for a key that's data.
+fn value_obstacle(values: [read Value], key: Column) -> Obstacle? {
+  claim if result is none { are_in_key(values, key) }
+
+  targets = Set.of(key.cells.map(target => target.text[..]))
+  var object_count = 0, dangling = List<Text>()
+  for held in values {
+    if held is :object(_) {
+      object_count += 1
+    } else {
+      cell = key.column_type.cell_for(held) else return :other_type
+      if not targets.has(cell) { dangling.push(cell) }
     }
+  }
+
+  if dangling.first() is some(example) { return :dangling(dangling.size, example) }
+  if object_count > 0 { :objects(object_count) } else { none }
+}
+
+// A value in the overflow file is one of the field's values too, and it resolves to nothing. It may
+// be at one of the field's own paths, or inside a larger misfit, such as an object where a list
+// should be.
+fn misfit_count(database: Database, field: Source, own_paths: [Text]) -> Int {
+  (name_depth, name) = field.last_name()
+  var is_within_field = Map.of(own_paths, path => (path, true))
+  for depth in 0..=field.steps.size {
+    is_within_field[field.cut_to(depth).path()] = depth >= name_depth
   }
 
   member = "{json.quote(name)}:"

@@ -3,11 +3,12 @@ import ./split { split }
 
 // Proposes that the first column of the last table refers to the first column of the users.
 fn obstacle_to(targets: Str, posts: Str) -> Obstacle? {
-  database = split([collection("users", targets), collection("posts", posts)])
+  collections = [collection("users", targets), collection("posts", posts)]
+  database = split(collections)
   id = ColumnId { table: database.tables.size - 1, column: 0 }
   field = database.column(id).source
   proposal = Proposal { field, columns: [id], key: ColumnId { table: 0, column: 0 } }
-  verdicts = decide(database, [proposal])
+  verdicts = decide(database, collections, [proposal])
   expect verdicts.declared.size + verdicts.refused.size == 1
   verdicts.refused.first()?.obstacle
 }

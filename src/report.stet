@@ -100,6 +100,9 @@ fn refusal_lines(database: Database, refusal: Refusal) -> List<Text> {
     :repeated_key(example) => "the key isn't unique: {shorten(example)} is in more than one row"
     :other_type => "the field has values of another type than the key's"
     :misfits(count) => "it has {count.with_noun("value", "values")} that did not fit"
+    :objects(count) => {
+      "it has {count.with_noun("value that is an object", "values that are objects")}"
+    }
   }
 
   [arrow(database, refusal.proposal), "  {reason}"]

@@ -59,7 +59,11 @@ pub fn Source.steps_in_row(self) -> [Step] {
 }
 
 // MongoDB's exports wrap some values in an object, as in {"$oid": "..."}. That's not a field.
+pub fn is_wrapper(name: Str) -> Bool {
+  name is "$oid" | "$date" | "$uuid" or name.starts_with("$number")
+}
+
 pub fn Step.field_name(self) -> Str? {
   :member(name) = self else return none
-  if name is "$oid" | "$date" | "$uuid" or name.starts_with("$number") { none } else { name }
+  if is_wrapper(name) { none } else { name }
 }
