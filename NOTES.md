@@ -1,15 +1,13 @@
 # Notes
 
 ## Open questions about the spec
-- **Which database?** The spec names none. The SQL is SQLite's, and the rows are also written as CSV.
-- **Is the order of an object's members part of a document?** Taken as no. The spec names list order, and JSON gives members none.
-- **Is a number's spelling part of its value?** Taken as no. The CSV files and the rebuilt documents keep `1.50`, and a REAL column in SQLite holds it as 1.5.
-- **Should a likely rename be merged into one column?** Taken as no, since it's a guess. Both columns stay, and the report names the pair.
+- **Does a misfit that names a real key resolve,** such as one `["u1"]` among many `"u1"`? Taken as no, since no foreign key can cover the overflow file.
+- **Are `a.by` and `a[].by` one field,** if `a` has been both an object and a list of them? Taken as no. Each has its own columns, and is judged on its own.
 
 ## Rules that must always hold
 1. I can get every document back from the tables and the overflow file, with its lists in order, and with missing, null and empty kept apart.
 2. A column's type never alters one of my values: "02134" stays "02134", and no number is rounded.
-3. A reference is declared only when every value of the field resolves.
+3. A reference is declared only when every value of the field resolves, whatever shapes the field has had and however many of each. A field whose values all resolve keeps its reference.
 4. Every value that didn't fit is in the overflow file, and the report counts it.
 5. The SQL loads, whatever my fields are called and whatever they hold.
 6. My export is never changed, nothing of mine is overwritten, and a run that fails leaves no half-written output.
@@ -26,7 +24,7 @@ Columns
 - A field's commonest kind of value (object, list, string, number or boolean) gets a column or a table. So does any other with at least ten values and a tenth of the field's, as in `zip` and `zip_integer`. The rest are misfits.
 - A string is never read as a number or a boolean.
 - A column is INTEGER, REAL, DATE or TIMESTAMP if that holds 19 in 20 of its values unchanged, and the others are misfits. Otherwise it's TEXT, which the report calls `numeral` if the values are numbers.
-- REAL holds a number if the nearest double prints as the same number, and it's 0 or from 1e-250 to 2^53 in size. It doesn't hold -0.
+- REAL holds a number if the nearest double prints as the same number, and it's 0 or from 1e-250 to 2^53 in size. It doesn't hold -0. SQLite keeps `1.50` there as 1.5, and the CSV files and the rebuilt documents keep the spelling.
 - A field that's always null gets a TEXT column. A column with no NULLs is NOT NULL.
 - A string with a NUL or half a surrogate pair is a misfit. So is a whole object that has such a name, or repeats a name.
 - Whatever lies beyond 1,900 columns in a table, 16 objects deep in a row or 64 levels deep in a document is a misfit.
@@ -40,11 +38,15 @@ Keys that are data
 
 References
 - A reference leads to a collection's id, or to a natural key such as `slug` or `email`, which then becomes UNIQUE. It has to have the key's type, so "7" doesn't resolve to 7.
-- Null and missing values needn't resolve. A field with a value in the overflow file as a misfit gets no reference.
-- The evidence is the field's name (`user_id`, `author`, `parent_id`), or else values that wouldn't match by chance. Small numbers under an unexplained name like `plan_id`, and a field that fits two collections equally, are only reported.
+- A field's values are all that the documents hold there, in any shape, wherever they were stored. A list stands for its items, and an object with only MongoDB's wrapper names for what it wraps.
+- Null and missing values needn't resolve, and nor does an empty list or object that isn't a misfit. A field with a value in the overflow file as a misfit gets no reference.
+- Any other object doesn't resolve, whatever is inside it, and the field then has no foreign key on any of its columns. The report counts the objects, unless there's another reason to give.
+- A field inside those objects, such as `author.id`, and the keys of an object whose keys are data, are judged on their own.
+- The evidence is the field's name (`user_id`, `author`, `parent_id`), or else values that wouldn't match by chance. Small numbers under an unexplained name like `plan_id`, and a field that fits two collections equally, are only reported, and only if every value resolves or objects are all that stands in the way.
 
 Renames
 - Two fields of one table are a likely rename if no row has them with different values, and their names are similar, or they share their values, or one starts where the other stops. The one that comes earlier in the export is taken as the older.
+- A likely rename is never merged. Both columns stay.
 
 Rebuilding
 - `rebuild` refuses tables that have lost or gained rows, or whose rows are out of order. It accepts an edited cell that suits its column's type.
