@@ -1,6 +1,8 @@
 // The types that a column can have, and which values each one holds unchanged.
 import json
 import time
+import ./numbers
+import ./sqlite
 import ./value { Value }
 
 // What sort of JSON value something is. Null has no kind, since any field may be null.
@@ -44,6 +46,16 @@ pub fn ColumnType.cell_for(self, original: Value) -> Text? {
     cell == text and self is :text | :date | :timestamp
   }
 
+  // SQLite rounds no number that's let in, and takes no string for a number.
+  claim if result is not none { sqlite.keeps(@sql, original) }
+
+  // An integer column refuses no integer of 64 bits.
+  claim every number: Int {
+    if self is :integer and original is :number(digits) and digits == signed_decimal(number) {
+      result is not none
+    }
+  }
+
   // A text column refuses no string, and a numeral column no number.
   claim if self is :text and original is :text(_) { result is not none }
   claim if self is :numeral and original is :number(_) { result is not none }
@@ -71,6 +83,8 @@ pub fn ColumnType.is_valid_cell(self, cell: Str) -> Bool {
 }
 
 pub fn ColumnType.allows(self, cell: Str) -> Bool {
+  claim if result { sqlite.keeps(@sql, @value_of(cell)) }
+
   match self {
     :boolean => cell is "true" | "false"
     :integer => cell.to_int() is some(number) and "{number}" == cell
@@ -89,20 +103,31 @@ const min_real = 1e-250
 
 // Returns whether the nearest double prints as this same number.
 fn is_exact_as_real(digits: Str) -> Bool {
+  claim if result { sqlite.fits_real(digits) }
+
   nearest = digits.to_float() else return false
 
   // SQLite drops the sign of a negative zero.
   if nearest == 0.0 and digits.starts_with("-") { return false }
   if nearest != 0.0 and not min_real <= nearest.abs() <= max_real { return false }
+  numbers.are_equal(digits, "{nearest}")
+}
 
-  written = json.Number.of(digits) else return false
-  printed = json.Number.of("{nearest}") else panic("a finite double prints as a JSON number")
-  written.compare(printed) == 0
+// Two different numbers never become one in a REAL column.
+pub proof fn real_keeps_numbers_apart(first: Str, second: Str) {
+  require ColumnType.real.allows(first), ColumnType.real.allows(second)
+  require identical(first.to_float(), second.to_float())
+  claim numbers.is_same_number(first, second)
+
+  if first.to_float() is some(nearest) { numbers.same_as_a_third(first, second, "{nearest}") }
 }
 
 // Chooses the type for the keys of an object. It has to hold every one.
 pub fn choose_key_type(keys: [Text]) -> ColumnType {
   claim every key in keys { result.allows(key) }
+
+  // A key is a string, and REAL wouldn't keep its spelling.
+  claim result is :integer | :date | :timestamp | :text
 
   if keys.all(key => ColumnType.integer.allows(key)) { return :integer }
   if keys.all(key => ColumnType.date.allows(key)) { return :date }

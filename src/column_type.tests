@@ -40,3 +40,16 @@ test "a cell from a file has to suit its type" {
   expect not ColumnType.numeral.is_valid_cell(each("007", "1,2", ""))
   expect not ColumnType.boolean.is_valid_cell("yes")
 }
+
+test "REAL takes the numbers at its limits, and none beyond them" {
+  held = each("9007199254740992", "-9007199254740992.0", "1e-250", "-1E-250", "0e400", "0.10e1")
+  expect ColumnType.real.cell_for(:number(held)) == held
+  for digits in ["9007199254740994", "1e16", "9e-251", "5e-324", "-0e1", "0.10000000000000001"] {
+    expect ColumnType.real.cell_for(:number(digits)) is none
+  }
+}
+
+test "REAL takes any double in its range, as that's printed" (number: F64) {
+  if not 1e-250 <= number.abs() <= 9e15 { return }
+  expect ColumnType.real.allows("{number}")
+}
