@@ -1,15 +1,30 @@
 // Finds all that the documents hold in a field, whatever its shape and wherever it was stored.
-import ./database { Database, Slot }
+import ./database { Column, Database, Record, Slot }
 import ./documents { Collection }
+import ./resolving { field_resolves, has_cell, is_id, resolves_below, value_resolves }
 import ./source { Source, Step, is_wrapper }
 import ./value { Value }
 
 // `values` are those that a reference has to resolve. A list stands for its items and a wrapper
-// for what it wraps, and nulls are left out. `paths` are those of the slots that they go to.
-pub data FieldValues { values: List<read Value> = [], paths: List<Text> = [] }
+// for what it wraps, and nulls are left out. `paths` are those of the slots that they go to. If the
+// field is the keys of an object, it has `keys` instead.
+pub data FieldValues { values: List<read Value> = [], keys: List<Str> = [], paths: List<Text> = [] }
+
+pub spec fn FieldValues.are_in(self, key: Column) -> Bool {
+  are_ids(@values, key) and every name in @keys { has_cell(key, name) }
+}
+
+spec fn are_ids(values: [read Value], key: Column) -> Bool {
+  every held in values { is_id(held, key) }
+}
 
 // The database has to be the one that these collections were split into.
 pub fn find(database: Database, collections: [Collection], field: Source) -> FieldValues {
+  // No value is missed, and none is added.
+  claim every key: Column {
+    result.are_in(key) == field_resolves(database, collections, field, key)
+  }
+
   table = collections.find_where(collection => collection.name == field.collection)
     else panic("a field is in a collection")
   var documents = List<read Value>()
@@ -19,61 +34,162 @@ pub fn find(database: Database, collections: [Collection], field: Source) -> Fie
 
 // Goes down from a slot and its values to those of the field.
 fn follow(database: Database, slot: Slot, values: [read Value], steps: [Step]) -> FieldValues {
+  claim every key: Column {
+    result.are_in(key) == every held in values { resolves_below(database, slot, held, steps, key) }
+  }
+
   step = steps.first() else {
     var found = FieldValues {}
-    for held in values { add_values(edit found.values, held) }
+    for at, held in values {
+      invariant found.keys.is_empty()
+      invariant every key: Column {
+        are_ids(found.values, key) == every done in values[..at] { value_resolves(done, key) }
+      }
+
+      add_values(edit found.values, held)
+    }
+
     add_paths(edit found.paths, database, slot)
     return found
   }
 
-  // Keys have only one shape, and every one of them is a cell.
-  if step is :key { return FieldValues {} }
+  rest = steps[1..]
+  match step {
+    :item => follow(database, database.slots[list_home(slot)], items_of(values), rest)
+    :member(name) =>
+      follow(database, object_home(slot).fields[name], members_of(values, name), rest)
+    :entry => {
+      record = object_home(slot)
+      child = record.entries else panic("each step to a field has a home")
+      follow(database, database.slots[child], entries_of(values, record), rest)
+    }
+    :key => FieldValues { keys: keys_of(values, object_home(slot)) }
+  }
+}
+
+fn list_home(slot: Slot) -> Size {
+  some(:list(child)) =
+    slot.homes.first_where(home => home is :list(_)) else panic("each step to a field has a home")
+  child
+}
+
+fn object_home(slot: Slot) -> read Record {
+  some(:object(record)) =
+    slot.homes.first_where(home => home is :object(_)) else panic("each step to a field has a home")
+  record
+}
+
+spec fn holds(values: [read Value], sought: Value) -> Bool {
+  any held in values { identical(held, sought) }
+}
+
+spec fn has_item(held: Value, sought: Value) -> Bool {
+  held is :list(items) and any item in items { identical(item, sought) }
+}
+
+spec fn has_entry(held: Value, record: Record, sought: Value) -> Bool {
+  held is :object(members)
+    and any name, member in members { not record.fields.has(name) and identical(member, sought) }
+}
+
+fn items_of(values: [read Value]) -> List<read Value> {
+  claim every sought: Value {
+    holds(result, sought) == any held in values { has_item(held, sought) }
+  }
 
   var inner = List<read Value>()
-  for home in slot.homes {
-    match (step, home) {
-      (:item, :list(child)) => {
-        for held in values {
-          :list(items) = held else continue
-          for item in items { inner.push(item) }
-        }
+  for held in values {
+    :list(items) = held else continue
+    for item in items { inner.push(item) }
+  }
 
-        return follow(database, database.slots[child], inner, steps[1..])
-      }
-      (:member(name), :object(record)) => {
-        for held in values {
-          :object(members) = held else continue
-          if members.get(name) is some(member) { inner.push(member) }
-        }
+  inner
+}
 
-        return follow(database, record.fields[name], inner, steps[1..])
-      }
-      (:entry, :object(record)) => {
-        for held in values {
-          :object(members) = held else continue
-          for name, member in members {
-            if not record.fields.has(name) { inner.push(member) }
-          }
-        }
-
-        child = record.entries else break
-        return follow(database, database.slots[child], inner, steps[1..])
-      }
-      else => {}
+fn members_of(values: [read Value], name: Str) -> List<read Value> {
+  claim every sought: Value {
+    holds(result, sought) == any held in values {
+      held is :object(members) and members.get(name) is some(member) and identical(member, sought)
     }
   }
 
-  panic("each step to a field has a home")
+  var inner = List<read Value>()
+  for held in values {
+    :object(members) = held else continue
+    if members.get(name) is some(member) { inner.push(member) }
+  }
+
+  inner
+}
+
+fn entries_of(values: [read Value], record: Record) -> List<read Value> {
+  claim every sought: Value {
+    holds(result, sought) == any held in values { has_entry(held, record, sought) }
+  }
+
+  var inner = List<read Value>()
+  for held in values {
+    :object(members) = held else continue
+    for name, member in members {
+      if not record.fields.has(name) { inner.push(member) }
+    }
+  }
+
+  inner
+}
+
+spec fn has_member(held: Value, name: Str) -> Bool {
+  held is :object(members) and members.has(name)
+}
+
+fn keys_of(values: [read Value], record: Record) -> List<Str> {
+  claim every name: Text {
+    result.has(name)
+      == (not record.fields.has(name) and any held in values { has_member(held, name) })
+  }
+
+  var keys = List<Str>()
+  for at, held in values {
+    invariant every name: Text {
+      keys.has(name)
+        == (not record.fields.has(name) and any done in values[..at] { has_member(done, name) })
+    }
+
+    :object(members) = held else continue
+    spec before = keys
+    for name, _ in members {
+      invariant every other: Text {
+        keys.has(other)
+          == (before.has(other)
+            or (not record.fields.has(other) and members.has(other) and not _rest.has(other)))
+      }
+
+      if not record.fields.has(name) { keys.push(name) }
+    }
+  }
+
+  keys
 }
 
 fn add_values(edit values: List<read Value>, held: read Value) {
   from held
+  claim every key: Column {
+    are_ids(values, key) == (are_ids(old values, key) and value_resolves(held, key))
+  }
 
   match held {
     :null => {}
     :list(items) => for item in items { add_values(edit values, item) }
     :object(members) if members.all((name, _) => is_wrapper(name)) => {
-      for _, wrapped in members { add_values(edit values, wrapped) }
+      for _, wrapped in members {
+        invariant every key: Column {
+          are_ids(values, key)
+            == (are_ids(old values, key)
+              and every name, done in members { _rest.has(name) or value_resolves(done, key) })
+        }
+
+        add_values(edit values, wrapped)
+      }
     }
     else => values.push(held)
   }

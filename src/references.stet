@@ -2,9 +2,9 @@
 import json
 import ./database { Column, ColumnId, Database }
 import ./documents { Collection }
-import ./field_values
+import ./field_values { FieldValues }
+import ./resolving { field_resolves }
 import ./source { Source }
-import ./value { Value }
 
 // A field may have several columns, as when it held an id in some documents and a list of them in
 // others. They're declared together or not at all.
@@ -50,17 +50,12 @@ spec fn is_sound(database: Database, proposal: Proposal) -> Bool {
   }
 }
 
-// Each value is the very one that some cell of the key stands for, so none is an object.
-spec fn are_in_key(values: [read Value], key: Column) -> Bool {
-  every held in values {
-    any target in key.cells { key.column_type.value_of(target.text) == held }
-  }
-}
-
 spec fn has_only_ids(database: Database, collections: [Collection], proposal: Proposal) -> Bool {
   is_in(database, proposal.key)
-    and are_in_key(
-      field_values.find(database, collections, proposal.field).values,
+    and field_resolves(
+      database,
+      collections,
+      proposal.field,
       database.tables[proposal.key.table].columns[proposal.key.column],
     )
 }
@@ -93,7 +88,7 @@ fn find_obstacle(database: Database, collections: [Collection], proposal: Propos
   field = field_values.find(database, collections, proposal.field)
   count = misfit_count(database, proposal.field, field.paths)
   if count > 0 { return :misfits(count) }
-  value_obstacle(field.values, database.column(proposal.key))
+  value_obstacle(field, database.column(proposal.key))
 }
 
 fn column_obstacle(column: Column, key: Column) -> Obstacle? {
@@ -116,18 +111,22 @@ fn column_obstacle(column: Column, key: Column) -> Obstacle? {
 
 // The cells aren't all of a field's values. An object is in none of its columns, and nor is what a
 // wrapper holds if its name was taken for a key that's data.
-fn value_obstacle(values: [read Value], key: Column) -> Obstacle? {
-  claim if result is none { are_in_key(values, key) }
+fn value_obstacle(field: FieldValues, key: Column) -> Obstacle? {
+  claim if result is none { field.are_in(key) }
 
   targets = Set.of(key.cells.map(target => target.text[..]))
   var object_count = 0, dangling = List<Text>()
-  for held in values {
+  for held in field.values {
     if held is :object(_) {
       object_count += 1
     } else {
       cell = key.column_type.cell_for(held) else return :other_type
       if not targets.has(cell) { dangling.push(cell) }
     }
+  }
+
+  for name in field.keys {
+    if not targets.has(name) { dangling.push(name) }
   }
 
   if dangling.first() is some(example) { return :dangling(dangling.size, example) }

@@ -36,6 +36,11 @@ test "a value in the overflow doesn't resolve" {
   expect obstacle_to(users, `{"by":1} {"by":9,"by":9}`) == :misfits(1)
 }
 
+test "a value doesn't resolve if an object on the way to it repeats a name, however it's spelled" {
+  hidden = each(`{"\u0062y" : 1,"n":1,"n":2}`, `[{"by":1,"\u0000":2}]`)
+  expect obstacle_to(users, `{"a":{"by":1}} {"a":{"by":2}} {"a":` + hidden + "}") == :misfits(1)
+}
+
 test "a misfit that doesn't hold the field is no obstacle" {
   expect obstacle_to(users, `{"by":1,"n":1} {"by":2,"n":2} {"n":"by"} "junk"`) is none
 }

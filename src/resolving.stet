@@ -1,0 +1,96 @@
+// What it means for every value of a field to resolve, said of the documents themselves. The claims
+// about references rest on this, so it shares no code with the search in field_values.stet.
+import ./database { Column, Database, Record, Slot }
+import ./documents { Collection }
+import ./source { Source, Step }
+import ./value { Value }
+
+pub spec fn field_resolves(
+  database: Database,
+  collections: [Collection],
+  field: Source,
+  key: Column,
+) -> Bool {
+  table =
+    collections.find_where(collection => collection.name == field.collection) else return false
+  slot = database.slots.get(table) else return false
+  every document in collections[table].documents {
+    resolves_below(database, slot, document, field.steps, key)
+  }
+}
+
+// Whatever the steps lead to from `held` resolves. The layout is only asked which of an object's
+// names are fields, since the others are keys that are data.
+pub spec fn resolves_below(
+  database: Database,
+  slot: Slot,
+  held: Value,
+  steps: [Step],
+  key: Column,
+) -> Bool {
+  decreases steps.size
+
+  step = steps.first() else return value_resolves(held, key)
+  if step is :key {
+    :object(members) = held else return true
+    return every name, _ in members { is_field(slot, name) or has_cell(key, name) }
+  }
+
+  inner = slot_after(database, slot, step) else return false
+  match (step, held) {
+    (:item, :list(items)) => every item in items {
+      resolves_below(database, inner, item, steps[1..], key)
+    }
+    (:member(name), :object(members)) => {
+      member = members.get(name) else return true
+      resolves_below(database, inner, member, steps[1..], key)
+    }
+    (:entry, :object(members)) => every name, member in members {
+      is_field(slot, name) or resolves_below(database, inner, member, steps[1..], key)
+    }
+    else => true
+  }
+}
+
+// A list stands for its items and a wrapper for what it wraps. No other object resolves.
+pub spec fn value_resolves(held: Value, key: Column) -> Bool {
+  match held {
+    :null => true
+    :list(items) => every item in items { value_resolves(item, key) }
+    :object(members) => every name, wrapped in members {
+      (name is "$oid" | "$date" | "$uuid" or name.starts_with("$number"))
+        and value_resolves(wrapped, key)
+    }
+    else => is_id(held, key)
+  }
+}
+
+// The value is the very one that some cell of the key stands for, so "7" isn't 7.
+pub spec fn is_id(held: Value, key: Column) -> Bool {
+  any target in key.cells { key.column_type.value_of(target.text) == held }
+}
+
+pub spec fn has_cell(key: Column, text: Str) -> Bool {
+  any target in key.cells { target.text == text }
+}
+
+pub spec fn is_field(slot: Slot, name: Str) -> Bool {
+  record_of(slot) is some(record) and record.fields.has(name)
+}
+
+pub spec fn record_of(slot: Slot) -> Record? {
+  :object(record) = try slot.homes.first_where(home => home is :object(_)) else return none
+  record
+}
+
+pub spec fn slot_after(database: Database, slot: Slot, step: Step) -> Slot? {
+  match step {
+    :item => {
+      :list(child) = try slot.homes.first_where(home => home is :list(_)) else return none
+      database.slots.get(child)
+    }
+    :member(name) => (try record_of(slot)).fields.get(name)
+    :entry => database.slots.get(try (try record_of(slot)).entries)
+    :key => none
+  }
+}
