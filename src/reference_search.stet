@@ -1,7 +1,8 @@
 // Guesses which fields refer to which collections. references.stet checks each guess.
 import ./database { Column, ColumnId, Database, Table }
 import ./names
-import ./references { Proposal }
+import ./references { Proposal, is_in }
+import ./resolving { is_column_of }
 import ./source { Source }
 
 // A possible reference has too little evidence to be declared, even if it resolves.
@@ -31,7 +32,18 @@ const role_words = "author owner creator by assignee sender recipient follower f
 // A field that its name doesn't explain is first tried on about this many values.
 const sample_size = 200
 
+pub spec fn are_columns_of(database: Database, columns: [ColumnId], field: Source) -> Bool {
+  every id in columns {
+    is_in(database, id) and is_column_of(database.tables[id.table].columns[id.column].source, field)
+  }
+}
+
 pub fn propose(database: Database) -> Proposals {
+  // A column is judged by the whole field that it came from.
+  claim every proposal in result.likely {
+    are_columns_of(database, proposal.columns, proposal.field)
+  }
+
   keys = find_keys(database)
   var proposals = Proposals {}
   for source, columns in group_by_field(database) {
@@ -101,12 +113,16 @@ fn key_word(column: Column, collection_stems: [Text]) -> Text? {
 
 // A field's values may be bare, wrapped as MongoDB wraps them, or in a list.
 fn field_of(column: Column) -> Source {
+  claim is_column_of(column.source, result)
+
   steps = column.source.steps
   last = steps.find_last_where(step => step is :key | :entry or step.field_name() is not none)
   column.source.cut_to(last.map(at => at + 1) else 0)
 }
 
 fn group_by_field(database: Database) -> Map<Source, List<ColumnId>> {
+  claim every field, columns in result { are_columns_of(database, columns, field) }
+
   var fields = Map<Source, List<ColumnId>>()
   for table_index, table in database.tables {
     for index, column in table.columns {

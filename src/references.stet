@@ -35,7 +35,7 @@ spec fn has_no_repeats(key: Column) -> Bool {
   }
 }
 
-spec fn is_in(database: Database, id: ColumnId) -> Bool {
+pub spec fn is_in(database: Database, id: ColumnId) -> Bool {
   id.table < database.tables.size and id.column < database.tables[id.table].columns.size
 }
 
@@ -60,9 +60,38 @@ spec fn has_only_ids(database: Database, collections: [Collection], proposal: Pr
     )
 }
 
+// It takes the key's cells to suit their type, which `convert` checks as it reads the tables back.
+spec fn deserves_reference(
+  database: Database,
+  collections: [Collection],
+  proposal: Proposal,
+) -> Bool {
+  if not is_sound(database, proposal) or not has_only_ids(database, collections, proposal) {
+    return false
+  }
+
+  has_valid_cells(database.tables[proposal.key.table].columns[proposal.key.column])
+}
+
+spec fn has_valid_cells(column: Column) -> Bool {
+  every cell in column.cells { column.column_type.allows(cell.text) }
+}
+
 pub fn decide(database: Database, collections: [Collection], proposals: [Proposal]) -> Verdicts {
   claim every proposal in result.declared { is_sound(database, proposal) }
   claim every proposal in result.declared { has_only_ids(database, collections, proposal) }
+
+  // Each proposal gets a verdict, and only misfits can refuse one whose values all resolve.
+  claim every proposal in result.declared { proposals.has(proposal) }
+  claim every proposal in proposals {
+    result.declared.has(proposal) or any refusal in result.refused { refusal.proposal == proposal }
+  }
+
+  claim every refusal in result.refused {
+    if deserves_reference(database, collections, refusal.proposal) {
+      refusal.obstacle is :misfits(_)
+    }
+  }
 
   var verdicts = Verdicts {}
   for proposal in proposals {
@@ -79,6 +108,9 @@ pub fn decide(database: Database, collections: [Collection], proposals: [Proposa
 fn find_obstacle(database: Database, collections: [Collection], proposal: Proposal) -> Obstacle? {
   claim if result is none { is_sound(database, proposal) }
   claim if result is none { has_only_ids(database, collections, proposal) }
+  claim if deserves_reference(database, collections, proposal) {
+    result is none | some(:misfits(_))
+  }
 
   for id in proposal.columns {
     obstacle = column_obstacle(database.column(id), database.column(proposal.key))
@@ -113,6 +145,7 @@ fn column_obstacle(column: Column, key: Column) -> Obstacle? {
 // wrapper holds if its name was taken for a key that's data.
 fn value_obstacle(field: FieldValues, key: Column) -> Obstacle? {
   claim if result is none { field.are_in(key) }
+  claim if field.are_in(key) and has_valid_cells(key) { result is none }
 
   targets = Set.of(key.cells.map(target => target.text[..]))
   var object_count = 0, dangling = List<Text>()

@@ -58,11 +58,27 @@ pub spec fn value_resolves(held: Value, key: Column) -> Bool {
     :null => true
     :list(items) => every item in items { value_resolves(item, key) }
     :object(members) => every name, wrapped in members {
-      (name is "$oid" | "$date" | "$uuid" or name.starts_with("$number"))
-        and value_resolves(wrapped, key)
+      is_wrapper_name(name) and value_resolves(wrapped, key)
     }
     else => is_id(held, key)
   }
+}
+
+spec fn is_wrapper_name(name: Str) -> Bool {
+  name is "$oid" | "$date" | "$uuid" or name.starts_with("$number")
+}
+
+// The column's path is the field's, and then only lists and wrappers. The field's own path doesn't
+// end in one of those, or it would be just one of the field's shapes.
+pub spec fn is_column_of(column: Source, field: Source) -> Bool {
+  column.collection == field.collection
+    and field.steps.is_prefix_of(column.steps)
+    and (every at in field.steps.size..column.steps.size { is_packaging(column.steps[at]) })
+    and not (field.steps.last() is some(step) and is_packaging(step))
+}
+
+spec fn is_packaging(step: Step) -> Bool {
+  step is :item or (step is :member(name) and is_wrapper_name(name))
 }
 
 // The value is the very one that some cell of the key stands for, so "7" isn't 7.
