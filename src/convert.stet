@@ -6,6 +6,7 @@ import ./reference_search
 import ./references
 import ./renames
 import ./report { Findings }
+import ./schema
 import ./split
 import ./sql
 
@@ -24,7 +25,8 @@ pub fn convert(collections: [Collection]) -> Conversion {
   verdicts.refused.append(possible.refused.filter(refusal => refusal.obstacle is :objects(_)))
   findings = Findings { verdicts, possible: possible.declared, renames: renames.find(database) }
 
-  output["schema.sql"] = sql.schema(database, findings.verdicts.declared)
+  output["schema.sql"] =
+    sql.create_tables(database, schema.define(database, findings.verdicts.declared))
   output["rows.sql"] = sql.rows(database)
   output["report.txt"] = report.write(database, findings)
   Conversion { files: output, summary: report.summary(database, findings) }

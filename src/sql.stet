@@ -2,76 +2,60 @@
 import codec
 import printf
 import ./column_type { ColumnType }
-import ./database { ColumnId, Database, Table }
+import ./database { Database, Table }
 import ./files
-import ./references { Proposal }
+import ./schema { ColumnDefinition, TableDefinition }
 
 // A name holds no quotes, but may be a keyword.
 pub fn quote_name(name: Str) -> Text { "\"{name}\"" }
 
-// The key that each column refers to.
-type ForeignKeys = Map<ColumnId, ColumnId>
-
-pub fn schema(database: Database, declared: [Proposal]) -> Text {
-  var foreign_keys = ForeignKeys()
-  for reference in declared {
-    for id in reference.columns { foreign_keys[id] = reference.key }
-  }
-
+// `defined` is what `schema.define` returned for this database.
+pub fn create_tables(database: Database, defined: [TableDefinition]) -> Text {
   var out = "-- Table definitions for SQLite. Load rows.sql after this file.\n"
-  for index, table in database.tables {
-    out.add("\n-- Each row is one of {table.source.path()}\n")
-    out.add(create_table(database, index, foreign_keys))
-  }
-
-  out.add("\n-- Where each field went. With overflow.jsonl, this rebuilds the documents.\n")
-  out + create_table(Database { tables: [files.layout_table(database)] }, 0, ForeignKeys())
-}
-
-fn create_table(database: Database, index: Size, foreign_keys: ForeignKeys) -> Text {
-  table = database.tables[index]
-  var lines: List<Text> = [`"_row" INTEGER PRIMARY KEY`], constraints = List<Text>()
-  if table.parent() is some(parent) {
-    parent_name = quote_name(database.tables[parent].name)
-    lines.push(`"_parent" INTEGER NOT NULL REFERENCES ` + parent_name + ` ("_row")`)
-  }
-
-  match table.role {
-    :collection => {}
-    :items(_) => {
-      lines.push(`"_position" INTEGER NOT NULL`)
-      constraints.push(`UNIQUE ("_parent", "_position")`)
-    }
-    :entries(_) => constraints.push(`UNIQUE ("_parent", "_key")`)
-  }
-
-  var indexes = ""
-  for column_index, column in table.columns {
-    id = ColumnId { table: index, column: column_index }
-    var line = "{quote_name(column.name)} {column.column_type.sql}"
-    if column.cells.size == table.row_count { line.add(" NOT NULL") }
-    if foreign_keys.any((_, key) => key == id) { line.add(" UNIQUE") }
-    if foreign_keys.get(id) is some(key) {
-      line.add(" {references_clause(database, key)}")
-      indexes.add(create_index(table, column.name))
+  for index, definition in defined {
+    if database.tables.get(index) is some(table) {
+      out.add("\n-- Each row is one of {table.source.path()}\n")
+    } else {
+      out.add("\n-- Where each field went. With overflow.jsonl, this rebuilds the documents.\n")
     }
 
-    lines.push(line)
+    out.add(create_table(definition))
   }
 
-  "CREATE TABLE {quote_name(table.name)} (\n  {(lines + constraints).join(",\n  ")}\n);\n{indexes}"
+  out
 }
 
-// It's deferred, since a row may refer to one that's inserted later.
-fn references_clause(database: Database, key: ColumnId) -> Text {
-  table = quote_name(database.tables[key.table].name)
-  "REFERENCES {table} ({quote_name(database.column(key).name)}) DEFERRABLE INITIALLY DEFERRED"
+fn create_table(table: TableDefinition) -> Text {
+  var lines = (table.links + table.columns).map(column => column_line(column))
+  if not table.unique.is_empty() {
+    lines.push("UNIQUE ({table.unique.map(name => quote_name(name)).join(", ")})")
+  }
+
+  var out = "CREATE TABLE {quote_name(table.name)} (\n  {lines.join(",\n  ")}\n);\n"
+  for column in table.columns {
+    if column.foreign_key is not none { out.add(create_index(table.name, column.name)) }
+  }
+
+  out
+}
+
+fn column_line(column: ColumnDefinition) -> Text {
+  var line = "{quote_name(column.name)} {column.declared_type}"
+  if column.is_primary_key { line.add(" PRIMARY KEY") }
+  if column.is_not_null { line.add(" NOT NULL") }
+  if column.is_unique { line.add(" UNIQUE") }
+  if column.foreign_key is some(key) {
+    line.add(" REFERENCES {quote_name(key.table)} ({quote_name(key.column)})")
+    if key.is_deferred { line.add(" DEFERRABLE INITIALLY DEFERRED") }
+  }
+
+  line
 }
 
 // The dot keeps an index's name apart from every table's.
-fn create_index(table: Table, column: Str) -> Text {
-  name = quote_name("{table.name}.{column}")
-  "CREATE INDEX {name} ON {quote_name(table.name)} ({quote_name(column)});\n"
+fn create_index(table: Str, column: Str) -> Text {
+  name = quote_name("{table}.{column}")
+  "CREATE INDEX {name} ON {quote_name(table)} ({quote_name(column)});\n"
 }
 
 pub fn rows(database: Database) -> Text {

@@ -1,10 +1,16 @@
+import ./database { ColumnId }
+import ./references { Proposal }
 import ./samples { collection }
 import ./split { split }
 
 const orders = `{"order":1,"zip":"02134","paid":true,"tags":["it's"]} {"order":2,"tags":[]}`
 
+fn schema_for(database: Database, declared: [Proposal]) -> Text {
+  create_tables(database, schema.define(database, declared))
+}
+
 test "the schema has a table for each collection and list" {
-  expect schema(split([collection("orders", orders)]), []).contains("""
+  expect schema_for(split([collection("orders", orders)]), []).contains("""
     -- Each row is one of orders
     CREATE TABLE "orders" (
       "_row" INTEGER PRIMARY KEY,
@@ -29,7 +35,7 @@ test "a reference is a foreign key, to a unique column" {
   id = ColumnId { table: 0, column: 1 }
   key = ColumnId { table: 0, column: 0 }
   reference = Proposal { field: database.column(id).source, columns: [id], key }
-  expect schema(database, [reference]).lines()[5..9] == [
+  expect schema_for(database, [reference]).lines()[5..9] == [
     `  "id" INTEGER NOT NULL UNIQUE,`,
     `  "up" INTEGER REFERENCES "c" ("id") DEFERRABLE INITIALLY DEFERRED`,
     ");",
