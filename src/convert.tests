@@ -3,7 +3,7 @@ import ./samples { Sample, collection, collections_of, numbered }
 const example = embed "../example/"
 const example_report: [u8] = embed "../test/example_report.txt"
 
-fn report_for(collections: [Collection]) -> Text { convert(collections).files["report.txt"] }
+fn report_for(collections: [Collection]) -> Text { convert(collections).report }
 
 test "the example's report" {
   collections = example.map(((name, contents)) => documents.parse_collection(name, contents))
@@ -29,17 +29,17 @@ test "the report says why a reference wasn't declared" {
     (`{"id":1}`, `{"plan_id":1}`, "every value resolves, but that may be chance"),
     (`{"id":"a"}`, `{"user_id":"\u001b\n"}`, "1 value does not resolve, such as \u{fffd}\u{fffd}"),
   )
-  output = convert([collection("users", users), collection("posts", posts)]).files
-  expect output["report.txt"].contains("_id -> users.id\n  {reason}\n")
-  expect not output["schema.sql"].contains("REFERENCES")
+  output = convert([collection("users", users), collection("posts", posts)])
+  expect output.report.contains("_id -> users.id\n  {reason}\n")
+  expect not output.schema.contains("REFERENCES")
 }
 
 test "any documents are converted, and the report counts the overflow file's misfits" (
   samples: List<(Sample, Bool)>,
 ) {
-  output = convert(collections_of(samples)).files
-  count = output["overflow.jsonl"].count(`,"misfit":`)
-  expect output["report.txt"].contains(" {count.with_noun("value", "values")} did not fit.\n")
+  output = convert(collections_of(samples))
+  count = output.tables["overflow.jsonl"].count(`,"misfit":`)
+  expect output.report.contains(" {count.with_noun("value", "values")} did not fit.\n")
 }
 
 const two_users = `{"id":"u1"} {"id":"u2"}`
@@ -52,14 +52,14 @@ fn authors(author: Str, count: Int = 10) -> Text { (`{"author":` + author + "}")
 
 // Returns the lines under one of the report's titles.
 fn Conversion.section(self, title: Str) -> List<Text> {
-  (_, rest) = @files["report.txt"].cut_text("\n{title}\n{"-".repeat(title.size)}\n")
+  (_, rest) = @report.cut_text("\n{title}\n{"-".repeat(title.size)}\n")
   body = (rest else panic("the report has every section")).cut_text("\n\n").0
   if body == "None." { [] } else { body.lines().map(line => copy line) }
 }
 
 fn Conversion.declared(self) -> List<Text> { @section("References") }
 fn Conversion.not_declared(self) -> List<Text> { @section("References that were not declared") }
-fn Conversion.foreign_key_count(self) -> Int { @files["schema.sql"].count(`REFERENCES "users"`) }
+fn Conversion.foreign_key_count(self) -> Int { @schema.count(`REFERENCES "users"`) }
 
 test "a field that also holds objects gets no reference" {
   (posts, field, sizes) = each(

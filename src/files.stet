@@ -130,6 +130,11 @@ pub fn decode<E>(read_file: fn(Str) -> Text fails E) -> Database {
   database
 }
 
+// Decodes files that haven't been saved yet.
+pub fn read_back(files: Files) -> Database {
+  decode(name => copy (files.get(name) else fail damaged(name, "is missing")))
+}
+
 fn has_valid_homes(slot: Slot, table: Size, tables: [Table]) -> Bool {
   slot.homes.all(home => match home {
     :column(index) => index < tables[table].columns.size

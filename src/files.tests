@@ -2,11 +2,7 @@ import ./documents { Collection }
 import ./samples { Sample, collection, collections_of, rebuilt }
 import ./split { split }
 
-data NoSuchFile {}
-
-fn rebuild_from(files: Files) -> List<Collection> {
-  rebuilt(decode(name => copy (files.get(name) else fail NoSuchFile {})))
-}
+fn rebuild_from(files: Files) -> List<Collection> { rebuilt(read_back(files)) }
 
 fn small_files() -> Files {
   source =

@@ -85,8 +85,9 @@ fn save_folder(path: Path, contents: Files) {
 
 fn run_convert(export: [cli.File], out: Path) {
   conversion = convert.convert(read_export(export))
-  save_folder(out, conversion.files)
-  Console.print(conversion.summary)
+  summary = copy conversion.summary
+  save_folder(out, conversion.into_files())
+  Console.print(summary)
 }
 
 fn run_rebuild(folder: Path, out: Path) {

@@ -8,31 +8,37 @@ pub data Damaged { reason: Text }
 // `used` counts the rows, cells and lines of overflow that have gone into documents.
 type Rebuilder { database: read Database, used: Int = 0 }
 
-// Calls `visit` with each document in turn, and its collection's table. Documents take far more
-// memory than tables do, so they aren't collected.
-pub fn each_document(database: Database, visit: fn(Size, Value)) {
-  var rebuilder = Rebuilder { database }
-  for index, table in database.tables {
-    if table.role is not :collection { continue }
-    for row in 0..table.row_count { visit(index, rebuilder.row_value(index, row)) }
-  }
+// `pieces` counts the rows, cells and lines of overflow that went into it.
+pub data Document { value: Value, pieces: Int }
 
-  if rebuilder.used != database.tables.sum(piece_count) {
+// Documents take far more memory than tables do, so they're rebuilt one at a time.
+pub fn document(database: Database, table: Size, row: Size) -> Document {
+  var rebuilder = Rebuilder { database }
+  value = rebuilder.row_value(table, row)
+  Document { value, pieces: rebuilder.used }
+}
+
+// Takes the pieces of all the documents.
+pub fn check_nothing_is_left(database: Database, pieces: Int) {
+  if pieces != database.tables.sum(piece_count) {
     fail Damaged { reason: "some rows, cells or lines of overflow belong to no document" }
   }
 }
 
 // Returns each collection's documents as JSON Lines, by the collection's name.
 pub fn json_lines(database: Database) -> Map<Text, Text> {
-  var by_name = Map<Text, Text>()
-  for table in database.tables {
-    if table.role is :collection { by_name[table.source.collection] = "" }
+  var by_name = Map<Text, Text>(), pieces = 0
+  for index, table in database.tables {
+    if table.role is not :collection { continue }
+    edit lines = by_name.get_or_insert(table.source.collection, "")
+    for row in 0..table.row_count {
+      rebuilt = document(database, index, row)
+      lines.add("{rebuilt.value.json()}\n")
+      pieces += rebuilt.pieces
+    }
   }
 
-  each_document(database, (table, document) => {
-    by_name[database.tables[table].source.collection].add("{document.json()}\n")
-  })
-
+  check_nothing_is_left(database, pieces)
   by_name
 }
 
