@@ -1,24 +1,65 @@
 // Turns collections into the files of the output folder.
-import ./database { Database }
+import ./database { ColumnId, Database }
 import ./documents { Collection }
 import ./files { Files }
 import ./reference_search
 import ./references
 import ./renames
 import ./report { Findings }
+import ./resolving { field_resolves, is_column_of }
 import ./round_trip { gives_back }
-import ./schema
+import ./schema { TableDefinition }
+import ./schema_reader
+import ./source { Source }
 import ./split
 import ./sql
 
 // `tables` has the CSV files and the overflow file.
 pub data Conversion { tables: Files, schema: Text, rows: Text, report: Text, summary: Text }
 
-// The user may delete the export afterward, so every run rebuilds it from the very text to be
-// saved. It panics sooner than return anything less.
+// Each foreign key, other than a child table's link to its parent, leads to a column that has every
+// cell of its own column, and every value that the documents hold in that column's field.
+spec fn has_sound_foreign_keys(
+  defined: [TableDefinition],
+  database: Database,
+  collections: [Collection],
+) -> Bool {
+  every table, definition in defined {
+    every column, column_definition in definition.columns {
+      if column_definition.foreign_key is some(foreign_key) {
+        any key: ColumnId {
+          schema.leads_to(foreign_key, database, key)
+            and may_refer(database, collections, ColumnId { table, column }, key)
+        }
+      }
+    }
+  }
+}
+
+spec fn may_refer(
+  database: Database,
+  collections: [Collection],
+  id: ColumnId,
+  key: ColumnId,
+) -> Bool {
+  if not references.is_in(database, id) or not references.is_in(database, key) { return false }
+  column = database.tables[id.table].columns[id.column]
+  target = database.tables[key.table].columns[key.column]
+  references.resolves(column, target) and any field: Source {
+    is_column_of(column.source, field) and field_resolves(database, collections, field, target)
+  }
+}
+
+// The user may delete the export afterward, so every run reads back the very text to be saved. It
+// panics sooner than return anything less.
 pub fn convert(collections: [Collection]) -> Conversion {
   // Every document comes back from the tables and the overflow file.
   claim files.read_back(result.tables) returns database and gives_back(database, collections)
+
+  // schema.sql declares no reference that a value fails to resolve.
+  claim files.read_back(result.tables) returns database
+    and schema_reader.read_tables(result.schema) returns defined
+    and has_sound_foreign_keys(defined, database, collections)
 
   tables = files.encode(split.split(collections))
   database = files.read_back(tables) catch e { panic("the tables can't be read back: {e.reason}") }
@@ -27,9 +68,17 @@ pub fn convert(collections: [Collection]) -> Conversion {
   }
 
   findings = examine(database, collections)
+  defined = schema.define(database, findings.verdicts.declared)
+  definitions = sql.create_tables(database, defined)
+  read_back = schema_reader.read_tables(definitions) catch e {
+    panic("schema.sql can't be read back: {e}")
+  }
+
+  if read_back != defined { panic("schema.sql doesn't define the tables") }
+
   Conversion {
     tables,
-    schema: sql.create_tables(database, schema.define(database, findings.verdicts.declared)),
+    schema: definitions,
     rows: sql.rows(database),
     report: report.write(database, findings),
     summary: report.summary(database, findings),
@@ -37,6 +86,10 @@ pub fn convert(collections: [Collection]) -> Conversion {
 }
 
 fn examine(database: Database, collections: [Collection]) -> Findings {
+  claim every reference in result.verdicts.declared {
+    every id in reference.columns { may_refer(database, collections, id, reference.key) }
+  }
+
   proposals = reference_search.propose(database)
   var verdicts = references.decide(database, collections, proposals.likely)
   possible = references.decide(database, collections, proposals.possible)

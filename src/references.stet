@@ -21,7 +21,7 @@ pub data Refusal { proposal: Proposal, obstacle: Obstacle }
 pub data Verdicts { declared: List<Proposal> = [], refused: List<Refusal> = [] }
 
 // Every cell of the column is in exactly one row of the key, and has the same type there.
-spec fn resolves(column: Column, key: Column) -> Bool {
+pub spec fn resolves(column: Column, key: Column) -> Bool {
   column.column_type == key.column_type
     and (every cell in column.cells {
       any target in key.cells { target.text == cell.text }
