@@ -8,6 +8,7 @@ import ./renames
 import ./report { Findings }
 import ./resolving { field_resolves, is_column_of }
 import ./round_trip { gives_back }
+import ./rows_check
 import ./schema { TableDefinition }
 import ./schema_reader
 import ./source { Source }
@@ -56,6 +57,11 @@ pub fn convert(collections: [Collection]) -> Conversion {
   // Every document comes back from the tables and the overflow file.
   claim files.read_back(result.tables) returns database and gives_back(database, collections)
 
+  // schema.sql and rows.sql load as those same tables.
+  claim files.read_back(result.tables) returns database
+    and schema_reader.read_tables(result.schema) returns defined
+    and rows_check.loads_as(result.rows, defined, database)
+
   // schema.sql declares no reference that a value fails to resolve.
   claim files.read_back(result.tables) returns database
     and schema_reader.read_tables(result.schema) returns defined
@@ -76,10 +82,15 @@ pub fn convert(collections: [Collection]) -> Conversion {
 
   if read_back != defined { panic("schema.sql doesn't define the tables") }
 
+  rows = sql.rows(database)
+  if not rows_check.loads_as(rows, read_back, database) {
+    panic("rows.sql doesn't load as the tables")
+  }
+
   Conversion {
     tables,
     schema: definitions,
-    rows: sql.rows(database),
+    rows,
     report: report.write(database, findings),
     summary: report.summary(database, findings),
   }
