@@ -14,6 +14,7 @@ import ./schema_reader
 import ./source { Source }
 import ./split
 import ./sql
+import ./sqlite
 
 // `tables` has the CSV files and the overflow file.
 pub data Conversion { tables: Files, schema: Text, rows: Text, report: Text, summary: Text }
@@ -56,6 +57,15 @@ spec fn may_refer(
 pub fn convert(collections: [Collection]) -> Conversion {
   // Every document comes back from the tables and the overflow file.
   claim files.read_back(result.tables) returns database and gives_back(database, collections)
+
+  // SQLite keeps every cell's value unchanged, in a column of the type that it was given.
+  claim files.read_back(result.tables) returns database and every table in database.tables {
+    every column in table.columns {
+      every cell in column.cells {
+        sqlite.keeps(column.column_type.sql, column.column_type.value_of(cell.text))
+      }
+    }
+  }
 
   // schema.sql and rows.sql load as those same tables.
   claim files.read_back(result.tables) returns database

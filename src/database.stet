@@ -74,6 +74,14 @@ pub fn Table.parent(self) -> Size? {
   }
 }
 
+pub spec fn Column.has_valid_cells(self) -> Bool {
+  every cell in @cells { @column_type.allows(cell.text) }
+}
+
+pub spec fn Table.has_valid_cells(self) -> Bool {
+  every column in @columns { column.has_valid_cells() }
+}
+
 pub fn Column.cell_at(self, row: Size) -> Str? {
   // In a column with no NULLs, a row's cell is at its own index.
   if @cells.get(row) is some(cell) and cell.row == row { return cell.text }

@@ -92,15 +92,21 @@ fn damaged(file: Str, problem: Str) -> Damaged { Damaged { reason: "{file}: {pro
 
 // Reads back what `encode` wrote, and checks all that `rebuild` relies on.
 pub fn decode<E>(read_file: fn(Str) -> Text fails E) -> Database {
+  claim if succeeds {
+    every table in result.tables { table.has_valid_cells() }
+  }
+
   var layout = empty_layout_table(), database = Database {}
   layout_file = file_of(layout)
   decode_rows(edit layout, read_file(layout_file))
   var overflow = decode_overflow(read_file(overflow_file))
   for row in 0..layout.row_count {
+    invariant every table in database.tables { table.has_valid_cells() }
+
     definition = json.try_decode<Definition>(layout.columns[1].cell_at(row) else "")
       else fail damaged(layout_file, "row {row + 1} isn't a table's definition")
     Definition { table: defined, slot, overflow_count } = take definition
-    var table = Table { ..defined, row_count: 0 }
+    var table = copy defined
     decode_rows(edit table, read_file(file_of(table)))
     if table.row_count != defined.row_count {
       fail damaged(file_of(table), "has {table.row_count} rows, and had {defined.row_count}")
@@ -151,7 +157,12 @@ fn is_entries_of(child: Size, parent: Size, tables: [Table]) -> Bool {
   entries.role == :entries(parent) and not entries.columns.is_empty()
 }
 
+// Replaces the table's rows with the file's.
 fn decode_rows(edit table: Table, contents: Str) {
+  claim table.has_valid_cells()
+
+  table.row_count = 0
+  for edit column in table.columns { column.cells.clear() }
   file = file_of(table)
   header = table.header()
   var reader = csv.reader(contents, ','), nulls = List<Bool>()
@@ -176,6 +187,8 @@ fn decode_rows(edit table: Table, contents: Str) {
 
 // Returns what's wrong with the row, if anything is.
 fn add_row(edit table: Table, cells: [Text], nulls: [Bool]) -> Text? {
+  claim if (old table).has_valid_cells() { table.has_valid_cells() }
+
   row = table.row_count
   if table.parent() is not none {
     parent = cells[1].to_int() else return "has no _parent"

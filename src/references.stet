@@ -60,7 +60,7 @@ spec fn has_only_ids(database: Database, collections: [Collection], proposal: Pr
     )
 }
 
-// It takes the key's cells to suit their type, which `convert` checks as it reads the tables back.
+// The key's cells have to suit their type, as they do in any tables that `files` has decoded.
 spec fn deserves_reference(
   database: Database,
   collections: [Collection],
@@ -70,11 +70,7 @@ spec fn deserves_reference(
     return false
   }
 
-  has_valid_cells(database.tables[proposal.key.table].columns[proposal.key.column])
-}
-
-spec fn has_valid_cells(column: Column) -> Bool {
-  every cell in column.cells { column.column_type.allows(cell.text) }
+  database.tables[proposal.key.table].columns[proposal.key.column].has_valid_cells()
 }
 
 pub fn decide(database: Database, collections: [Collection], proposals: [Proposal]) -> Verdicts {
@@ -145,7 +141,7 @@ fn column_obstacle(column: Column, key: Column) -> Obstacle? {
 // wrapper holds if its name was taken for a key that's data.
 fn value_obstacle(field: FieldValues, key: Column) -> Obstacle? {
   claim if result is none { field.are_in(key) }
-  claim if field.are_in(key) and has_valid_cells(key) { result is none }
+  claim if field.are_in(key) and key.has_valid_cells() { result is none }
 
   targets = Set.of(key.cells.map(target => target.text[..]))
   var object_count = 0, dangling = List<Text>()
