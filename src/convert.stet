@@ -120,7 +120,18 @@ fn examine(database: Database, collections: [Collection]) -> Findings {
   Findings { verdicts, possible: possible.declared, renames: renames.find(database) }
 }
 
+pub spec fn Conversion.is_saved_as(self, output: Files) -> Bool {
+  output.get("schema.sql") == @schema
+    and output.get("rows.sql") == @rows
+    and output.get("report.txt") == @report
+    and every name: Text {
+      name is "schema.sql" | "rows.sql" | "report.txt" or output.get(name) == @tables.get(name)
+    }
+}
+
 pub fn Conversion.into_files(take self) -> Files {
+  claim (old self).is_saved_as(result)
+
   var output = take @tables
   output["schema.sql"] = take @schema
   output["rows.sql"] = take @rows

@@ -9,6 +9,19 @@ import ./documents { Collection }
 import ./files { Files }
 import ./rebuild
 
+// Files are only ever read, or saved as a new folder that replaces nothing.
+claim never uses files except [
+  io.stat,
+  io.list,
+  io.reader,
+  io.Reader.read_all,
+  io.read_text,
+  file_trees.save_tree_with,
+  file_trees.TreeWriter.add_file,
+]
+
+claim before file_trees.save_tree_with(_, options, _) { not options.replace_target }
+
 // Moves nested JSON documents into relational tables, and back.
 type Command =
   | convert(export: Exports, Output)   // turn JSON files, or folders of them, into tables
@@ -84,6 +97,16 @@ fn save_folder(path: Path, contents: Files) {
 }
 
 fn run_convert(export: [cli.File], out: Path) {
+  // What's saved is the text that `convert` checked, against the documents that were read.
+  claim before save_folder(_, contents) {
+    any convert.convert(collections) returned conversion {
+      conversion.is_saved_as(contents)
+        and any read_export(_) returned found { identical(collections, found) }
+    }
+  }
+
+  claim if succeeds { save_folder returned _ }
+
   conversion = convert.convert(read_export(export))
   summary = copy conversion.summary
   save_folder(out, conversion.into_files())

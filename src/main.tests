@@ -35,6 +35,17 @@ test "an export is converted and rebuilt" with scenarios {
   })
 }
 
+test "the files that are saved are the ones that were checked" with scenarios {
+  with_export(() => {
+    expect run_command("convert export --out db").exit_code == 0
+    conversion = convert.convert([
+      documents.parse_collection("posts.json", posts),
+      documents.parse_collection("users.jsonl", users),
+    ])
+    for name, text in conversion.into_files() { expect read_file("db/{name}") == text }
+  })
+}
+
 test "a file that's skipped is named" with scenarios {
   with_export(() => {
     write_file("export/old.json.gz", "x")
@@ -84,6 +95,13 @@ test "nothing is overwritten" with scenarios {
 
 test "whatever fails, the output is whole or isn't there" with scenarios {
   with_export(() => check_all_or_nothing("convert export --out db"))
+}
+
+test "whatever fails, the rebuilt documents are whole or aren't there" with scenarios {
+  with_export(() => {
+    expect run_command("convert export --out db").exit_code == 0
+    check_all_or_nothing("rebuild db --out back")
+  })
 }
 
 test "two runs at once don't mix their output" with scenarios {
