@@ -1,4 +1,5 @@
 import ./samples { Sample, collection, collections_of, numbered }
+import ./value { Value }
 
 const example = embed "../example/"
 const example_report: [u8] = embed "../test/example_report.txt"
@@ -40,6 +41,43 @@ test "any documents are converted, and the report counts the overflow file's mis
   output = convert(collections_of(samples))
   count = output.tables["overflow.jsonl"].count(`,"misfit":`)
   expect output.report.contains(" {count.with_noun("value", "values")} did not fit.\n")
+}
+
+// Counts the strings, numbers and booleans in a value. What no table can hold counts as one.
+fn leaf_count(held: Value) -> Int {
+  match held {
+    :null => 0
+    :list(items) => items.sum(leaf_count)
+    :object(members) => members.values().sum(leaf_count)
+    :boolean(_) | :number(_) | :text(_) | :irregular(_) => 1
+  }
+}
+
+test "each value is in a cell or a misfit, and the report lists each field's misfits" (
+  samples: List<(Sample, Bool)>,
+) {
+  collections = collections_of(samples)
+  conversion = convert(collections)
+  var placed = 0, misfits = Map<Text, Int>()
+  for table in files.read_back(conversion.tables).tables {
+    placed += table.columns.sum(column => if column.name == "_key" { 0 } else { column.cells.size })
+    for entry in table.overflow {
+      if entry.misfit is none { continue }
+      placed += leaf_count(entry.value else panic("a misfit has a value"))
+      misfits.increment(entry.path)
+    }
+  }
+
+  expect placed == collections.sum(one => one.documents.sum(leaf_count))
+  var listed = Map<Text, Int>()
+  for line in conversion.section("Values that did not fit") {
+    if line.starts_with(" ") { continue }
+    (path, some(rest)) = line.cut_text(": ") else panic("a path comes first")
+    count = rest.cut(' ').0.replace(",", "").to_int() else panic("a count follows it")
+    listed.get_or_insert(path, 0) += count
+  }
+
+  expect listed == misfits
 }
 
 const two_users = `{"id":"u1"} {"id":"u2"}`
