@@ -8,6 +8,7 @@ import os
 import random
 import shutil
 import sqlite3
+import struct
 import subprocess
 from decimal import Decimal
 from pathlib import Path
@@ -21,6 +22,14 @@ STRINGS = ["", "007", "1e5", " 1", "NULL", "it's", '"', "a,b", "a\r\nb\r", "\n.q
 NUMBERS = ["0", "-0", "-0.0", "1", "1.50", "27.849634", "0.30000000000000004", "1e3", "1e400", "5e-324",
            "9007199254740993", "9223372036854775807", "-9223372036854775808", "9223372036854775808",
            "0.12345678901234567890123"]
+
+# On both sides of each limit of INTEGER and REAL, and strings that a DATE column must not take.
+EDGES = ["9007199254740992.0", "-9007199254740992.0", "9007199254740993.0", "9007199254740994.0", "1e15",
+         "1e16", "1e-250", "-1e-250", "9.999999999999999e-251", "2.2250738585072014e-308", "1e-400", "0.0",
+         "0e5", "0.10000000000000001", "-9223372036854775809", "1E+2", "100e-2",
+         '"0000-01-01"', '"2024e-01"', '"20240229"', '"2024-02-29 10:00:00z"', '"2024-02-29T10:00:00+02"']
+KEYS = ["0", "-7", "-0", "+7", "07", " 7", "7.0", "1e5", "9223372036854775807", "9223372036854775808",
+        "2024-02-29", "2024-02-29T10:00:00Z", "7\r", "7'"]
 
 
 def parse(text):
@@ -123,6 +132,13 @@ def check(label, collections):
         assert len(rows) == len(lines), (label, name)
         for row, line in zip(rows, lines):
             assert rebuilder.row_value(roots[name], row) == parse(line), (label, name, line)
+
+    # Python reads what the rebuild command writes, in case the program's own reader and writer err alike.
+    subprocess.run([os.environ["PROGRAM"], "rebuild", f"{label}/out", "--out", f"{label}/back"],
+                   check=True, stdout=subprocess.DEVNULL)
+    for name, lines in collections.items():
+        rebuilt = Path(f"{label}/back/{name}.jsonl").read_bytes().decode().split("\n")[:-1]
+        assert list(map(parse, rebuilt)) == list(map(parse, lines)), (label, name)
     return database
 
 
@@ -144,14 +160,38 @@ def check_references(seed):
     assert declared == {field: fields[field] for field in fields if field not in spoiled}, seed
 
 
+def check_drifted_reference(label, extra, expected):
+    """Expects a foreign key on all of a field's columns or on none, once it has had several shapes."""
+    authors = ["u1"] * 10 + [{"$oid": "u2"}] * 10 + [["u1", "u2"]] * 10 + extra
+    database = check(label, {"posts": [json.dumps({"author": author}) for author in authors],
+                             "users": ['{"id":"u1"}', '{"id":"u2"}']})
+    declared = database.execute(
+        """SELECT tables.name, "from", "to" FROM sqlite_master AS tables, pragma_foreign_key_list(tables.name)
+           WHERE type = 'table' AND "table" = 'users' ORDER BY 1, 2""").fetchall()
+    assert list(map(tuple, declared)) == expected, (label, list(map(tuple, declared)))
+
+
+def random_double(rng):
+    """Any pattern of bits, from about 1e-250 to 2^53."""
+    bits = rng.getrandbits(1) << 63 | rng.randint(1023 - 830, 1023 + 52) << 52 | rng.getrandbits(52)
+    return struct.unpack("<d", struct.pack("<Q", bits))[0]
+
+
 def main():
     if shutil.which("sqlite3") is None:
         Path(os.environ["SKIP_FILE"]).write_text("sqlite3 isn't installed")
         return
 
     # Each odd value gets a column to itself, so that it's stored as the type that it suggests.
-    alone = [json.dumps(text) for text in STRINGS] + NUMBERS
+    alone = [json.dumps(text) for text in STRINGS] + NUMBERS + EDGES
     check("alone", {f"c{index}": [value] for index, value in enumerate(alone)})
+
+    # Beside two integers, an odd key is data too, and decides whether the column can be INTEGER.
+    database = check("keys", {f"c{index}": [json.dumps({key: 1, "1": 1, "2": 1})]
+                              for index, key in enumerate(KEYS)})
+    for index in range(len(KEYS)):
+        assert database.execute(f"SELECT count(_key) FROM c{index}_entries").fetchone()[0] == 3
+    check("dated", {"days": ['{"2024-02-29":1}'], "moments": ['{"2024-02-29T10:00:00Z":1}']})
     check("names", {name: ['{"a":[1]}'] for name in ["sqlite_master", "_layout", "A", "a", "a\nb", "?"]})
 
     group = {"f" * size: 1 for size in range(1, 31)}
@@ -160,9 +200,16 @@ def main():
     rng = random.Random(1)
     decimals = [repr(round(rng.uniform(-100, 100), rng.randint(1, 15))) for _ in range(30000)]
     decimals += [repr(rng.uniform(1, 10) * 10.0 ** rng.randint(-249, 14)) for _ in range(10000)]
+    decimals += [repr(random_double(rng)) for _ in range(20000)]
     database = check("decimals", {"c": decimals})
     stored = database.execute("SELECT count(*) FROM c WHERE typeof(value) = 'real'").fetchone()[0]
     assert stored == len(decimals) - decimals.count("-0.0")  # REAL would lose that sign.
+
+    check_drifted_reference("sound", [], [("posts", "author", "id"), ("posts", "author_2", "id"),
+                                          ("posts_author", "value", "id")])
+    for index, spoiler in enumerate(["gone", {"$oid": "gone"}, ["gone"], [["gone"]], {"n": 1}, 7]):
+        for count in [1, 10]:
+            check_drifted_reference(f"spoiled{index}x{count}", [spoiler] * count, [])
 
     for seed in range(40):
         check_references(seed)
