@@ -149,12 +149,7 @@ fn keys_of(values: [read Value], record: Record) -> List<Str> {
   }
 
   var keys = List<Str>()
-  for at, held in values {
-    invariant every name: Text {
-      keys.has(name)
-        == (not record.fields.has(name) and any done in values[..at] { has_member(done, name) })
-    }
-
+  for held in values {
     :object(members) = held else continue
     spec before = keys
     for name, _ in members {

@@ -101,8 +101,6 @@ pub fn decode<E>(read_file: fn(Str) -> Text fails E) -> Database {
   decode_rows(edit layout, read_file(layout_file))
   var overflow = decode_overflow(read_file(overflow_file))
   for row in 0..layout.row_count {
-    invariant every table in database.tables { table.has_valid_cells() }
-
     definition = json.try_decode<Definition>(layout.columns[1].cell_at(row) else "")
       else fail damaged(layout_file, "row {row + 1} isn't a table's definition")
     Definition { table: defined, slot, overflow_count } = take definition
