@@ -34,14 +34,31 @@ The export is held in memory. One of 117 MB and 600,000 documents took 6 seconds
 
 ## How far it's checked
 
-**Proved:**
-- A value that's put in a cell reads back from that cell unchanged. A string value goes in as it is, and never into a numeric or boolean column. That SQLite then keeps it unchanged is only tested.
-- A reference passes its check only if each cell of its columns is in exactly one row of the key, and has the key's type, and only if each value that was found for the field in the documents is one of the key's, so that none is an object. Finding a field's columns and values, refusing a field that has misfits, keeping a reference whose values all resolve, and writing the foreign keys are only tested.
+### Checked on every run
 
-**Checked on every run:** before `convert` saves anything, it rebuilds every document from the text of the CSV and overflow files, and compares it with the original. If one differed, it would stop and save nothing.
+`convert` reads back the text that it's about to save. If any of these fails, it stops with exit code 101 and saves nothing.
 
-**Only tested:**
-- Reading JSON without losing anything.
-- The SQL. A script loads awkward and random exports with `sqlite3`, and rebuilds the documents from the database with separate code.
-- The report, and the guesses about types, keys, references and renames. NOTES.md has their rules.
-- That nothing is overwritten, and that a kill, a power loss or a failing disk leaves the output of `convert` whole or absent.
+- Every document is rebuilt from the CSV and overflow files, and equals the original.
+- `schema.sql` has just the tables, columns, types and constraints that were worked out for it.
+- `rows.sql` fills those tables with the same rows as the CSV files, once each literal is read for its column's type.
+
+It's proved that nothing is saved without these checks, that what's saved is the text that passed, and that the first passes only if every document matches. That the checks always pass is only tested. So are the two readers of SQL, which stand in for SQLite and are tried on wrong answers.
+
+### Proved
+
+| What | Where the proof stops |
+|-|-|
+| A value that's put in a cell reads back from that cell unchanged. A string value goes in as it is, and never into an INTEGER, REAL or BOOLEAN column. | Keys that are data, such as "7", may be INTEGER. |
+| No saved cell is one that SQLite would alter. An INTEGER is the plain spelling of a 64-bit integer. A REAL is exactly the number that its nearest double prints as, within the limits in NOTES.md, so two different numbers never become one. No DATE or TIMESTAMP reads as a number. | It goes by `src/sqlite.stet`, a description of SQLite, and by Stet's own reading and printing of numbers. That SQLite acts as described, and reads 17 digits as the right double, is only tested. So is choosing the narrowest type. |
+| A column is given a foreign key just if a reference that passed covers it, and the key is UNIQUE. | Writing that as SQL is checked on every run. A child table's link to its parent is only tested. |
+| For each of those foreign keys in `schema.sql`, every cell of the column is in exactly one row of the key, and has its type. So does every value that the documents hold in the field, in any lists and wrappers, and none is another object. | `src/resolving.stet` says what a field's values are, apart from the code that finds them. It takes the layout's word for which names are keys that are data. It doesn't look inside an object that repeats a name, or has a NUL or half a surrogate pair in one. Those are misfits, and refusing a field for misfits is only tested. |
+| A proposed reference to a unique key, whose cells and values all resolve, is declared unless it's refused for misfits. | Proposing it, with all of the field's columns, and counting misfits are only tested. |
+| Files are written only by saving a folder, with replacing turned off. | Stet's library does the saving. |
+
+### Only tested
+
+- Reading JSON without losing anything, and the `rebuild` command's writing of it. The checks above start from the documents as they were read.
+- That the real SQLite loads the SQL. A script loads awkward and random exports with `sqlite3`, and rebuilds the documents from the database with separate code. It's skipped where `sqlite3` isn't installed.
+- That each value is in a cell or is marked as a misfit, and that the report counts the misfits.
+- The rest of the report, and the guesses about types, keys, references and renames. NOTES.md has their rules.
+- That an existing folder is refused unless it's empty, and that a kill, a power loss or a failing disk leaves either command's output whole or absent.
