@@ -69,11 +69,15 @@ fn add_inserts(edit out: Text, table: Table) {
   start = "INSERT INTO {quote_name(table.name)} VALUES ("
   for row in 0..table.row_count {
     out.add(start)
-    out.add(table.link_values(row).map(number => "{number}").join(","))
+    for at, link in table.link_values(row) {
+      if at > 0 { out.add(",") }
+      out.add_int(link)
+    }
+
     for column in table.columns {
       out.add(",")
       if column.cell_at(row) is some(cell) {
-        out.add(literal(column.column_type, cell))
+        add_literal(edit out, column.column_type, cell)
       } else {
         out.add("NULL")
       }
@@ -83,20 +87,26 @@ fn add_inserts(edit out: Text, table: Table) {
   }
 }
 
-fn literal(column_type: ColumnType, cell: Str) -> Text {
+fn add_literal(edit out: Text, column_type: ColumnType, cell: Str) {
   match column_type {
     // TRUE and FALSE aren't keywords in SQLite, and a column could have either name.
-    :boolean => if cell == "true" { "1" } else { "0" }
-    :integer => cell
+    :boolean => out.add(if cell == "true" { "1" } else { "0" })
+    :integer => out.add(cell)
 
     // SQLite rounds some short decimals, such as 27.849634, to the wrong double. Given 17 digits,
     // it finds the right one.
-    :real => printf.format_double(cell.to_float() else panic("a REAL cell is a number"), 'g', 17)
-    :numeral | :date | :timestamp | :text => text_literal(cell)
+    :real => {
+      nearest = cell.to_float() else panic("a REAL cell is a number")
+      out.add(printf.format_double(nearest, 'g', 17))
+    }
+    :numeral | :date | :timestamp | :text => add_text_literal(edit out, cell)
   }
 }
 
-fn text_literal(text: Str) -> Text {
+fn add_text_literal(edit out: Text, text: Str) {
   // The sqlite3 command drops a carriage return at the end of a line, even inside quotes.
-  if text.has('\r') { "CAST(X'{codec.hex(text)}' AS TEXT)" } else { "'{text.replace("'", "''")}'" }
+  if text.has('\r') { return out.add("CAST(X'{codec.hex(text)}' AS TEXT)") }
+  out.add("'")
+  if text.has('\'') { out.add(text.replace("'", "''")) } else { out.add(text) }
+  out.add("'")
 }

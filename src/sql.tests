@@ -52,6 +52,12 @@ test "each row is an INSERT" {
   ]
 }
 
+fn literal(column_type: ColumnType, cell: Str) -> Text {
+  var out = ""
+  add_literal(edit out, column_type, cell)
+  out
+}
+
 test "what SQLite would misread is spelled another way" {
   expect literal(:real, "27.849634") == "27.849633999999998"
   expect literal(:real, "1.50") == "1.5"
