@@ -316,3 +316,16 @@ test "each sort of value is judged in a list and a wrapper, both as a misfit and
     for copies in [Copies.nine, :ten] { check_reference(:top, [(shape, copies)]) }
   }
 }
+
+test "an id that looks like a word has to resolve too" {
+  (ann, bo) = ("hG7tR2sDq9WzXcVbNm4K1LpOi8Uy", "k3Jd8sLq0PzX4vBn7MwE2rTy6UaC")
+  gone = "qHTzbnWWrkdLPPaxvuYYTRmmeoZZ"
+  members = `{"members":{"ANN":true,"BO":true}} {"members":{"ANN":true,"GONE":"admin"}}`
+  conversion = convert_posts(
+    members.replace("ANN", ann).replace("BO", bo).replace("GONE", gone),
+    users: `{"id":"ANN"} {"id":"BO"}`.replace("ANN", ann).replace("BO", bo),
+  )
+  expect conversion.foreign_key_count() == 0
+  expect conversion.not_declared()
+    == ["posts.members.(key) -> users.id", "  1 value does not resolve, such as {gone}"]
+}
