@@ -1,3 +1,4 @@
+import random
 import ./samples { Sample, collection, collections_of, numbered }
 import ./value { Value }
 
@@ -328,4 +329,40 @@ test "an id that looks like a word has to resolve too" {
   expect conversion.foreign_key_count() == 0
   expect conversion.not_declared()
     == ["posts.members.(key) -> users.id", "  1 value does not resolve, such as {gone}"]
+}
+
+const digits_and_small = "0123456789abcdefghijklmnopqrstuvwxyz"
+const digits_and_letters = digits_and_small + "ABCDEFGHIJKLMNOPQRSTUVWXYZ"
+
+table IdFormat | size: Int | alphabet: Str {
+  firebase     | 28        | digits_and_letters
+  firestore    | 20        | digits_and_letters
+  cuid         | 25        | digits_and_small
+}
+
+fn IdFormat.draw(self, edit rng: random.Rng) -> Text {
+  List.filled_by(@size, _ => "{Char(@alphabet[rng.below(@alphabet.size)])}").join("")
+}
+
+type Memberships = List<Leaf> where 1 <= it.size <= 4
+
+test "generated ids are all keys, whatever their values and however common" (
+  format: IdFormat,
+  seed: Int,
+  memberships: Memberships,
+  is_founder_gone: Bool,
+) {
+  var rng = random.new(seed)
+  ids = List.filled_by(100, _ => format.draw(edit rng))
+  founder = format.draw(edit rng)
+  var posts = "", users = if is_founder_gone { "" } else { "\{\"id\":\"{founder}\"}" }
+  for at, id in ids {
+    users.add("\{\"id\":\"{id}\"}")
+    membership = memberships[at % memberships.size].source
+    posts.add("\{\"members\":\{\"{id}\":{membership},\"{founder}\":true,\"is_open\":true}}")
+  }
+
+  conversion = convert_posts(posts, users)
+  expect conversion.tables["tables/posts.csv"].cut('\n').0 == "_row,members_is_open"
+  expect conversion.declared().has("posts.members.(key) -> users.id") == not is_founder_gone
 }
