@@ -10,6 +10,8 @@ pub type ByKey = Map<Text, List<read Value>>
 // An object with more names than this is used as a dictionary, whatever they look like.
 const max_fields = 500
 
+const min_id_size = 16
+
 const months: List<Text> = [
   "january", "february", "march", "april", "may", "june",
   "july", "august", "september", "october", "november", "december",
@@ -18,8 +20,13 @@ const months: List<Text> = [
 // An object may have both sorts of key, as {"2024-01-01": 3, "unit": "km"} does.
 pub fn find(by_key: ByKey, object_count: Int) -> Set<Text> {
   var data_keys = Set<Text>(), words = List<Text>()
+  id_sizes = random_id_sizes(by_key)
   for key, _ in by_key {
-    if looks_like_data(key) { data_keys.add(key) } else { words.push(key) }
+    if looks_like_data(key) or id_sizes.has(key.size) {
+      data_keys.add(key)
+    } else {
+      words.push(key)
+    }
   }
 
   if data_keys.size > words.size {
@@ -50,7 +57,8 @@ pub fn looks_like_data(key: Str) -> Bool {
   is_address = key.starts_with("/") or key.contains("://") or (key.find('@') else 0) > 0
   (has_digit and (not has_letter or is_year(key.first_bytes(4)) or names_a_month(key)))
     or is_address
-    or looks_generated(key)
+    or has_id_format(key)
+    or is_jumble(key)
 }
 
 fn is_year(word: Str) -> Bool { word.size == 4 and word.bytes.all(byte => byte.is_digit()) }
@@ -62,11 +70,15 @@ fn names_a_month(key: Str) -> Bool {
     and words.any(word => word.size >= 3 and months.any(month => month.starts_with(word)))
 }
 
-// A long run of hex digits, or a jumble that changes case more often than camelCase does.
-fn looks_generated(key: Str) -> Bool {
-  if key.size < 16 { return false }
-  if key.size == 20 and key.starts_with("-") { return true }  // One of Firebase's push ids.
-  if key.bytes.all(byte => byte == '-' or byte.to_digit(16) is not none) { return true }
+// One of Firebase's push ids, or a long run of hex digits.
+fn has_id_format(key: Str) -> Bool {
+  if key.size == 20 and key.starts_with("-") { return true }
+  key.size >= min_id_size and key.bytes.all(byte => byte == '-' or byte.to_digit(16) is not none)
+}
+
+// It changes case more often than camelCase does.
+fn is_jumble(key: Str) -> Bool {
+  if key.size < min_id_size { return false }
   var changes = 0
   for at in 1..key.size {
     is_new_word = key[at - 1] is 'a'..='z' and key[at] is 'A'..='Z'
@@ -74,6 +86,19 @@ fn looks_generated(key: Str) -> Bool {
   }
 
   changes * 3 >= key.size
+}
+
+// Some ids of random letters come out looking like words, but they're as long as the rest. Returns
+// each size at which a third of the keys are jumbles.
+fn random_id_sizes(by_key: ByKey) -> Set<Int> {
+  var counts = Map<Int, Int>(), jumbles = Map<Int, Int>()
+  for key, _ in by_key {
+    if has_id_format(key) { continue }
+    counts.increment(key.size)
+    if is_jumble(key) { jumbles.increment(key.size) }
+  }
+
+  Set.of(jumbles.keys().filter(size => jumbles[size] * 3 >= counts[size]))
 }
 
 // Returns the kind that nine in ten of these keys' values have, nulls aside, if there is one.

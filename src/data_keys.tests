@@ -61,6 +61,13 @@ test "a field beside data keys stays a field" {
   expect found_in(`{"1":true,"2":true} {"guest":true}`) == ["1", "2", "guest"]
 }
 
+test "a long name stays a field beside hex ids, and beside one jumbled field" {
+  expect found_in(`{"507f1f77bcf86cd799439011":1,"lastUpdatedByTheImporter":"x"}`).size == 1
+  expect found_in(
+    `{"s3BucketV2Url1Id":1,"shipping_address":"x","billing_postcode":"x","marketing_opt_in":true}`
+  ) == ["s3BucketV2Url1Id"]
+}
+
 test "words are data when they keep changing" {
   expect found_in(numbered(8, number => "\{{word(number)}:1}")).size == 8
   expect found_in(`{"u1":true,"u2":true} {"u3":true}`).size == 3
