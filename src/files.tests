@@ -55,6 +55,14 @@ test "a file that has lost its last line is refused" {
   expect rebuild_from(files) fails Damaged { .. }
 }
 
+test "a file that's cut short in its last cell is refused" {
+  var files = encode(split([collection("c", `{"cents":123456}`)]))
+  files["tables/c.csv"] = "_row,cents\n1,123"
+  expect rebuild_from(files) fails Damaged {
+    reason: "tables/c.csv: doesn't end with a line break, so it may have been cut short",
+  }
+}
+
 test "a row that's out of place or mistyped is refused, with its line" {
   var files = small_files()
   (name, before, after, reason) = each(
