@@ -63,6 +63,20 @@ test "a file that's cut short in its last cell is refused" {
   }
 }
 
+type FewSamples = List<Sample> where it.size <= 3
+
+test "no file that's cut short gives other documents" (samples: FewSamples, lost: u8) {
+  original = collections_of(samples.map(sample => (sample, false)))
+  whole = encode(split(original))
+  for name, text in whole {
+    for count in [1, 2, 3, Int(lost)] {
+      var files = copy whole
+      files[name] = text.first_bytes(max(text.size - count, 0))
+      expect (rebuild_from(files) catch Damaged { .. } { continue }) == original
+    }
+  }
+}
+
 test "a row that's out of place or mistyped is refused, with its line" {
   var files = small_files()
   (name, before, after, reason) = each(
