@@ -50,4 +50,4 @@ Renames
 - A likely rename is never merged. Both columns stay.
 
 Rebuilding
-- `rebuild` refuses tables that have lost or gained rows, or whose rows are out of order. It accepts an edited cell that suits its column's type.
+- `rebuild` refuses tables that have lost or gained rows, whose rows are out of order, or whose last line has no line break, as when a file is cut short. It accepts an edited cell that suits its column's type.

@@ -162,6 +162,10 @@ fn decode_rows(edit table: Table, contents: Str) {
   table.row_count = 0
   for edit column in table.columns { column.cells.clear() }
   file = file_of(table)
+  if not contents.ends_with("\n") {
+    fail damaged(file, "doesn't end with a line break, so it may have been cut short")
+  }
+
   header = table.header()
   var reader = csv.reader(contents, ','), nulls = List<Bool>()
   {

@@ -51,7 +51,7 @@ test "a file that has lost its last line is refused" {
   var files = small_files()
   name = each("tables/c.csv", "tables/c_tags.csv", "tables/_layout.csv", "overflow.jsonl")
   lines = files[name].lines()
-  files[name] = lines[..lines.size - 1].join("\n")
+  files[name] = lines[..lines.size - 1].join("\n") + "\n"
   expect rebuild_from(files) fails Damaged { .. }
 }
 
