@@ -55,6 +55,18 @@ test "a file that has lost its last line is refused" {
   expect rebuild_from(files) fails Damaged { .. }
 }
 
+test "a layout that has lost or gained a collection is refused" {
+  var files = encode(split([collection("a", `{"n":1}`), collection("b", `{"n":2}`)]))
+  lines = files["tables/_layout.csv"].lines().map(line => "{line}\n")
+  (layout, problem) = each(
+    (lines[0] + lines[1], "has 1 rows, and had 2"),
+    (copy lines[0], "has no rows"),
+    (lines.join("") + "3" + lines[2].trim_prefix("2"), "has 3 rows, and had 2"),
+  )
+  files["tables/_layout.csv"] = layout
+  expect rebuild_from(files) fails Damaged { reason: "tables/_layout.csv: {problem}" }
+}
+
 test "a file that's cut short in its last cell is refused" {
   var files = encode(split([collection("c", `{"cents":123456}`)]))
   files["tables/c.csv"] = "_row,cents\n1,123"
