@@ -55,6 +55,8 @@ spec fn may_refer(
 // The user may delete the export afterward, so every run reads back the very text to be saved. It
 // panics sooner than return anything less.
 pub fn convert(collections: [Collection]) -> Conversion {
+  require not collections.is_empty()
+
   // Every document comes back from the tables and the overflow file.
   claim files.read_back(result.tables) returns database and gives_back(database, collections)
 

@@ -11,8 +11,9 @@ pub type Files = Map<Text, Text>
 
 const overflow_file = "overflow.jsonl"
 
-// One row of the layout table. Its counts show when a file has lost lines.
-data Definition { table: Table, slot: Slot, overflow_count: Size }
+// One row of the layout table. Its counts show when a file has lost lines. Folders from earlier
+// versions have no `table_count`.
+data Definition { table: Table, slot: Slot, overflow_count: Size, table_count: Size? = none }
 
 Definition is Json { is_saved = true }
 
@@ -34,6 +35,7 @@ pub fn layout_table(database: Database) -> Table {
       table,
       slot: database.slots[row],
       overflow_count: table.overflow.size,
+      table_count: database.tables.size,
     }
 
     text = json.encode_deep(definition) catch TooDeep {} {
@@ -99,11 +101,16 @@ pub fn decode<E>(read_file: fn(Str) -> Text fails E) -> Database {
   var layout = empty_layout_table(), database = Database {}
   layout_file = file_of(layout)
   decode_rows(edit layout, read_file(layout_file))
+  if layout.row_count == 0 { fail damaged(layout_file, "has no rows") }
   var overflow = decode_overflow(read_file(overflow_file))
   for row in 0..layout.row_count {
     definition = json.try_decode<Definition>(layout.columns[1].cell_at(row) else "")
       else fail damaged(layout_file, "row {row + 1} isn't a table's definition")
-    Definition { table: defined, slot, overflow_count } = take definition
+    Definition { table: defined, slot, overflow_count, table_count } = take definition
+    if table_count is some(count) and count != layout.row_count {
+      fail damaged(layout_file, "has {layout.row_count} rows, and had {count}")
+    }
+
     var table = copy defined
     decode_rows(edit table, read_file(file_of(table)))
     if table.row_count != defined.row_count {

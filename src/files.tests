@@ -67,6 +67,13 @@ test "a layout that has lost or gained a collection is refused" {
   expect rebuild_from(files) fails Damaged { reason: "tables/_layout.csv: {problem}" }
 }
 
+test "a layout from before its tables were counted is still read" {
+  var files = small_files()
+  files["tables/_layout.csv"] = files["tables/_layout.csv"].replace(`,""table_count"":2`, "")
+  expect not files["tables/_layout.csv"].contains("table_count")
+  expect rebuild_from(files) == rebuild_from(small_files())
+}
+
 test "a file that's cut short in its last cell is refused" {
   var files = encode(split([collection("c", `{"cents":123456}`)]))
   files["tables/c.csv"] = "_row,cents\n1,123"
