@@ -366,3 +366,16 @@ test "generated ids are all keys, whatever their values and however common" (
   expect conversion.tables["tables/posts.csv"].cut('\n').0 == "_row,members_is_open"
   expect conversion.declared().has("posts.members.(key) -> users.id") == not is_founder_gone
 }
+
+test "a string of digits resolves to the same digits as a key" {
+  (users, posts, arrow) = each(
+    (`{"7":{"n":1},"8":{"n":1}}`, `{"user_id":"7"}`, "posts.user_id -> users.(key)"),
+    (`{"id":"7"} {"id":"8"}`, `{"by_user":{"7":1}}`, "posts.by_user.(key) -> users.id"),
+  )
+  expect convert_posts(posts, users).declared() == [arrow]
+}
+
+test "a number resolves to an id that's a number, beside one that's a string" {
+  users = `{"_id":"7","id":7} {"_id":"8","id":8}`
+  expect convert_posts(`{"user_id":7}`, users).declared() == ["posts.user_id -> users.id"]
+}
