@@ -379,3 +379,52 @@ test "a number resolves to an id that's a number, beside one that's a string" {
   users = `{"_id":"7","id":7} {"_id":"8","id":8}`
   expect convert_posts(`{"user_id":7}`, users).declared() == ["posts.user_id -> users.id"]
 }
+
+// One export spells all of its ids alike, though a key is a string whatever the others are.
+table Spelling | key: Str | value: Str {
+  word         | `"u#"`   | `"u#"`
+  digits       | `"#"`    | `"#"`
+  number       | `"#"`    | "#"
+}
+
+table Owner | document: Str {
+  in_field  | `{"id":VALUE}`
+  in_two    | `{"_id":"#","id":VALUE}`
+  as_key    | `{KEY:{"n":1}}`
+}
+
+table Mention | document: Str            | field: Str {
+  bare        | `{"user_id":VALUE}`      | "posts.user_id"
+  in_list     | `{"user_ids":[VALUE]}`   | "posts.user_ids"
+  as_key      | `{"by_user":{KEY:true}}` | "posts.by_user.(key)"
+}
+
+// Writes the document once for each of the ids from 1 to `count`.
+fn Spelling.fill(self, document: Str, count: Int) -> Text {
+  numbered(count, id => {
+    document.replace("KEY", @key).replace("VALUE", @value).replace("#", "{id}")
+  })
+}
+
+test "a reference is declared just when its ids resolve, however they're spelled and held" (
+  spelling: Spelling,
+  owner: Owner,
+  dangles: Map<Mention, Bool>,
+) {
+  var users = spelling.fill(owner.document, 9)
+
+  // Keys are a collection's ids only if they're all in one document.
+  if owner is :as_key { users = users.replace("}\n\{", ",") }
+  var posts = ""
+  for mention, has_gone in dangles {
+    posts.add(spelling.fill(mention.document, if has_gone { 10 } else { 9 }))
+  }
+
+  conversion = convert_posts(posts, users)
+  for mention, has_gone in dangles {
+    is_declared = conversion.declared().any(line => line.starts_with("{mention.field} -> users."))
+    expect is_declared == not has_gone
+  }
+
+  expect not conversion.report.contains("another type")
+}
