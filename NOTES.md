@@ -35,6 +35,7 @@ Keys that are data
 - An id of random letters may look like a word. So if a third of an object's names of one length, 16 or more, are jumbles of case or digits, all of that length are data.
 - Words are data if their values are of one kind, and they're numbered (`u1`, `u2`, `u3`), or vary widely between objects, or seldom repeat and are many or name similar records.
 - The `_key` column is INTEGER, DATE or TIMESTAMP only if every key is one. A key such as "07" isn't an integer.
+- Keys such as "7" are TEXT after all if they refer to strings, or strings refer to them. Where a reference with numbers is declared too, they stay INTEGER, and the strings get none.
 - An object with over 500 names keeps as columns only those that half of the objects have, and none if that's still over 500.
 
 References

@@ -2,6 +2,7 @@
 import ./database { ColumnId, Database }
 import ./documents { Collection }
 import ./files { Files }
+import ./key_types
 import ./reference_search
 import ./references
 import ./renames
@@ -79,7 +80,7 @@ pub fn convert(collections: [Collection]) -> Conversion {
     and schema_reader.read_tables(result.schema) returns defined
     and has_sound_foreign_keys(defined, database, collections)
 
-  tables = files.encode(split.split(collections))
+  tables = table_files(collections)
   database = files.read_back(tables) catch e { panic("the tables can't be read back: {e.reason}") }
   if not round_trip.has_every_document(database, collections) {
     panic("the tables don't give the documents back")
@@ -106,6 +107,12 @@ pub fn convert(collections: [Collection]) -> Conversion {
     report: report.write(database, findings),
     summary: report.summary(database, findings),
   }
+}
+
+fn table_files(collections: [Collection]) -> Files {
+  var database = split.split(collections)
+  key_types.suit_references(edit database, collections)
+  files.encode(database)
 }
 
 fn examine(database: Database, collections: [Collection]) -> Findings {

@@ -22,7 +22,7 @@ data Key {
 // chance all the time, so `id_suffix` is never enough.
 type Evidence = id_suffix | distinctive_values | related_name | same_name
 
-data Candidate { key: ColumnId, evidence: Evidence, hits: Int }
+data Candidate { key: ColumnId, evidence: Evidence, hits: Int, has_type: Bool }
 
 const id_words = "id ids uid uids uuid guid key keys ref refs"
 const natural_key_words = "slug code sku isbn email username handle name"
@@ -55,7 +55,9 @@ pub fn propose(database: Database) -> Proposals {
     }
 
     var candidates = keys.filter_map(key => field.candidate(key))
-    candidates.sort_by(candidate => (-Int(candidate.evidence), -candidate.hits))
+    candidates.sort_by(
+      candidate => (-Int(candidate.evidence), -candidate.hits, not candidate.has_type)
+    )
     best = candidates.first() else continue
     ties = candidates.filter(other => other.evidence == best.evidence and other.hits == best.hits)
     if best.evidence is :id_suffix or ties.any(other => other.key.table != best.key.table) {
@@ -153,7 +155,13 @@ fn Field.candidate(self, key: Key) -> Candidate? {
     if sample_hits * 2 < tried { return none }
   }
 
-  Candidate { key: key.id, evidence, hits: @count_hits(key, Size.largest()).0 }
+  key_type = @database.column(key.id).column_type
+  Candidate {
+    key: key.id,
+    evidence,
+    hits: @count_hits(key, Size.largest()).0,
+    has_type: @columns.all(id => @database.column(id).column_type == key_type),
+  }
 }
 
 // As when legacy_id repeats its own row's id.

@@ -211,6 +211,12 @@ def main():
         for count in [1, 10]:
             check_drifted_reference(f"spoiled{index}x{count}", [spoiler] * count, [])
 
+    database = check("digits", {"users": ['{"7":{"n":1},"8":{"n":1}}'],
+                                "posts": ['{"user_id":"7","by_user":{"8":true}}']})
+    for table in ["posts", "posts_by_user"]:
+        keys = database.execute(f"PRAGMA foreign_key_list({table})")
+        assert [key["table"] for key in keys if key["to"] == "_key"] == ["users_entries"], table
+
     for seed in range(40):
         check_references(seed)
         rng = random.Random(seed)
