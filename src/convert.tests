@@ -428,3 +428,9 @@ test "a reference is declared just when its ids resolve, however they're spelled
 
   expect not conversion.report.contains("another type")
 }
+
+test "an empty list where the keys usually are doesn't cost them their reference" {
+  posts = `{"by_user":{"u1":1,"u2":1,"u3":1}}`.repeat(20) + `{"by_user":[]}`
+  expect convert_posts(posts, users: two_users + `{"id":"u3"}`).declared()
+    == ["posts.by_user.(key) -> users.id"]
+}
