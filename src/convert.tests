@@ -434,3 +434,50 @@ test "an empty list where the keys usually are doesn't cost them their reference
   expect convert_posts(posts, users: two_users + `{"id":"u3"}`).declared()
     == ["posts.by_user.(key) -> users.id"]
 }
+
+// A field inside `a`, and what `a` is when it holds that id.
+table Inner | path: Str         | holder: Str {
+  member    | "posts.a.user_id" | `{"user_id":ID}`
+  key       | "posts.a.(key)"   | `{ID:true}`
+  entry     | "posts.a.*"       | `{"2024-01-01":ID}`
+}
+
+// What else `a` may have been. A namesake has the name `user_id`, and no value of that field. A
+// holder has an id that dangles.
+type Stray = scalar(Scalar) | list(List<Stray>) | namesake(Namesake) | holder
+
+table Scalar | source: Str {
+  no         | "false"
+  zero       | "0"
+  gone       | `"gone"`
+  broken     | `"\ud83d"`
+}
+
+table Namesake | source: Str {
+  null         | `{"user_id":null}`
+  deeper       | `{"of":{"user_id":"gone"}}`
+  in_irregular | `{"n":1,"n":{"user_id":"gone"}}`
+}
+
+fn Stray.json(self, inner: Inner) -> Text {
+  match self {
+    :scalar(scalar) => scalar.source
+    :list(items) => "[" + items.map(item => item.json(inner)).join(",") + "]"
+    :namesake(namesake) => if inner is :member { namesake.source } else { `{}` }
+    :holder => inner.holder.replace("ID", `"u4"`)
+  }
+}
+
+fn Stray.has_holder(self) -> Bool {
+  self is :holder or (self is :list(items) and items.any(item => item.has_holder()))
+}
+
+test "a misfit around a field costs it its reference just if it holds one of its values" (
+  inner: Inner,
+  stray: Stray,
+) {
+  posts = numbered(3, id => `{"a":` + inner.holder.replace("ID", "\"u{id}\"") + "}").repeat(10)
+  conversion =
+    convert_posts(posts + `{"a":` + stray.json(inner) + "}", users: two_users + `{"id":"u3"}`)
+  expect conversion.declared().has("{inner.path} -> users.id") == not stray.has_holder()
+}
