@@ -2,7 +2,7 @@
 
 ## Open questions about the spec
 - **Does a misfit that names a real key resolve,** such as one `["u1"]` among many `"u1"`? Taken as no, since no foreign key can cover the overflow file.
-- **Are `a.by` and `a[].by` one field,** if `a` has been both an object and a list of them? Taken as no. Each has its own columns, and is judged on its own.
+- **Are `a.by` and `a[].by` one field,** if `a` has been both an object and a list of them? Taken as no. Each has its own columns, and is judged on its own. But if one shape is rare enough to be a misfit, its `by` counts against the other's reference.
 
 ## Rules that must always hold
 1. I can get every document back from the tables and the overflow file, with its lists in order, and with missing, null and empty kept apart.
@@ -41,7 +41,7 @@ Keys that are data
 References
 - A reference leads to a collection's id, or to a natural key such as `slug` or `email`, which then becomes UNIQUE. It has to have the key's type, so "7" doesn't resolve to 7.
 - A field's values are all that the documents hold there, in any shape, wherever they were stored. A list stands for its items, and an object with only MongoDB's wrapper names for what it wraps.
-- Null and missing values needn't resolve, and nor does an empty list or object that isn't a misfit. A field with a value in the overflow file as a misfit gets no reference.
+- Null and missing values needn't resolve, and nor does an empty list or object that isn't a misfit. A field with a value in the overflow file as a misfit, or inside one, gets no reference. A misfit that holds none of its values, such as `[]` where its keys usually are, doesn't count.
 - Any other object doesn't resolve, whatever is inside it, and the field then has no foreign key on any of its columns. The report counts the objects, unless there's another reason to give.
 - A field inside those objects, such as `author.id`, and the keys of an object whose keys are data, are judged on their own.
 - The evidence is the field's name (`user_id`, `author`, `parent_id`), or else values that wouldn't match by chance. Small numbers under an unexplained name like `plan_id`, and a field that fits two collections equally, are only reported, and only if every value resolves or objects are all that stands in the way.

@@ -456,6 +456,7 @@ table Scalar | source: Str {
 table Namesake | source: Str {
   null         | `{"user_id":null}`
   deeper       | `{"of":{"user_id":"gone"}}`
+  wrapped      | `{"$oid":{"user_id":null}}`
   in_irregular | `{"n":1,"n":{"user_id":"gone"}}`
 }
 

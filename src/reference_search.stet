@@ -87,7 +87,7 @@ fn find_keys(database: Database) -> List<Key> {
   var keys = List<Key>()
   for index, table in database.tables {
     if not is_collection(database, table) { continue }
-    collection_stems = names.words(table.source.last_name().1).map(word => names.stem(word))
+    collection_stems = names.words(table.source.last_name()).map(word => names.stem(word))
     for column_index, column in table.columns {
       if not can_hold_ids(column) { continue }
       word = key_word(column, collection_stems) else continue
@@ -118,7 +118,7 @@ fn field_of(column: Column) -> Source {
   claim is_column_of(column.source, result)
 
   steps = column.source.steps
-  last = steps.find_last_where(step => step is :key | :entry or step.field_name() is not none)
+  last = steps.find_last_where(step => step.enters_field())
   column.source.cut_to(last.map(at => at + 1) else 0)
 }
 

@@ -4,7 +4,8 @@ import ./database { Column, ColumnId, Database }
 import ./documents { Collection }
 import ./field_values { FieldValues }
 import ./resolving { field_resolves }
-import ./source { Source }
+import ./source { Source, Step, is_wrapper }
+import ./value
 
 // A field may have several columns, as when it held an id in some documents and a list of them in
 // others. They're declared together or not at all.
@@ -166,16 +167,30 @@ fn value_obstacle(field: FieldValues, key: Column) -> Obstacle? {
 // be at one of the field's own paths, or inside a larger misfit, such as an object where a list
 // should be.
 fn misfit_count(database: Database, field: Source, own_paths: [Text]) -> Int {
-  (name_depth, name) = field.last_name()
-  var is_within_field = Map.of(own_paths, path => (path, true))
-  for depth in 0..=field.steps.size {
-    is_within_field[field.cut_to(depth).path()] = depth >= name_depth
-  }
-
-  member = "{json.quote(name)}:"
+  var depths = Map.of(own_paths, path => (path, field.steps.size))
+  for depth in 0..=field.steps.size { depths[field.cut_to(depth).path()] = depth }
   database.tables.sum(table => table.overflow.count(entry => {
     if entry.misfit is none { return false }
-    is_within = is_within_field.get(entry.path) else return false
-    is_within or (entry.value?.json() else "").contains(member)
+    depth = depths.get(entry.path) else return false
+    misfit = entry.value else panic("a misfit has a value")
+
+    // As JSON, since a Value doesn't show what's inside an object that repeats a name.
+    parsed = value.parse_json(misfit.json()) catch _ { panic("a misfit was read from JSON") }
+    has_value_at(parsed.root(), field.steps[depth..])
   }))
+}
+
+// Returns whether the steps lead to anything but null, with or without lists and wrappers on the
+// way.
+fn has_value_at(node: json.Node, steps: [Step]) -> Bool {
+  at = steps.find_where(step => step.enters_field()) else return node.value() is not :null
+  match node.value() {
+    :list(items) => items.any(item => has_value_at(item, steps))
+    :object(members) => members.any(member => {
+      if is_wrapper(member.name) { return has_value_at(member.value, steps) }
+      if steps[at] is :member(name) and name != member.name { return false }
+      steps[at] is :key or has_value_at(member.value, steps[at + 1..])
+    })
+    else => false
+  }
 }

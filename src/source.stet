@@ -19,14 +19,13 @@ pub fn Source.cut_to(self, depth: Int) -> Source {
   Source { collection: @collection, steps: copy @steps[..depth] }
 }
 
-// Returns the last field's name and the number of steps that reach it. With no field, that's the
-// collection's name.
-pub fn Source.last_name(self) -> (Int, Str) {
-  for at, step in reverse @steps {
-    if step.field_name() is some(name) { return (at + 1, name) }
+// Returns the last field's name. With no field, that's the collection's name.
+pub fn Source.last_name(self) -> Str {
+  for step in reverse @steps {
+    if step.field_name() is some(name) { return name }
   }
 
-  (0, @collection)
+  @collection
 }
 
 // Odd names are quoted, so that no two paths have the same text.
@@ -67,3 +66,6 @@ pub fn Step.field_name(self) -> Str? {
   :member(name) = self else return none
   if is_wrapper(name) { none } else { name }
 }
+
+// A step into a list or a wrapper stays in the same field.
+pub fn Step.enters_field(self) -> Bool { self is :key | :entry or @field_name() is not none }

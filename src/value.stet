@@ -19,8 +19,11 @@ pub type Members = Map<Text, Value>
 pub const max_depth = 10_000
 
 pub fn parse(source: [u8], depth_limit: Int = max_depth) -> Value {
-  parsed = json.parse_with(source, json.Options { max_depth: depth_limit, allow_duplicates: true })
-  from_node(parsed.root())
+  from_node(parse_json(source, depth_limit).root())
+}
+
+pub fn parse_json(source: [u8], depth_limit: Int = max_depth) -> json.Doc {
+  json.parse_with(source, json.Options { max_depth: depth_limit, allow_duplicates: true })
 }
 
 fn from_node(node: json.Node) -> Value {
