@@ -16,6 +16,10 @@ test "only what a table can't hold is irregular" {
   expect parse(`"\ud83d\ude00 \ufffd"`) == :text("😀 \u{fffd}")
 }
 
+test "half a pair in a value doesn't spoil a name that has a replacement character" {
+  expect parse(`{"caf\ufffd":1,"bio":"cut \ud83d"}`) is :object(_)
+}
+
 test "the order of a list matters, and the order of members doesn't" {
   expect parse(`{"a":1,"b":2}`) == parse(`{"b":2,"a":1}`)
   expect parse(`[1,2]`) != parse(`[2,1]`)

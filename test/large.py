@@ -8,6 +8,7 @@ import os
 import random
 import subprocess
 import sys
+import time
 from pathlib import Path
 
 
@@ -68,6 +69,9 @@ def main():
 
     words = ["".join(rng.choices("abcdefghijklmnop", k=9)) for _ in range(100_000)]
     check_same("dictionary", {"c": [{word: rng.choice([1, "a", [1]]) for word in words}]})
+    started = time.monotonic()
+    check_same("garbled", {"c": [{f"caf\ufffd{word}@example.com": 1 for word in words}]})
+    assert time.monotonic() - started < 30, "the time grows with the square of the garbled names"
     groups = {word: words[100:130] for word in words[:70]}
     check_same("wide", {"c": [{group: {name: 1 for name in names} for group, names in groups.items()}] * 50})
 
