@@ -30,3 +30,26 @@ test "any JSON is written back as it came" (sample: json.Sample) {
   source = sample.tree().json()
   expect parse(source).json() == source
 }
+
+// Each is spelled unlike the others once it's decoded, apart from the half pair and its stand-in.
+table Piece | source: Str       | is_unstorable: Bool {
+  plain     | `"a"`             | false
+  stand_in  | `"\ufffd"`        | false
+  literal   | "\"\u{fffd}b\""   | false
+  pair      | `"\ud83d\ude00"`  | false
+  backslash | `"\\ud83d\ufffd"` | false
+  half      | `"\ud83d"`        | true
+  both      | `"\ufffd\ude00c"` | true
+  nul       | `"\u0000"`        | true
+}
+
+test "an object is irregular just for its own names" (members: List<(Piece, Piece, Bool)>) {
+  written = members.map(((name, held, is_nested)) => {
+    inner = if is_nested { "\{{held.source}:{held.source}}" } else { copy held.source }
+    "{name.source}:{inner}"
+  })
+
+  names = members.map(member => member.0)
+  is_irregular = names.any(name => name.is_unstorable) or Set.of(names).size < names.size
+  expect (parse("\{{written.join(",")}}") is :irregular(_)) == is_irregular
+}
