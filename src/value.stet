@@ -36,11 +36,12 @@ fn from_node(node: json.Node) -> Value {
     :object(entries) => {
       var members = Members()
       for entry in entries {
-        if members.has(entry.name) or is_irregular(entry.name, node) {
-          return :irregular(node.json())
-        }
-
+        if members.has(entry.name) or entry.name.has(0) { return :irregular(node.json()) }
         members[entry.name] = from_node(entry.value)
+      }
+
+      if members.any((name, _) => name.contains(replacement)) and has_half_pair_in_a_name(node) {
+        return :irregular(node.json())
       }
 
       :object(Box.of(members))
@@ -49,9 +50,22 @@ fn from_node(node: json.Node) -> Value {
   }
 }
 
-// The parser decodes half a surrogate pair as U+FFFD, so only the node's JSON tells the two apart.
+// The parser decodes half a surrogate pair as this, so only a node's JSON tells the two apart.
+const replacement = "\u{fffd}"
+
 fn is_irregular(decoded: Str, node: json.Node) -> Bool {
-  decoded.has(0) or (decoded.contains("\u{fffd}") and json.has_lone_surrogate(node.json()))
+  decoded.has(0) or (decoded.contains(replacement) and json.has_lone_surrogate(node.json()))
+}
+
+// A name has no node. But half a pair stays an escape in the object's JSON, which then has fewer
+// replacement characters than its decoded names and its values' JSON do.
+fn has_half_pair_in_a_name(object: json.Node) -> Bool {
+  var count = 0
+  for entry in object.as_object() else panic("the node is an object") {
+    count += entry.name.count(replacement) + entry.value.json().count(replacement)
+  }
+
+  object.json().count(replacement) < count
 }
 
 pub fn Value.json(self) -> Text {
