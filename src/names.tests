@@ -7,6 +7,15 @@ test "names are split into words" {
   expect words("$.?").is_empty()
 }
 
+test "words are kept whole in any script" {
+  expect words("नाम") == ["नाम"] and words("नीम") == ["नीम"]
+  expect words("ชื่อ_๒") == ["ชื่อ", "๒"]
+  expect words("AÑO") == ["año"]
+  expect words("имяПользователя") == ["имя", "пользователя"]
+  expect words(each("prénomÉlève", "pre\u{301}nomE\u{301}le\u{300}ve")) == ["prénom", "élève"]
+  expect words("❤\u{fe0f} count") == ["count"]
+}
+
 test "MongoDB's wrappers are left out of a name" {
   expect step_words([:member("_id"), :member("$oid")]) == ["id"]
   expect step_words([:member("sentAt"), :member("$date"), :member("$numberLong")]) == ["sent", "at"]
