@@ -7,10 +7,12 @@ const max_name_bytes = 120
 
 // Splits a name such as "avatarURLPath" or "avatar-url_path" into lower-case words.
 pub fn words(name: Str) -> List<Text> {
-  characters = name.char_list()
+  characters = unicode.nfc(name).char_list()
   var found = List<Text>(), word = ""
   for at, character in characters {
-    is_in_word = character.is_digit() or unicode.is_letter(character)
+    is_in_word = unicode.is_letter(character)
+      or unicode.is_digit(character)
+      or (not word.is_empty() and is_mark(character))
     if not word.is_empty() and (not is_in_word or starts_camel_word(characters, at)) {
       found.push(unicode.lower(word))
       word.clear()
@@ -23,14 +25,19 @@ pub fn words(name: Str) -> List<Text> {
   found
 }
 
+// Many scripts write their vowels as marks.
+fn is_mark(character: Char) -> Bool {
+  unicode.category(character) is :nonspacing_mark | :spacing_mark
+}
+
 fn starts_camel_word(characters: [Char], at: Int) -> Bool {
-  if characters[at] is not 'A'..='Z' { return false }
-  if characters[at - 1] is not 'A'..='Z' { return true }
+  if not unicode.is_upper(characters[at]) { return false }
+  if not unicode.is_upper(characters[at - 1]) { return true }
 
   // A capital ends a run of capitals if a word goes on from it. The s of "userIDs" isn't a word.
   match characters[at + 1..] {
     ['s'] => false
-    ['a'..='z', ..] => true
+    [next, ..] => unicode.is_lower(next)
     else => false
   }
 }
