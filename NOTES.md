@@ -3,6 +3,10 @@
 ## Open questions about the spec
 - **Does a misfit that names a real key resolve,** such as one `["u1"]` among many `"u1"`? Taken as no, since no foreign key can cover the overflow file.
 - **Are `a.by` and `a[].by` one field,** if `a` has been both an object and a list of them? Taken as no. Each has its own columns, and is judged on its own. But if one shape is rare enough to be a misfit, its `by` counts against the other's reference.
+- **Is a word among ids one of those ids,** such as `admin` in `"members": {"admin": true, ID: true}`? Taken as no if half of the objects have it, or its values are of another kind. It's then a column, and the keys get their reference whether or not it resolves.
+- **Should a collection's id be one key, if it has had two shapes,** such as `"u1"` and `{"$oid": "a1"}`? Taken as no. Each shape has its own column, so a field that names both gets no reference, and the report says that some values don't resolve.
+- **Should a column take a wider type to get a reference,** as when an id needs more than 64 bits and the field's values don't? Taken as no, except for keys that are data. A column of dates, or of numbers such as `1.0`, is never a key or a reference, and the report doesn't mention it.
+- **Is a name enough evidence for small numbers?** Taken as yes, so a menu's `"order": 2` refers to `orders` if every value is an order's id.
 
 ## Rules that must always hold
 1. I can get every document back from the tables and the overflow file, with its lists in order, and with missing, null and empty kept apart.
@@ -18,6 +22,7 @@ Input
 - A `.jsonl` or `.ndjson` file is never taken for one list of documents, so its only line may be a list.
 - Invalid JSON anywhere stops the run, and so do two files with the same collection name. Nothing is skipped to get past them.
 - In a folder, hidden files are passed over, and other files and subfolders are skipped with a notice. A link that leads out of the folder is refused, so name such a file on the command line.
+- The output folder's parent has to exist. The folder can't be given as `.` or by a link, even if it's empty.
 - The JSON parser reads up to 9,999 levels, and up to 1 GiB in one value. A file that's one list counts as one value.
 
 Columns

@@ -30,7 +30,7 @@ A NULL, or having no child rows, stands for whichever of missing, null and empty
 
 The exit code is 0 even if some values did not fit, 1 for invalid JSON or other unusable input, 2 for a wrong command line or a file that can't be read, and 3 if the output can't be written.
 
-The export is held in memory. One of 117 MB and 600,000 documents took 6 seconds and 1.6 GB.
+The export is held in memory. One of 117 MB and 600,000 documents took 6 seconds and 1.6 GB. The time grows with the square of the number of collections: 1,000 files took 6 seconds, and 4,000 took two minutes.
 
 ## How far it's checked
 
@@ -51,13 +51,14 @@ It's proved that nothing is saved without these checks, that what's saved is the
 | A value that's put in a cell reads back from that cell unchanged. A string value goes in as it is, and never into an INTEGER, REAL or BOOLEAN column. | Keys that are data, such as "7", may be INTEGER. |
 | No saved cell is one that SQLite would alter. An INTEGER is the plain spelling of a 64-bit integer. A REAL is exactly the number that its nearest double prints as, within the limits in NOTES.md, so two different numbers never become one. No DATE or TIMESTAMP reads as a number. | It goes by `src/sqlite.stet`, a description of SQLite, and by Stet's own reading and printing of numbers. That SQLite acts as described, and reads 17 digits as the right double, is only tested. So is choosing the narrowest type. |
 | A column is given a foreign key just if a reference that passed covers it, and the key is UNIQUE. | Writing that as SQL is checked on every run. A child table's link to its parent is only tested. |
-| For each of those foreign keys in `schema.sql`, every cell of the column is in exactly one row of the key, and has its type. So does every value that the documents hold in the field, in any lists and wrappers, and none is another object. | `src/resolving.stet` says what a field's values are, apart from the code that finds them. It takes the layout's word for which names are keys that are data. It doesn't look inside an object that repeats a name, or has a NUL or half a surrogate pair in one. Those are misfits, and refusing a field for misfits is only tested. |
-| A proposed reference to a unique key, whose cells and values all resolve, is declared unless it's refused for misfits. | Proposing it, with all of the field's columns, and counting misfits are only tested. |
+| For each of those foreign keys in `schema.sql`, every cell of the column is in exactly one row of the key, and has its type. So does every value that the documents hold in the field, in any lists and wrappers, and none is another object. | `src/resolving.stet` says what a field's values are, apart from the code that finds them. Which names are keys that are data is a guess, and an id that's taken for a field's name isn't checked. It doesn't look inside an object that repeats a name, or has a NUL or half a surrogate pair in one. Those are misfits, and refusing a field for misfits is only tested. |
+| A proposed reference to a unique key, whose cells and values all resolve, is declared unless it's refused for misfits. | A cell resolves only if its column has the key's type. Choosing those types, proposing the reference with all of the field's columns, and counting misfits are only tested. |
 | Files are written only by saving a folder, with replacing turned off. | Stet's library does the saving. |
 
 ### Only tested
 
 - Reading JSON without losing anything, and the `rebuild` command's writing of it. The checks above start from the documents as they were read.
+- That `rebuild` refuses files that are cut short, or have lost or gained rows. It can't tell that a cell was edited or emptied.
 - That the real SQLite loads the SQL. A script loads awkward and random exports with `sqlite3`, and rebuilds the documents from the database with separate code. It's skipped where `sqlite3` isn't installed.
 - That each value is in a cell or is marked as a misfit, and that the report counts the misfits.
 - The rest of the report, and the guesses about types, keys, references and renames. NOTES.md has their rules.
