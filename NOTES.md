@@ -1,6 +1,12 @@
 # Notes
 
 ## Open questions about the spec
+- **Should merging `author` with `author.id` let the field have a reference?** Taken as no. The objects at `author` are values at one of the merged paths, and an object doesn't resolve. The report gives that reason.
+- **What may `refer` lead to?** Taken as any unique column of a collection, whatever it's called. A column of a child table, such as `users.devices[].id`, is listed as not declared.
+- **Which rare shapes does `refer` need?** Taken as those that its paths spell out. So `refer posts.by …` gives one plain id among wrapped ones a column, but one `["u1"]` among plain ids stays a misfit unless I write `posts.by[]`.
+- **How should the report suggest adding to a merge that I already have?** Taken as a comment that names the line to replace, since a path can't be merged twice.
+
+These six stand as taken.
 - **Does a misfit that names a real key resolve,** such as one `["u1"]` among many `"u1"`? Taken as no, since no foreign key can cover the overflow file.
 - **Are `a.by` and `a[].by` one field,** if `a` has been both an object and a list of them? Taken as no. Each has its own columns, and is judged on its own. But if one shape is rare enough to be a misfit, its `by` counts against the other's reference.
 - **Is a word among ids one of those ids,** such as `admin` in `"members": {"admin": true, ID: true}`? Taken as no if half of the objects have it, or its values are of another kind. It's then a column, and the keys get their reference whether or not it resolves.
@@ -15,6 +21,9 @@
 4. Every value that didn't fit is in the overflow file, and the report counts it.
 5. The SQL loads, whatever my fields are called and whatever they hold.
 6. My export is never changed, nothing of mine is overwritten, and a run that fails leaves no half-written output.
+7. Whatever I decide, `rebuild` gives back every document, each value under its original name and in its original shape, without the decisions file.
+8. No decision is silently ignored: it's carried out, or I'm told why not.
+9. No decision alters a value, or declares a reference that a value fails to resolve.
 
 ## Other rules
 
@@ -53,7 +62,22 @@ References
 
 Renames
 - Two fields of one table are a likely rename if no row has them with different values, and their names are similar, or they share their values, or one starts where the other stops. The one that comes earlier in the export is taken as the older.
-- A likely rename is never merged. Both columns stay.
+- A likely rename is merged only if I decide so. Paths that are merged together aren't a likely rename, but a merged column and another field can be.
+
+Decisions
+- Spaces and tabs separate a line's words, and may come before a `#`. A comment can't follow a decision on its line.
+- A name in quotes is a JSON string. Where the report shows U+FFFD for a control character or a direction mark, write its `\u` escape, as the suggested lines do.
+- `merge` can use a string, a number or a boolean, and `keys` and `fields` an object that has a name. `refer` and `norefer` can use a key that's data, or a string, number or boolean in any lists and wrappers. A path with none of those is refused, and so is one that's too deep for the tables.
+- `keys` and `fields` on one object contradict each other. So do `refer` and `norefer` on one field, and two `refer` lines that give it different keys. Repeating any of these four changes nothing.
+- Only the first mistake that's found is named.
+- The objects and lists on the way to a decision's path are never misfits for being rare. Nor is the object that `keys` or `fields` names, or the commonest plain value at a path of `refer`.
+- A merge takes a row's first value even if that doesn't fit, as with a string that has a NUL. The cell is then NULL, and the row's other values are misfits too. `1` and `1.0` aren't identical.
+- Merged values that disagree are misfits, so they cost the field its reference.
+- A merged column stands where its first field would have. If the table already has 1,900 columns by then, its values are misfits, and the report says so beside the decision.
+- `fields` overrules the rule about 500 names.
+- A field that `refer` names isn't declared if it's its own key, or if the key holds dates, booleans or numbers such as `1.0`. The report says so.
+- The suggested lines put the newest path first, and name the column for it. They work when they're added to the decisions that the report was made with.
 
 Rebuilding
 - `rebuild` refuses tables that have lost or gained rows, whose rows are out of order, or whose last line has no line break, as when a file is cut short. It accepts an edited cell that suits its column's type.
+- An edited cell of a merged column goes back to each path that held it. One that was NULL goes to the path that filled the most cells.
