@@ -1,5 +1,6 @@
 // Paths into documents, such as users.orders[].price, which say where a column comes from.
 import json { Json }
+import scan { Scanner }
 
 // An item is any item of a list. In an object whose keys are data, a key is any of those, and an
 // entry is the value beside it.
@@ -49,6 +50,43 @@ fn quote_if_odd(name: Str) -> Text {
   } else {
     json.quote(name)
   }
+}
+
+// Reads what `path` wrote, and stops at the first thing that can't be part of it.
+pub fn read_path(edit input: Scanner) -> Source? {
+  var source = Source { collection: try read_name(edit input) }
+  loop {
+    if input.eat("[]") {
+      source.steps.push(:item)
+    } else if input.eat(".(key)") {
+      source.steps.push(:key)
+    } else if input.eat(".*") {
+      source.steps.push(:entry)
+    } else if input.eat(".") {
+      source.steps.push(:member(try read_name(edit input)))
+    } else {
+      return source
+    }
+  }
+}
+
+const quote_or_escape = ascii_set(`"\`)
+
+fn read_name(edit input: Scanner) -> Text? {
+  start = input.offset()
+  if not input.eat("\"") {
+    name = input.eat_while(plain_bytes)
+    return if name.is_empty() { none } else { name }
+  }
+
+  loop {
+    _ = input.eat_until_one_of(quote_or_escape)
+    if not input.eat("\\") { break }
+    _ = input.next()
+  }
+
+  if not input.eat("\"") { return none }
+  json.try_decode<Text>(input.text_since(start))
 }
 
 // The steps after the last list or keyed object, which are those that stay in one table's row.

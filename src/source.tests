@@ -29,3 +29,22 @@ test "different paths have different texts" {
 
   expect paths.size == 8 + 8 * 8
 }
+
+fn parsed(text: Str) -> Source? {
+  var input = scan.new(text)
+  source = try read_path(edit input)
+  if input.is_at_end() { source } else { none }
+}
+
+test "any path is read back from its text" (source: Source) {
+  expect parsed(source.path()) == source
+}
+
+test "a name may be quoted or escaped though it needn't be" {
+  expect parsed(`"c"."\u0061"`) == Source { collection: "c", steps: [:member("a")] }
+}
+
+test "what isn't a path isn't read as one" {
+  expect parsed(each("", ".a", "c.", "c..a", "c[0]", "c.año", `c."a`, `c."a\"`, `c."\x"`, "c.*a"))
+    is none
+}
