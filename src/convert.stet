@@ -1,5 +1,6 @@
 // Turns collections into the files of the output folder.
 import ./database { ColumnId, Database }
+import ./decisions { Decision }
 import ./documents { Collection }
 import ./files { Files }
 import ./key_types
@@ -55,32 +56,43 @@ spec fn may_refer(
 
 // The user may delete the export afterward, so every run reads back the very text to be saved. It
 // panics sooner than return anything less.
-pub fn convert(collections: [Collection]) -> Conversion {
+pub fn convert(collections: [Collection], decisions: [Decision] = []) -> Conversion {
   require not collections.is_empty()
 
   // Every document comes back from the tables and the overflow file.
-  claim files.read_back(result.tables) returns database and gives_back(database, collections)
+  claim if succeeds {
+    files.read_back(result.tables) returns database and gives_back(database, collections)
+  }
 
   // SQLite keeps every cell's value unchanged, in a column of the type that it was given.
-  claim files.read_back(result.tables) returns database and every table in database.tables {
-    every column in table.columns {
-      every cell in column.cells {
-        sqlite.keeps(column.column_type.sql, column.column_type.value_of(cell.text))
+  claim if succeeds {
+    files.read_back(result.tables) returns database and every table in database.tables {
+      every column in table.columns {
+        every cell in column.cells {
+          sqlite.keeps(column.column_type.sql, column.column_type.value_of(cell.text))
+        }
       }
     }
   }
 
   // schema.sql and rows.sql load as those same tables.
-  claim files.read_back(result.tables) returns database
-    and schema_reader.read_tables(result.schema) returns defined
-    and rows_check.loads_as(result.rows, defined, database)
+  claim if succeeds {
+    files.read_back(result.tables) returns database
+      and schema_reader.read_tables(result.schema) returns defined
+      and rows_check.loads_as(result.rows, defined, database)
+  }
 
   // schema.sql declares no reference that a value fails to resolve.
-  claim files.read_back(result.tables) returns database
-    and schema_reader.read_tables(result.schema) returns defined
-    and has_sound_foreign_keys(defined, database, collections)
+  claim if succeeds {
+    files.read_back(result.tables) returns database
+      and schema_reader.read_tables(result.schema) returns defined
+      and has_sound_foreign_keys(defined, database, collections)
+  }
 
-  tables = table_files(collections)
+  // Only a decision is ever refused.
+  claim if decisions.is_empty() { succeeds }
+
+  tables = table_files(collections, decisions)
   database = files.read_back(tables) catch e { panic("the tables can't be read back: {e.reason}") }
   if not round_trip.has_every_document(database, collections) {
     panic("the tables don't give the documents back")
@@ -104,13 +116,13 @@ pub fn convert(collections: [Collection]) -> Conversion {
     tables,
     schema: definitions,
     rows,
-    report: report.write(database, findings),
+    report: report.write(database, findings, decisions),
     summary: report.summary(database, findings),
   }
 }
 
-fn table_files(collections: [Collection]) -> Files {
-  var database = split.split(collections)
+fn table_files(collections: [Collection], decisions: [Decision]) -> Files {
+  var database = split.split(collections, decisions)
   key_types.suit_references(edit database, collections)
   files.encode(database)
 }

@@ -1,7 +1,7 @@
 // The tables, and the layout that says where in them each part of a document goes.
 import json { Json }
 import ./column_type { ColumnType }
-import ./source { Source }
+import ./source { Source, Step }
 import ./value { Value }
 
 // `slots[i]` lays out the value that one row of `tables[i]` stands for. A table comes after its
@@ -65,6 +65,40 @@ pub fn Database.column(self, id: ColumnId) -> read Column { @tables[id.table].co
 
 pub fn Database.document_count(self) -> Int {
   @tables.sum(table => if table.role is :collection { table.row_count } else { 0 })
+}
+
+pub fn Database.misfit_count(self, is_counted: fn(Overflow) -> Bool) -> Int {
+  @tables.sum(
+    table => table.overflow.count(entry => entry.misfit is not none and is_counted(entry))
+  )
+}
+
+pub fn Database.slot_at(self, path: Source) -> read Slot? {
+  from self
+
+  table = try @tables.find_where(table => table.source.collection == path.collection)
+  var slot: read Slot = @slots[table]
+  for step in path.steps { slot = try @slot_after(slot, step) }
+  slot
+}
+
+pub fn Database.slot_after(self, slot: read Slot, step: Step) -> read Slot? {
+  from self, slot
+
+  match step {
+    :member(name) => (try slot.record()).fields.get(name)
+    :entry => @slots[try (try slot.record()).entries]
+    :item => {
+      :list(child) = try slot.homes.first_where(home => home is :list(_)) else return none
+      @slots[child]
+    }
+    :key => none
+  }
+}
+
+pub fn Slot.record(self) -> read Record? {
+  :object(record) = try @homes.first_where(home => home is :object(_)) else return none
+  record
 }
 
 pub fn Table.parent(self) -> Size? {

@@ -92,7 +92,7 @@ spec fn has_entry(held: Value, record: Record, sought: Value) -> Bool {
     and any name, member in members { not record.fields.has(name) and identical(member, sought) }
 }
 
-fn items_of(values: [read Value]) -> List<read Value> {
+pub fn items_of(values: [read Value]) -> List<read Value> {
   claim every sought: Value {
     holds(result, sought) == any held in values { has_item(held, sought) }
   }
@@ -106,7 +106,7 @@ fn items_of(values: [read Value]) -> List<read Value> {
   inner
 }
 
-fn members_of(values: [read Value], name: Str) -> List<read Value> {
+pub fn members_of(values: [read Value], name: Str) -> List<read Value> {
   claim every sought: Value {
     holds(result, sought) == any held in values {
       held is :object(members) and members.get(name) is some(member) and identical(member, sought)
@@ -122,7 +122,7 @@ fn members_of(values: [read Value], name: Str) -> List<read Value> {
   inner
 }
 
-fn entries_of(values: [read Value], record: Record) -> List<read Value> {
+pub fn entries_of(values: [read Value], record: Record) -> List<read Value> {
   claim every sought: Value {
     holds(result, sought) == any held in values { has_entry(held, record, sought) }
   }

@@ -5,6 +5,7 @@ import file_trees
 import io
 import system
 import ./convert
+import ./decisions
 import ./documents { Collection }
 import ./files { Files }
 import ./rebuild
@@ -24,7 +25,7 @@ claim before file_trees.save_tree_with(_, options, _) { not options.replace_targ
 
 // Moves nested JSON documents into relational tables, and back.
 type Command =
-  | convert(export: Exports, Output)   // turn JSON files, or folders of them, into tables
+  | convert(export: Exports, Options)  // turn JSON files, or folders of them, into tables
   | rebuild(folder: cli.File, Output)  // turn the folder that convert wrote back into documents
 
 type Exports = List<cli.File> where it.size > 0
@@ -33,7 +34,13 @@ data Output {
   out: cli.File,  // the folder to write, which has to be new or empty
 }
 
+data Options {
+  out: cli.File,         // the folder to write, which has to be new or empty
+  decisions: cli.File?,  // a file of lines that merge fields and overrule the guesses
+}
+
 Command is cli.Cli
+Options is cli.Cli { out as "-o --out FOLDER", decisions as "--decisions FILE" }
 Output is cli.Cli { out as "-o --out FOLDER" }
 
 // Input that was read, and can't be used.
@@ -96,10 +103,10 @@ fn save_folder(path: Path, contents: Files) {
   })
 }
 
-fn run_convert(export: [cli.File], out: Path) {
+fn run_convert(export: [cli.File], decisions_file: cli.File?, out: Path) {
   // What's saved is the text that `convert` checked, against the documents that were read.
   claim before save_folder(_, contents) {
-    any convert.convert(collections) returned conversion {
+    any convert.convert(collections, _) returned conversion {
       conversion.is_saved_as(contents)
         and any read_export(_) returned found { identical(collections, found) }
     }
@@ -107,7 +114,19 @@ fn run_convert(export: [cli.File], out: Path) {
 
   claim if succeeds { save_folder returned _ }
 
-  conversion = convert.convert(read_export(export))
+  conversion = {
+    decided = if decisions_file is some(file) {
+      decisions.parse(io.reader(file.path()).read_all())
+    } else {
+      []
+    }
+
+    convert.convert(read_export(export), decided)
+  } catch decisions.BadDecision(bad) {
+    file = decisions_file else panic("only a decision is refused")
+    fail BadInput { message: "{file.text()}: line {bad.line}: {bad.reason}" }
+  }
+
   summary = copy conversion.summary
   save_folder(out, conversion.into_files())
   Console.print(summary)
@@ -140,7 +159,7 @@ fn main() -> u8 {
   command = cli.read<Command>("doctables") catch e { return cli.report(e) }
   {
     match command {
-      :convert(export, output) => run_convert(export, output.out.path())
+      :convert(export, options) => run_convert(export, options.decisions, options.out.path())
       :rebuild(folder, output) => run_rebuild(folder.path(), output.out.path())
     }
   } catch e {

@@ -111,3 +111,39 @@ test "two runs at once don't mix their output" with scenarios {
     ])
   })
 }
+
+test "decisions are carried out and listed, and rebuilding doesn't need them" with scenarios {
+  with_export(() => {
+    habits = `{"plan":{"mon":true,"tue":false},"scores":{"2023":4,"2024":5}}` + "\n"
+    write_file("habits.jsonl", habits)
+    write_file("decisions.txt", "keys\thabits.plan\n\nfields habits.scores\n")
+    expect run_command("convert habits.jsonl --decisions decisions.txt --out db").exit_code == 0
+    expect (try read_file("db/report.txt")).lines()[3..9] == [
+      "Decisions",
+      "---------",
+      "line 1: keys habits.plan",
+      "  its names are the keys of 2 rows in habits_plan",
+      "line 3: fields habits.scores",
+      "  its names are 2 fields, and 0 values in them did not fit",
+    ]
+
+    write_file("decisions.txt", "")
+    expect run_command("rebuild db --out back").exit_code == 0
+    expect read_file("back/habits.jsonl") == habits
+  })
+}
+
+test "a bad decision is refused by its line, and nothing is written" with scenarios {
+  with_export(() => {
+    (text, reason) = each(
+      ("keys", "should have the form: keys PATH"),
+      ("keys users.zip", "no document has an object with names at users.zip"),
+    )
+    write_file("decisions.txt", "# mine\n{text}\n")
+    expect run_command("convert export --decisions decisions.txt --out db")
+      == refusal(1, "decisions.txt: line 2: {reason}")
+    expect run_command("convert export --decisions nowhere --out db")
+      == refusal(2, "nowhere: no such file or folder")
+    expect read_file("db/overflow.jsonl") is none
+  })
+}

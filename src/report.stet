@@ -2,6 +2,8 @@
 import printf
 import unicode
 import ./database { Database, Overflow, Table }
+import ./decisions { Decision }
+import ./effects
 import ./references { Obstacle, Proposal, Refusal, Verdicts }
 import ./renames { Rename, Spelling }
 import ./sql { quote_name }
@@ -17,7 +19,7 @@ pub fn summary(database: Database, findings: Findings) -> Text {
   documents =
     database.tables.sum(table => if table.role is :collection { table.row_count } else { 0 })
   rows = database.tables.sum(table => table.row_count)
-  misfits = database.tables.sum(table => table.overflow.count(entry => entry.misfit is not none))
+  misfits = database.misfit_count(_ => true)
   declared = findings.verdicts.declared.size.with_noun("reference", "references")
   undeclared = findings.verdicts.refused.size + findings.possible.size
   renamed = findings.renames.size.with_noun("likely rename", "likely renames")
@@ -27,7 +29,7 @@ pub fn summary(database: Database, findings: Findings) -> Text {
     + "{declared} declared, {undeclared} not declared, {renamed}."
 }
 
-pub fn write(database: Database, findings: Findings) -> Text {
+pub fn write(database: Database, findings: Findings, decisions: [Decision]) -> Text {
   declared = findings.verdicts.declared.map(reference => arrow(database, reference))
   refused = findings.verdicts.refused.flat_map(refusal => refusal_lines(database, refusal))
   possible = findings.possible.flat_map(reference => {
@@ -36,6 +38,10 @@ pub fn write(database: Database, findings: Findings) -> Text {
 
   summary(database, findings)
     + "\n"
+    + section_if_any(
+      "Decisions",
+      decisions.flat_map(decision => decision_lines(database, decision)),
+    )
     + section(
       "Values that did not fit",
       database.tables.flat_map(table => misfit_lines(database, table)),
@@ -51,6 +57,15 @@ fn section(title: Str, lines: [Text]) -> Text {
   if lines.is_empty() { out.add("None.\n") }
   for line in lines { out.add("{printf.replace_control_chars(line)}\n") }
   out
+}
+
+fn section_if_any(title: Str, lines: [Text]) -> Text {
+  if lines.is_empty() { "" } else { section(title, lines) }
+}
+
+fn decision_lines(database: Database, decision: Decision) -> List<Text> {
+  ["line {decision.line}: {decision.text.replace("\t", " ")}"]
+    + effects.describe(database, decision).map(effect => "  {effect}")
 }
 
 fn shorten(text: Str) -> Text {

@@ -1,6 +1,8 @@
 // Splits documents into rows. rebuild.stet is the inverse.
 import ./column_type { kind_of }
 import ./database { Blank, Cell, Database, Home, Overflow, Record, Slot, Table }
+import ./decision_paths
+import ./decisions { Decision }
 import ./documents { Collection }
 import ./survey
 import ./value { Members, Value }
@@ -13,8 +15,10 @@ data Place { table: Size, row: Size }
 // What became of a value. A blank one leaves no trace in its home.
 type Outcome = stored | blank(Blank) | homeless
 
-pub fn split(collections: [Collection]) -> Database {
-  Database { tables, slots } = take survey.survey(collections)
+pub fn split(collections: [Collection], decisions: [Decision] = []) -> Database {
+  empty = survey.survey(collections, decisions)
+  decision_paths.check(empty, collections, decisions)
+  Database { tables, slots } = take empty
   var splitter = Splitter { slots, tables }
   for table, collection in collections {
     for document in collection.documents { splitter.add_row(table, document) }

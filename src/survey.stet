@@ -2,6 +2,7 @@
 import ./column_type { Kind, choose_key_type, choose_type, kind_of }
 import ./data_keys { ByKey }
 import ./database { Blank, Column, Database, Home, Record, Role, Slot, Table }
+import ./decisions { Decision }
 import ./documents { Collection }
 import ./names { Names }
 import ./source { Source }
@@ -12,15 +13,19 @@ const max_columns = 1900
 const max_steps = 64
 const max_steps_in_row = 16
 
+// What the user has decided about one path. The kinds that are `needed` have homes however rare.
+data Decided { needed: List<Kind> = [], are_names_data: Bool? = none }
+
 type Surveyor {
+  decided: Map<Source, Decided>,
   database: Database = Database {},
   table_names: Names = Names.new(),
   column_names: List<Names> = [],  // One for each table.
 }
 
 // Returns empty tables. The first ones are the collections', in the same order.
-pub fn survey(collections: [Collection]) -> Database {
-  var surveyor = Surveyor {}
+pub fn survey(collections: [Collection], decisions: [Decision] = []) -> Database {
+  var surveyor = Surveyor { decided: by_path(decisions) }
 
   // Collections are named first, so that a child table never takes the name of one.
   for collection in collections {
@@ -35,6 +40,24 @@ pub fn survey(collections: [Collection]) -> Database {
   }
 
   surveyor.database
+}
+
+fn by_path(decisions: [Decision]) -> Map<Source, Decided> {
+  var decided = Map<Source, Decided>()
+  for decision in decisions {
+    for path in decision.paths() {
+      for depth, step in path.steps {
+        kind: Kind = if step is :item { :list } else { :object }
+        decided.get_or_insert(path.cut_to(depth), Decided {}).needed.push_unique(kind)
+      }
+
+      edit here = decided.get_or_insert(path, Decided {})
+      here.needed.push_unique(:object)
+      here.are_names_data = decision.action is :keys(_)
+    }
+  }
+
+  decided
 }
 
 fn Surveyor.add_table(edit self, name_words: [Text], take source: Source, role: Role) -> Size {
@@ -62,8 +85,9 @@ fn Surveyor.plan_slot(
     if kind_of(candidate) is some(kind) { by_kind.get_or_insert(kind, []).push(candidate) }
   }
 
+  decided = @decided.get(source) else Decided {}
   var homes = List<Home>()
-  for kind in kinds_with_homes(by_kind) {
+  for kind in kinds_with_homes(by_kind, decided.needed) {
     if @plan_home(table, source, kind, by_kind[kind]) is some(home) { homes.push(home) }
   }
 
@@ -77,13 +101,16 @@ fn Surveyor.plan_slot(
 }
 
 // The commonest kind has a home. So has any other with ten values and a tenth of the total, which
-// is how a field looks when its type was changed along the way. The rest are misfits.
-fn kinds_with_homes(by_kind: Map<Kind, List<read Value>>) -> List<Kind> {
+// is how a field looks when its type was changed along the way. The rest are misfits, unless a
+// decision needs them.
+fn kinds_with_homes(by_kind: Map<Kind, List<read Value>>, needed: [Kind]) -> List<Kind> {
   counts = Kind.all.filter_map(kind => (kind, (try by_kind.get(kind)).size))
   total = counts.sum(((_, count)) => count)
   var kinds = List<Kind>()
   for (kind, count) in counts.sorted_by(((_, count)) => -count) {
-    if kinds.is_empty() or (count >= 10 and count * 10 >= total) { kinds.push(kind) }
+    if kinds.is_empty() or (count >= 10 and count * 10 >= total) or needed.has(kind) {
+      kinds.push(kind)
+    }
   }
 
   kinds
@@ -161,7 +188,12 @@ fn Surveyor.plan_record(edit self, table: Size, source: Source, objects: [read V
     for name, member in members { by_name.get_or_insert(name, []).push(member) }
   }
 
-  keys = data_keys.find(by_name, objects.size)
+  keys = match @decided.get(source)?.are_names_data {
+    some(true) => Set.of(by_name.keys())
+    some(false) => Set<Text>()
+    none => data_keys.find(by_name, objects.size)
+  }
+
   var fields = Map<Text, Slot>()
   for name, values in by_name {
     if keys.has(name) { continue }

@@ -1,13 +1,15 @@
 import ./samples { collection, numbered }
 
-fn outline_of(collections: [Collection]) -> List<Text> {
-  survey(collections).tables.map(table => {
+fn outline_of(collections: [Collection], decided: Str = "") -> List<Text> {
+  survey(collections, decisions.parse(decided)).tables.map(table => {
     columns = table.columns.map(column => "{column.name} {column.column_type.name}")
     "{table.name}({columns.join(", ")})"
   })
 }
 
-fn outline(source: Str) -> List<Text> { outline_of([collection("c", source)]) }
+fn outline(source: Str, decided: Str = "") -> List<Text> {
+  outline_of([collection("c", source)], decided)
+}
 
 test "objects are flattened, and fields from every document are found" {
   expect outline(`{"_id":{"$oid":"a1"},"home":{"zipCode":"02134"}} {"age":3,"gone":null}`)
@@ -58,4 +60,23 @@ test "no table is wider than SQLite allows" {
   document =
     "\{" + numbered(70, number => `"g` + "x".repeat(number) + `":{` + group + "},") + `"id":1}`
   expect survey([collection("c", document.repeat(2))]).tables[0].columns.size == 1900
+}
+
+test "keys makes every name data, and fields makes every name a field" {
+  source = `{"km":{"2024-01-01":1,"2024-01-02":2,"unit":"km"}}`.repeat(2)
+  expect outline(source, "keys c.km") == ["c()", "c_km(_key text, value integer)"]
+  expect outline(source, "fields c.km")
+    == ["c(km_2024_01_01 integer, km_2024_01_02 integer, km_unit text)"]
+}
+
+test "fields overrules the rule about 500 names, and not the limit on columns" {
+  document = "\{" + numbered(2000, number => "\"{number}\":1,") + `"id":1}`
+  tables = survey([collection("c", document)], decisions.parse("fields c")).tables
+  expect tables.map(table => table.columns.size) == [1900]
+}
+
+test "the shapes on a decision's path have homes however rare, and others don't" {
+  source = `{"a":1}`.repeat(20) + `{"a":[2,3,{"b":true}]} {"a":{"b":1}} {"a":"b"}`
+  expect outline(source, "keys c.a[]")
+    == ["c(a integer)", "c_a(value integer)", "c_a_entries(_key text, value boolean)"]
 }

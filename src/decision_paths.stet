@@ -1,0 +1,75 @@
+// Checks that each path of a decision leads to a value that the decision can use.
+import ./database { Database, Slot }
+import ./decisions { BadDecision, Decision }
+import ./documents { Collection }
+import ./field_values
+import ./source { Source }
+import ./value { Value }
+
+// The database has to be the survey of these collections, with these decisions. It needs no rows.
+pub fn check(database: Database, collections: [Collection], decisions: [Decision]) {
+  for decision in decisions {
+    for path in decision.paths() {
+      if problem_with(database, collections, decisions, decision, path) is some(reason) {
+        fail BadDecision { line: decision.line, reason }
+      }
+    }
+  }
+}
+
+fn problem_with(
+  database: Database,
+  collections: [Collection],
+  decisions: [Decision],
+  decision: Decision,
+  path: Source,
+) -> Text? {
+  unusable = "no document has {usable_phrase(decision)} at {path.path()}"
+  too_deep = "{path.path()} is too deep for the tables"
+  table = collections.find_where(collection => collection.name == path.collection)
+    else return "{unusable}, since there's no such collection"
+  var values = List<read Value>(), slot: read Slot = database.slots[table]
+  for document in collections[table].documents { values.push(document) }
+  for depth, step in path.steps {
+    if step is :item {
+      values = field_values.items_of(values)
+      if values.is_empty() { return unusable }
+      slot = database.slot_after(slot, step) else return too_deep
+      continue
+    }
+
+    if not values.any(has_names) { return unusable }
+    record = slot.record() else return too_deep
+    object = path.cut_to(depth)
+    if step is :member(name) {
+      values = field_values.members_of(values, name)
+      if values.is_empty() { return unusable }
+      slot = record.fields.get(name)
+        else return "{unusable}, since that name is part of {object.path()}.*{cause(decisions, object)}"
+    } else {
+      child = record.entries
+        else return "{unusable}, since the names in {object.path()} are fields{cause(decisions, object)}"
+      if step is :key { return unusable }
+      values = field_values.entries_of(values, record)
+      slot = database.slots[child]
+    }
+  }
+
+  if not values.any(has_names) { return unusable }
+  if slot.record() is none { too_deep } else { none }
+}
+
+fn cause(decisions: [Decision], object: Source) -> Text {
+  decision = decisions.first_where(
+    other => other.action is :keys(path) | :fields(path) and path == object
+  ) else return ""
+  ", by line {decision.line}"
+}
+
+fn usable_phrase(decision: Decision) -> Str {
+  match decision.action {
+    :keys(_) | :fields(_) => "an object with names"
+  }
+}
+
+fn has_names(held: Value) -> Bool { held is :object(members) and not members.is_empty() }
