@@ -80,4 +80,4 @@ Decisions
 
 Rebuilding
 - `rebuild` refuses tables that have lost or gained rows, whose rows are out of order, or whose last line has no line break, as when a file is cut short. It accepts an edited cell that suits its column's type.
-- An edited cell of a merged column goes back to each path that held it. One that was NULL goes to the path that filled the most cells.
+- An edited cell of a merged column goes back to each path that held it. One that was NULL goes to the path that was taken most often.

@@ -22,7 +22,19 @@ pub data Table {
 // whose keys are data. The first column of a table of entries holds the key.
 pub type Role = collection | items(parent: Size) | entries(parent: Size)
 
-pub data Column { name: Text, column_type: ColumnType, source: Source, cells: List<Cell> = [] }
+// A merged column's `source` is the first of its paths.
+pub data Column {
+  name: Text,
+  column_type: ColumnType,
+  source: Source,
+  merge: Merge? = none,
+  cells: List<Cell> = [],
+}
+
+// The paths whose values share a column, in the order that a row tries them. Each one's slot has
+// the column as a home. A cell is the value of the slot whose path is `usual`, unless the row's
+// overflow names the slots that held it.
+pub data Merge { paths: List<Source>, usual: Text }
 
 pub data ColumnId { table: Size, column: Size }
 
@@ -31,8 +43,14 @@ pub data Cell { row: Size, text: Text }
 
 // What a row has at a slot's path, where the tables can't show it. No value means that it's
 // missing. A misfit says why the value has no home. Without one, this is just a blank of the less
-// usual sort.
-pub data Overflow { row: Size, path: Text, value: Value?, misfit: Text? = none }
+// usual sort, or else it names the merged `column` whose cell has the value.
+pub data Overflow {
+  row: Size,
+  path: Text,
+  value: Value?,
+  misfit: Text? = none,
+  column: Text? = none,
+}
 
 // One place in a row's value, such as a field. It has a home for each kind of value that it takes.
 pub data Slot { path: Text, homes: List<Home>, blank: Blank }
@@ -116,11 +134,28 @@ pub spec fn Table.has_valid_cells(self) -> Bool {
   every column in @columns { column.has_valid_cells() }
 }
 
+pub fn Column.paths(self) -> List<Source> {
+  if @merge is some(merge) { copy merge.paths } else { [@source] }
+}
+
 pub fn Column.cell_at(self, row: Size) -> Str? {
   // In a column with no NULLs, a row's cell is at its own index.
   if @cells.get(row) is some(cell) and cell.row == row { return cell.text }
   cell = try @cells.get(@cells.partition_point(cell => cell.row < row))
   if cell.row == row { cell.text } else { none }
+}
+
+// Returns the paths that the overflow names as having held a merged column's cell.
+pub fn Table.holders_of(self, column: Column, row: Size) -> List<Str> {
+  from self
+
+  var paths = List<Str>()
+  for entry in @overflow[@overflow.partition_point(entry => entry.row < row)..] {
+    if entry.row != row { break }
+    if entry.column == column.name { paths.push(entry.path) }
+  }
+
+  paths
 }
 
 // The rows of a child table that belong to one row of its parent are always side by side.

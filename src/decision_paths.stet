@@ -1,6 +1,6 @@
 // Checks that each path of a decision leads to a value that the decision can use.
 import ./database { Database, Slot }
-import ./decisions { BadDecision, Decision }
+import ./decisions { Action, BadDecision, Decision }
 import ./documents { Collection }
 import ./field_values
 import ./source { Source }
@@ -55,19 +55,24 @@ fn problem_with(
     }
   }
 
-  if not values.any(has_names) { return unusable }
-  if slot.record() is none { too_deep } else { none }
+  match decision.action {
+    :merge(_, _) => if values.any(held => held.is_scalar()) { none } else { unusable }
+    :keys(_) | :fields(_) => {
+      if not values.any(has_names) { return unusable }
+      if slot.record() is none { too_deep } else { none }
+    }
+  }
 }
 
 fn cause(decisions: [Decision], object: Source) -> Text {
-  decision = decisions.first_where(
-    other => other.action is :keys(path) | :fields(path) and path == object
-  ) else return ""
+  about = [Action.keys(object), :fields(object)]
+  decision = decisions.first_where(other => about.has(other.action)) else return ""
   ", by line {decision.line}"
 }
 
 fn usable_phrase(decision: Decision) -> Str {
   match decision.action {
+    :merge(_, _) => "a string, a number or a boolean"
     :keys(_) | :fields(_) => "an object with names"
   }
 }

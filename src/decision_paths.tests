@@ -39,3 +39,11 @@ test "a path that's too deep for the tables is refused" {
   path = "c" + ".a".repeat(each(16, 18))
   expect problem(source, "keys {path}") == "line 1: {path} is too deep for the tables"
 }
+
+test "each path of a merge needs a string, a number or a boolean" {
+  source = `{"a":1,"null":null,"list":[1],"object":{"b":1}} {"hidden":1,"hidden":2}`
+  expect problem(source, "merge c.a c.object.b as a") is none
+  path = each("c.A", "c.null", "c.list", "c.object", "c.hidden", "c")
+  expect problem(source, "merge c.a {path} as a")
+    == "line 1: no document has a string, a number or a boolean at {path}"
+}

@@ -1,8 +1,12 @@
 // Reads the decisions file, in which the user overrules the guesses.
 import scan { Scanner }
+import ./names
 import ./source { Source }
 
-pub type Action = keys(object: Source) | fields(object: Source)
+pub type Action =
+  | merge(paths: List<Source>, name: Text)
+  | keys(object: Source)
+  | fields(object: Source)
 
 // `text` is the line as it was written.
 pub data Decision { line: Int, text: Text, action: Action }
@@ -10,6 +14,7 @@ pub data Decision { line: Int, text: Text, action: Action }
 pub data BadDecision { line: Int, reason: Text }
 
 table Verb | form: Str {
+  merge    | "merge PATH... as NAME"
   keys     | "keys PATH"
   fields   | "fields PATH"
 }
@@ -27,6 +32,7 @@ pub fn parse(contents: [u8]) -> List<Decision> {
     decisions.push(Decision { line, text, action: parse_action(line, split_words(text)) })
   }
 
+  check_merges(decisions)
   check_objects(decisions)
   decisions
 }
@@ -52,10 +58,37 @@ fn parse_action(line: Int, words: [Str]) -> Action {
   }
 
   match (verb, words[1..]) {
+    (:merge, [_, .., "as", name]) => parse_merge(line, words[1..words.size - 2], name)
     (:keys, [object]) => :keys(parse_path(line, object))
     (:fields, [object]) => :fields(parse_path(line, object))
     else => fail BadDecision { line, reason: "should have the form: {verb.form}" }
   }
+}
+
+fn parse_merge(line: Int, words: [Str], name: Str) -> Action {
+  paths = words.map(word => parse_path(line, word))
+  for path in paths {
+    if path.steps.has(:key) {
+      fail BadDecision {
+        line,
+        reason: "{path.path()} can't be merged, since it's an object's keys",
+      }
+    }
+
+    if path.row() != paths[0].row() {
+      fail BadDecision {
+        line,
+        reason: "{paths[0].path()} and {path.path()} are in different tables",
+      }
+    }
+  }
+
+  normal = names.normalize(name)
+  if normal != name {
+    fail BadDecision { line, reason: "{name} can't name a column, since it would become {normal}" }
+  }
+
+  :merge(paths, name)
 }
 
 fn parse_path(line: Int, word: Str) -> Source {
@@ -64,11 +97,34 @@ fn parse_path(line: Int, word: Str) -> Source {
   fail BadDecision { line, reason: "{word} isn't a path as the report prints them" }
 }
 
+fn check_merges(decisions: [Decision]) {
+  var merged = Set<Source>(), given = Set<(Source, Text)>()
+  for decision in decisions {
+    :merge(paths, name) = decision.action else continue
+    line = decision.line
+    for path in paths {
+      if merged.has(path) {
+        fail BadDecision { line, reason: "{path.path()} is merged twice" }
+      }
+
+      merged.add(path)
+    }
+
+    column = (paths[0].row(), copy name)
+    if given.has(column) {
+      fail BadDecision { line, reason: "the name {name} is given twice in one table" }
+    }
+
+    given.add(column)
+  }
+}
+
 fn check_objects(decisions: [Decision]) {
   var first_about = Map<Source, read Decision>()
   for decision in decisions {
     object = match decision.action {
       :keys(path) | :fields(path) => path
+      :merge(_, _) => continue
     }
 
     earlier = first_about.get_or_insert(object, decision)
@@ -82,6 +138,7 @@ pub fn Decision.contradicting(self, earlier: Decision) -> BadDecision {
 
 pub fn Decision.paths(self) -> List<Source> {
   match @action {
+    :merge(paths, _) => copy paths
     :keys(path) | :fields(path) => [path]
   }
 }

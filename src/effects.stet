@@ -1,13 +1,30 @@
 // Says what each decision did, going by the finished tables.
 import ./database { Database, Record }
 import ./decisions { Decision }
+import ./merges
 import ./source { Source }
 
 pub fn describe(database: Database, decision: Decision) -> List<Text> {
   match decision.action {
+    :merge(paths, _) => merge_effects(database, paths)
     :keys(object) => [keys_effect(database, object)]
     :fields(object) => [fields_effect(database, object)]
   }
+}
+
+fn merge_effects(database: Database, paths: [Source]) -> List<Text> {
+  row = paths[0].row()
+  table = database.tables.first_where(table => table.source == row)
+    else panic("the decision's paths were checked")
+  pool = merges.find(table).first_where(pool => pool.merge.paths == paths)
+    else return ["not carried out, since {table.name} has too many columns"]
+  columns = pool.columns.map(index => "{table.name}.{table.columns[index].name}").join(" and ")
+  filled = pool.cells_filled(table)
+  pool.slot_paths.map(path => {
+    misfits = table.overflow.count(entry => entry.misfit is not none and entry.path == path)
+    "{path} filled {filled[path].with_noun("cell", "cells")} of {columns}"
+      + if misfits > 0 { ", and {misfits.with_noun("value", "values")} did not fit" } else { "" }
+  })
 }
 
 fn record_at(database: Database, object: Source) -> read Record {

@@ -85,7 +85,12 @@ fn encode_rows(table: Table) -> Text {
 fn overflow_line(table: Table, entry: Overflow) -> Text {
   var line = `{"table":` + json.quote(table.name) + `,"row":` + "{entry.row + 1}"
   line.add(`,"path":` + json.quote(entry.path))
-  line.add(if entry.value is some(found) { `,"value":` + found.json() } else { `,"missing":true` })
+  line.add(match (entry.column, entry.value) {
+    (some(column), _) => `,"column":` + json.quote(column)
+    (none, some(found)) => `,"value":` + found.json()
+    (none, none) => `,"missing":true`
+  })
+
   if entry.misfit is some(reason) { line.add(`,"misfit":` + json.quote(reason)) }
   line + "}\n"
 }
@@ -243,7 +248,10 @@ fn parse_overflow_line(line: Str) -> (Text, Overflow)? {
   :text(path) = try members.get("path") else return none
   :number(digits) = try members.get("row") else return none
   number = try digits.to_int()
-  if number < 1 or members.has("value") == members.has("missing") { return none }
+  column: Text? = if members.get("column") is some(:text(name)) { name } else { none }
+  forms = [members.has("value"), members.has("missing"), column is not none]
+  if number < 1 or forms.count(is_given => is_given) != 1 { return none }
   misfit: Text? = if members.get("misfit") is some(:text(reason)) { reason } else { none }
-  (table, Overflow { row: try Size.of(number - 1), path, value: members.get("value"), misfit })
+  row = try Size.of(number - 1)
+  (table, Overflow { row, path, value: members.get("value"), misfit, column })
 }

@@ -62,6 +62,9 @@ pub fn is_plural(word: Str) -> Bool {
     or (word.ends_with("s") and not word.ends_with("ss") and not word.ends_with("us"))
 }
 
+// Returns what the naming rules make of a name, if it clashes with no other.
+pub fn normalize(name: Str) -> Text { base_name(words(name)) }
+
 // The names that are in use among the tables, or among the columns of one table.
 pub type Names { taken: Set<Text> = Set() }
 

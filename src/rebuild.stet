@@ -1,5 +1,5 @@
 // Puts documents back together from their rows and overflow. split.stet is the inverse.
-import ./database { Database, Home, Record, Slot, Table }
+import ./database { Column, Database, Home, Record, Slot, Table }
 import ./value { Members, Value }
 
 // The tables or the overflow aren't as `split` left them.
@@ -59,7 +59,7 @@ fn Rebuilder.slot_value(edit self, table: Size, row: Size, slot: Slot) -> Value?
   overflow = database.tables[table].overflow
   for entry in overflow[overflow.partition_point(entry => entry.row < row)..] {
     if entry.row != row { break }
-    if entry.path == slot.path {
+    if entry.path == slot.path and entry.column is none {
       @used += 1
       return entry.value
     }
@@ -69,7 +69,7 @@ fn Rebuilder.slot_value(edit self, table: Size, row: Size, slot: Slot) -> Value?
   var blank_object: Value? = none
   for home in slot.homes {
     used_before = @used
-    found = @home_value(table, row, home)
+    found = @home_value(table, row, slot.path, home)
     if @used > used_before { return found }
     if home is :object(_) { blank_object = found }
   }
@@ -82,11 +82,15 @@ fn Rebuilder.slot_value(edit self, table: Size, row: Size, slot: Slot) -> Value?
   }
 }
 
-fn Rebuilder.home_value(edit self, table: Size, row: Size, home: Home) -> Value? {
+fn Rebuilder.home_value(edit self, table: Size, row: Size, path: Str, home: Home) -> Value? {
   database = @database
   match home {
     :column(index) => {
       column = database.tables[table].columns[index]
+      if column.merge is some(merge) {
+        return @merged_value(database.tables[table], row, column, path, merge.usual)
+      }
+
       cell = try column.cell_at(row)
       @used += 1
       column.column_type.value_of(cell)
@@ -102,6 +106,28 @@ fn Rebuilder.home_value(edit self, table: Size, row: Size, home: Home) -> Value?
     }
     :object(record) => Value.object(Box.of(@members(table, row, record)))
   }
+}
+
+fn Rebuilder.merged_value(
+  edit self,
+  table: Table,
+  row: Size,
+  column: Column,
+  path: Str,
+  usual: Str,
+) -> Value? {
+  holders = table.holders_of(column, row)
+  if holders.has(path) {
+    @used += 1
+  } else if not holders.is_empty() or path != usual {
+    return none
+  }
+
+  cell = try column.cell_at(row)
+
+  // Several paths may have held the cell, which is still one piece.
+  if (holders.first() else usual) == path { @used += 1 }
+  column.column_type.value_of(cell)
 }
 
 fn Rebuilder.members(edit self, table: Size, row: Size, record: Record) -> Members {

@@ -6,6 +6,7 @@ import ./decisions { Decision }
 import ./effects
 import ./references { Obstacle, Proposal, Refusal, Verdicts }
 import ./renames { Rename, Spelling }
+import ./source { Source }
 import ./sql { quote_name }
 
 // `possible` holds the references that resolve, but that may do so by chance.
@@ -103,6 +104,8 @@ fn document_row(database: Database, table: Table, row: Size) -> Size {
   document_row(database, database.tables[parent], table.parent_rows[row])
 }
 
+fn joined(paths: [Source]) -> Text { paths.map(path => path.path()).join(" + ") }
+
 fn arrow(database: Database, reference: Proposal) -> Text {
   "{reference.field.path()} -> {database.column(reference.key).source.path()}"
 }
@@ -152,7 +155,7 @@ fn table_lines(table: Table) -> List<Text> {
   rows = table.row_count.with_noun("row", "rows")
   columns = table.columns.map(column => {
     filled = "{column.cells.size.with_commas()} filled"
-    cells: List<Text> = [column.name, column.column_type.name, filled, column.source.path()]
+    cells: List<Text> = [column.name, column.column_type.name, filled, joined(column.paths())]
     cells
   })
 

@@ -95,6 +95,9 @@ pub fn Source.steps_in_row(self) -> [Step] {
   @steps[last_fork + 1..]
 }
 
+// Returns the path of the table's row that this one lies in.
+pub fn Source.row(self) -> Source { @cut_to(@steps.size - @steps_in_row().size) }
+
 // MongoDB's exports wrap some values in an object, as in {"$oid": "..."}. That's not a field.
 pub fn is_wrapper(name: Str) -> Bool {
   name is "$oid" | "$date" | "$uuid" or name.starts_with("$number")

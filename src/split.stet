@@ -4,10 +4,12 @@ import ./database { Blank, Cell, Database, Home, Overflow, Record, Slot, Table }
 import ./decision_paths
 import ./decisions { Decision }
 import ./documents { Collection }
+import ./merges { Pooled }
 import ./survey
 import ./value { Members, Value }
 
-type Splitter { slots: [Slot], tables: List<Table> }
+// `pools` has each table's merges.
+type Splitter { slots: [Slot], pools: [List<Pooled>], tables: List<Table> }
 
 // A row that's being filled.
 data Place { table: Size, row: Size }
@@ -19,7 +21,8 @@ pub fn split(collections: [Collection], decisions: [Decision] = []) -> Database 
   empty = survey.survey(collections, decisions)
   decision_paths.check(empty, collections, decisions)
   Database { tables, slots } = take empty
-  var splitter = Splitter { slots, tables }
+  pools = tables.map(merges.find)
+  var splitter = Splitter { slots, pools, tables }
   for table, collection in collections {
     for document in collection.documents { splitter.add_row(table, document) }
   }
@@ -31,8 +34,44 @@ pub fn split(collections: [Collection], decisions: [Decision] = []) -> Database 
 fn Splitter.add_row(edit self, table: Size, row_value: Value) {
   place = Place { table, row: @tables[table].row_count }
   @tables[table].row_count += 1
-  slots = @slots
+  (slots, pools) = (@slots, @pools)
+  for pool in pools[table] { @put_merged(place, pool, row_value) }
   _ = @put(place, slots[table], row_value)
+}
+
+// Each string, number and boolean at the merge's paths leaves a trace. The path that the cell was
+// taken from has the first of its lines of overflow.
+fn Splitter.put_merged(edit self, place: Place, pool: Pooled, row_value: Value) {
+  offers = merges.offers(row_value, pool.merge.paths)
+  taken = offers.first() else return
+  column = @fill_merged_cell(place, pool.columns, taken.value)
+  holder_count = offers.count(offer => offer.value == taken.value)
+  for offer in offers {
+    var entry = Overflow { row: place.row, path: pool.slot_paths[offer.path], value: none }
+    if offer.value != taken.value {
+      entry.misfit = "differs from the value at {pool.slot_paths[taken.path]}, which comes first"
+    } else if column is none {
+      entry.misfit =
+        @misfit_reason(place, pool.columns.map(index => Home.column(index)), offer.value)
+    } else if holder_count == 1 and entry.path == pool.merge.usual {
+      continue
+    }
+
+    if entry.misfit is none { entry.column = column } else { entry.value = offer.value }
+    @tables[place.table].overflow.push(entry)
+  }
+}
+
+// Returns the name of the column that took the value.
+fn Splitter.fill_merged_cell(edit self, place: Place, columns: [Size], taken: Value) -> Text? {
+  for index in columns {
+    edit column = @tables[place.table].columns[index]
+    text = column.column_type.cell_for(taken) else continue
+    column.cells.push(Cell { row: place.row, text })
+    return copy column.name
+  }
+
+  none
 }
 
 fn Splitter.add_child_row(edit self, parent: Place, child: Size, row_value: Value) {
@@ -53,7 +92,7 @@ fn Splitter.put(edit self, place: Place, slot: Slot, found: read Value?) -> Bool
     :stored => return true
     :blank(blank) if blank == slot.blank => return false
     :blank(_) => none
-    :homeless => @misfit_reason(place, slot, found else panic("a missing value is blank"))
+    :homeless => @misfit_reason(place, slot.homes, found else panic("a missing value is blank"))
   }
 
   @tables[place.table].overflow.push(Overflow {
@@ -72,6 +111,9 @@ fn Splitter.put_in_homes(edit self, place: Place, slot: Slot, present: Value) ->
     match home {
       :column(index) => {
         edit column = @tables[place.table].columns[index]
+
+        // `put_merged` has seen to it.
+        if column.merge is not none and present.is_scalar() { return :stored }
         text = column.column_type.cell_for(present) else continue
         column.cells.push(Cell { row: place.row, text })
         return :stored
@@ -109,10 +151,10 @@ fn Splitter.put_members(edit self, place: Place, record: Record, members: Member
   has_trace
 }
 
-fn Splitter.misfit_reason(self, place: Place, slot: Slot, present: Value) -> Text {
+fn Splitter.misfit_reason(self, place: Place, homes: [Home], present: Value) -> Text {
   kind = kind_of(present) else return "has a NUL, half a surrogate pair or a repeated name"
-  if slot.homes.is_empty() { return "is too deep, or its table has too many columns" }
-  expected = slot.homes.map(home => match home {
+  if homes.is_empty() { return "is too deep, or its table has too many columns" }
+  expected = homes.map(home => match home {
     :column(index) => @tables[place.table].columns[index].column_type.phrase
     :list(_) => "a list"
     :object(_) => "an object"

@@ -1,9 +1,10 @@
 // Lays out the tables, from all the values that the export has at each path.
-import ./column_type { Kind, choose_key_type, choose_type, kind_of }
+import ./column_type { ColumnType, Kind, choose_key_type, choose_type, kind_of }
 import ./data_keys { ByKey }
-import ./database { Blank, Column, Database, Home, Record, Role, Slot, Table }
+import ./database { Blank, Column, Database, Home, Merge, Record, Role, Slot, Table }
 import ./decisions { Decision }
 import ./documents { Collection }
+import ./merges
 import ./names { Names }
 import ./source { Source }
 import ./value { Members, Value }
@@ -14,13 +15,23 @@ const max_steps = 64
 const max_steps_in_row = 16
 
 // What the user has decided about one path. The kinds that are `needed` have homes however rare.
-data Decided { needed: List<Kind> = [], are_names_data: Bool? = none }
+// `merges` are those in the rows at this path.
+data Decided {
+  needed: List<Kind> = [],
+  are_names_data: Bool? = none,
+  merges: List<(List<Source>, Text)> = [],
+}
+
+// A merge, and the columns that its values call for. They're added at the first of its paths.
+data Pool { merge: Merge, name: Text, column_types: List<ColumnType>, homes: List<Home>? = none }
 
 type Surveyor {
   decided: Map<Source, Decided>,
   database: Database = Database {},
   table_names: Names = Names.new(),
   column_names: List<Names> = [],  // One for each table.
+  pools: List<Pool> = [],
+  pool_at: Map<Source, Size> = Map(),
 }
 
 // Returns empty tables. The first ones are the collections', in the same order.
@@ -50,10 +61,16 @@ fn by_path(decisions: [Decision]) -> Map<Source, Decided> {
         kind: Kind = if step is :item { :list } else { :object }
         decided.get_or_insert(path.cut_to(depth), Decided {}).needed.push_unique(kind)
       }
+    }
 
-      edit here = decided.get_or_insert(path, Decided {})
-      here.needed.push_unique(:object)
-      here.are_names_data = decision.action is :keys(_)
+    match decision.action {
+      :merge(paths, name) =>
+        decided.get_or_insert(paths[0].row(), Decided {}).merges.push((paths, name))
+      :keys(object) | :fields(object) => {
+        edit here = decided.get_or_insert(object, Decided {})
+        here.needed.push_unique(:object)
+        here.are_names_data = decision.action is :keys(_)
+      }
     }
   }
 
@@ -69,8 +86,51 @@ fn Surveyor.add_table(edit self, name_words: [Text], take source: Source, role: 
 
 fn Surveyor.plan_rows(edit self, table: Size, values: [read Value]) {
   source = copy @database.tables[table].source
+  decided = copy (@decided.get(source) else Decided {})
+  for (paths, name) in decided.merges { @plan_pool(table, paths, name, values) }
   slot = @plan_slot(table, source, values, 0)
   @database.slots[table] = slot
+}
+
+// This comes before the table's columns, so that no guessed name takes the one that was given.
+fn Surveyor.plan_pool(edit self, table: Size, paths: [Source], name: Str, rows: [read Value]) {
+  var taken = List<read Value>(), counts = List.filled(paths.size, 0)
+  for row in rows {
+    first = merges.offers(row, paths).first() else continue
+    taken.push(first.value)
+    counts[first.path] += 1
+  }
+
+  by_kind = group_by_kind(taken)
+  var column_types = kinds_with_homes(by_kind, []).map(kind => choose_type(kind, by_kind[kind]))
+  if column_types.is_empty() { column_types.push(:text) }
+
+  // Every other path needs a line in the overflow file, so the commonest keeps that file short.
+  usual = counts.find_min_by(count => -count) else panic("a merge has a path")
+  merge = Merge { paths, usual: paths[usual].path() }
+  for path in paths { @pool_at[path] = @pools.size }
+  @pools.push(Pool { merge, name: @column_names[table].add(names.words(name)), column_types })
+}
+
+fn Surveyor.pool_homes(edit self, table: Size, index: Size) -> List<Home> {
+  pool = copy @pools[index]
+  if pool.homes is some(homes) { return homes }
+  var homes = List<Home>()
+  for column_type in pool.column_types {
+    if not @has_room(table) { break }
+    name = if homes.is_empty() {
+      copy pool.name
+    } else {
+      @column_names[table].add([pool.name, column_type.name])
+    }
+
+    edit columns = @database.tables[table].columns
+    homes.push(:column(columns.size))
+    columns.push(Column { name, column_type, source: pool.merge.paths[0], merge: pool.merge })
+  }
+
+  @pools[index].homes = homes
+  homes
 }
 
 fn Surveyor.plan_slot(
@@ -80,24 +140,31 @@ fn Surveyor.plan_slot(
   values: [read Value],
   missing_count: Int,
 ) -> Slot {
-  var by_kind = Map<Kind, List<read Value>>()
-  for candidate in values {
-    if kind_of(candidate) is some(kind) { by_kind.get_or_insert(kind, []).push(candidate) }
-  }
-
+  by_kind = group_by_kind(values)
   decided = @decided.get(source) else Decided {}
-  var homes = List<Home>()
+  pool = copy @pool_at.get(source)
+  var homes: List<Home> = if pool is some(index) { @pool_homes(table, index) } else { [] }
   for kind in kinds_with_homes(by_kind, decided.needed) {
+    if pool is not none and kind is :text | :number | :boolean { continue }
     if @plan_home(table, source, kind, by_kind[kind]) is some(home) { homes.push(home) }
   }
 
   // A field that's always null still gets a column, since the app will expect one.
-  if by_kind.is_empty() and not values.is_empty() and @has_room(table) {
+  if homes.is_empty() and by_kind.is_empty() and not values.is_empty() and @has_room(table) {
     homes.push(:column(@add_column(table, source, :text)))
   }
 
   blank = commonest_blank(values, missing_count, homes)
   Slot { path: source.path(), homes, blank }
+}
+
+fn group_by_kind(values: [read Value]) -> Map<Kind, List<read Value>> {
+  var by_kind = Map<Kind, List<read Value>>()
+  for candidate in values {
+    if kind_of(candidate) is some(kind) { by_kind.get_or_insert(kind, []).push(candidate) }
+  }
+
+  by_kind
 }
 
 // The commonest kind has a home. So has any other with ten values and a tenth of the total, which
@@ -146,12 +213,7 @@ fn Surveyor.has_room(self, table: Size) -> Bool {
   @database.tables[table].columns.size < max_columns
 }
 
-fn Surveyor.add_column(
-  edit self,
-  table: Size,
-  source: Source,
-  column_type: column_type.ColumnType,
-) -> Size {
+fn Surveyor.add_column(edit self, table: Size, source: Source, column_type: ColumnType) -> Size {
   edit columns = @database.tables[table].columns
   var name_words = names.step_words(source.steps_in_row())
 

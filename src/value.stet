@@ -68,6 +68,15 @@ fn has_half_pair_in_a_name(object: json.Node) -> Bool {
   object.json().count(replacement) < count
 }
 
+// Returns whether this is a string, a number or a boolean, even one that no table can hold.
+pub fn Value.is_scalar(self) -> Bool {
+  match self {
+    :text(_) | :number(_) | :boolean(_) => true
+    :irregular(source) => source.starts_with("\"")
+    :null | :list(_) | :object(_) => false
+  }
+}
+
 pub fn Value.json(self) -> Text {
   var out = ""
   @write_json(edit out)

@@ -1,0 +1,60 @@
+// Finds a table's merges, and the values that a row offers them.
+import ./database { Merge, Table }
+import ./source { Source }
+import ./value { Value }
+
+// A string, a number or a boolean, and the position of its path in the merge.
+pub data Offer { path: Size, value: read Value }
+
+// A merge has a column for each kind of value that it takes. `slot_paths` are its paths as text.
+pub data Pooled { merge: Merge, slot_paths: List<Text>, columns: List<Size> = [] }
+
+// They're in the order of the paths, so the row takes the first.
+pub fn offers(row_value: read Value, paths: [Source]) -> List<Offer> {
+  from row_value
+
+  var found = List<Offer>()
+  for at, path in paths {
+    value = value_at(row_value, path) else continue
+    if value.is_scalar() { found.push(Offer { path: at, value }) }
+  }
+
+  found
+}
+
+fn value_at(row_value: read Value, path: Source) -> read Value? {
+  from row_value
+
+  var held: read Value = row_value
+  for step in path.steps_in_row() {
+    :member(name) = step else panic("only a member stays in its row")
+    :object(members) = held else return none
+    held = try members.get(name)
+  }
+
+  held
+}
+
+pub fn find(table: Table) -> List<Pooled> {
+  var by_source = Map<Source, Pooled>()
+  for index, column in table.columns {
+    merge = column.merge else continue
+    pool = Pooled { merge, slot_paths: merge.paths.map(path => path.path()) }
+    by_source.get_or_insert(column.source, pool).columns.push(index)
+  }
+
+  by_source.values()
+}
+
+// Returns how many cells were taken from each path.
+pub fn Pooled.cells_filled(self, table: Table) -> Map<Text, Int> {
+  var counts = Map.of(@slot_paths, path => (path, 0))
+  for index in @columns {
+    column = table.columns[index]
+    for cell in column.cells {
+      counts.increment(table.holders_of(column, cell.row).first() else @merge.usual[..])
+    }
+  }
+
+  counts
+}
