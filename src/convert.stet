@@ -8,7 +8,7 @@ import ./reference_search
 import ./references
 import ./renames
 import ./report { Findings }
-import ./resolving { field_resolves, is_column_of }
+import ./resolving { field_resolves, is_column_of, is_path_of }
 import ./round_trip { gives_back }
 import ./rows_check
 import ./schema { TableDefinition }
@@ -22,7 +22,8 @@ import ./sqlite
 pub data Conversion { tables: Files, schema: Text, rows: Text, report: Text, summary: Text }
 
 // Each foreign key, other than a child table's link to its parent, leads to a column that has every
-// cell of its own column, and every value that the documents hold in that column's field.
+// cell of its own column, and every value that the documents hold in the field of any of that
+// column's paths.
 spec fn has_sound_foreign_keys(
   defined: [TableDefinition],
   database: Database,
@@ -49,8 +50,12 @@ spec fn may_refer(
   if not references.is_in(database, id) or not references.is_in(database, key) { return false }
   column = database.tables[id.table].columns[id.column]
   target = database.tables[key.table].columns[key.column]
-  references.resolves(column, target) and any field: Source {
-    is_column_of(column.source, field) and field_resolves(database, collections, field, target)
+  references.resolves(column, target) and every path: Source {
+    if is_path_of(path, column) {
+      any field: Source {
+        is_column_of(path, field) and field_resolves(database, collections, field, target)
+      }
+    }
   }
 }
 

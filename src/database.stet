@@ -135,7 +135,9 @@ pub spec fn Table.has_valid_cells(self) -> Bool {
 }
 
 pub fn Column.paths(self) -> List<Source> {
-  if @merge is some(merge) { copy merge.paths } else { [@source] }
+  var paths: List<Source> = [@source]
+  if @merge is some(merge) { paths.append(merge.paths.filter(path => path != @source)) }
+  paths
 }
 
 pub fn Column.cell_at(self, row: Size) -> Str? {

@@ -18,6 +18,24 @@ spec fn are_ids(values: [read Value], key: Column) -> Bool {
   every held in values { is_id(held, key) }
 }
 
+// Finds the values of fields that are merged.
+pub fn find_all(database: Database, collections: [Collection], fields: [Source]) -> FieldValues {
+  claim every key: Column {
+    result.are_in(key)
+      == every field in fields { field_resolves(database, collections, field, key) }
+  }
+
+  var all = FieldValues {}
+  for field in fields {
+    FieldValues { values, keys, paths } = take find(database, collections, field)
+    all.values.append(values)
+    all.keys.append(keys)
+    all.paths.append(paths)
+  }
+
+  all
+}
+
 // The database has to be the one that these collections were split into.
 pub fn find(database: Database, collections: [Collection], field: Source) -> FieldValues {
   // No value is missed, and none is added.

@@ -1,8 +1,9 @@
 // Guesses which fields refer to which collections. references.stet checks each guess.
 import ./database { Column, ColumnId, Database, Table }
+import ./groups
 import ./names
 import ./references { Proposal, is_in }
-import ./resolving { is_column_of }
+import ./resolving { is_column_of, is_path_of }
 import ./source { Source }
 
 // A possible reference has too little evidence to be declared, even if it resolves.
@@ -32,42 +33,68 @@ const role_words = "author owner creator by assignee sender recipient follower f
 // A field that its name doesn't explain is first tried on about this many values.
 const sample_size = 200
 
-pub spec fn are_columns_of(database: Database, columns: [ColumnId], field: Source) -> Bool {
+pub spec fn are_columns_of(database: Database, columns: [ColumnId], fields: [Source]) -> Bool {
   every id in columns {
-    is_in(database, id) and is_column_of(database.tables[id.table].columns[id.column].source, field)
+    is_in(database, id) and every path: Source {
+      if is_path_of(path, database.tables[id.table].columns[id.column]) {
+        any field in fields { is_column_of(path, field) }
+      }
+    }
   }
 }
 
 pub fn propose(database: Database) -> Proposals {
-  // A column is judged by the whole field that it came from.
+  // A column is judged by the whole of each field that it came from.
   claim every proposal in result.likely {
-    are_columns_of(database, proposal.columns, proposal.field)
+    are_columns_of(database, proposal.columns, proposal.fields)
   }
 
   keys = find_keys(database)
   var proposals = Proposals {}
-  for source, columns in group_by_field(database) {
-    field = Field {
-      database,
-      source,
-      columns,
-      is_key: keys.any(key => key.is_credible and columns.has(key.id)),
+  for columns in group_by_field(database) {
+    fields = fields_of(database, columns)
+    candidates = rank_candidates(database, keys, fields, columns)
+    best = candidates.first() else continue
+    var ties = List<ColumnId>()
+    for other in candidates {
+      if other.evidence == best.evidence and other.hits == best.hits { ties.push_unique(other.key) }
     }
 
-    var candidates = keys.filter_map(key => field.candidate(key))
-    candidates.sort_by(
-      candidate => (-Int(candidate.evidence), -candidate.hits, not candidate.has_type)
-    )
-    best = candidates.first() else continue
-    ties = candidates.filter(other => other.evidence == best.evidence and other.hits == best.hits)
-    if best.evidence is :id_suffix or ties.any(other => other.key.table != best.key.table) {
-      proposals.possible.append(ties.map(tie => Proposal { field: source, columns, key: tie.key }))
+    if best.evidence is :id_suffix or ties.any(key => key.table != best.key.table) {
+      proposals.possible.append(ties.map(key => Proposal { fields, columns, key }))
     } else {
-      proposals.likely.push(Proposal { field: source, columns, key: best.key })
+      proposals.likely.push(Proposal { fields, columns, key: best.key })
     }
   }
 
   proposals
+}
+
+// Any of the fields that are merged may be the evidence. The best candidate comes first.
+fn rank_candidates(
+  database: Database,
+  keys: [Key],
+  fields: [Source],
+  columns: [ColumnId],
+) -> List<Candidate> {
+  is_key = keys.any(key => key.is_credible and columns.has(key.id))
+  paths = columns.flat_map(id => database.column(id).paths())
+  named = fields.map(source => {
+    path = paths.first_where(other => field_of(other) == source) else panic("a field has a column")
+    Field { database, source, columns, is_key, is_single: path.steps_in_row().size > 0 }
+  })
+
+  var candidates = List<Candidate>()
+  for key in keys {
+    for field in named {
+      if field.candidate(key) is some(candidate) { candidates.push(candidate) }
+    }
+  }
+
+  candidates.sort_by(
+    candidate => (-Int(candidate.evidence), -candidate.hits, not candidate.has_type)
+  )
+  candidates
 }
 
 fn is_among(word: Str, list: Str) -> Bool { list.words().has(word) }
@@ -90,12 +117,15 @@ fn find_keys(database: Database) -> List<Key> {
     collection_stems = names.words(table.source.last_name()).map(word => names.stem(word))
     for column_index, column in table.columns {
       if not can_hold_ids(column) { continue }
-      word = key_word(column, collection_stems) else continue
+      words = Set.of(column.paths().filter_map(path => key_word(path, collection_stems)))
+      if words.is_empty() { continue }
       var values = Set<Text>()
       for cell in column.cells { values.add(cell.text) }
       id = ColumnId { table: index, column: column_index }
-      is_credible = word == "id" or values.size == column.cells.size
-      keys.push(Key { id, word, collection_stems, values, is_credible })
+      is_credible = words.has("id") or values.size == column.cells.size
+      for word in words {
+        keys.push(Key { id, word, collection_stems, values, is_credible })
+      }
     }
   }
 
@@ -104,9 +134,9 @@ fn find_keys(database: Database) -> List<Key> {
 }
 
 // Returns the word that makes a column a key, such as the "id" of `_id`, or of `userId` in users.
-fn key_word(column: Column, collection_stems: [Text]) -> Text? {
-  if column.source.steps is [.., :key] { return "key" }
-  words = names.step_words(column.source.steps_in_row())
+fn key_word(path: Source, collection_stems: [Text]) -> Text? {
+  if path.steps is [.., :key] { return "key" }
+  words = names.step_words(path.steps_in_row())
   last = try words.last()
   is_key = is_among(last, id_words) or is_among(last, natural_key_words)
   is_own = collection_stems.ends_with(words[..words.size - 1].map(word => names.stem(word)))
@@ -114,30 +144,56 @@ fn key_word(column: Column, collection_stems: [Text]) -> Text? {
 }
 
 // A field's values may be bare, wrapped as MongoDB wraps them, or in a list.
-fn field_of(column: Column) -> Source {
-  claim is_column_of(column.source, result)
+fn field_of(path: Source) -> Source {
+  claim is_column_of(path, result)
 
-  steps = column.source.steps
-  last = steps.find_last_where(step => step.enters_field())
-  column.source.cut_to(last.map(at => at + 1) else 0)
+  last = path.steps.find_last_where(step => step.enters_field())
+  path.cut_to(last.map(at => at + 1) else 0)
 }
 
-fn group_by_field(database: Database) -> Map<Source, List<ColumnId>> {
-  claim every field, columns in result { are_columns_of(database, columns, field) }
+fn fields_of(database: Database, columns: [ColumnId]) -> List<Source> {
+  claim are_columns_of(database, columns, result)
 
-  var fields = Map<Source, List<ColumnId>>()
-  for table_index, table in database.tables {
-    for index, column in table.columns {
-      if column.cells.is_empty() { continue }
-      fields.get_or_insert(field_of(column), [])
-        .push(ColumnId { table: table_index, column: index })
-    }
+  var fields = List<Source>()
+  for id in columns {
+    for path in database.column(id).paths() { fields.push_unique(field_of(path)) }
   }
 
   fields
 }
 
-data Field { database: read Database, source: read Source, columns: [ColumnId], is_key: Bool }
+// Returns the columns of each field. A merge makes one field of all that it takes values from.
+fn group_by_field(database: Database) -> List<List<ColumnId>> {
+  merged = database.tables.flat_map(table => {
+    table.columns.filter_map(column => (try column.merge).paths.map(field_of))
+  })
+
+  var leaders = Map<Source, Source>()
+  for group in groups.join(merged) {
+    for field in group { leaders[field] = group[0] }
+  }
+
+  var fields = Map<Source, List<ColumnId>>()
+  for table_index, table in database.tables {
+    for index, column in table.columns {
+      if column.cells.is_empty() { continue }
+      field = field_of(column.source)
+      fields.get_or_insert(leaders.get(field) else field, [])
+        .push(ColumnId { table: table_index, column: index })
+    }
+  }
+
+  fields.values()
+}
+
+// `is_single` says that a row has the field once, as it doesn't a list's items.
+data Field {
+  database: read Database,
+  source: Source,
+  columns: [ColumnId],
+  is_key: Bool,
+  is_single: Bool,
+}
 
 fn Field.candidate(self, key: Key) -> Candidate? {
   if not @columns.any(id => can_hold_ids(@database.column(id))) or @is_copy_of(key) { return none }
@@ -191,8 +247,7 @@ fn Field.evidence(self, key: Key, subject: [Text], has_suffix: Bool) -> Evidence
   collection = key.collection_stems.last() else return none
 
   // A lone number called `posts` is a count of them.
-  is_single = column.source.steps_in_row().size > 0
-  is_count = is_single and not has_suffix and names.is_plural(subject.last() else "")
+  is_count = @is_single and not has_suffix and names.is_plural(subject.last() else "")
   if not is_count {
     if stems.ends_with(key.collection_stems) { return :same_name }
     if last == collection or last == "{collection}id" { return :related_name }

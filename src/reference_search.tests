@@ -11,7 +11,7 @@ fn proposed(sources: [Str]) -> List<Text> {
 }
 
 fn describe(database: Database, proposal: Proposal) -> Text {
-  "{proposal.field.path()} > {database.column(proposal.key).source.path()}"
+  "{proposal.fields.map(field => field.path()).join(" + ")} > {database.column(proposal.key).source.path()}"
 }
 
 const users = `users {"id":1,"email":"a@x"} {"id":2,"email":"b@x"} {"id":3,"email":"c@x"}`

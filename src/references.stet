@@ -8,8 +8,8 @@ import ./source { Source, Step, is_wrapper }
 import ./value
 
 // A field may have several columns, as when it held an id in some documents and a list of them in
-// others. They're declared together or not at all.
-pub data Proposal { field: Source, columns: List<ColumnId>, key: ColumnId }
+// others. They're declared together or not at all. Fields that are merged count as one.
+pub data Proposal { fields: List<Source>, columns: List<ColumnId>, key: ColumnId }
 
 pub type Obstacle =
   | dangling(count: Int, example: Text)
@@ -52,13 +52,14 @@ spec fn is_sound(database: Database, proposal: Proposal) -> Bool {
 }
 
 spec fn has_only_ids(database: Database, collections: [Collection], proposal: Proposal) -> Bool {
-  is_in(database, proposal.key)
-    and field_resolves(
+  is_in(database, proposal.key) and every field in proposal.fields {
+    field_resolves(
       database,
       collections,
-      proposal.field,
+      field,
       database.tables[proposal.key.table].columns[proposal.key.column],
     )
+  }
 }
 
 // The key's cells have to suit their type, as they do in any tables that `files` has decoded.
@@ -114,8 +115,8 @@ fn find_obstacle(database: Database, collections: [Collection], proposal: Propos
     if obstacle is not none { return obstacle }
   }
 
-  field = field_values.find(database, collections, proposal.field)
-  count = misfit_count(database, proposal.field, field.paths)
+  field = field_values.find_all(database, collections, proposal.fields)
+  count = misfit_count(database, proposal.fields, field.paths)
   if count > 0 { return :misfits(count) }
   value_obstacle(field, database.column(proposal.key))
 }
@@ -166,18 +167,23 @@ fn value_obstacle(field: FieldValues, key: Column) -> Obstacle? {
 // A value in the overflow file is one of the field's values too, and it resolves to nothing. It may
 // be at one of the field's own paths, or inside a larger misfit, such as an object where a list
 // should be.
-fn misfit_count(database: Database, field: Source, own_paths: [Text]) -> Int {
-  var depths = Map.of(own_paths, path => (path, field.steps.size))
-  for depth in 0..=field.steps.size { depths[field.cut_to(depth).path()] = depth }
-  database.tables.sum(table => table.overflow.count(entry => {
-    if entry.misfit is none { return false }
-    depth = depths.get(entry.path) else return false
+fn misfit_count(database: Database, fields: [Source], own_paths: [Text]) -> Int {
+  var steps_left = Map<Text, List<List<Step>>>()
+  for path in own_paths { steps_left[path] = [[]] }
+  for field in fields {
+    for depth in 0..field.steps.size {
+      steps_left.get_or_insert(field.cut_to(depth).path(), []).push(copy field.steps[depth..])
+    }
+  }
+
+  database.misfit_count(entry => {
+    ways = steps_left.get(entry.path) else return false
     misfit = entry.value else panic("a misfit has a value")
 
     // As JSON, since a Value doesn't show what's inside an object that repeats a name.
     parsed = value.parse_json(misfit.json()) catch _ { panic("a misfit was read from JSON") }
-    has_value_at(parsed.root(), field.steps[depth..])
-  }))
+    ways.any(steps => has_value_at(parsed.root(), steps))
+  })
 }
 
 // Returns whether the steps lead to anything but null, with or without lists and wrappers on the

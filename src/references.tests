@@ -7,7 +7,7 @@ fn obstacle_to(targets: Str, posts: Str) -> Obstacle? {
   database = split(collections)
   id = ColumnId { table: database.tables.size - 1, column: 0 }
   field = database.column(id).source
-  proposal = Proposal { field, columns: [id], key: ColumnId { table: 0, column: 0 } }
+  proposal = Proposal { fields: [field], columns: [id], key: ColumnId { table: 0, column: 0 } }
   verdicts = decide(database, collections, [proposal])
   expect verdicts.declared.size + verdicts.refused.size == 1
   verdicts.refused.first()?.obstacle

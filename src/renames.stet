@@ -1,12 +1,13 @@
 // Notices fields that were probably renamed: documents have one or the other, and something ties
-// the two together. Nothing is merged, since this is only a guess.
+// the two together. This is only a guess, so merging them is left to the user.
 import ./column_type { Kind }
 import ./database { Cell, Database }
 import ./names
-import ./source { Source }
+import ./source { Source, Step }
 
-// One name for a field. It's a column of the table, or else a child table.
-pub data Spelling { source: Source, name: Text, is_column: Bool, row_count: Int }
+// One name for a field. It's a column of the table, or else a child table. A merged column has
+// several paths.
+pub data Spelling { paths: List<Source>, name: Text, is_column: Bool, row_count: Int }
 
 pub table Clue | weight: Int | phrase: Str {
   same_words   | 8           | "the names have the same words"
@@ -17,8 +18,18 @@ pub table Clue | weight: Int | phrase: Str {
 
 pub data Rename { table: Size, older: Spelling, newer: Spelling, clues: List<Clue> }
 
-// Where one name occurs in a table. A child table has rows here, and no cells.
-data Trail { spelling: Spelling, words: List<Text>, kind: Kind, rows: List<Size>, cells: [Cell] }
+data Name { steps: List<Step>, words: List<Text> }
+
+// Where one name occurs in a table. A child table has rows here, and no cells. `merged` has all the
+// paths of any merge that this one is in.
+data Trail {
+  spelling: Spelling,
+  names: List<Name>,
+  merged: List<Source>,
+  kind: Kind,
+  rows: List<Size>,
+  cells: [Cell],
+}
 
 data Pair { older: Size, newer: Size, clues: List<Clue> }
 
@@ -43,15 +54,15 @@ fn trails_in(database: Database, table: Size) -> List<Trail> {
   var trails = List<Trail>()
   for column in database.tables[table].columns {
     rows = column.cells.map(cell => cell.row)
-    spelling = Spelling {
-      source: column.source,
-      name: column.name,
-      is_column: true,
-      row_count: rows.size,
-    }
-
-    words = names.step_words(column.source.steps_in_row())
-    trails.push(Trail { spelling, words, kind: column.column_type.kind, rows, cells: column.cells })
+    paths = column.paths()
+    trails.push(Trail {
+      spelling: Spelling { paths, name: column.name, is_column: true, row_count: rows.size },
+      names: names_of(paths),
+      merged: column.merge?.paths else [],
+      kind: column.column_type.kind,
+      rows,
+      cells: column.cells,
+    })
   }
 
   for child in database.tables {
@@ -59,19 +70,26 @@ fn trails_in(database: Database, table: Size) -> List<Trail> {
     var rows = copy child.parent_rows
     rows.dedup()
     source = child.source.cut_to(child.source.steps.size - 1)
-    spelling = Spelling { source, name: child.name, is_column: false, row_count: rows.size }
+    spelling = Spelling {
+      paths: [source],
+      name: child.name,
+      is_column: false,
+      row_count: rows.size,
+    }
+
     kind: Kind = if child.role is :items(_) { :list } else { :object }
-    trails.push(Trail {
-      spelling,
-      words: names.step_words(source.steps_in_row()),
-      kind,
-      rows,
-      cells: [],
-    })
+    merged = trails.first_where(trail => trail.merged.has(source))?.merged else []
+    trails.push(Trail { spelling, names: names_of([source]), merged, kind, rows, cells: [] })
   }
 
-  trails.retain(trail => not trail.rows.is_empty() and not trail.words.is_empty())
+  trails.retain(trail => not trail.rows.is_empty() and not trail.names.is_empty())
   trails
+}
+
+fn names_of(paths: [Source]) -> List<Name> {
+  paths
+    .map(path => Name { steps: path.steps, words: names.step_words(path.steps_in_row()) })
+    .filter(name => not name.words.is_empty())
 }
 
 fn Trail.middle_row(self) -> Size { @rows[@rows.size / 2] }
@@ -111,21 +129,22 @@ fn best_pairs(trails: [Trail], row_count: Int) -> List<Pair> {
 fn clues_for(older: Trail, newer: Trail, row_count: Int) -> List<Clue> {
   var clues = List<Clue>()
 
-  // A field that kept its name and changed its shape wasn't renamed.
-  (old_steps, new_steps) = (older.spelling.source.steps[..], newer.spelling.source.steps[..])
-  if old_steps.starts_with(new_steps) or new_steps.starts_with(old_steps) { return clues }
+  if not older.merged.is_empty() and older.merged == newer.merged { return clues }
+  if not any_two_names(older, newer, (_, _) => true) { return clues }
   overlap = agreeing_overlap(older, newer) else return clues
   (old_only, new_only) = (older.rows.size - overlap, newer.rows.size - overlap)
   if old_only == 0 or new_only == 0 { return clues }
 
-  has_same_words = older.words.join("") == newer.words.join("")
+  has_same_words = any_two_names(older, newer, (a, b) => a.join("") == b.join(""))
   if has_same_words { clues.push(:same_words) }
   if older.kind != newer.kind { return clues }
 
   // Two rare fields would seldom meet anyway, so it shows nothing that they don't.
   covered = old_only + new_only + overlap
   are_kept_apart = covered * 2 >= row_count or old_only * new_only >= 3 * row_count
-  if not has_same_words and are_kept_apart and are_similar(older.words, newer.words) {
+  if not has_same_words
+      and are_kept_apart
+      and any_two_names(older, newer, (a, b) => are_similar(a, b)) {
     clues.push(:similar_name)
   }
 
@@ -133,6 +152,16 @@ fn clues_for(older: Trail, newer: Trail, row_count: Int) -> List<Clue> {
   if covered * 20 >= row_count * 19 and share_values(older, newer) { clues.push(:same_values) }
   if is_succession(older, newer, overlap) { clues.push(:succession) }
   clues
+}
+
+// A field that kept its name and changed its shape wasn't renamed, so a path inside another is
+// never compared with it.
+fn any_two_names(older: Trail, newer: Trail, is_match: fn([Text], [Text]) -> Bool) -> Bool {
+  older.names.any(first => newer.names.any(second => {
+    not first.steps.starts_with(second.steps)
+      and not second.steps.starts_with(first.steps)
+      and is_match(first.words, second.words)
+  }))
 }
 
 // Returns how many rows have both names, or none if one has them with different values. An app may

@@ -1,10 +1,11 @@
 import ./samples { collection, numbered }
 import ./split { split }
+import ./decisions
 
-fn found_in(source: Str) -> List<Text> {
-  find(split([collection("c", source)])).map(rename => {
+fn found_in(source: Str, decided: Str = "") -> List<Text> {
+  find(split([collection("c", source)], decisions.parse(decided))).map(rename => {
     clues = rename.clues.map(clue => clue.name).join(" ")
-    "{rename.older.source.path()} > {rename.newer.source.path()}: {clues}"
+    "{rename.older.paths[0].path()} > {rename.newer.paths[0].path()}: {clues}"
   })
 }
 
@@ -60,4 +61,19 @@ test "fields that meet, or are just alternatives, aren't a rename" {
       `{"address":"a"}`.repeat(10) + `{"address":{"city":"b"}}`.repeat(10),
     )
   ).is_empty()
+}
+
+test "paths that are merged aren't a rename, in any shape" {
+  source = `{"user_id":"a"}`.repeat(10)
+    + `{"userId":1}`.repeat(10)
+    + each("", `{"user_id":["a"]}`.repeat(10) + `{"userId":["b"]}`.repeat(10))
+  expect not found_in(source).is_empty()
+  expect found_in(source, "merge c.userId c.user_id as owner").is_empty()
+}
+
+test "any path of a merge may have been renamed again" {
+  source = `{"title":"a"} {"name":"b"} {"fullName":"c"}`
+  expect found_in(source, "merge c.title c.name as label") == ["c.title > c.fullName: similar_name"]
+  expect found_in(`{"a":true} {"a":{"done":true}} {"a":{"isDone":true}}`, "merge c.a c.a.done as a")
+    == ["c.a > c.a.isDone: similar_name"]
 }

@@ -107,7 +107,7 @@ fn document_row(database: Database, table: Table, row: Size) -> Size {
 fn joined(paths: [Source]) -> Text { paths.map(path => path.path()).join(" + ") }
 
 fn arrow(database: Database, reference: Proposal) -> Text {
-  "{reference.field.path()} -> {database.column(reference.key).source.path()}"
+  "{joined(reference.fields)} -> {joined(database.column(reference.key).paths())}"
 }
 
 fn refusal_lines(database: Database, refusal: Refusal) -> List<Text> {
@@ -142,7 +142,7 @@ fn rename_lines(database: Database, rename: Rename) -> List<Text> {
 }
 
 fn usage(spelling: Spelling) -> Text {
-  "{spelling.source.path()} ({spelling.row_count.with_noun("row", "rows")})"
+  "{joined(spelling.paths)} ({spelling.row_count.with_noun("row", "rows")})"
 }
 
 fn table_lines(table: Table) -> List<Text> {

@@ -68,6 +68,11 @@ spec fn is_wrapper_name(name: Str) -> Bool {
   name is "$oid" | "$date" | "$uuid" or name.starts_with("$number")
 }
 
+// A merged column holds the values at all of its paths.
+pub spec fn is_path_of(path: Source, column: Column) -> Bool {
+  path == column.source or (column.merge is some(merge) and merge.paths.has(path))
+}
+
 // The column's path is the field's, and then only lists and wrappers. The field's own path doesn't
 // end in one of those, or it would be just one of the field's shapes.
 pub spec fn is_column_of(column: Source, field: Source) -> Bool {

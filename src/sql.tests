@@ -34,7 +34,7 @@ test "a reference is a foreign key, to a unique column" {
   database = split([collection("c", `{"id":1} {"id":2,"up":1}`)])
   id = ColumnId { table: 0, column: 1 }
   key = ColumnId { table: 0, column: 0 }
-  reference = Proposal { field: database.column(id).source, columns: [id], key }
+  reference = Proposal { fields: [database.column(id).source], columns: [id], key }
   expect schema_for(database, [reference]).lines()[5..9] == [
     `  "id" INTEGER NOT NULL UNIQUE,`,
     `  "up" INTEGER REFERENCES "c" ("id") DEFERRABLE INITIALLY DEFERRED`,
