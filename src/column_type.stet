@@ -14,6 +14,8 @@ pub table Kind | phrase: Str {
   boolean      | "a boolean"
 }
 
+pub fn Kind.is_scalar(self) -> Bool { self is :text | :number | :boolean }
+
 pub fn kind_of(candidate: Value) -> Kind? {
   match candidate {
     :object(_) => :object

@@ -4,13 +4,13 @@ import ./decisions { Decision }
 import ./documents { Collection }
 import ./files { Files }
 import ./key_types
-import ./reference_search
 import ./references
 import ./renames
 import ./report { Findings }
 import ./resolving { field_resolves, is_column_of, is_path_of }
 import ./round_trip { gives_back }
 import ./rows_check
+import ./rulings { Ruling }
 import ./schema { TableDefinition }
 import ./schema_reader
 import ./source { Source }
@@ -103,7 +103,7 @@ pub fn convert(collections: [Collection], decisions: [Decision] = []) -> Convers
     panic("the tables don't give the documents back")
   }
 
-  findings = examine(database, collections)
+  findings = examine(database, collections, rulings.find(database, decisions))
   defined = schema.define(database, findings.verdicts.declared)
   definitions = sql.create_tables(database, defined)
   read_back = schema_reader.read_tables(definitions) catch e {
@@ -128,22 +128,27 @@ pub fn convert(collections: [Collection], decisions: [Decision] = []) -> Convers
 
 fn table_files(collections: [Collection], decisions: [Decision]) -> Files {
   var database = split.split(collections, decisions)
-  key_types.suit_references(edit database, collections)
+  key_types.suit_references(edit database, collections, decisions)
   files.encode(database)
 }
 
-fn examine(database: Database, collections: [Collection]) -> Findings {
+fn examine(database: Database, collections: [Collection], ruled: [Ruling]) -> Findings {
   claim every reference in result.verdicts.declared {
     every id in reference.columns { may_refer(database, collections, id, reference.key) }
   }
 
-  proposals = reference_search.propose(database)
+  proposals = rulings.propose(database, ruled)
   var verdicts = references.decide(database, collections, proposals.likely)
   possible = references.decide(database, collections, proposals.possible)
 
   // A weak guess that's refused isn't worth a line, unless only objects stand in its way.
   verdicts.refused.append(possible.refused.filter(refusal => refusal.obstacle is :objects(_)))
-  Findings { verdicts, possible: possible.declared, renames: renames.find(database) }
+  Findings {
+    verdicts,
+    possible: possible.declared,
+    rulings: ruled,
+    renames: renames.find(database),
+  }
 }
 
 pub spec fn Conversion.is_saved_as(self, output: Files) -> Bool {

@@ -3,7 +3,7 @@ import ./database { Database, Slot }
 import ./decisions { Action, BadDecision, Decision }
 import ./documents { Collection }
 import ./field_values
-import ./source { Source }
+import ./source { Source, is_wrapper }
 import ./value { Value }
 
 // The database has to be the survey of these collections, with these decisions. It needs no rows.
@@ -49,7 +49,15 @@ fn problem_with(
     } else {
       child = record.entries
         else return "{unusable}, since the names in {object.path()} are fields{cause(decisions, object)}"
-      if step is :key { return unusable }
+      if step is :key {
+        is_last = depth == path.steps.size - 1
+        return if is_last and decision.action is :refer(_, _) | :norefer(_) {
+          none
+        } else {
+          unusable
+        }
+      }
+
       values = field_values.entries_of(values, record)
       slot = database.slots[child]
     }
@@ -57,6 +65,7 @@ fn problem_with(
 
   match decision.action {
     :merge(_, _) => if values.any(held => held.is_scalar()) { none } else { unusable }
+    :refer(_, _) | :norefer(_) => if values.any(may_hold_id) { none } else { unusable }
     :keys(_) | :fields(_) => {
       if not values.any(has_names) { return unusable }
       if slot.record() is none { too_deep } else { none }
@@ -72,9 +81,17 @@ fn cause(decisions: [Decision], object: Source) -> Text {
 
 fn usable_phrase(decision: Decision) -> Str {
   match decision.action {
-    :merge(_, _) => "a string, a number or a boolean"
+    :merge(_, _) | :refer(_, _) | :norefer(_) => "a string, a number or a boolean"
     :keys(_) | :fields(_) => "an object with names"
   }
 }
 
 fn has_names(held: Value) -> Bool { held is :object(members) and not members.is_empty() }
+
+fn may_hold_id(held: Value) -> Bool {
+  match held {
+    :list(items) => items.any(may_hold_id)
+    :object(members) => members.any((name, member) => is_wrapper(name) and may_hold_id(member))
+    else => held.is_scalar()
+  }
+}

@@ -47,3 +47,16 @@ test "each path of a merge needs a string, a number or a boolean" {
   expect problem(source, "merge c.a {path} as a")
     == "line 1: no document has a string, a number or a boolean at {path}"
 }
+
+test "a field or a key needs a value in any lists and wrappers, or keys that are data" {
+  source = `{"a":[{"$oid":1}],"by":{"7":1},"null":[null],"object":{"b":1}}`
+  line = each("norefer PATH", "refer PATH to c.a", "refer c.a to PATH")
+  for path in ["c.a", "c.a[]", "c.a[].$oid", "c.by.(key)", "c.by.*"] {
+    expect problem(source, line.replace("PATH", path)) is none
+  }
+
+  for path in ["c.gone", "c.null", "c.object", "c.by", "c.a.$oid", "c.by.(key)[]"] {
+    expect problem(source, line.replace("PATH", path))
+      == "line 1: no document has a string, a number or a boolean at {path}"
+  }
+}

@@ -7,6 +7,8 @@ pub type Action =
   | merge(paths: List<Source>, name: Text)
   | keys(object: Source)
   | fields(object: Source)
+  | refer(field: Source, key: Source)
+  | norefer(field: Source)
 
 // `text` is the line as it was written.
 pub data Decision { line: Int, text: Text, action: Action }
@@ -17,11 +19,13 @@ table Verb | form: Str {
   merge    | "merge PATH... as NAME"
   keys     | "keys PATH"
   fields   | "fields PATH"
+  refer    | "refer PATH to PATH"
+  norefer  | "norefer PATH"
 }
 
 const spaces = ascii_set(" \t")
 
-// Refuses whatever is wrong with any export. decision_paths.stet checks the paths against this one.
+// Refuses what would be wrong with any export. decision_paths.stet and rulings.stet check the rest.
 pub fn parse(contents: [u8]) -> List<Decision> {
   var decisions = List<Decision>(), line = 0
   for bytes in (contents.strip_prefix("\u{feff}") else contents).split('\n') {
@@ -61,6 +65,8 @@ fn parse_action(line: Int, words: [Str]) -> Action {
     (:merge, [_, .., "as", name]) => parse_merge(line, words[1..words.size - 2], name)
     (:keys, [object]) => :keys(parse_path(line, object))
     (:fields, [object]) => :fields(parse_path(line, object))
+    (:refer, [field, "to", key]) => :refer(parse_path(line, field), parse_path(line, key))
+    (:norefer, [field]) => :norefer(parse_path(line, field))
     else => fail BadDecision { line, reason: "should have the form: {verb.form}" }
   }
 }
@@ -124,7 +130,7 @@ fn check_objects(decisions: [Decision]) {
   for decision in decisions {
     object = match decision.action {
       :keys(path) | :fields(path) => path
-      :merge(_, _) => continue
+      :merge(_, _) | :refer(_, _) | :norefer(_) => continue
     }
 
     earlier = first_about.get_or_insert(object, decision)
@@ -139,6 +145,7 @@ pub fn Decision.contradicting(self, earlier: Decision) -> BadDecision {
 pub fn Decision.paths(self) -> List<Source> {
   match @action {
     :merge(paths, _) => copy paths
-    :keys(path) | :fields(path) => [path]
+    :keys(path) | :fields(path) | :norefer(path) => [path]
+    :refer(field, key) => [field, key]
   }
 }

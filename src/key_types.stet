@@ -2,15 +2,20 @@
 // number. A foreign key joins columns of one type, so the references have the last word.
 import ./column_type { ColumnType }
 import ./database { Column, ColumnId, Database }
+import ./decisions { Decision }
 import ./documents { Collection }
-import ./reference_search
 import ./references { Proposal }
+import ./rulings
 
 // Makes a column of keys TEXT if a reference ties it to strings, unless that would undo one that's
 // declared with numbers. No cell changes.
-pub fn suit_references(edit database: Database, collections: [Collection]) {
+pub fn suit_references(
+  edit database: Database,
+  collections: [Collection],
+  decisions: [Decision] = [],
+) {
   if not database.tables.any(table => table.columns.any(holds_integer_keys)) { return }
-  likely = reference_search.propose(database).likely
+  likely = rulings.propose(database, rulings.find(database, decisions)).likely
   strings = keys_tied_to(database, likely, :text)
   if strings.is_empty() { return }
   declared = references.decide(database, collections, likely).declared

@@ -124,13 +124,13 @@ test "a line that names the wrong column or path is refused" {
 
 test "the report says what each path filled, or that the table had no room" {
   decided = decisions.parse("merge c.address.zip c.zip as zip")
-  expect effects.describe(merged(zips, decided[0].text), decided[0]) == [
+  expect effects.of_merge(merged(zips, decided[0].text), decided[0].paths()) == [
     "c.address.zip filled 3 cells of c.zip",
     "c.zip filled 2 cells of c.zip, and 2 values did not fit",
   ]
 
   wide = "\{" + numbered(1900, number => "\"{number}\":1,") + `"zip":1,"address":{"zip":1}}`
-  expect effects.describe(merged(wide, "fields c\n{decided[0].text}"), decided[0])
+  expect effects.of_merge(merged(wide, "fields c\n{decided[0].text}"), decided[0].paths())
     == ["not carried out, since c has too many columns"]
 }
 

@@ -100,12 +100,12 @@ fn rank_candidates(
 fn is_among(word: Str, list: Str) -> Bool { list.words().has(word) }
 
 // A whole database in one document has its collections one level down.
-fn is_collection(database: Database, table: Table) -> Bool {
+pub fn is_collection(database: Database, table: Table) -> Bool {
   parent = table.parent() else return true
   database.tables[parent].role is :collection and database.tables[parent].row_count == 1
 }
 
-fn can_hold_ids(column: Column) -> Bool {
+pub fn can_hold_ids(column: Column) -> Bool {
   column.column_type is :integer | :numeral | :text and not column.cells.is_empty()
 }
 
@@ -144,14 +144,14 @@ fn key_word(path: Source, collection_stems: [Text]) -> Text? {
 }
 
 // A field's values may be bare, wrapped as MongoDB wraps them, or in a list.
-fn field_of(path: Source) -> Source {
+pub fn field_of(path: Source) -> Source {
   claim is_column_of(path, result)
 
   last = path.steps.find_last_where(step => step.enters_field())
   path.cut_to(last.map(at => at + 1) else 0)
 }
 
-fn fields_of(database: Database, columns: [ColumnId]) -> List<Source> {
+pub fn fields_of(database: Database, columns: [ColumnId]) -> List<Source> {
   claim are_columns_of(database, columns, result)
 
   var fields = List<Source>()
@@ -163,7 +163,7 @@ fn fields_of(database: Database, columns: [ColumnId]) -> List<Source> {
 }
 
 // Returns the columns of each field. A merge makes one field of all that it takes values from.
-fn group_by_field(database: Database) -> List<List<ColumnId>> {
+pub fn group_by_field(database: Database) -> List<List<ColumnId>> {
   merged = database.tables.flat_map(table => {
     table.columns.filter_map(column => (try column.merge).paths.map(field_of))
   })

@@ -6,11 +6,17 @@ import ./decisions { Decision }
 import ./effects
 import ./references { Obstacle, Proposal, Refusal, Verdicts }
 import ./renames { Rename, Spelling }
+import ./rulings { Ruling }
 import ./source { Source }
 import ./sql { quote_name }
 
 // `possible` holds the references that resolve, but that may do so by chance.
-pub data Findings { verdicts: Verdicts, possible: List<Proposal>, renames: List<Rename> }
+pub data Findings {
+  verdicts: Verdicts,
+  possible: List<Proposal>,
+  rulings: List<Ruling>,
+  renames: List<Rename>,
+}
 
 // The overflow file has them all, and in full.
 const max_examples = 10
@@ -22,7 +28,9 @@ pub fn summary(database: Database, findings: Findings) -> Text {
   rows = database.tables.sum(table => table.row_count)
   misfits = database.misfit_count(_ => true)
   declared = findings.verdicts.declared.size.with_noun("reference", "references")
-  undeclared = findings.verdicts.refused.size + findings.possible.size
+  undeclared = findings.verdicts.refused.size
+    + findings.possible.size
+    + findings.rulings.count(ruling => ruling.target is :barred(_, _))
   renamed = findings.renames.size.with_noun("likely rename", "likely renames")
   "{documents.with_noun("document", "documents")} became {rows.with_noun("row", "rows")}"
     + " in {database.tables.size.with_noun("table", "tables")}."
@@ -33,6 +41,7 @@ pub fn summary(database: Database, findings: Findings) -> Text {
 pub fn write(database: Database, findings: Findings, decisions: [Decision]) -> Text {
   declared = findings.verdicts.declared.map(reference => arrow(database, reference))
   refused = findings.verdicts.refused.flat_map(refusal => refusal_lines(database, refusal))
+  barred = findings.rulings.flat_map(barred_lines)
   possible = findings.possible.flat_map(reference => {
     [arrow(database, reference), "  every value resolves, but that may be chance"]
   })
@@ -41,14 +50,14 @@ pub fn write(database: Database, findings: Findings, decisions: [Decision]) -> T
     + "\n"
     + section_if_any(
       "Decisions",
-      decisions.flat_map(decision => decision_lines(database, decision)),
+      decisions.flat_map(decision => decision_lines(database, findings, decision)),
     )
     + section(
       "Values that did not fit",
       database.tables.flat_map(table => misfit_lines(database, table)),
     )
     + section("References", declared)
-    + section("References that were not declared", refused + possible)
+    + section("References that were not declared", refused + barred + possible)
     + section("Likely renames", findings.renames.flat_map(rename => rename_lines(database, rename)))
     + section("Tables", database.tables.flat_map(table => table_lines(table)))
 }
@@ -64,9 +73,33 @@ fn section_if_any(title: Str, lines: [Text]) -> Text {
   if lines.is_empty() { "" } else { section(title, lines) }
 }
 
-fn decision_lines(database: Database, decision: Decision) -> List<Text> {
-  ["line {decision.line}: {decision.text.replace("\t", " ")}"]
-    + effects.describe(database, decision).map(effect => "  {effect}")
+fn decision_lines(database: Database, findings: Findings, decision: Decision) -> List<Text> {
+  done: List<Text> = match decision.action {
+    :merge(paths, _) => effects.of_merge(database, paths)
+    :keys(object) => [effects.of_keys(database, object)]
+    :fields(object) => [effects.of_fields(database, object)]
+    :refer(field, _) | :norefer(field) => [ruling_effect(findings, field)]
+  }
+
+  ["line {decision.line}: {decision.text.replace("\t", " ")}"] + done.map(effect => "  {effect}")
+}
+
+fn ruling_effect(findings: Findings, field: Source) -> Text {
+  ruling = rulings.about(findings.rulings, field) else panic("each of these fields has a ruling")
+  match ruling.target {
+    :nothing => "no reference is declared or listed for it"
+    :barred(_, bar) => "not declared: {bar.phrase}"
+    :key(_) => {
+      if findings.verdicts.declared.any(reference => reference.fields == ruling.fields) {
+        return "declared"
+      }
+
+      refusal = findings.verdicts.refused.first_where(
+        other => other.proposal.fields == ruling.fields
+      ) else panic("each proposal gets a verdict")
+      "not declared: {reason_for(refusal.obstacle)}"
+    }
+  }
 }
 
 fn shorten(text: Str) -> Text {
@@ -111,7 +144,16 @@ fn arrow(database: Database, reference: Proposal) -> Text {
 }
 
 fn refusal_lines(database: Database, refusal: Refusal) -> List<Text> {
-  reason = match refusal.obstacle {
+  [arrow(database, refusal.proposal), "  {reason_for(refusal.obstacle)}"]
+}
+
+fn barred_lines(ruling: Ruling) -> List<Text> {
+  :barred(key, bar) = ruling.target else return []
+  ["{joined(ruling.fields)} -> {joined(key)}", "  {bar.phrase}"]
+}
+
+fn reason_for(obstacle: Obstacle) -> Text {
+  match obstacle {
     :dangling(count, example) => {
       "{count.with_noun("value does", "values do")} not resolve, such as {shorten(example)}"
     }
@@ -122,8 +164,6 @@ fn refusal_lines(database: Database, refusal: Refusal) -> List<Text> {
       "it has {count.with_noun("value that is an object", "values that are objects")}"
     }
   }
-
-  [arrow(database, refusal.proposal), "  {reason}"]
 }
 
 fn rename_lines(database: Database, rename: Rename) -> List<Text> {

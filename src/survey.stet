@@ -14,10 +14,12 @@ const max_columns = 1900
 const max_steps = 64
 const max_steps_in_row = 16
 
-// What the user has decided about one path. The kinds that are `needed` have homes however rare.
+// What the user has decided about one path. The kinds that are `needed` have homes however rare,
+// and with `needs_column` so has the commonest that a column takes.
 // `merges` are those in the rows at this path.
 data Decided {
   needed: List<Kind> = [],
+  needs_column: Bool = false,
   are_names_data: Bool? = none,
   merges: List<(List<Source>, Text)> = [],
 }
@@ -66,6 +68,10 @@ fn by_path(decisions: [Decision]) -> Map<Source, Decided> {
     match decision.action {
       :merge(paths, name) =>
         decided.get_or_insert(paths[0].row(), Decided {}).merges.push((paths, name))
+      :refer(field, key) => for path in [field, key] {
+        decided.get_or_insert(path, Decided {}).needs_column = true
+      }
+      :norefer(_) => {}
       :keys(object) | :fields(object) => {
         edit here = decided.get_or_insert(object, Decided {})
         here.needed.push_unique(:object)
@@ -102,7 +108,8 @@ fn Surveyor.plan_pool(edit self, table: Size, paths: [Source], name: Str, rows: 
   }
 
   by_kind = group_by_kind(taken)
-  var column_types = kinds_with_homes(by_kind, []).map(kind => choose_type(kind, by_kind[kind]))
+  var column_types =
+    kinds_with_homes(by_kind, Decided {}).map(kind => choose_type(kind, by_kind[kind]))
   if column_types.is_empty() { column_types.push(:text) }
 
   // Every other path needs a line in the overflow file, so the commonest keeps that file short.
@@ -144,8 +151,8 @@ fn Surveyor.plan_slot(
   decided = @decided.get(source) else Decided {}
   pool = copy @pool_at.get(source)
   var homes: List<Home> = if pool is some(index) { @pool_homes(table, index) } else { [] }
-  for kind in kinds_with_homes(by_kind, decided.needed) {
-    if pool is not none and kind is :text | :number | :boolean { continue }
+  for kind in kinds_with_homes(by_kind, decided) {
+    if pool is not none and kind.is_scalar() { continue }
     if @plan_home(table, source, kind, by_kind[kind]) is some(home) { homes.push(home) }
   }
 
@@ -170,14 +177,14 @@ fn group_by_kind(values: [read Value]) -> Map<Kind, List<read Value>> {
 // The commonest kind has a home. So has any other with ten values and a tenth of the total, which
 // is how a field looks when its type was changed along the way. The rest are misfits, unless a
 // decision needs them.
-fn kinds_with_homes(by_kind: Map<Kind, List<read Value>>, needed: [Kind]) -> List<Kind> {
+fn kinds_with_homes(by_kind: Map<Kind, List<read Value>>, decided: Decided) -> List<Kind> {
   counts = Kind.all.filter_map(kind => (kind, (try by_kind.get(kind)).size))
   total = counts.sum(((_, count)) => count)
   var kinds = List<Kind>()
   for (kind, count) in counts.sorted_by(((_, count)) => -count) {
-    if kinds.is_empty() or (count >= 10 and count * 10 >= total) or needed.has(kind) {
-      kinds.push(kind)
-    }
+    is_needed = decided.needed.has(kind)
+      or (decided.needs_column and kind.is_scalar() and not kinds.any(other => other.is_scalar()))
+    if kinds.is_empty() or (count >= 10 and count * 10 >= total) or is_needed { kinds.push(kind) }
   }
 
   kinds
