@@ -77,6 +77,7 @@ Decisions
 - `fields` overrules the rule about 500 names.
 - A field that `refer` names isn't declared if it's its own key, or if the key holds dates, booleans or numbers such as `1.0`. The report says so.
 - The suggested lines put the newest path first, and name the column for it. They work when they're added to the decisions that the report was made with.
+- A likely rename gets no suggested line if a row has the two fields with different values, once their plain and wrapped shapes are taken together.
 
 Rebuilding
 - `rebuild` refuses tables that have lost or gained rows, whose rows are out of order, or whose last line has no line break, as when a file is cut short. It accepts an edited cell that suits its column's type.

@@ -9,6 +9,7 @@ import ./renames { Rename, Spelling }
 import ./rulings { Ruling }
 import ./source { Source }
 import ./sql { quote_name }
+import ./suggestions
 
 // `possible` holds the references that resolve, but that may do so by chance.
 pub data Findings {
@@ -59,6 +60,10 @@ pub fn write(database: Database, findings: Findings, decisions: [Decision]) -> T
     + section("References", declared)
     + section("References that were not declared", refused + barred + possible)
     + section("Likely renames", findings.renames.flat_map(rename => rename_lines(database, rename)))
+    + section_if_any(
+      "Suggested decisions",
+      suggestions.lines(database, findings.renames, decisions, findings.rulings),
+    )
     + section("Tables", database.tables.flat_map(table => table_lines(table)))
 }
 

@@ -207,13 +207,15 @@ fn Surveyor.plan_home(
       :list(@plan_list(table, source, values))
     }
     :object => {
-      if source.steps.size >= max_steps or source.steps_in_row().size >= max_steps_in_row {
-        return none
-      }
-
+      if not can_flatten(source) { return none }
       :object(@plan_record(table, source, values))
     }
   }
+}
+
+// Returns whether an object at this path is shallow enough to have a home.
+pub fn can_flatten(source: Source) -> Bool {
+  source.steps.size < max_steps and source.steps_in_row().size < max_steps_in_row
 }
 
 fn Surveyor.has_room(self, table: Size) -> Bool {
@@ -250,13 +252,18 @@ fn Surveyor.plan_list(edit self, parent: Size, source: Source, lists: [read Valu
   child
 }
 
-fn Surveyor.plan_record(edit self, table: Size, source: Source, objects: [read Value]) -> Record {
+pub fn group_by_name(objects: [read Value]) -> ByKey {
   var by_name = ByKey()
   for object in objects {
     :object(members) = object else panic("the values were grouped by kind")
     for name, member in members { by_name.get_or_insert(name, []).push(member) }
   }
 
+  by_name
+}
+
+fn Surveyor.plan_record(edit self, table: Size, source: Source, objects: [read Value]) -> Record {
+  by_name = group_by_name(objects)
   keys = match @decided.get(source)?.are_names_data {
     some(true) => Set.of(by_name.keys())
     some(false) => Set<Text>()

@@ -23,6 +23,10 @@ users.name (3 rows) -> users.fullName (2 rows)
   the names are similar
   to read them as one: SELECT coalesce("full_name", "name") FROM "users";
 
+Suggested decisions
+-------------------
+merge users.fullName users.name as full_name
+
 Tables
 ------
 orders: 2 rows from orders, a collection
