@@ -135,6 +135,11 @@ pub spec fn Table.has_valid_cells(self) -> Bool {
 }
 
 pub fn Column.paths(self) -> List<Source> {
+  claim result.has(@source)
+  claim if @merge is some(merge) {
+    every path in merge.paths { result.has(path) }
+  }
+
   var paths: List<Source> = [@source]
   if @merge is some(merge) { paths.append(merge.paths.filter(path => path != @source)) }
   paths

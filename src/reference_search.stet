@@ -155,8 +155,18 @@ pub fn fields_of(database: Database, columns: [ColumnId]) -> List<Source> {
   claim are_columns_of(database, columns, result)
 
   var fields = List<Source>()
-  for id in columns {
-    for path in database.column(id).paths() { fields.push_unique(field_of(path)) }
+  for at, id in columns {
+    invariant are_columns_of(database, columns[..at], fields)
+
+    paths = database.column(id).paths()
+    for done, path in paths {
+      invariant are_columns_of(database, columns[..at], fields)
+      invariant every earlier in paths[..done] {
+        any field in fields { is_column_of(earlier, field) }
+      }
+
+      fields.push_unique(field_of(path))
+    }
   }
 
   fields
