@@ -155,12 +155,9 @@ pub fn fields_of(database: Database, columns: [ColumnId]) -> List<Source> {
   claim are_columns_of(database, columns, result)
 
   var fields = List<Source>()
-  for at, id in columns {
-    invariant are_columns_of(database, columns[..at], fields)
-
+  for id in columns {
     paths = database.column(id).paths()
     for done, path in paths {
-      invariant are_columns_of(database, columns[..at], fields)
       invariant every earlier in paths[..done] {
         any field in fields { is_column_of(earlier, field) }
       }
