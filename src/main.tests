@@ -2,6 +2,7 @@
 import server/scenarios {
   CommandResult, check_all_or_nothing, check_concurrent, read_file, run_command, write_file,
 }
+import ./samples
 
 const users = `{"id":1,"zip":"02134","tags":["b","a"]}` + "\n" + `{"id":2,"zip":null}` + "\n"
 const posts = `[{"id":1,"user_id":2}, {"id":2,"user_id":1}, {"id":"x"}]`
@@ -133,11 +134,60 @@ test "decisions are carried out and listed, and rebuilding doesn't need them" wi
   })
 }
 
+// Converts a collection with decisions, and takes it back without them.
+fn summary_of(name: Str, documents: [Str], decided: Str) -> Text {
+  source = documents.map(document => "{document}\n").join("")
+  write_file("own/{name}.jsonl", source)
+  write_file("decisions.txt", decided)
+  result = run_command("convert own --decisions decisions.txt --out db")
+  write_file("decisions.txt", "")
+  expect run_command("rebuild db --out back").exit_code == 0
+  expect samples.collection(name, read_file("back/{name}.jsonl") else "")
+    == samples.collection(name, source)
+  result.stdout
+}
+
+test "a field that moved into an object is merged" with scenarios {
+  with_export(() => {
+    zips = [
+      `{"zip":"02134"}`,
+      `{"address":{"zip":"10001"}}`,
+      `{"zip":"00501","address":{"zip":"00501"}}`,
+      `{"zip":"94110","address":{"zip":"60614"}}`,
+      `{"zip":"02139","address":{"zip":null}}`,
+      `{"zip":2134}`,
+      `{}`,
+    ]
+    expect summary_of("users", zips, "merge users.address.zip users.zip as zip\n")
+      == "7 documents became 7 rows in 1 table. 2 values did not fit.\n"
+        + "0 references declared, 0 not declared, 0 likely renames.\n"
+  })
+}
+
+test "a merge may come before the keys that its paths rely on" with scenarios {
+  with_export(() => {
+    habits = [
+      `{"schedule":{"mon":true,"tue":false,"wed":true},"scores":{"2023":4,"2024":5}}`,
+      `{"schedule":{"mon":{"on":false,"at":"07:30"},"tue":true,"wed":true},"scores":{"2023":6,"2024":7}}`,
+    ]
+    decided = "merge habits.schedule.*.on habits.schedule.* as is_on\n"
+      + "keys habits.schedule\nfields habits.scores\n"
+    expect summary_of("habits", habits, decided)
+      == "2 documents became 8 rows in 2 tables. 0 values did not fit.\n"
+        + "0 references declared, 0 not declared, 0 likely renames.\n"
+  })
+}
+
 test "a bad decision is refused by its line, and nothing is written" with scenarios {
   with_export(() => {
     (text, reason) = each(
       ("keys", "should have the form: keys PATH"),
       ("keys users.zip", "no document has an object with names at users.zip"),
+      (
+        "merge users.ZIP users.zip as zip",
+        "no document has a string, a number or a boolean at users.ZIP",
+      ),
+      ("merge users.tags[] users.zip as tag", "users.tags[] and users.zip are in different tables"),
     )
     write_file("decisions.txt", "# mine\n{text}\n")
     expect run_command("convert export --decisions decisions.txt --out db")

@@ -16,11 +16,12 @@ def run(*arguments):
     return subprocess.run([os.environ["PROGRAM"], *arguments], capture_output=True, text=True)
 
 
-def convert_and_rebuild(label, collections):
+def convert_and_rebuild(label, collections, *options):
     os.mkdir(label)
     for name, lines in collections.items():
         Path(f"{label}/{name}.jsonl").write_text("".join(f"{line}\n" for line in lines))
-    for arguments in [("convert", label, "-o", f"{label}.db"), ("rebuild", f"{label}.db", "-o", f"{label}.back")]:
+    for arguments in [("convert", label, "-o", f"{label}.db", *options),
+                      ("rebuild", f"{label}.db", "-o", f"{label}.back")]:
         result = run(*arguments)
         assert result.returncode == 0, (label, result.stderr)
     return {name: Path(f"{label}.back/{name}.jsonl").read_text().splitlines() for name in collections}
@@ -52,8 +53,8 @@ def order(rng, number, user_count):
     }
 
 
-def check_same(label, documents):
-    rebuilt = convert_and_rebuild(label, {name: map(json.dumps, each) for name, each in documents.items()})
+def check_same(label, documents, *options):
+    rebuilt = convert_and_rebuild(label, {name: map(json.dumps, each) for name, each in documents.items()}, *options)
     for name, each in documents.items():
         assert list(map(json.loads, rebuilt[name])) == each, (label, name)
 
@@ -61,11 +62,19 @@ def check_same(label, documents):
 def main():
     rng = random.Random(1)
     count = int(sys.argv[1]) if len(sys.argv) > 1 else 20_000
-    check_same("drifted", {"users": [user(rng, number, number / count) for number in range(count)],
-                           "orders": [order(rng, number, count) for number in range(2 * count)]})
+    export = {"users": [user(rng, number, number / count) for number in range(count)],
+              "orders": [order(rng, number, count) for number in range(2 * count)]}
+    check_same("drifted", export)
     report = Path("drifted.db/report.txt").read_text()
     assert "2 references declared, 0 not declared, 1 likely rename." in report, report
     assert "users.zip (" in report and "an object whose keys are data" in report, report
+
+    Path("decisions.txt").write_text("merge users.postcode users.zip as zip\nfields users.visits\n"
+                                     "keys orders.items[]\nnorefer orders.items[].*\nnorefer users.friends\n"
+                                     "refer orders.buyer to users._id\n")
+    check_same("decided", export, "--decisions", "decisions.txt")
+    report = Path("decided.db/report.txt").read_text()
+    assert "1 reference declared, 0 not declared, 0 likely renames." in report, report
 
     words = ["".join(rng.choices("abcdefghijklmnop", k=9)) for _ in range(100_000)]
     check_same("dictionary", {"c": [{word: rng.choice([1, "a", [1]]) for word in words}]})

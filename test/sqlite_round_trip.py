@@ -62,8 +62,12 @@ class Rebuilder:
         self.layout = [json.loads(definition) for _, _, definition
                        in database.execute("SELECT * FROM _layout ORDER BY _row")]
         self.overflow = {}
+        self.holders = {}
         for line in overflow_text.split("\n")[:-1]:
             entry = parse(line)
+            if "column" in entry:
+                self.holders.setdefault((entry["table"], entry["row"][1], entry["column"]), []).append(entry["path"])
+                continue
             self.overflow[entry["table"], entry["row"][1], entry["path"]] = entry.get("value", MISSING)
 
     def rows(self, index, clause, *arguments):
@@ -83,7 +87,9 @@ class Rebuilder:
         for home in slot["homes"]:
             if "column" in home:
                 column = table["columns"][home["column"]]
-                if row[column["name"]] is not None:
+                usual = column["merge"]["usual"] if "merge" in column else slot["path"]
+                holders = self.holders.get((table["name"], row["_row"], column["name"]), [usual])
+                if row[column["name"]] is not None and slot["path"] in holders:
                     return cell_value(column["column_type"], row[column["name"]]), True
             elif "list" in home:
                 children = self.rows(home["list"], "WHERE _parent = ? ORDER BY _position", row["_row"])
@@ -110,11 +116,15 @@ def cell_value(column_type, cell):
     return number(str(cell)) if column_type in ("integer", "real", "numeral") else cell
 
 
-def check(label, collections):
+def check(label, collections, decisions=None):
     os.makedirs(f"{label}/export")
     for name, lines in collections.items():
         Path(f"{label}/export/{name}.jsonl").write_text("\n".join(lines), encoding="utf-8")
-    subprocess.run([os.environ["PROGRAM"], "convert", f"{label}/export", "--out", f"{label}/out"],
+    options = []
+    if decisions is not None:
+        Path(f"{label}/decisions.txt").write_text("\n".join(decisions), encoding="utf-8")
+        options = ["--decisions", f"{label}/decisions.txt"]
+    subprocess.run([os.environ["PROGRAM"], "convert", f"{label}/export", "--out", f"{label}/out", *options],
                    check=True, stdout=subprocess.DEVNULL)
     script = b"".join(Path(f"{label}/out/{name}.sql").read_bytes() for name in ["schema", "rows"])
     subprocess.run(["sqlite3", "-bail", f"{label}/app.db"], check=True,
@@ -171,6 +181,43 @@ def check_drifted_reference(label, extra, expected):
     assert list(map(tuple, declared)) == expected, (label, list(map(tuple, declared)))
 
 
+def check_merges(seed):
+    """Merges all the fields of random documents, a few to a column, and compares each cell with its row."""
+    rng = random.Random(seed)
+    lines = [random_object(rng, 2) for _ in range(rng.choice([5, 150]))]
+    documents = list(map(parse, lines))
+    names = [name for name in NAMES if any(is_scalar(document.get(name)) for document in documents)]
+    rng.shuffle(names)
+    merges = {f"m{index}": names[index::4] for index in range(min(4, len(names)))}
+    decisions = [f"merge {' '.join('c.' + json.dumps(name) for name in group)} as {column}"
+                 for column, group in merges.items()]
+    database = check(f"merges{seed}", {"c": lines}, decisions + ["fields c"])
+    columns = json.loads(database.execute("SELECT definition FROM _layout").fetchone()[0])["table"]["columns"]
+    for row, document in zip(database.execute("SELECT * FROM c ORDER BY _row"), documents):
+        for column in columns:
+            if "merge" in column and row[column["name"]] is not None:
+                group = merges[column["name"].split("_")[0]]
+                first = next(document[name] for name in group if is_scalar(document.get(name)))
+                assert cell_value(column["column_type"], row[column["name"]]) == first, (seed, document)
+
+
+def is_scalar(value):
+    return isinstance(value, (str, bool, tuple))
+
+
+def check_suggestions():
+    """Goes from the report to decisions to tables, as README.md does."""
+    export = {"users": ['{"_id":"u1","name":"Ann"}', '{"_id":{"$oid":"a1"},"displayName":"Bo"}',
+                        '{"_id":{"$oid":"a2"},"displayName":"Cy"}'],
+              "posts": ['{"user":"u1"}', '{"userId":{"$oid":"a1"}}', '{"userId":{"$oid":"a2"}}']}
+    check("guessed", export)
+    lines = [line for line in Path("guessed/out/report.txt").read_text().splitlines() if line.startswith("merge ")]
+    database = check("suggested", export, lines)
+    authors = database.execute("SELECT display_name FROM posts JOIN users ON user_id = id ORDER BY posts._row")
+    assert [row[0] for row in authors] == ["Ann", "Bo", "Cy"]
+    assert [key["to"] for key in database.execute("PRAGMA foreign_key_list(posts)")] == ["id"]
+
+
 def random_double(rng):
     """Any pattern of bits, from about 1e-250 to 2^53."""
     bits = rng.getrandbits(1) << 63 | rng.randint(1023 - 830, 1023 + 52) << 52 | rng.getrandbits(52)
@@ -217,8 +264,10 @@ def main():
         keys = database.execute(f"PRAGMA foreign_key_list({table})")
         assert [key["table"] for key in keys if key["to"] == "_key"] == ["users_entries"], table
 
+    check_suggestions()
     for seed in range(40):
         check_references(seed)
+        check_merges(seed)
         rng = random.Random(seed)
         size = rng.choice([1, 5, 150])
         check(f"seed{seed}", {name: [random_object(rng, 2) for _ in range(size)] for name in "ab"})
