@@ -4,14 +4,14 @@
 - **Should merging `author` with `author.id` let the field have a reference?** Taken as no. The objects at `author` are values at one of the merged paths, and an object doesn't resolve. The report gives that reason.
 - **What may `refer` lead to?** Taken as any unique column of a collection, whatever it's called. A column of a child table, such as `users.devices[].id`, is listed as not declared.
 - **Which rare shapes does `refer` need?** Taken as those that its paths spell out. So `refer posts.by …` gives one plain id among wrapped ones a column, but one `["u1"]` among plain ids stays a misfit unless I write `posts.by[]`.
-- **How should the report suggest adding to a merge that I already have?** Taken as a comment that names the line to replace, since a path can't be merged twice.
+- **How should the report suggest a merge that clashes with my decisions,** as when it adds a path to a merge that I already have? Taken as a comment that names the lines to replace, so that the suggestions can all be pasted in.
 
 These six stand as taken.
 - **Does a misfit that names a real key resolve,** such as one `["u1"]` among many `"u1"`? Taken as no, since no foreign key can cover the overflow file.
 - **Are `a.by` and `a[].by` one field,** if `a` has been both an object and a list of them? Taken as no. Each has its own columns, and is judged on its own. But if one shape is rare enough to be a misfit, its `by` counts against the other's reference.
 - **Is a word among ids one of those ids,** such as `admin` in `"members": {"admin": true, ID: true}`? Taken as no if half of the objects have it, or its values are of another kind. It's then a column, and the keys get their reference whether or not it resolves.
-- **Should a collection's id be one key, if it has had two shapes,** such as `"u1"` and `{"$oid": "a1"}`? Taken as no. Each shape has its own column, so a field that names both gets no reference, and the report says that some values don't resolve.
-- **Should a column take a wider type to get a reference,** as when an id needs more than 64 bits and the field's values don't? Taken as no, except for keys that are data. A column of dates, or of numbers such as `1.0`, is never a key or a reference, and the report doesn't mention it.
+- **Should a collection's id be one key, if it has had two shapes,** such as `"u1"` and `{"$oid": "a1"}`? Taken as no. Unless I merge them, each shape has its own column, so a field that names both gets no reference, and the report says that some values don't resolve.
+- **Should a column take a wider type to get a reference,** as when an id needs more than 64 bits and the field's values don't? Taken as no, except for keys that are data. A column of dates, or of numbers such as `1.0`, is never a key or a reference, and the report doesn't mention it unless `refer` asks for it.
 - **Is a name enough evidence for small numbers?** Taken as yes, so a menu's `"order": 2` refers to `orders` if every value is an order's id.
 
 ## Rules that must always hold

@@ -1,6 +1,6 @@
 # doctables
 
-Moves nested JSON documents whose shape has drifted into relational tables for SQLite, and loses nothing on the way. It surveys the whole export, flattens objects into columns, and makes child tables of lists and of objects whose keys are data, such as dates. It picks column types, declares references between collections and points out likely renames.
+Moves nested JSON documents whose shape has drifted into relational tables for SQLite, and loses nothing on the way. It surveys the whole export, flattens objects into columns, and makes child tables of lists and of objects whose keys are data, such as dates. It picks column types, declares references between collections and points out likely renames. You can merge fields that drifted, and overrule its guesses.
 
 ## Using it
 
@@ -17,7 +17,7 @@ Moves nested JSON documents whose shape has drifted into relational tables for S
 
 | Output | What it holds |
 |-|-|
-| `report.txt` | The values that did not fit, the references that were and weren't declared, likely renames, and where each field went |
+| `report.txt` | What each decision did, the values that did not fit, the references that were and weren't declared, likely renames, suggested decisions, and where each field went |
 | `schema.sql`, `rows.sql` | The table definitions and the rows, for SQLite |
 | `tables/NAME.csv` | The same rows. An empty cell is NULL, and `""` is the empty string |
 | `overflow.jsonl` | All that the tables can't show, by table, row and path |
@@ -28,9 +28,50 @@ A NULL, or having no child rows, stands for whichever of missing, null and empty
 
 `rebuild` reads only `tables/` and `overflow.jsonl`, and writes a `.jsonl` file for each collection. Members of an object may come back in another order.
 
-The exit code is 0 even if some values did not fit, 1 for invalid JSON or other unusable input, 2 for a wrong command line or a file that can't be read, and 3 if the output can't be written.
+The exit code is 0 even if some values did not fit, 1 for invalid JSON, a bad decision or other unusable input, 2 for a wrong command line or a file that can't be read, and 3 if the output can't be written.
 
 The export is held in memory. One of 117 MB and 600,000 documents took 6 seconds and 1.6 GB. The time grows with the square of the number of collections: 1,000 files took 6 seconds, and 4,000 took two minutes.
+
+## Overruling the guesses
+
+Convert once, and read the report. For the example, it has:
+
+    Suggested decisions
+    -------------------
+    merge users.fullName users.name as full_name
+
+Put the lines that you agree with in a file, add your own, and convert again into a new folder:
+
+    cat > tmp/decisions.txt <<'END'
+    merge users.fullName users.name as full_name
+    # Some of these products were deleted.
+    norefer orders.items[].productId
+    END
+    tmp/doctables convert example --decisions tmp/decisions.txt --out tmp/decided
+
+`tmp/decided/tables/users.csv` now has one `full_name` column with all five names, and the report says what each line did:
+
+    line 1: merge users.fullName users.name as full_name
+      users.fullName filled 2 cells of users.full_name
+      users.name filled 3 cells of users.full_name
+    line 3: norefer orders.items[].productId
+      no reference is declared or listed for it
+
+| Decision | What it does |
+|-|-|
+| `merge PATH... as NAME` | Pools the strings, numbers and booleans at these paths of one table's row into one column. A row takes the first path that has one, and any other that differs is a misfit. One path alone just names its column. |
+| `keys PATH` | Makes every name in that object data, so that it becomes a child table. |
+| `fields PATH` | Makes every name in that object a field. |
+| `refer PATH to PATH` | Asks for a reference, in place of any guess. It's declared only if every value resolves, and otherwise the report says why not. |
+| `norefer PATH` | Leaves the field without a reference, and out of the report's lists of them. |
+
+The lines may come in any order, and blank ones and those that start with `#` are ignored. Write paths as the report prints them, once `keys` and `fields` are applied. `refer` and `norefer` can leave off a field's closing `[]` and wrappers, and any path of a merge stands for the merged field. A line that can't be used stops the run with its number, and nothing is written.
+
+Renamed lists stay separate tables, since `merge` pools neither lists nor objects.
+
+`rebuild` doesn't need the decisions. `_layout` records the path that a merged column's cells usually came from, and each exception has a line in the overflow file, which names the `column` and isn't a misfit.
+
+`fields` on a very large object is slow, since each name that holds a list gets a table. One with 100,000 names took 35 seconds.
 
 ## How far it's checked
 
@@ -38,7 +79,7 @@ The export is held in memory. One of 117 MB and 600,000 documents took 6 seconds
 
 `convert` reads back the text that it's about to save. If any of these fails, it stops with exit code 101 and saves nothing.
 
-- Every document is rebuilt from the CSV and overflow files, and equals the original.
+- Every document is rebuilt from the CSV and overflow files, and equals the original, whatever the decisions.
 - `schema.sql` has just the tables, columns, types and constraints that were worked out for it.
 - `rows.sql` fills those tables with the same rows as the CSV files, once each literal is read for its column's type.
 
@@ -51,7 +92,7 @@ It's proved that nothing is saved without these checks, that what's saved is the
 | A value that's put in a cell reads back from that cell unchanged. A string value goes in as it is, and never into an INTEGER, REAL or BOOLEAN column. | Keys that are data, such as "7", may be INTEGER. |
 | No saved cell is one that SQLite would alter. An INTEGER is the plain spelling of a 64-bit integer. A REAL is exactly the number that its nearest double prints as, within the limits in NOTES.md, so two different numbers never become one. No DATE or TIMESTAMP reads as a number. | It goes by `src/sqlite.stet`, a description of SQLite, and by Stet's own reading and printing of numbers. That SQLite acts as described, and reads 17 digits as the right double, is only tested. So is choosing the narrowest type. |
 | A column is given a foreign key just if a reference that passed covers it, and the key is UNIQUE. | Writing that as SQL is checked on every run. A child table's link to its parent is only tested. |
-| For each of those foreign keys in `schema.sql`, every cell of the column is in exactly one row of the key, and has its type. So does every value that the documents hold in the field, in any lists and wrappers, and none is another object. | `src/resolving.stet` says what a field's values are, apart from the code that finds them. Which names are keys that are data is a guess, and an id that's taken for a field's name isn't checked. It doesn't look inside an object that repeats a name, or has a NUL or half a surrogate pair in one. Those are misfits, and refusing a field for misfits is only tested. |
+| For each of those foreign keys in `schema.sql`, every cell of the column is in exactly one row of the key, and has its type. So does every value that the documents hold in the field, in any lists and wrappers, and none is another object. For a merged column, that holds at each of its paths. | `src/resolving.stet` says what a field's values are, apart from the code that finds them. A column's paths are those that the layout records, and that those are right is only tested. Which names are keys that are data is a guess or a decision, and an id that's taken for a field's name isn't checked. It doesn't look inside an object that repeats a name, or has a NUL or half a surrogate pair in one. Those are misfits, and refusing a field for misfits is only tested. |
 | A proposed reference to a unique key, whose cells and values all resolve, is declared unless it's refused for misfits. | A cell resolves only if its column has the key's type. Choosing those types, proposing the reference with all of the field's columns, and counting misfits are only tested. |
 | Files are written only by saving a folder, with replacing turned off. | Stet's library does the saving. |
 
@@ -61,5 +102,6 @@ It's proved that nothing is saved without these checks, that what's saved is the
 - That `rebuild` refuses files that are cut short, or have lost or gained rows. It can't tell that a cell was edited or emptied.
 - That the real SQLite loads the SQL. A script loads awkward and random exports with `sqlite3`, and rebuilds the documents from the database with separate code. It's skipped where `sqlite3` isn't installed.
 - That each value is in a cell or is marked as a misfit, and that the report counts the misfits.
+- That each decision is carried out or refused as NOTES.md says, and that the suggested lines work. Merged columns are compared with a plain model, and with the documents through `sqlite3`.
 - The rest of the report, and the guesses about types, keys, references and renames. NOTES.md has their rules.
 - That an existing folder is refused unless it's empty, and that a kill, a power loss or a failing disk leaves either command's output whole or absent.
