@@ -1,12 +1,14 @@
 # Notes
 
 ## Open questions about the spec
+- **Should `integer` put "007" in as 7?** Taken as no, though it's a string of digits. SPEC.md and rules 2 and 9 say that leading zeros survive and that no value is altered. So "007" is a misfit, and so are "-0" and a string beyond 64 bits. The report gives them a reason of their own.
+- **Does "1" in a field with no `integer` line resolve to "1" in a key that has one?** Taken as no, since the key's string counts as its number. The report says that the types differ, and an `integer` line for the field brings the reference back.
+
+These ten stand as taken.
 - **Should merging `author` with `author.id` let the field have a reference?** Taken as no. The objects at `author` are values at one of the merged paths, and an object doesn't resolve. The report gives that reason.
 - **What may `refer` lead to?** Taken as any unique column of a collection, whatever it's called. A column of a child table, such as `users.devices[].id`, is listed as not declared.
 - **Which rare shapes does `refer` need?** Taken as those that its paths spell out. So `refer posts.by …` gives one plain id among wrapped ones a column, but one `["u1"]` among plain ids stays a misfit unless I write `posts.by[]`.
 - **How should the report suggest a merge that clashes with my decisions,** as when it adds a path to a merge that I already have? Taken as a comment that names the lines to replace, so that the suggestions can all be pasted in.
-
-These six stand as taken.
 - **Does a misfit that names a real key resolve,** such as one `["u1"]` among many `"u1"`? Taken as no, since no foreign key can cover the overflow file.
 - **Are `a.by` and `a[].by` one field,** if `a` has been both an object and a list of them? Taken as no. Each has its own columns, and is judged on its own. But if one shape is rare enough to be a misfit, its `by` counts against the other's reference.
 - **Is a word among ids one of those ids,** such as `admin` in `"members": {"admin": true, ID: true}`? Taken as no if half of the objects have it, or its values are of another kind. It's then a column, and the keys get their reference whether or not it resolves.
@@ -23,7 +25,8 @@ These six stand as taken.
 6. My export is never changed, nothing of mine is overwritten, and a run that fails leaves no half-written output.
 7. Whatever I decide, `rebuild` gives back every document, each value under its original name and in its original shape, without the decisions file.
 8. No decision is silently ignored: it's carried out, or I'm told why not.
-9. No decision alters a value, or declares a reference that a value fails to resolve.
+9. No decision alters a value, or declares a reference that a value fails to resolve. `integer` only takes the quotes off, and `rebuild` puts them back.
+10. A field that I call `integer` has one INTEGER column, and I can add it up whether or not its numbers were quoted.
 
 ## Other rules
 
@@ -36,7 +39,7 @@ Input
 
 Columns
 - A field's commonest kind of value (object, list, string, number or boolean) gets a column or a table. So does any other with at least ten values and a tenth of the field's, as in `zip` and `zip_integer`. The rest are misfits.
-- A string is never read as a number or a boolean.
+- A string is never read as a boolean, nor as a number unless I write `integer`.
 - A column is INTEGER, REAL, DATE or TIMESTAMP if that holds 19 in 20 of its values unchanged, and the others are misfits. Otherwise it's TEXT, which the report calls `numeral` if the values are numbers.
 - REAL holds a number if the nearest double prints as the same number, and it's 0 or from 1e-250 to 2^53 in size. It doesn't hold -0. SQLite keeps `1.50` there as 1.5, and the CSV files and the rebuilt documents keep the spelling.
 - A field that's always null gets a TEXT column. A column with no NULLs is NOT NULL.
@@ -53,7 +56,7 @@ Keys that are data
 - An object with over 500 names keeps as columns only those that half of the objects have, and none if that's still over 500.
 
 References
-- A reference leads to a collection's id, or to a natural key such as `slug` or `email`, which then becomes UNIQUE. It has to have the key's type, so "7" doesn't resolve to 7.
+- A reference leads to a collection's id, or to a natural key such as `slug` or `email`, which then becomes UNIQUE. It has to have the key's type, so "7" doesn't resolve to 7 unless `integer` made it a number.
 - A field's values are all that the documents hold there, in any shape, wherever they were stored. A list stands for its items, and an object with only MongoDB's wrapper names for what it wraps.
 - Null and missing values needn't resolve, and nor does an empty list or object that isn't a misfit. A field with a value in the overflow file as a misfit, or inside one, gets no reference. A misfit that holds none of its values, such as `[]` where its keys usually are, doesn't count.
 - Any other object doesn't resolve, whatever is inside it, and the field then has no foreign key on any of its columns. The report counts the objects, unless there's another reason to give.
@@ -67,18 +70,22 @@ Renames
 Decisions
 - Spaces and tabs separate a line's words, and may come before a `#`. A comment can't follow a decision on its line.
 - A name in quotes is a JSON string. Where the report shows U+FFFD for a control character or a direction mark, write its `\u` escape, as the suggested lines do.
-- `merge` can use a string, a number or a boolean, and `keys` and `fields` an object that has a name. `refer` and `norefer` can use a key that's data, or a string, number or boolean in any lists and wrappers. A path with none of those is refused, and so is one that's too deep for the tables.
-- `keys` and `fields` on one object contradict each other. So do `refer` and `norefer` on one field, and two `refer` lines that give it different keys. Repeating any of these four changes nothing.
+- `merge` and `integer` can use a string, a number or a boolean, and `keys` and `fields` an object that has a name. `refer` and `norefer` can use a key that's data, or a string, number or boolean in any lists and wrappers. A path with none of those is refused, and so is one that's too deep for the tables.
+- `keys` and `fields` on one object contradict each other. So do `refer` and `norefer` on one field, and two `refer` lines that give it different keys. Repeating any of these four, or `integer`, changes nothing.
 - Only the first mistake that's found is named.
 - The objects and lists on the way to a decision's path are never misfits for being rare. Nor is the object that `keys` or `fields` names, or the commonest plain value at a path of `refer`.
 - A merge takes a row's first value even if that doesn't fit, as with a string that has a NUL. The cell is then NULL, and the row's other values are misfits too. `1` and `1.0` aren't identical.
 - Merged values that disagree are misfits, so they cost the field its reference.
 - A merged column stands where its first field would have. If the table already has 1,900 columns by then, its values are misfits, and the report says so beside the decision.
 - `fields` overrules the rule about 500 names.
+- `integer` covers just its path, or the paths of its merge. So `integer posts.user_id` leaves the strings in `posts.user_id[]` as strings.
+- An `integer` column stands where the field's first column would have. It may go beyond 1,900 columns in a table, up to 1,997, since SQLite loads no more. After that its values are misfits, and the report says so beside the decision.
+- The report counts each string that became a number, even if another path of its merge had that number too.
 - A field that `refer` names isn't declared if it's its own key, or if the key holds dates, booleans or numbers such as `1.0`. The report says so.
 - The suggested lines put the newest path first, and name the column for it. They work when they're added to the decisions that the report was made with.
 - A likely rename gets no suggested line if a row has the two fields with different values, once their plain and wrapped shapes are taken together.
 
 Rebuilding
 - `rebuild` refuses tables that have lost or gained rows, whose rows are out of order, or whose last line has no line break, as when a file is cut short. It accepts an edited cell that suits its column's type.
+- An edited cell of an `integer` column comes back as a string if it was one. One that was NULL comes back as a number.
 - An edited cell of a merged column goes back to each path that held it. One that was NULL goes to the path that was taken most often.
