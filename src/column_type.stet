@@ -70,6 +70,22 @@ pub fn ColumnType.cell_for(self, original: Value) -> Text? {
   }
 }
 
+// Returns the cell for a value in a field that the user calls `integer`, which may be in quotes.
+pub fn integer_cell_for(original: Value) -> Text? {
+  // Only the quotes come off, so no zero or sign is lost, and SQLite rounds nothing.
+  claim if result is some(cell) {
+    original is :number(digits) | :text(digits) and cell == digits and sqlite.fits_integer(cell)
+  }
+
+  // Every integer of 64 bits goes in, quoted or not.
+  claim if original is :number(digits) | :text(digits) and sqlite.fits_integer(digits) {
+    result is not none
+  }
+
+  (:number(digits) | :text(digits)) = original else return none
+  if ColumnType.integer.allows(digits) { digits } else { none }
+}
+
 // Returns the value that a cell stands for. The cell has to be one that `is_valid_cell` accepts.
 pub fn ColumnType.value_of(self, cell: Str) -> Value {
   match self {

@@ -578,6 +578,7 @@ table Line | text: Str {
   fields   | "fields FIRST"
   refer    | "refer FIRST to OTHER"
   norefer  | "norefer FIRST"
+  integer  | "integer FIRST"
 }
 
 type FewSamples = List<(Sample, Bool)> where it.size <= 6

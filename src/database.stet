@@ -43,17 +43,20 @@ pub data Cell { row: Size, text: Text }
 
 // What a row has at a slot's path, where the tables can't show it. No value means that it's
 // missing. A misfit says why the value has no home. Without one, this is just a blank of the less
-// usual sort, or else it names the merged `column` whose cell has the value.
+// usual sort, or it names the merged `column` whose cell has the value, or `is_quoted` says that
+// the number in the slot's cell was a string.
 pub data Overflow {
   row: Size,
   path: Text,
   value: Value?,
   misfit: Text? = none,
   column: Text? = none,
+  is_quoted: Bool = false,
 }
 
 // One place in a row's value, such as a field. It has a home for each kind of value that it takes.
-pub data Slot { path: Text, homes: List<Home>, blank: Blank }
+// `decided_type` is the type that the user gave its column, which can only be integer.
+pub data Slot { path: Text, homes: List<Home>, blank: Blank, decided_type: ColumnType? = none }
 
 // An object is flattened into its row, and a list has a table of its own.
 pub type Home = column(Size) | object(Record) | list(child: Size)
@@ -113,6 +116,8 @@ pub fn Database.slot_after(self, slot: read Slot, step: Step) -> read Slot? {
     :key => none
   }
 }
+
+pub fn Slot.is_integer(self) -> Bool { @decided_type is some(:integer) }
 
 pub fn Slot.record(self) -> read Record? {
   :object(record) = try @homes.first_where(home => home is :object(_)) else return none

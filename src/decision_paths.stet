@@ -64,7 +64,7 @@ fn problem_with(
   }
 
   match decision.action {
-    :merge(_, _) => if values.any(held => held.is_scalar()) { none } else { unusable }
+    :merge(_, _) | :integer(_) => if values.any(held => held.is_scalar()) { none } else { unusable }
     :refer(_, _) | :norefer(_) => if values.any(may_hold_id) { none } else { unusable }
     :keys(_) | :fields(_) => {
       if not values.any(has_names) { return unusable }
@@ -81,7 +81,7 @@ fn cause(decisions: [Decision], object: Source) -> Text {
 
 fn usable_phrase(decision: Decision) -> Str {
   match decision.action {
-    :merge(_, _) | :refer(_, _) | :norefer(_) => "a string, a number or a boolean"
+    :merge(_, _) | :refer(_, _) | :norefer(_) | :integer(_) => "a string, a number or a boolean"
     :keys(_) | :fields(_) => "an object with names"
   }
 }

@@ -60,3 +60,12 @@ test "a field or a key needs a value in any lists and wrappers, or keys that are
       == "line 1: no document has a string, a number or a boolean at {path}"
   }
 }
+
+test "integer needs a string, a number or a boolean at its full path" {
+  source = `{"a":true,"null":null,"list":["1"],"long":{"$numberLong":"1"},"by":{"7":"x"}}`
+  expect problem(source, "integer {each("c.a", "c.list[]", "c.long.$numberLong", "c.by.*")}")
+    is none
+  path = each("c.A", "c.null", "c.list", "c.long", "c.by", "c")
+  expect problem(source, "integer {path}")
+    == "line 1: no document has a string, a number or a boolean at {path}"
+}

@@ -9,6 +9,7 @@ pub type Action =
   | fields(object: Source)
   | refer(field: Source, key: Source)
   | norefer(field: Source)
+  | integer(field: Source)
 
 // `text` is the line as it was written.
 pub data Decision { line: Int, text: Text, action: Action }
@@ -21,6 +22,7 @@ table Verb | form: Str {
   fields   | "fields PATH"
   refer    | "refer PATH to PATH"
   norefer  | "norefer PATH"
+  integer  | "integer PATH"
 }
 
 const spaces = ascii_set(" \t")
@@ -67,6 +69,7 @@ fn parse_action(line: Int, words: [Str]) -> Action {
     (:fields, [object]) => :fields(parse_path(line, object))
     (:refer, [field, "to", key]) => :refer(parse_path(line, field), parse_path(line, key))
     (:norefer, [field]) => :norefer(parse_path(line, field))
+    (:integer, [field]) => parse_integer(line, field)
     else => fail BadDecision { line, reason: "should have the form: {verb.form}" }
   }
 }
@@ -95,6 +98,18 @@ fn parse_merge(line: Int, words: [Str], name: Str) -> Action {
   }
 
   :merge(paths, name)
+}
+
+fn parse_integer(line: Int, word: Str) -> Action {
+  path = parse_path(line, word)
+  if path.steps.has(:key) {
+    fail BadDecision {
+      line,
+      reason: "{path.path()} can't be made integer, since it's an object's keys",
+    }
+  }
+
+  :integer(path)
 }
 
 fn parse_path(line: Int, word: Str) -> Source {
@@ -130,7 +145,7 @@ fn check_objects(decisions: [Decision]) {
   for decision in decisions {
     object = match decision.action {
       :keys(path) | :fields(path) => path
-      :merge(_, _) | :refer(_, _) | :norefer(_) => continue
+      :merge(_, _) | :refer(_, _) | :norefer(_) | :integer(_) => continue
     }
 
     earlier = first_about.get_or_insert(object, decision)
@@ -145,7 +160,7 @@ pub fn Decision.contradicting(self, earlier: Decision) -> BadDecision {
 pub fn Decision.paths(self) -> List<Source> {
   match @action {
     :merge(paths, _) => copy paths
-    :keys(path) | :fields(path) | :norefer(path) => [path]
+    :keys(path) | :fields(path) | :norefer(path) | :integer(path) => [path]
     :refer(field, key) => [field, key]
   }
 }

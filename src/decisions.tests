@@ -8,7 +8,9 @@ test "blank lines and comments are passed over, and still counted" {
 
 test "a line that can't be understood is refused" {
   (text, reason) = each(
-    ("key c.a", "key isn't one of merge, keys, fields, refer, norefer"),
+    ("key c.a", "key isn't one of merge, keys, fields, refer, norefer, integer"),
+    ("integer c.a c.b", "should have the form: integer PATH"),
+    ("integer c.a.(key)", "c.a.(key) can't be made integer, since it's an object's keys"),
     ("refer c.a c.b", "should have the form: refer PATH to PATH"),
     ("norefer c.a to c.b", "should have the form: norefer PATH"),
     ("merge as a", "should have the form: merge PATH... as NAME"),

@@ -1,21 +1,43 @@
-// Says what `merge`, `keys` and `fields` did, going by the finished tables.
-import ./database { Database, Record }
+// Says what `merge`, `integer`, `keys` and `fields` did, going by the finished tables.
+import ./database { Database, Record, Table }
 import ./merges
 import ./source { Source }
 
 pub fn of_merge(database: Database, paths: [Source]) -> List<Text> {
-  row = paths[0].row()
-  table = database.tables.first_where(table => table.source == row)
-    else panic("the decision's paths were checked")
+  table = table_of(database, paths[0])
   pool = merges.find(table).first_where(pool => pool.merge.paths == paths)
-    else return ["not carried out, since {table.name} has too many columns"]
+    else return [no_room_in(table)]
   columns = pool.columns.map(index => "{table.name}.{table.columns[index].name}").join(" and ")
   filled = pool.cells_filled(table)
   pool.slot_paths.map(path => {
     misfits = table.overflow.count(entry => entry.misfit is not none and entry.path == path)
-    "{path} filled {filled[path].with_noun("cell", "cells")} of {columns}"
-      + if misfits > 0 { ", and {misfits.with_noun("value", "values")} did not fit" } else { "" }
+    "{path} filled {filled[path].with_noun("cell", "cells")} of {columns}" + and_misfits(misfits)
   })
+}
+
+pub fn of_integer(database: Database, field: Source) -> Text {
+  table = table_of(database, field)
+  column =
+    table.columns.first_where(column => column.paths().has(field)) else return no_room_in(table)
+  paths = column.paths().map(path => path.path())
+  strings = table.overflow.count(entry => entry.is_quoted and paths.has(entry.path))
+  misfits = table.overflow.count(entry => entry.misfit is not none and paths.has(entry.path))
+  became = strings.with_noun("string became a number", "strings became numbers")
+  "{became} in {table.name}.{column.name}" + and_misfits(misfits)
+}
+
+fn table_of(database: Database, path: Source) -> read Table {
+  from database
+
+  row = path.row()
+  database.tables.first_where(table => table.source == row)
+    else panic("the decision's paths were checked")
+}
+
+fn no_room_in(table: Table) -> Text { "not carried out, since {table.name} has too many columns" }
+
+fn and_misfits(count: Int) -> Text {
+  if count > 0 { ", and {count.with_noun("value", "values")} did not fit" } else { "" }
 }
 
 fn record_at(database: Database, object: Source) -> read Record {

@@ -88,7 +88,7 @@ fn overflow_line(table: Table, entry: Overflow) -> Text {
   line.add(match (entry.column, entry.value) {
     (some(column), _) => `,"column":` + json.quote(column)
     (none, some(found)) => `,"value":` + found.json()
-    (none, none) => `,"missing":true`
+    (none, none) => if entry.is_quoted { `,"quoted":true` } else { `,"missing":true` }
   })
 
   if entry.misfit is some(reason) { line.add(`,"misfit":` + json.quote(reason)) }
@@ -249,9 +249,10 @@ fn parse_overflow_line(line: Str) -> (Text, Overflow)? {
   :number(digits) = try members.get("row") else return none
   number = try digits.to_int()
   column: Text? = if members.get("column") is some(:text(name)) { name } else { none }
-  forms = [members.has("value"), members.has("missing"), column is not none]
+  is_quoted = members.get("quoted") is some(:boolean(true))
+  forms = [members.has("value"), members.has("missing"), column is not none, is_quoted]
   if number < 1 or forms.count(is_given => is_given) != 1 { return none }
   misfit: Text? = if members.get("misfit") is some(:text(reason)) { reason } else { none }
   row = try Size.of(number - 1)
-  (table, Overflow { row, path, value: members.get("value"), misfit, column })
+  (table, Overflow { row, path, value: members.get("value"), misfit, column, is_quoted })
 }

@@ -197,3 +197,25 @@ test "a bad decision is refused by its line, and nothing is written" with scenar
     expect read_file("db/overflow.jsonl") is none
   })
 }
+
+test "integer refuses keys and lists, after lines that it can use" with scenarios {
+  with_export(() => {
+    (habit, decided, reason) = each(
+      (
+        `{"goal":"7","scores":{"2023":4,"2024":"5"}}`,
+        "integer habits.scores.*\ninteger habits.scores.(key)\n",
+        "line 2: habits.scores.(key) can't be made integer, since it's an object's keys",
+      ),
+      (
+        `{"goal":"7","days":["1",2]}`,
+        "integer habits.goal\ninteger habits.days[]\ninteger habits.days\n",
+        "line 3: no document has a string, a number or a boolean at habits.days",
+      ),
+    )
+    write_file("habits.jsonl", habit)
+    write_file("decisions.txt", decided)
+    expect run_command("convert habits.jsonl --decisions decisions.txt --out db")
+      == refusal(1, "decisions.txt: {reason}")
+    expect read_file("db/overflow.jsonl") is none
+  })
+}

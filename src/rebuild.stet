@@ -57,19 +57,26 @@ fn Rebuilder.row_value(edit self, table: Size, row: Size) -> Value {
 fn Rebuilder.slot_value(edit self, table: Size, row: Size, slot: Slot) -> Value? {
   database = @database
   overflow = database.tables[table].overflow
+  var is_quoted = false
   for entry in overflow[overflow.partition_point(entry => entry.row < row)..] {
     if entry.row != row { break }
-    if entry.path == slot.path and entry.column is none {
+    if entry.path != slot.path or entry.column is not none { continue }
+    if not entry.is_quoted {
       @used += 1
       return entry.value
     }
+
+    is_quoted = slot.is_integer()
   }
+
+  if is_quoted { @used += 1 }
 
   // A home holds the value if reading it uses something up.
   var blank_object: Value? = none
   for home in slot.homes {
     used_before = @used
     found = @home_value(table, row, slot.path, home)
+    if is_quoted and found is some(:number(digits)) { return Value.text(digits) }
     if @used > used_before { return found }
     if home is :object(_) { blank_object = found }
   }

@@ -84,6 +84,7 @@ fn decision_lines(database: Database, findings: Findings, decision: Decision) ->
     :keys(object) => [effects.of_keys(database, object)]
     :fields(object) => [effects.of_fields(database, object)]
     :refer(field, _) | :norefer(field) => [ruling_effect(findings, field)]
+    :integer(field) => [effects.of_integer(database, field)]
   }
 
   ["line {decision.line}: {decision.text.replace("\t", " ")}"] + done.map(effect => "  {effect}")

@@ -48,6 +48,7 @@ pub table Leaf | source: Str {
   minus_zero   | "-0"
   empty        | `""`
   digits       | `"007"`
+  quoted_one   | `"1"`
   date         | `"2024-01-01"`
   awkward      | `" a,\"b\"\r\n'c'\r\ufeff"`
   broken       | `"\ud83d"`

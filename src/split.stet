@@ -1,6 +1,6 @@
 // Splits documents into rows. rebuild.stet is the inverse.
-import ./column_type { kind_of }
-import ./database { Blank, Cell, Database, Home, Overflow, Record, Slot, Table }
+import ./column_type { integer_cell_for, kind_of }
+import ./database { Blank, Cell, Column, Database, Home, Overflow, Record, Slot, Table }
 import ./decision_paths
 import ./decisions { Decision }
 import ./documents { Collection }
@@ -52,7 +52,7 @@ fn Splitter.put_merged(edit self, place: Place, pool: Pooled, row_value: Value) 
       entry.misfit = "differs from the value at {pool.slot_paths[taken.path]}, which comes first"
     } else if column is none {
       entry.misfit =
-        @misfit_reason(place, pool.columns.map(index => Home.column(index)), offer.value)
+        @misfit_reason(place, pool.columns.map(index => Home.column(index)), offer.value, false)
     } else if holder_count == 1 and entry.path == pool.merge.usual {
       continue
     }
@@ -92,7 +92,10 @@ fn Splitter.put(edit self, place: Place, slot: Slot, found: read Value?) -> Bool
     :stored => return true
     :blank(blank) if blank == slot.blank => return false
     :blank(_) => none
-    :homeless => @misfit_reason(place, slot.homes, found else panic("a missing value is blank"))
+    :homeless => {
+      present = found else panic("a missing value is blank")
+      @misfit_reason(place, slot.homes, present, slot.is_integer())
+    }
   }
 
   @tables[place.table].overflow.push(Overflow {
@@ -114,8 +117,9 @@ fn Splitter.put_in_homes(edit self, place: Place, slot: Slot, present: Value) ->
 
         // `put_merged` has seen to it.
         if column.merge is not none and present.is_scalar() { return :stored }
-        text = column.column_type.cell_for(present) else continue
+        text = cell_for(column, present, slot.is_integer()) else continue
         column.cells.push(Cell { row: place.row, text })
+        if slot.is_integer() { @note_quotes(place, slot.path, present) }
         return :stored
       }
       :list(child) => {
@@ -131,6 +135,21 @@ fn Splitter.put_in_homes(edit self, place: Place, slot: Slot, present: Value) ->
   }
 
   :homeless
+}
+
+fn cell_for(column: Column, present: Value, is_integer: Bool) -> Text? {
+  if is_integer { integer_cell_for(present) } else { column.column_type.cell_for(present) }
+}
+
+// An INTEGER cell can't show that its value was a string.
+fn Splitter.note_quotes(edit self, place: Place, path: Str, stored: Value) {
+  if stored is not :text(_) { return }
+  @tables[place.table].overflow.push(Overflow {
+    row: place.row,
+    path,
+    value: none,
+    is_quoted: true,
+  })
 }
 
 fn Splitter.put_members(edit self, place: Place, record: Record, members: Members) -> Bool {
@@ -151,9 +170,19 @@ fn Splitter.put_members(edit self, place: Place, record: Record, members: Member
   has_trace
 }
 
-fn Splitter.misfit_reason(self, place: Place, homes: [Home], present: Value) -> Text {
+fn Splitter.misfit_reason(
+  self,
+  place: Place,
+  homes: [Home],
+  present: Value,
+  is_integer: Bool,
+) -> Text {
   kind = kind_of(present) else return "has a NUL, half a surrogate pair or a repeated name"
   if homes.is_empty() { return "is too deep, or its table has too many columns" }
+  if is_integer and present is :text(text) and is_digits(text.trim_prefix("-")) {
+    return "is a string of digits that a 64-bit integer would alter"
+  }
+
   expected = homes.map(home => match home {
     :column(index) => @tables[place.table].columns[index].column_type.phrase
     :list(_) => "a list"
@@ -161,4 +190,8 @@ fn Splitter.misfit_reason(self, place: Place, homes: [Home], present: Value) -> 
   })
 
   "is {kind.phrase}, where the tables take {expected.join(" or ")}"
+}
+
+fn is_digits(text: Str) -> Bool {
+  not text.is_empty() and text.bytes.all(byte => byte.is_digit())
 }

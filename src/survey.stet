@@ -14,12 +14,16 @@ const max_columns = 1900
 const max_steps = 64
 const max_steps_in_row = 16
 
+// A field that the user calls `integer` may have any column that the tool's own three leave.
+const max_columns_with_integers = 1997
+
 // What the user has decided about one path. The kinds that are `needed` have homes however rare,
 // and with `needs_column` so has the commonest that a column takes.
 // `merges` are those in the rows at this path.
 data Decided {
   needed: List<Kind> = [],
   needs_column: Bool = false,
+  is_integer: Bool = false,
   are_names_data: Bool? = none,
   merges: List<(List<Source>, Text)> = [],
 }
@@ -72,6 +76,7 @@ fn by_path(decisions: [Decision]) -> Map<Source, Decided> {
         decided.get_or_insert(path, Decided {}).needs_column = true
       }
       :norefer(_) => {}
+      :integer(field) => decided.get_or_insert(field, Decided {}).is_integer = true
       :keys(object) | :fields(object) => {
         edit here = decided.get_or_insert(object, Decided {})
         here.needed.push_unique(:object)
@@ -153,8 +158,15 @@ fn Surveyor.plan_slot(
   var homes: List<Home> = if pool is some(index) { @pool_homes(table, index) } else { [] }
   for kind in kinds_with_homes(by_kind, decided) {
     if pool is not none and kind.is_scalar() { continue }
-    if @plan_home(table, source, kind, by_kind[kind]) is some(home) { homes.push(home) }
+    if decided.is_integer and kind.is_scalar() {
+      @add_integer_home(edit homes, table, source)
+    } else if @plan_home(table, source, kind, by_kind[kind]) is some(home) {
+      homes.push(home)
+    }
   }
+
+  // It gets its column however rare its strings, numbers and booleans are.
+  if decided.is_integer { @add_integer_home(edit homes, table, source) }
 
   // A field that's always null still gets a column, since the app will expect one.
   if homes.is_empty() and by_kind.is_empty() and not values.is_empty() and @has_room(table) {
@@ -162,7 +174,14 @@ fn Surveyor.plan_slot(
   }
 
   blank = commonest_blank(values, missing_count, homes)
-  Slot { path: source.path(), homes, blank }
+  decided_type: ColumnType? = if decided.is_integer { :integer } else { none }
+  Slot { path: source.path(), homes, blank, decided_type }
+}
+
+// Adds the field's one column, unless it has it already.
+fn Surveyor.add_integer_home(edit self, edit homes: List<Home>, table: Size, source: Source) {
+  if homes.any(home => home is :column(_)) or not @has_room(table, is_integer: true) { return }
+  homes.push(:column(@add_column(table, source, :integer)))
 }
 
 fn group_by_kind(values: [read Value]) -> Map<Kind, List<read Value>> {
@@ -218,8 +237,9 @@ pub fn can_flatten(source: Source) -> Bool {
   source.steps.size < max_steps and source.steps_in_row().size < max_steps_in_row
 }
 
-fn Surveyor.has_room(self, table: Size) -> Bool {
-  @database.tables[table].columns.size < max_columns
+fn Surveyor.has_room(self, table: Size, is_integer: Bool = false) -> Bool {
+  limit = if is_integer { max_columns_with_integers } else { max_columns }
+  @database.tables[table].columns.size < limit
 }
 
 fn Surveyor.add_column(edit self, table: Size, source: Source, column_type: ColumnType) -> Size {

@@ -1,0 +1,145 @@
+// Tests of the decision `integer`, from the documents to the files and back.
+import ./column_type { ColumnType }
+import ./convert { Conversion }
+import ./decisions
+import ./documents { Collection }
+import ./files { Files }
+import ./rebuild { Damaged }
+import ./samples { collection, numbered, rebuilt }
+
+fn rebuilt_from(saved: Files) -> List<Collection> { rebuilt(files.read_back(saved)) }
+
+// Each source is a collection's name, a space and its documents.
+fn decide_all(sources: [Str], decided: Str) -> Conversion {
+  original = sources.map(source => collection(source.cut(' ').0, source.cut(' ').1 else ""))
+  conversion = convert.convert(original, decisions.parse(decided))
+  expect rebuilt_from(conversion.tables) == original
+  conversion
+}
+
+fn decide(source: Str, decided: Str) -> Conversion { decide_all(["c {source}"], decided) }
+
+fn Conversion.csv(self, table: Str = "c") -> List<Text> {
+  @tables["tables/{table}.csv"].lines().map(line => copy line)
+}
+
+fn Conversion.columns(self) -> List<(Text, ColumnType)> {
+  files.read_back(@tables).tables[0].columns.map(column => (copy column.name, column.column_type))
+}
+
+fn goals(values: Str) -> Text { values.split('|').map(goal => "\{\"goal\":{goal}}").join("") }
+
+test "quoted and plain integers share one column" {
+  conversion = decide(goals(`"7"|3|"12"|-2|"-5"|"0"|null`) + `{}`, "integer c.goal")
+  expect conversion.summary
+    == "8 documents became 8 rows in 1 table. 0 values did not fit.\n"
+      + "0 references declared, 0 not declared, 0 likely renames."
+  expect conversion.csv() == ["_row,goal", "1,7", "2,3", "3,12", "4,-2", "5,-5", "6,0", "7,", "8,"]
+  expect conversion.schema.contains(`"goal" INTEGER`) and conversion.rows.contains("VALUES (1,7);")
+  expect conversion.tables["overflow.jsonl"].lines()[0]
+    == `{"table":"c","row":1,"path":"c.goal","quoted":true}`
+  expect conversion.report.contains(
+    "line 1: integer c.goal\n  4 strings became numbers in c.goal\n"
+  )
+}
+
+test "any other string, number or boolean is a misfit" {
+  conversion = decide(goals(`7|"8"|"lots"|" 7"|""|"2.5"|2.5|7.0|true`), "integer c.goal")
+  expect conversion.summary
+    == "9 documents became 9 rows in 1 table. 7 values did not fit.\n"
+      + "0 references declared, 0 not declared, 0 likely renames."
+  expect conversion.report.contains(
+    "  1 string became a number in c.goal, and 7 values did not fit\n"
+  )
+}
+
+test "the column is INTEGER even if nothing goes in" {
+  odd = each(`"+7"`, `"-"`, `"--7"`, `"7\n"`, `"1e3"`, `"٧"`, `"7\u0000"`, "1e3", "-0", "false")
+  conversion = decide(goals(odd).repeat(20), "integer c.goal")
+  expect conversion.columns() == [("goal", :integer)]
+  expect conversion.summary.contains(" 20 values did not fit")
+  expect not conversion.report.contains("would alter")
+}
+
+test "digits that INTEGER would alter are misfits, and the report says why" {
+  digits = each("007", "02134", "00", "-0", "-07", "9223372036854775808", "-9223372036854775809")
+  conversion = decide(goals("\"{digits}\"|1"), "integer c.goal")
+  expect conversion.csv() == ["_row,goal", "1,", "2,1"]
+  expect conversion.report.contains(
+    "c.goal: 1 value is a string of digits that a 64-bit integer would alter\n"
+  )
+}
+
+test "any integer of 64 bits goes in, quoted or not" (drawn: Int) {
+  for number in [drawn, Int.min_value(), Int.max_value()] {
+    expect decide(goals("{number}|\"{number}\""), "integer c.goal").csv()
+      == ["_row,goal", "1,{number}", "2,{number}"]
+  }
+}
+
+test "a field with ten values of each kind still has one column, and other fields are left alone" {
+  source = `{"goal":"7","zip":"7"}`.repeat(30) + goals("8|true").repeat(10)
+  expect decide(source, "").columns().size == 4
+  expect decide(source, "integer c.goal").columns() == [("goal", :integer), ("zip", :text)]
+}
+
+test "a path may lead into lists, wrappers and entries, however rare, or be the document" {
+  (source, path, table, last_line) = each(
+    (`{"a":[{"n":"2"},{"n":1}]}`, "c.a[].n", "c_a", "2,1,2,1"),
+    (`{"a":1} {"a":1} {"a":[1,"2"]}`, "c.a[]", "c_a", "2,3,2,2"),
+    (`{"a":1} {"a":1} {"a":{"$numberLong":"5000000000"}}`, "c.a.$numberLong", "c", "3,,5000000000"),
+    (`{"a":{"2023":4,"2024":"5"}}`, "c.a.*", "c_a", "2,1,2024,5"),
+    (`1 "2"`, "c", "c", "2,2"),
+  )
+  conversion = decide(source, "integer {path}")
+  expect conversion.csv(table).last() == last_line
+  expect conversion.summary.contains(" 0 values did not fit")
+}
+
+test "lists and objects keep their homes, and their columns keep their names" {
+  wrapped = `{"$numberLong":"1"}`
+  (source, expected) = each(
+    (goals(`"1"`).repeat(20) + goals(wrapped).repeat(10), [ColumnType.integer, :text]),
+    (goals(`"1"`).repeat(10) + goals(wrapped).repeat(20), [ColumnType.text, :integer]),
+    (goals(`"1"`) + goals(wrapped).repeat(20), [ColumnType.text, :integer]),
+  )
+  conversion = decide(source + goals(`["1"]`), "integer c.goal")
+  expect conversion.columns() == [("goal", expected[0]), ("goal_2", expected[1])]
+  expect conversion.summary.contains("in 1 table. 1 value did not fit")
+}
+
+test "repeating the line changes nothing" {
+  source = goals(`"7"|3|"x"`)
+  (once, twice) = (decide(source, "integer c.goal"), decide(source, "integer c.goal\n".repeat(2)))
+  expect Conversion { ..twice, report: once.report } == once
+  expect twice.report.count("  1 string became a number in c.goal, and 1 value did not fit\n") == 2
+}
+
+test "a full table makes room for integers, as far as SQLite allows" {
+  source = "\{" + numbered(1998, number => "\"n{number}\":\"1\",") + `"last":null}`
+  report = decide(source, "fields c\n" + numbered(98, at => "integer c.n{1900 + at}")).report
+  expect report.contains("integer c.n1997\n  1 string became a number in c.n1997\n")
+  expect report.contains("integer c.n1998\n  not carried out, since c has too many columns\n")
+}
+
+test "an edited cell comes back in quotes just if it had them, and an emptied one is blank" {
+  var saved = decide(goals(`"7"|3|null|"4"`), "integer c.goal").tables
+  saved["tables/c.csv"] = "_row,goal\n1,8\n2,9\n3,10\n4,\n"
+  expect rebuilt_from(saved) == [collection("c", goals(`"8"|9|10|null`))]
+}
+
+test "a line of quotes that's lost, or names another field, is refused" {
+  var saved = decide(`{"goal":"7","n":1}`, "integer c.goal").tables
+  line = copy saved["overflow.jsonl"]
+  saved["overflow.jsonl"] = each(
+    "",
+    line.replace("c.goal", "c.n"),
+    line.replace("true", "false"),
+    line.replace("true", `true,"value":1`),
+  )
+  expect rebuilt_from(saved) fails Damaged { .. }
+}
+
+test "without the line, the layout doesn't mention it" {
+  expect not decide(goals(`"7"|3`), "").tables["tables/_layout.csv"].contains("decided_type")
+}
