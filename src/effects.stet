@@ -5,7 +5,7 @@ import ./source { Source }
 
 pub fn of_merge(database: Database, paths: [Source]) -> List<Text> {
   table = table_of(database, paths[0])
-  pool = merges.find(table).first_where(pool => pool.merge.paths == paths)
+  pool = merges.find(database, table).first_where(pool => pool.merge.paths == paths)
     else return [no_room_in(table)]
   columns = pool.columns.map(index => "{table.name}.{table.columns[index].name}").join(" and ")
   filled = pool.cells_filled(table)

@@ -120,6 +120,11 @@ test "a full table makes room for integers, as far as SQLite allows" {
   report = decide(source, "fields c\n" + numbered(98, at => "integer c.n{1900 + at}")).report
   expect report.contains("integer c.n1997\n  1 string became a number in c.n1997\n")
   expect report.contains("integer c.n1998\n  not carried out, since c has too many columns\n")
+
+  merges = "merge c.n1950 c.n1998 as a\ninteger c.n1998\nmerge c.n1951 as b"
+  merged = decide(source, "fields c\n{merges}").report
+  expect merged.contains("  2 strings became numbers in c.a\n")
+  expect merged.contains("as b\n  not carried out")
 }
 
 test "an edited cell comes back in quotes just if it had them, and an emptied one is blank" {
@@ -142,4 +147,101 @@ test "a line of quotes that's lost, or names another field, is refused" {
 
 test "without the line, the layout doesn't mention it" {
   expect not decide(goals(`"7"|3`), "").tables["tables/_layout.csv"].contains("decided_type")
+}
+
+test "any path of a merge stands for it, and a string agrees with its number" {
+  source =
+    `{"goal":"7"} {"target":3} {"target":"8"} {"goal":"5","target":5} {"goal":"4","target":6}`
+  line = "integer {each("c.goal", "c.target")}"
+  conversion = decide(source, "{line}\nmerge c.target c.goal as target")
+  expect conversion.summary
+    == "5 documents became 5 rows in 1 table. 1 value did not fit.\n"
+      + "0 references declared, 0 not declared, 0 likely renames."
+  expect conversion.csv() == ["_row,target", "1,7", "2,3", "3,8", "4,5", "5,6"]
+  expect conversion.report.contains("""
+    line 1: {line}
+      3 strings became numbers in c.target, and 1 value did not fit
+    line 2: merge c.target c.goal as target
+      c.target filled 4 cells of c.target
+      c.goal filled 1 cell of c.target, and 1 value did not fit
+    """)
+}
+
+test "a wrapped number is merged with a plain one" {
+  conversion = decide(
+    `{"total":{"$numberLong":"5000000000"},"items":[{"qty":"2"},{"qty":1}]}`
+      + `{"total":300,"items":[{"qty":4}]}`,
+    "merge c.total.$numberLong c.total as total\ninteger c.total.$numberLong\n"
+      + "integer c.items[].qty\ninteger c.items[].qty\n",
+  )
+  expect conversion.summary
+    == "2 documents became 5 rows in 2 tables. 0 values did not fit.\n"
+      + "0 references declared, 0 not declared, 0 likely renames."
+  expect conversion.csv() == ["_row,total", "1,5000000000", "2,300"]
+}
+
+test "an edited cell of a merge goes back to each path as that had it" {
+  var saved = decide(`{"a":"5","b":5} {"b":"6"}`, "merge c.a c.b as n\ninteger c.a").tables
+  saved["tables/c.csv"] = "_row,n\n1,8\n2,9\n"
+  expect rebuilt_from(saved) == [collection("c", `{"a":"8","b":8} {"b":"9"}`)]
+}
+
+// What a drawn document has at one path, and the number that the decision should make of it.
+table Held     | source: Str | number: Int? | is_scalar: Bool {
+  null         | "null"      | none         | false
+  list         | `["7"]`     | none         | false
+  object       | `{"n":"7"}` | none         | false
+  seven        | "7"         | 7            | true
+  quoted_seven | `"7"`       | 7            | true
+  minus        | "-2"        | -2           | true
+  quoted_minus | `"-2"`      | -2           | true
+  padded       | `"07"`      | none         | true
+  word         | `"lots"`    | none         | true
+  fraction     | "7.0"       | none         | true
+  yes          | "true"      | none         | true
+  broken       | `"\ud83d"`  | none         | true
+}
+
+data Row { a: Held?, b: Held?, is_common: Bool }
+
+fn Row.json(self) -> Text {
+  members = [("a", @a), ("b", @b)].filter_map(((name, held)) => "\"{name}\":{(try held).source}")
+  "\{{members.join(",")}}"
+}
+
+test "the column, the misfits and the report's count are those of a plain model" (
+  drawn: List<Row>,
+  is_merged: Bool,
+) {
+  rows = [Row { a: :word, b: :word, is_common: false }].list()
+    + drawn.flat_map(row => List.filled(if row.is_common { 10 } else { 1 }, row))
+  (decided, paths): (Str, List<Text>) = if is_merged {
+    ("merge c.a c.b as a\ninteger c.b", ["c.a", "c.b"])
+  } else {
+    ("integer c.a", ["c.a"])
+  }
+
+  conversion = decide(rows.map(row => row.json()).join(""), decided)
+  table = files.read_back(conversion.tables).tables[0]
+  [column] = table.columns.filter(column => column.source.path() == "c.a")
+    else panic("the field has one column")
+  expect column.name == "a" and column.column_type == :integer
+
+  var strings = 0
+  for at, row in rows {
+    offered = [row.a, row.b][..paths.size].filter_map(held => held).filter(held => held.is_scalar)
+    number = offered.first()?.number
+    expect column.cell_at(at).map(cell => copy cell) == number.map(found => "{found}")
+
+    stored = offered.filter(held => number is not none and held.number == number)
+    strings += stored.count(held => held.source.starts_with("\""))
+    expect offered.size - stored.size == table.overflow.count(entry => {
+      entry.row == at
+        and entry.misfit is not none
+        and paths.has(entry.path)
+        and (entry.value?.is_scalar() else false)
+    })
+  }
+
+  expect conversion.report.contains("\n  {strings.with_commas()} string")
 }

@@ -1,5 +1,6 @@
 // Finds a table's merges, and the values that a row offers them.
-import ./database { Merge, Table }
+import ./column_type { integer_cell_for }
+import ./database { Database, Merge, Table }
 import ./source { Source }
 import ./value { Value }
 
@@ -7,7 +8,7 @@ import ./value { Value }
 pub data Offer { path: Size, value: read Value }
 
 // A merge has a column for each kind of value that it takes. `slot_paths` are its paths as text.
-pub data Pooled { merge: Merge, slot_paths: List<Text>, columns: List<Size> = [] }
+pub data Pooled { merge: Merge, slot_paths: List<Text>, is_integer: Bool, columns: List<Size> = [] }
 
 // They're in the order of the paths, so the row takes the first.
 pub fn offers(row_value: read Value, paths: [Source]) -> List<Offer> {
@@ -35,15 +36,23 @@ fn value_at(row_value: read Value, path: Source) -> read Value? {
   held
 }
 
-pub fn find(table: Table) -> List<Pooled> {
+pub fn find(database: Database, table: Table) -> List<Pooled> {
   var by_source = Map<Source, Pooled>()
   for index, column in table.columns {
     merge = column.merge else continue
-    pool = Pooled { merge, slot_paths: merge.paths.map(path => path.path()) }
+    slot = database.slot_at(column.source) else panic("a column's path has a slot")
+    slot_paths = merge.paths.map(path => path.path())
+    pool = Pooled { merge, slot_paths, is_integer: slot.is_integer() }
     by_source.get_or_insert(column.source, pool).columns.push(index)
   }
 
   by_source.values()
+}
+
+// In a field of integers, a string that goes in counts as its number.
+pub fn Pooled.are_same(self, first: Value, second: Value) -> Bool {
+  first == second
+    or (@is_integer and integer_cell_for(first) is some(cell) and integer_cell_for(second) == cell)
 }
 
 // Returns how many cells were taken from each path.

@@ -41,7 +41,8 @@ test "a row takes its first value, and any other that differs is a misfit" {
   ]
 
   table = database.tables[0]
-  expect find(table)[0].cells_filled(table) == Map.of_pairs([("c.address.zip", 3), ("c.zip", 2)])
+  expect find(database, table)[0].cells_filled(table)
+    == Map.of_pairs([("c.address.zip", 3), ("c.zip", 2)])
 }
 
 test "the overflow file says where a cell came from, unless that's the usual path alone" {

@@ -20,8 +20,8 @@ type Outcome = stored | blank(Blank) | homeless
 pub fn split(collections: [Collection], decisions: [Decision] = []) -> Database {
   empty = survey.survey(collections, decisions)
   decision_paths.check(empty, collections, decisions)
+  pools = empty.tables.map(table => merges.find(empty, table))
   Database { tables, slots } = take empty
-  pools = tables.map(merges.find)
   var splitter = Splitter { slots, pools, tables }
   for table, collection in collections {
     for document in collection.documents { splitter.add_row(table, document) }
@@ -44,17 +44,18 @@ fn Splitter.add_row(edit self, table: Size, row_value: Value) {
 fn Splitter.put_merged(edit self, place: Place, pool: Pooled, row_value: Value) {
   offers = merges.offers(row_value, pool.merge.paths)
   taken = offers.first() else return
-  column = @fill_merged_cell(place, pool.columns, taken.value)
-  holder_count = offers.count(offer => offer.value == taken.value)
+  column = @fill_merged_cell(place, pool, taken.value)
+  holder_count = offers.count(offer => pool.are_same(offer.value, taken.value))
   for offer in offers {
     var entry = Overflow { row: place.row, path: pool.slot_paths[offer.path], value: none }
-    if offer.value != taken.value {
+    if not pool.are_same(offer.value, taken.value) {
       entry.misfit = "differs from the value at {pool.slot_paths[taken.path]}, which comes first"
     } else if column is none {
-      entry.misfit =
-        @misfit_reason(place, pool.columns.map(index => Home.column(index)), offer.value, false)
-    } else if holder_count == 1 and entry.path == pool.merge.usual {
-      continue
+      homes = pool.columns.map(index => Home.column(index))
+      entry.misfit = @misfit_reason(place, homes, offer.value, pool.is_integer)
+    } else {
+      if pool.is_integer { @note_quotes(place, entry.path, offer.value) }
+      if holder_count == 1 and entry.path == pool.merge.usual { continue }
     }
 
     if entry.misfit is none { entry.column = column } else { entry.value = offer.value }
@@ -63,10 +64,10 @@ fn Splitter.put_merged(edit self, place: Place, pool: Pooled, row_value: Value) 
 }
 
 // Returns the name of the column that took the value.
-fn Splitter.fill_merged_cell(edit self, place: Place, columns: [Size], taken: Value) -> Text? {
-  for index in columns {
+fn Splitter.fill_merged_cell(edit self, place: Place, pool: Pooled, taken: Value) -> Text? {
+  for index in pool.columns {
     edit column = @tables[place.table].columns[index]
-    text = column.column_type.cell_for(taken) else continue
+    text = cell_for(column, taken, pool.is_integer) else continue
     column.cells.push(Cell { row: place.row, text })
     return copy column.name
   }

@@ -85,6 +85,14 @@ fn by_path(decisions: [Decision]) -> Map<Source, Decided> {
     }
   }
 
+  // Any path of a merge stands for the merged field.
+  for decision in decisions {
+    :merge(paths, _) = decision.action else continue
+    if paths.any(path => decided.get(path)?.is_integer else false) {
+      for path in paths { decided.get_or_insert(path, Decided {}).is_integer = true }
+    }
+  }
+
   decided
 }
 
@@ -113,8 +121,12 @@ fn Surveyor.plan_pool(edit self, table: Size, paths: [Source], name: Str, rows: 
   }
 
   by_kind = group_by_kind(taken)
-  var column_types =
+  var column_types: List<ColumnType> = if @decided.get(paths[0])?.is_integer else false {
+    [:integer]
+  } else {
     kinds_with_homes(by_kind, Decided {}).map(kind => choose_type(kind, by_kind[kind]))
+  }
+
   if column_types.is_empty() { column_types.push(:text) }
 
   // Every other path needs a line in the overflow file, so the commonest keeps that file short.
@@ -124,12 +136,12 @@ fn Surveyor.plan_pool(edit self, table: Size, paths: [Source], name: Str, rows: 
   @pools.push(Pool { merge, name: @column_names[table].add(names.words(name)), column_types })
 }
 
-fn Surveyor.pool_homes(edit self, table: Size, index: Size) -> List<Home> {
+fn Surveyor.pool_homes(edit self, table: Size, index: Size, is_integer: Bool) -> List<Home> {
   pool = copy @pools[index]
   if pool.homes is some(homes) { return homes }
   var homes = List<Home>()
   for column_type in pool.column_types {
-    if not @has_room(table) { break }
+    if not @has_room(table, is_integer) { break }
     name = if homes.is_empty() {
       copy pool.name
     } else {
@@ -155,7 +167,12 @@ fn Surveyor.plan_slot(
   by_kind = group_by_kind(values)
   decided = @decided.get(source) else Decided {}
   pool = copy @pool_at.get(source)
-  var homes: List<Home> = if pool is some(index) { @pool_homes(table, index) } else { [] }
+  var homes: List<Home> = if pool is some(index) {
+    @pool_homes(table, index, decided.is_integer)
+  } else {
+    []
+  }
+
   for kind in kinds_with_homes(by_kind, decided) {
     if pool is not none and kind.is_scalar() { continue }
     if decided.is_integer and kind.is_scalar() {
