@@ -1,17 +1,26 @@
 // Finds all that the documents hold in a field, whatever its shape and wherever it was stored.
+import ./column_type { integer_cell_for }
 import ./database { Column, Database, Record, Slot }
 import ./documents { Collection }
-import ./resolving { field_resolves, has_cell, is_id, resolves_below, value_resolves }
+import ./resolving { field_resolves, has_cell, is_id, member_slot, resolves_below, value_resolves }
 import ./source { Source, Step, is_wrapper }
 import ./value { Value }
 
 // `values` are those that a reference has to resolve. A list stands for its items and a wrapper
-// for what it wraps, and nulls are left out. `paths` are those of the slots that they go to. If the
-// field is the keys of an object, it has `keys` instead.
-pub data FieldValues { values: List<read Value> = [], keys: List<Str> = [], paths: List<Text> = [] }
+// for what it wraps, and nulls are left out. Strings that count as numbers are in `quoted` instead.
+// `paths` are those of the slots that they go to. If the field is the keys of an object, it has
+// just `keys`.
+pub data FieldValues {
+  values: List<read Value> = [],
+  quoted: List<Str> = [],
+  keys: List<Str> = [],
+  paths: List<Text> = [],
+}
 
 pub spec fn FieldValues.are_in(self, key: Column) -> Bool {
-  are_ids(@values, key) and every name in @keys { has_cell(key, name) }
+  are_ids(@values, key)
+    and (every digits in @quoted { is_id(:number(digits), key) })
+    and every name in @keys { has_cell(key, name) }
 }
 
 spec fn are_ids(values: [read Value], key: Column) -> Bool {
@@ -27,8 +36,9 @@ pub fn find_all(database: Database, collections: [Collection], fields: [Source])
 
   var all = FieldValues {}
   for field in fields {
-    FieldValues { values, keys, paths } = take find(database, collections, field)
+    FieldValues { values, quoted, keys, paths } = take find(database, collections, field)
     all.values.append(values)
+    all.quoted.append(quoted)
     all.keys.append(keys)
     all.paths.append(paths)
   }
@@ -59,12 +69,12 @@ fn follow(database: Database, slot: Slot, values: [read Value], steps: [Step]) -
   step = steps.first() else {
     var found = FieldValues {}
     for at, held in values {
-      invariant found.keys.is_empty()
       invariant every key: Column {
-        are_ids(found.values, key) == every done in values[..at] { value_resolves(done, key) }
+        found.are_in(key)
+          == every done in values[..at] { value_resolves(database, slot, done, key) }
       }
 
-      add_values(edit found.values, held)
+      add_values(edit found, database, slot, held)
     }
 
     add_paths(edit found.paths, database, slot)
@@ -184,28 +194,51 @@ fn keys_of(values: [read Value], record: Record) -> List<Str> {
   keys
 }
 
-fn add_values(edit values: List<read Value>, held: read Value) {
+fn add_values(edit found: FieldValues, database: Database, slot: read Slot?, held: read Value) {
   from held
   claim every key: Column {
-    are_ids(values, key) == (are_ids(old values, key) and value_resolves(held, key))
+    found.are_in(key) == ((old found).are_in(key) and value_resolves(database, slot, held, key))
   }
 
   match held {
     :null => {}
-    :list(items) => for item in items { add_values(edit values, item) }
+    :list(items) => {
+      inner = slot_of_items(database, slot)
+      for item in items { add_values(edit found, database, inner, item) }
+    }
     :object(members) if members.all((name, _) => is_wrapper(name)) => {
-      for _, wrapped in members {
+      for wrapper, wrapped in members {
         invariant every key: Column {
-          are_ids(values, key)
-            == (are_ids(old values, key)
-              and every name, done in members { _rest.has(name) or value_resolves(done, key) })
+          found.are_in(key)
+            == ((old found).are_in(key) and every name, done in members {
+              _rest.has(name)
+                or value_resolves(database, member_slot(database, slot, name), done, key)
+            })
         }
 
-        add_values(edit values, wrapped)
+        add_values(edit found, database, slot_of_member(database, slot, wrapper), wrapped)
       }
     }
-    else => values.push(held)
+    :text(digits)
+        if slot is some(here) and here.is_integer() and integer_cell_for(held) is not none => {
+      found.quoted.push(digits)
+    }
+    else => found.values.push(held)
   }
+}
+
+fn slot_of_items(database: Database, slot: read Slot?) -> read Slot? {
+  from database, slot
+
+  database.slot_after(try slot, :item)
+}
+
+// A wrapper's name may have been taken for a key that's data.
+fn slot_of_member(database: Database, slot: read Slot?, name: Str) -> read Slot? {
+  from database, slot
+
+  record = try (try slot).record()
+  record.fields.get(name) else database.slots[try record.entries]
 }
 
 fn add_paths(edit paths: List<Text>, database: Database, slot: Slot) {

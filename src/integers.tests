@@ -245,3 +245,79 @@ test "the column, the misfits and the report's count are those of a plain model"
 
   expect conversion.report.contains("\n  {strings.with_commas()} string")
 }
+
+test "a string that goes in refers as its number" {
+  conversion = decide_all(
+    [`users {"id":1} {"id":2}`, `posts {"user_id":1} {"user_id":"2"} {"user_id":"1"}`],
+    "integer posts.user_id",
+  )
+  expect conversion.summary
+    == "5 documents became 5 rows in 2 tables. 0 values did not fit.\n"
+      + "1 reference declared, 0 not declared, 0 likely renames."
+  expect conversion.schema.contains(`"user_id" INTEGER NOT NULL REFERENCES "users" ("id")`)
+}
+
+test "a string that goes in is a key as its number" {
+  conversion = decide_all(
+    [
+      `users {"id":"1"} {"id":"2"} {"id":3}`,
+      `posts {"user_id":1} {"user_id":2} {"user_id":3}`,
+      `reviews {"user_id":"1"} {"user_id":2} {"user_id":"9"}`,
+    ],
+    "integer users.id\ninteger reviews.user_id",
+  )
+  expect conversion.summary
+    == "9 documents became 9 rows in 3 tables. 0 values did not fit.\n"
+      + "1 reference declared, 1 not declared, 0 likely renames."
+  expect conversion.report.contains(
+    "reviews.user_id -> users.id\n  1 value does not resolve, such as 9\n"
+  )
+}
+
+// These names are wrappers, and are also taken for keys that are data.
+const keyed_wrappers = `{"$number1":"1","$number2":null,"$number3":null}`
+
+test "a string counts as a number just at the paths that are integer, in any shape" {
+  (shape, path) = each(
+    (`["1"]`, "c.user_id[]"),
+    (`{"$numberLong":"1"}`, "c.user_id.$numberLong"),
+    (`[{"$numberLong":"1"}]`, "c.user_id[].$numberLong"),
+    (keyed_wrappers, "c.user_id.*"),
+  )
+  sources = [`users {"id":1}`, "c " + "\{\"user_id\":\"1\"}\{\"user_id\":{shape}}".repeat(10)]
+  names = sources.map(source => source[..])
+  declared = "\nReferences\n----------\nc.user_id -> users.id\n"
+  expect decide_all(names, "integer c.user_id\ninteger {path}").report.contains(declared)
+  expect decide_all(names, "integer {each("c.user_id", path)}").report
+    .contains("c.user_id -> users.id\n  the field has values of another type than the key's\n")
+}
+
+test "a quoted number that's in none of the field's columns still has to resolve" {
+  posts = `{"user_id":1}`.repeat(10) + "\{\"user_id\":{keyed_wrappers.replace(`"1"`, `"9"`)}}"
+  expect decide_all([`users {"id":1}`, "c {posts}"], "integer c.user_id.*").report
+    .contains("c.user_id -> users.id\n  1 value does not resolve, such as 9\n")
+}
+
+test "a reference is refused for what didn't go in, for a key in both forms, and between types" {
+  (users, posts, integers, reason) = each(
+    (`{"id":7}`, `{"by":"7"} {"by":"007"}`, "c.by", "it has 1 value that did not fit"),
+    (`{"id":"007"} {"id":1}`, `{"by":7}`, "u.id", "1 value does not resolve, such as 7"),
+    (`{"id":7} {"id":"7"}`, `{"by":7}`, "u.id", "the key isn't unique: 7 is in more than one row"),
+    (`{"id":"7"}`, `{"by":"7"}`, "u.id", "the field has values of another type than the key's"),
+    (`{"id":"7"}`, `{"by":"7"}`, "c.by", "the field has values of another type than the key's"),
+  )
+  conversion = decide_all(["u {users}", "c {posts}"], "integer {integers}\nrefer c.by to u.id")
+  expect conversion.report.contains("\n  not declared: {reason}\n")
+  expect not conversion.schema.contains("REFERENCES")
+}
+
+test "merged fields, merged keys and keys that are data resolve as numbers" {
+  (users, posts, decided) = each(
+    (`{"id":7}`, `{"user_id":"7","x":7} {"x":"7"}`, "merge c.user_id c.x as by\ninteger c.x"),
+    (`{"id":"7"} {"n":"8"}`, `{"user_id":8}`, "merge users.id users.n as id\ninteger users.n"),
+    (`{"7":{"n":1},"8":{"n":1}}`, `{"user_id":"7"} {"user_id":8}`, "integer c.user_id"),
+    (`{"id":"7"} {"id":8}`, `{"by_user":{"7":true,"8":true}}`, "integer users.id"),
+  )
+  expect decide_all(["users {users}", "c {posts}"], decided).summary
+    .contains(" 0 values did not fit.\n1 reference declared, 0 not declared")
+}

@@ -156,6 +156,11 @@ fn value_obstacle(field: FieldValues, key: Column) -> Obstacle? {
     }
   }
 
+  for digits in field.quoted {
+    cell = key.column_type.cell_for(:number(digits)) else return :other_type
+    if not targets.has(cell) { dangling.push(cell) }
+  }
+
   for name in field.keys {
     if not targets.has(name) { dangling.push(name) }
   }

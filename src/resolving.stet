@@ -3,6 +3,7 @@
 import ./database { Column, Database, Record, Slot }
 import ./documents { Collection }
 import ./source { Source, Step }
+import ./sqlite
 import ./value { Value }
 
 pub spec fn field_resolves(
@@ -20,7 +21,7 @@ pub spec fn field_resolves(
 }
 
 // Whatever the steps lead to from `held` resolves. The layout is only asked which of an object's
-// names are fields, since the others are keys that are data.
+// names are fields, since the others are keys that are data, and which paths are `integer`.
 pub spec fn resolves_below(
   database: Database,
   slot: Slot,
@@ -30,7 +31,7 @@ pub spec fn resolves_below(
 ) -> Bool {
   decreases steps.size
 
-  step = steps.first() else return value_resolves(held, key)
+  step = steps.first() else return value_resolves(database, slot, held, key)
   if step is :key {
     :object(members) = held else return true
     return every name, _ in members { is_field(slot, name) or has_cell(key, name) }
@@ -52,16 +53,35 @@ pub spec fn resolves_below(
   }
 }
 
-// A list stands for its items and a wrapper for what it wraps. No other object resolves.
-pub spec fn value_resolves(held: Value, key: Column) -> Bool {
+// A list stands for its items and a wrapper for what it wraps. No other object resolves. A value
+// inside a misfit has no slot.
+pub spec fn value_resolves(database: Database, slot: Slot?, held: Value, key: Column) -> Bool {
   match held {
     :null => true
-    :list(items) => every item in items { value_resolves(item, key) }
-    :object(members) => every name, wrapped in members {
-      is_wrapper_name(name) and value_resolves(wrapped, key)
+    :list(items) => every item in items {
+      value_resolves(database, item_slot(database, slot), item, key)
     }
+    :object(members) => every name, wrapped in members {
+      is_wrapper_name(name)
+        and value_resolves(database, member_slot(database, slot, name), wrapped, key)
+    }
+    :text(text) if counts_as_number(slot, text) => is_id(:number(text), key)
     else => is_id(held, key)
   }
+}
+
+// Only a string that spells an integer plainly does, and only at a path that's `integer`.
+pub spec fn counts_as_number(slot: Slot?, text: Str) -> Bool {
+  slot is some(here) and here.decided_type is some(:integer) and sqlite.fits_integer(text)
+}
+
+pub spec fn item_slot(database: Database, slot: Slot?) -> Slot? {
+  slot_after(database, try slot, :item)
+}
+
+pub spec fn member_slot(database: Database, slot: Slot?, name: Str) -> Slot? {
+  record = try record_of(try slot)
+  record.fields.get(name) else database.slots.get(try record.entries)
 }
 
 spec fn is_wrapper_name(name: Str) -> Bool {
