@@ -76,6 +76,17 @@ def main():
     report = Path("decided.db/report.txt").read_text()
     assert "1 reference declared, 0 not declared, 0 likely renames." in report, report
 
+    # Most ids and totals are quoted, and half of the other numbers.
+    quoted = {"users": [{"id": str(number) if number % 50 else number} for number in range(count)],
+              "orders": [{"user_id": rng.choice([str, int])(rng.randrange(count)),
+                          "total": {"$numberLong": str(number)} if number % 9 else number,
+                          "items": [{"qty": rng.choice(["2", 3])}]} for number in range(2 * count)]}
+    Path("integers.txt").write_text("integer users.id\ninteger orders.user_id\ninteger orders.items[].qty\n"
+                                    "merge orders.total.$numberLong orders.total as total\ninteger orders.total\n")
+    check_same("quoted", quoted, "--decisions", "integers.txt")
+    report = Path("quoted.db/report.txt").read_text()
+    assert " 0 values did not fit.\n1 reference declared, 0 not declared" in report, report
+
     words = ["".join(rng.choices("abcdefghijklmnop", k=9)) for _ in range(100_000)]
     check_same("dictionary", {"c": [{word: rng.choice([1, "a", [1]]) for word in words}]})
     started = time.monotonic()

@@ -6,6 +6,7 @@ The rebuilding here shares no code with the program's, and reads values as SQLit
 import json
 import os
 import random
+import re
 import shutil
 import sqlite3
 import struct
@@ -63,8 +64,12 @@ class Rebuilder:
                        in database.execute("SELECT * FROM _layout ORDER BY _row")]
         self.overflow = {}
         self.holders = {}
+        self.quoted = set()
         for line in overflow_text.split("\n")[:-1]:
             entry = parse(line)
+            if "quoted" in entry:
+                self.quoted.add((entry["table"], entry["row"][1], entry["path"]))
+                continue
             if "column" in entry:
                 self.holders.setdefault((entry["table"], entry["row"][1], entry["column"]), []).append(entry["path"])
                 continue
@@ -90,6 +95,8 @@ class Rebuilder:
                 usual = column["merge"]["usual"] if "merge" in column else slot["path"]
                 holders = self.holders.get((table["name"], row["_row"], column["name"]), [usual])
                 if row[column["name"]] is not None and slot["path"] in holders:
+                    if key in self.quoted:
+                        return str(row[column["name"]]), True
                     return cell_value(column["column_type"], row[column["name"]]), True
             elif "list" in home:
                 children = self.rows(home["list"], "WHERE _parent = ? ORDER BY _position", row["_row"])
@@ -205,6 +212,32 @@ def is_scalar(value):
     return isinstance(value, (str, bool, tuple))
 
 
+def check_integers(seed):
+    """Calls a field and a merge integer, among awkward values, and adds them up with SQLite."""
+    rng = random.Random(seed)
+    odd = [key for key in KEYS if key != "9223372036854775807"]  # That one would overflow the sum.
+
+    def draw():
+        whole = str(rng.randint(-10 ** 12, 10 ** 12) // 10 ** rng.randrange(13))
+        return rng.choice([whole, json.dumps(whole), json.dumps(rng.choice(odd)),
+                           rng.choice(["2.5", "7.0", "-0", "true"]), "[1]", '{"a":"1"}', "null"])
+
+    lines = ['{"goal":"1","a":"2","b":2}']
+    lines += ["{" + ",".join(f'"{name}":{draw()}' for name in rng.sample(["goal", "a", "b"], rng.randrange(4))) + "}"
+              for _ in range(rng.choice([5, 150]))]
+    database = check(f"integers{seed}", {"c": lines}, ["integer c.goal", "integer c.b", "merge c.a c.b as n"])
+    layout = json.loads(database.execute("SELECT definition FROM _layout").fetchone()[0])["table"]["columns"]
+    documents = [json.loads(line, parse_int=str, parse_float=str) for line in lines]
+    for column, names in [("goal", ["goal"]), ("n", ["a", "b"])]:
+        assert [(found["name"], found["column_type"]) for found in layout
+                if found["source"]["steps"] == [{"member": names[0]}]] == [(column, "integer")], (seed, layout)
+        firsts = [next((str(document[name]) for name in names if is_scalar(document.get(name))), "")
+                  for document in documents]
+        wholes = [int(text) for text in firsts if re.fullmatch("0|-?[1-9][0-9]*", text) and int(text) < 2 ** 63]
+        totals = database.execute(f"SELECT sum({column}), count({column}), typeof(sum({column})) FROM c").fetchone()
+        assert tuple(totals) == (sum(wholes), len(wholes), "integer"), (seed, column)
+
+
 def check_suggestions():
     """Goes from the report to decisions to tables, as README.md does."""
     export = {"users": ['{"_id":"u1","name":"Ann"}', '{"_id":{"$oid":"a1"},"displayName":"Bo"}',
@@ -244,6 +277,11 @@ def main():
     group = {"f" * size: 1 for size in range(1, 31)}
     check("wide", {"c": [json.dumps({"g" * size: group for size in range(1, 71)})] * 2})
 
+    # With the tool's own three, a list's table then has all the 2,000 columns that SQLite allows.
+    database = check("widest", {"c": [json.dumps([{f"n{index}": "1" for index in range(1998)}])]},
+                     ["fields c[]"] + [f"integer c[].n{index}" for index in range(1900, 1998)])
+    assert len(database.execute("SELECT * FROM c_items").fetchone()) == 2000
+
     rng = random.Random(1)
     decimals = [repr(round(rng.uniform(-100, 100), rng.randint(1, 15))) for _ in range(30000)]
     decimals += [repr(rng.uniform(1, 10) * 10.0 ** rng.randint(-249, 14)) for _ in range(10000)]
@@ -268,6 +306,7 @@ def main():
     for seed in range(40):
         check_references(seed)
         check_merges(seed)
+        check_integers(seed)
         rng = random.Random(seed)
         size = rng.choice([1, 5, 150])
         check(f"seed{seed}", {name: [random_object(rng, 2) for _ in range(size)] for name in "ab"})
