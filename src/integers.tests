@@ -117,9 +117,12 @@ test "repeating the line changes nothing" {
 
 test "a full table makes room for integers, as far as SQLite allows" {
   source = "\{" + numbered(1998, number => "\"n{number}\":\"1\",") + `"last":null}`
-  report = decide(source, "fields c\n" + numbered(98, at => "integer c.n{1900 + at}")).report
+  lists = `{"n1998":[]}`.repeat(2)
+  report =
+    decide(source + lists, "fields c\n" + numbered(98, at => "integer c.n{1900 + at}")).report
   expect report.contains("integer c.n1997\n  1 string became a number in c.n1997\n")
   expect report.contains("integer c.n1998\n  not carried out, since c has too many columns\n")
+  expect report.contains("c.n1998: 1 value is a string, where the tables take a list\n")
 
   merges = "merge c.n1950 c.n1998 as a\ninteger c.n1998\nmerge c.n1951 as b"
   merged = decide(source, "fields c\n{merges}").report

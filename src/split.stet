@@ -180,7 +180,7 @@ fn Splitter.misfit_reason(
 ) -> Text {
   kind = kind_of(present) else return "has a NUL, half a surrogate pair or a repeated name"
   if homes.is_empty() { return "is too deep, or its table has too many columns" }
-  if is_integer and present is :text(text) and is_digits(text.trim_prefix("-")) {
+  if is_integer and would_be_altered(present) {
     return "is a string of digits that a 64-bit integer would alter"
   }
 
@@ -193,6 +193,11 @@ fn Splitter.misfit_reason(
   "is {kind.phrase}, where the tables take {expected.join(" or ")}"
 }
 
-fn is_digits(text: Str) -> Bool {
-  not text.is_empty() and text.bytes.all(byte => byte.is_digit())
+// As "007" and "-0" would be, or more digits than 64 bits hold.
+fn would_be_altered(present: Value) -> Bool {
+  :text(text) = present else return false
+  digits = text.trim_prefix("-")
+  not digits.is_empty()
+    and digits.bytes.all(byte => byte.is_digit())
+    and integer_cell_for(present) is none
 }
