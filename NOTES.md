@@ -44,7 +44,7 @@ Columns
 - REAL holds a number if the nearest double prints as the same number, and it's 0 or from 1e-250 to 2^53 in size. It doesn't hold -0. SQLite keeps `1.50` there as 1.5, and the CSV files and the rebuilt documents keep the spelling.
 - A field that's always null gets a TEXT column. A column with no NULLs is NOT NULL.
 - A string with a NUL or half a surrogate pair is a misfit. So is a whole object that has such a name, or repeats a name.
-- Whatever lies beyond 1,900 columns in a table, 16 objects deep in a row or 64 levels deep in a document is a misfit.
+- Whatever lies beyond 1,900 columns in a table, 16 objects deep in a row or 64 levels deep in a document is a misfit. `integer` has more room for columns, as below.
 - Names are in snake_case, and cut to 120 bytes. A clash gets `_2`. MongoDB's wrappers, such as `$oid` and `$date`, are left out of names.
 
 Keys that are data

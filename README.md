@@ -1,6 +1,6 @@
 # doctables
 
-Moves nested JSON documents whose shape has drifted into relational tables for SQLite, and loses nothing on the way. It surveys the whole export, flattens objects into columns, and makes child tables of lists and of objects whose keys are data, such as dates. It picks column types, declares references between collections and points out likely renames. You can merge fields that drifted, and overrule its guesses.
+Moves nested JSON documents whose shape has drifted into relational tables for SQLite, and loses nothing on the way. It surveys the whole export, flattens objects into columns, and makes child tables of lists and of objects whose keys are data, such as dates. It picks column types, declares references between collections and points out likely renames. You can merge fields that drifted, say that a field holds whole numbers, and overrule its guesses.
 
 ## Using it
 
@@ -60,16 +60,17 @@ Put the lines that you agree with in a file, add your own, and convert again int
 | Decision | What it does |
 |-|-|
 | `merge PATH... as NAME` | Pools the strings, numbers and booleans at these paths of one table's row into one column. A row takes the first path that has one, and any other that differs is a misfit. One path alone just names its column. |
+| `integer PATH` | Gives the field one INTEGER column, in which `"7"` and `7` are both 7, for merges and references too. Any other string, number or boolean is a misfit, such as `"lots"`, `2.5` or `7.0`. So are digits that INTEGER would alter: `"007"`, `"-0"` and those beyond 64 bits. |
 | `keys PATH` | Makes every name in that object data, so that it becomes a child table. |
 | `fields PATH` | Makes every name in that object a field. |
 | `refer PATH to PATH` | Asks for a reference, in place of any guess. It's declared only if every value resolves, and otherwise the report says why not. |
 | `norefer PATH` | Leaves the field without a reference, and out of the report's lists of them. |
 
-The lines may come in any order, and blank ones and those that start with `#` are ignored. Write paths as the report prints them, once `keys` and `fields` are applied. `refer` and `norefer` can leave off a field's closing `[]` and wrappers, and any path of a merge stands for the merged field. A line that can't be used stops the run with its number, and nothing is written.
+The lines may come in any order, and blank ones and those that start with `#` are ignored. Write paths as the report prints them, once `keys` and `fields` are applied. `refer` and `norefer` can leave off a field's closing `[]` and wrappers, but `integer` needs them, as in `integer orders.total.$numberLong`. For all three, any path of a merge stands for the merged field. A line that can't be used stops the run with its number, and nothing is written.
 
 Renamed lists stay separate tables, since `merge` pools neither lists nor objects.
 
-`rebuild` doesn't need the decisions. `_layout` records the path that a merged column's cells usually came from, and each exception has a line in the overflow file, which names the `column` and isn't a misfit.
+`rebuild` doesn't need the decisions. `_layout` records the path that a merged column's cells usually came from, and each exception has a line in the overflow file, which names the `column` and isn't a misfit. Each string that `integer` made a number has a line too, which says `quoted` and isn't a misfit.
 
 `fields` on a very large object is slow, since each name that holds a list gets a table. One with 100,000 names took 35 seconds.
 
@@ -89,10 +90,11 @@ It's proved that nothing is saved without these checks, that what's saved is the
 
 | What | Where the proof stops |
 |-|-|
-| A value that's put in a cell reads back from that cell unchanged. A string value goes in as it is, and never into an INTEGER, REAL or BOOLEAN column. | Keys that are data, such as "7", may be INTEGER. |
+| Outside `integer` fields, a value that's put in a cell reads back from that cell unchanged. A string value goes in as it is, and never into an INTEGER, REAL or BOOLEAN column. | Keys that are data, such as "7", may be INTEGER. |
+| An `integer` field makes a cell of a value just if it's the plain spelling of a 64-bit integer, quoted or not. The cell has those very characters, so no zero or sign is lost. | That's the rule for one value. Applying it to just the fields that you name, and giving each one column, are only tested. That the quotes come back is checked on every run. |
 | No saved cell is one that SQLite would alter. An INTEGER is the plain spelling of a 64-bit integer. A REAL is exactly the number that its nearest double prints as, within the limits in NOTES.md, so two different numbers never become one. No DATE or TIMESTAMP reads as a number. | It goes by `src/sqlite.stet`, a description of SQLite, and by Stet's own reading and printing of numbers. That SQLite acts as described, and reads 17 digits as the right double, is only tested. So is choosing the narrowest type. |
 | A column is given a foreign key just if a reference that passed covers it, and the key is UNIQUE. | Writing that as SQL is checked on every run. A child table's link to its parent is only tested. |
-| For each of those foreign keys in `schema.sql`, every cell of the column is in exactly one row of the key, and has its type. So does every value that the documents hold in the field, in any lists and wrappers, and none is another object. For a merged column, that holds at each of its paths. | `src/resolving.stet` says what a field's values are, apart from the code that finds them. A column's paths are those that the layout records, and that those are right is only tested. Which names are keys that are data is a guess or a decision, and an id that's taken for a field's name isn't checked. It doesn't look inside an object that repeats a name, or has a NUL or half a surrogate pair in one. Those are misfits, and refusing a field for misfits is only tested. |
+| For each of those foreign keys in `schema.sql`, every cell of the column is in exactly one row of the key, and has its type. So does every value that the documents hold in the field, in any lists and wrappers, and none is another object. For a merged column, that holds at each of its paths. At an `integer` path, a string that goes in counts as its number. | `src/resolving.stet` says what a field's values are, apart from the code that finds them. A column's paths, and which are `integer`, are those that the layout records, and that those are right is only tested. Which names are keys that are data is a guess or a decision, and an id that's taken for a field's name isn't checked. It doesn't look inside an object that repeats a name, or has a NUL or half a surrogate pair in one. Those are misfits, and refusing a field for misfits is only tested. |
 | A proposed reference to a unique key, whose cells and values all resolve, is declared unless it's refused for misfits. | A cell resolves only if its column has the key's type. Choosing those types, proposing the reference with all of the field's columns, and counting misfits are only tested. |
 | Files are written only by saving a folder, with replacing turned off. | Stet's library does the saving. |
 
@@ -102,6 +104,6 @@ It's proved that nothing is saved without these checks, that what's saved is the
 - That `rebuild` refuses files that are cut short, or have lost or gained rows. It can't tell that a cell was edited or emptied.
 - That the real SQLite loads the SQL. A script loads awkward and random exports with `sqlite3`, and rebuilds the documents from the database with separate code. It's skipped where `sqlite3` isn't installed.
 - That each value is in a cell or is marked as a misfit, and that the report counts the misfits.
-- That each decision is carried out or refused as NOTES.md says, and that the suggested lines work. Merged columns are compared with a plain model, and with the documents through `sqlite3`.
+- That each decision is carried out or refused as NOTES.md says, and that the suggested lines work. Merged and `integer` columns are compared with plain models, and with the documents through `sqlite3`.
 - The rest of the report, and the guesses about types, keys, references and renames. NOTES.md has their rules.
 - That an existing folder is refused unless it's empty, and that a kill, a power loss or a failing disk leaves either command's output whole or absent.
