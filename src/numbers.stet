@@ -91,6 +91,8 @@ proof fn rescale(a: Written, b: Written, finer: Int) {
 
   power_of_sum(10, scale(a) - least, least - finer)
   power_of_sum(10, scale(b) - least, least - finer)
+
+  // Both sides are multiplied by the same power of ten.
   prove units_at(a, finer) == units_at(a, least) * ten_to(least - finer)
   prove units_at(b, finer) == units_at(b, least) * ten_to(least - finer)
 }
