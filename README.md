@@ -84,19 +84,27 @@ Renamed lists stay separate tables, since `merge` pools neither lists nor object
 - `schema.sql` has just the tables, columns, types and constraints that were worked out for it.
 - `rows.sql` fills those tables with the same rows as the CSV files, once each literal is read for its column's type.
 
-It's proved that nothing is saved without these checks, that what's saved is the text that passed, and that the first passes only if every document matches. That the checks always pass is only tested. So are the two readers of SQL, which stand in for SQLite and are tried on wrong answers.
+It's proved that the first and third checks run on the very text that's passed on to be saved, and that the first passes only if every document matches. Of the second, only the foreign keys are proved, as below. That the checks always pass is only tested. So are the two readers of SQL, which stand in for SQLite and are tried on wrong answers.
 
 ### Proved
 
 | What | Where the proof stops |
 |-|-|
-| Outside `integer` fields, a value that's put in a cell reads back from that cell unchanged. A string value goes in as it is, and never into an INTEGER, REAL or BOOLEAN column. | Keys that are data, such as "7", may be INTEGER. |
-| An `integer` field makes a cell of a value just if it's the plain spelling of a 64-bit integer, quoted or not. The cell has those very characters, so no zero or sign is lost. | That's the rule for one value. Applying it to just the fields that you name, and giving each one column, are only tested. That the quotes come back is checked on every run. |
-| No saved cell is one that SQLite would alter. An INTEGER is the plain spelling of a 64-bit integer. A REAL is exactly the number that its nearest double prints as, within the limits in NOTES.md, so two different numbers never become one. No DATE or TIMESTAMP reads as a number. | It goes by `src/sqlite.stet`, a description of SQLite, and by Stet's own reading and printing of numbers. That SQLite acts as described, and reads 17 digits as the right double, is only tested. So is choosing the narrowest type. |
-| A column is given a foreign key just if a reference that passed covers it, and the key is UNIQUE. | Writing that as SQL is checked on every run. A child table's link to its parent is only tested. |
-| For each of those foreign keys in `schema.sql`, every cell of the column is in exactly one row of the key, and has its type. So does every value that the documents hold in the field, in any lists and wrappers, and none is another object. For a merged column, that holds at each of its paths. At an `integer` path, a string that goes in counts as its number. | `src/resolving.stet` says what a field's values are, apart from the code that finds them. A column's paths, and which are `integer`, are those that the layout records, and that those are right is only tested. Which names are keys that are data is a guess or a decision, and an id that's taken for a field's name isn't checked. It doesn't look inside an object that repeats a name, or has a NUL or half a surrogate pair in one. Those are misfits, and refusing a field for misfits is only tested. |
-| A proposed reference to a unique key, whose cells and values all resolve, is declared unless it's refused for misfits. | A cell resolves only if its column has the key's type. Choosing those types, proposing the reference with all of the field's columns, and counting misfits are only tested. |
-| Files are written only by saving a folder, with replacing turned off. | Stet's library does the saving. |
+| Outside `integer` fields, a value reads back from its cell unchanged. A string never goes into an INTEGER, REAL or BOOLEAN column. | Keys that are data, such as "7", may be INTEGER. |
+| An `integer` field accepts every plainly spelled 64-bit integer, quoted or not, and nothing else. No zero or sign is lost. | Applying that to just the fields that you name, and giving each one column, are only tested. That the quotes come back is checked on every run. |
+| SQLite keeps every cell's value. It rounds no number, makes no two different numbers one, and takes no date for a number. | Spelling may change: REAL holds `1.50` as 1.5. The proof trusts Stet's reading and printing of numbers, and the description of SQLite in `src/sqlite.stet`. That the real one acts so is only tested. |
+| If a field's column has a foreign key, each of its cells is in exactly one row of the key, and has the key's type. | A child table's link to its parent is only tested. |
+| Every value that the documents hold in that field resolves too, even in a list or a MongoDB wrapper, and at each path of a merge. A string that `integer` made a number counts as that number. | See "Which values the proof covers", below. |
+| The check of a reference passes it if the key is unique and has the column's type, all the values resolve, and no misfits are counted against it. | So a good reference can still be missed. Finding it, choosing the types, counting misfits and passing the verdict on are only tested. A weak guess is only reported, even if it passes. |
+| Given the references to declare, just their columns get foreign keys, and their keys are UNIQUE. | Writing that as SQL is checked on every run. |
+| Files are written only by saving a folder, with replacing turned off. | That each file reaches the folder whole is only tested. Stet's library does the saving. |
+
+**Which values the proof covers.** `src/resolving.stet` says what a field's values are. It leaves these out:
+
+- **An id that's taken for a field's name.** If `ghost` in `"members": {ID: true, "ghost": true}` becomes a column, nothing checks it, and the other keys can still get a reference. `keys PATH` has every name checked.
+- **A value inside some misfits:** one of another shape, such as a rare `a[].by` where `a.by` is usual, or an object that repeats a name or has a NUL or half a surrogate pair in one. These cost the field its reference, but that's only tested.
+
+The proof also trusts `_layout` for which paths each column holds, and which of them are `integer`. That it's right about those is only tested.
 
 ### Only tested
 
