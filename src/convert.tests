@@ -1,5 +1,5 @@
 import random
-import ./samples { Sample, collection, collections_of, numbered, rebuilt }
+import ./samples { Sample, collection, collections_of, export, numbered, rebuilt }
 import ./value { Value }
 
 const example = embed "../example/"
@@ -481,6 +481,46 @@ test "a misfit around a field costs it its reference just if it holds one of its
   conversion =
     convert_posts(posts + `{"a":` + stray.json(inner) + "}", users: two_users + `{"id":"u3"}`)
   expect conversion.declared().has("{inner.path} -> users.id") == not stray.has_holder()
+}
+
+const categories = `categories {"id":1} {"id":2} {"id":3}`
+const blog_posts = `posts {"blog_category_id":1} {"blog_category_id":2} {"blog_category_id":3}`
+
+test "a missing id doesn't move a reference to a collection with a shorter name" {
+  conversion = convert(export([`blog_categories {"id":1} {"id":2}`, categories, blog_posts]))
+  expect conversion.declared().is_empty()
+  expect conversion.not_declared()
+    == ["posts.blog_category_id -> blog_categories.id", "  1 value does not resolve, such as 3"]
+}
+
+test "a missing id doesn't move a reference to a collection with a like name, or to another key" {
+  conversion = convert(export([
+    `states {"id":1} {"id":2}`,
+    `stats {"id":1} {"id":2} {"id":3}`,
+    `products {"id":11,"code":13} {"id":12,"code":11} {"id":14,"code":12}`,
+    `orders {"state_id":1,"product_id":11} {"state_id":2,"product_id":12}`
+      + `{"state_id":3,"product_id":13}`,
+  ]))
+  expect conversion.declared().is_empty()
+  expect conversion.not_declared() == [
+    "orders.state_id -> states.id",
+    "  1 value does not resolve, such as 3",
+    "orders.product_id -> products.id",
+    "  1 value does not resolve, such as 13",
+  ]
+}
+
+test "with no id missing it's declared, and to a natural key if no value is an id" {
+  conversion = convert(export([
+    `blog_categories {"id":1} {"id":2} {"id":3}`,
+    categories,
+    blog_posts,
+    `products {"id":1,"sku":"PEN-01"} {"id":2,"sku":"INK-02"}`,
+    `orders {"product_id":"PEN-01"} {"product_id":"INK-02"}`,
+  ]))
+  expect conversion.declared()
+    == ["posts.blog_category_id -> blog_categories.id", "orders.product_id -> products.sku"]
+  expect conversion.not_declared().is_empty()
 }
 
 test "a merged field is one reference, and a merged id is one key" {

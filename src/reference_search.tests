@@ -1,10 +1,9 @@
-import ./samples { collection }
+import ./samples { export }
 import ./split { split }
 
-// Each argument is a collection's name, a space and its documents. A "?" marks what's only
-// possible.
+// A "?" marks what's only possible.
 fn proposed(sources: [Str]) -> List<Text> {
-  database = split(sources.map(source => collection(source.cut(' ').0, source.cut(' ').1 else "")))
+  database = split(export(sources))
   proposals = propose(database)
   proposals.likely.map(proposal => describe(database, proposal))
     + proposals.possible.map(proposal => "{describe(database, proposal)}?")

@@ -8,6 +8,11 @@ pub fn collection(name: Str, source: Str) -> Collection {
   documents.parse_collection("{name}.jsonl", source)
 }
 
+// Each source is a collection's name, a space and its documents.
+pub fn export(sources: [Str]) -> List<Collection> {
+  sources.map(source => collection(source.cut(' ').0, source.cut(' ').1 else ""))
+}
+
 // Rebuilds the documents as the rebuild command does, and reads them again.
 pub fn rebuilt(database: Database) -> List<Collection> {
   rebuild.json_lines(database).map((name, lines) => collection(name, lines))
