@@ -523,6 +523,92 @@ test "with no id missing it's declared, and to a natural key if no value is an i
   expect conversion.not_declared().is_empty()
 }
 
+// A name, the collection that it means, and another that fits it less well.
+table Rivalry | subject: Str    | meant: Str        | rival: Str {
+  longer      | "blog_category" | "blog_categories" | "categories"
+  longest     | "old_blog_tag"  | "oldBlogTags"     | "blog_tags"
+  shorter     | "category"      | "categories"      | "blog_categories"
+  qualified   | "main_category" | "categories"      | "blog_categories"
+  more_words  | "blog_tag"      | "old_blog_tags"   | "shop_tags"
+  with_e      | "state"         | "states"          | "stats"
+  without_e   | "stat"          | "stats"           | "states"
+  singular    | "plane"         | "plane"           | "plans"
+  part_exact  | "state"         | "us_states"       | "stats"
+  role        | "author"        | "authors"         | "users"
+  part_role   | "author"        | "blog_authors"    | "users"
+}
+
+table Holder | before: Str | after: Str | path: Str {
+  suffix     | `_id":`     | ""         | "_id"
+  camel      | `Id":`      | ""         | "Id"
+  bare       | `":`        | ""         | ""
+  list       | `_ids":[`   | "]"        | "_ids"
+  object     | `":{"id":`  | "}"        | ".id"
+}
+
+type SmallId = Int where 1 <= it <= 4
+
+fn id_documents(ids: [Int], is_text: Bool, document: fn(Text) -> Text) -> Text {
+  ids.map(id => document(if is_text { "\"k{id}\"" } else { "{id}" })).join("")
+}
+
+test "a reference leads to the collection that its name means, whichever ids each one has" (
+  rivalry: Rivalry,
+  holder: Holder,
+  used: List<SmallId>,
+  missing: SmallId?,
+  missing_from_rival: SmallId?,
+  is_text: Bool,
+  is_rival_first: Bool,
+) {
+  if used.is_empty() { return }
+  with_ids = [(rivalry.meant, missing), (rivalry.rival, missing_from_rival)].map(((name, gone)) => {
+    ids = [1, 2, 3, 4].filter(id => gone != id)
+    collection(name, id_documents(ids, is_text, id => "\{\"id\":{id}}"))
+  })
+
+  posts = id_documents(used.map(id => Int(id)), is_text, id => {
+    "\{\"{rivalry.subject}{holder.before}{id}{holder.after}}"
+  })
+
+  ordered = if is_rival_first { with_ids.reversed() } else { with_ids }
+  conversion = convert(ordered + [collection("posts", posts)])
+  line = "posts.{rivalry.subject}{holder.path} -> {rivalry.meant}.id"
+  if not used.any(id => missing == id) {
+    expect conversion.declared() == [line] and conversion.not_declared().is_empty()
+  } else {
+    expect conversion.declared().is_empty()
+    listed = conversion.not_declared().filter(other => other.contains(" -> "))
+
+    // A weak name whose values mostly resolve nowhere isn't worth a line.
+    has_strays = used.any(id => missing_from_rival == id)
+    expect listed == [line] or (listed.is_empty() and has_strays)
+  }
+}
+
+test "a field of ids leads to a collection's id if it holds any, and else to the key that has them" (
+  used: List<SmallId>,
+  ids: Set<SmallId>,
+  is_role: Bool,
+  is_text: Bool,
+) {
+  if used.is_empty() { return }
+  other = each("code", "slug", "uuid", "ref")
+  users = [1, 2, 3, 4].map(number => {
+    id = if ids.any(kept => kept == number) { number } else { number + 10 }
+    id_documents([5 - number], is_text, code => "\{\"{other}\":{code},")
+      + id_documents([id], is_text, text => "\"id\":{text}}")
+  })
+
+  field = if is_role { "author_id" } else { "user_id" }
+  posts = id_documents(used.map(id => Int(id)), is_text, id => "\{\"{field}\":{id}}")
+  conversion = convert_posts(posts, users.join(""))
+  key = if used.any(id => ids.has(id)) { "id" } else { other }
+  resolves = key == other or used.all(id => ids.has(id))
+  lines = if resolves { conversion.declared() } else { conversion.not_declared() }
+  expect lines.first() == "posts.{field} -> users.{key}"
+}
+
 test "a merged field is one reference, and a merged id is one key" {
   conversion = convert_posts(
     `{"user":"u1"} {"userId":{"$oid":"a1"}} {"userId":{"$oid":"a2"}} {"userId":{"$oid":"a2"}}`,
