@@ -1,10 +1,11 @@
 # Notes
 
 ## Open questions about the spec
+- **Which counts, if a field names two collections equally well,** as `category_id` does `blog_categories` and `shop_categories`? Taken as the one that has more of its values, since the name can't say. With a tie, neither is declared. So a missing id can decide between the two, but it never turns a declared reference into a declared one to the other.
+
+These twelve stand as taken.
 - **Should `integer` put "007" in as 7?** Taken as no, though it's a string of digits. SPEC.md and rules 2 and 9 say that leading zeros survive and that no value is altered. So "007" is a misfit, and so are "-0" and a string beyond 64 bits. The report gives them a reason of their own.
 - **Does "1" in a field with no `integer` line resolve to "1" in a key that has one?** Taken as no, since the key's string counts as its number. The report says that the types differ, and an `integer` line for the field brings the reference back.
-
-These ten stand as taken.
 - **Should merging `author` with `author.id` let the field have a reference?** Taken as no. The objects at `author` are values at one of the merged paths, and an object doesn't resolve. The report gives that reason.
 - **What may `refer` lead to?** Taken as any unique column of a collection, whatever it's called. A column of a child table, such as `users.devices[].id`, is listed as not declared.
 - **Which rare shapes does `refer` need?** Taken as those that its paths spell out. So `refer posts.by …` gives one plain id among wrapped ones a column, but one `["u1"]` among plain ids stays a misfit unless I write `posts.by[]`.
@@ -27,6 +28,7 @@ These ten stand as taken.
 8. No decision is silently ignored: it's carried out, or I'm told why not.
 9. No decision alters a value, or declares a reference that a value fails to resolve. `integer` only takes the quotes off, and `rebuild` puts them back.
 10. A field that I call `integer` has one INTEGER column, and I can add it up whether or not its numbers were quoted.
+11. A missing id never moves a reference to another collection that also fits its field's name. For two that fit it equally, see the open question.
 
 ## Other rules
 
@@ -62,6 +64,9 @@ References
 - Any other object doesn't resolve, whatever is inside it, and the field then has no foreign key on any of its columns. The report counts the objects, unless there's another reason to give.
 - A field inside those objects, such as `author.id`, and the keys of an object whose keys are data, are judged on their own.
 - The evidence is the field's name (`user_id`, `author`, `parent_id`), or else values that wouldn't match by chance. Small numbers under an unexplained name like `plan_id`, and a field that fits two collections equally, are only reported, and only if every value resolves or objects are all that stands in the way.
+- Of the collections that fit a field's name, the same noun beats a like one (`states`, not `stats`), then a whole name beats the end of one, then more words beat fewer. Any of those beats a role, such as `author` for `users`, unless it's the end of the name of a table of links, such as `post_authors`.
+- A collection that a field names whole counts even if it's empty, or the field is its own key. The field then gets no reference by its name, and no line in the report.
+- A field such as `product_id` means the key that its suffix says, then another id such as `uuid`, then a natural key. It takes the first that holds any of its values.
 
 Renames
 - Two fields of one table are a likely rename if no row has them with different values, and their names are similar, or they share their values, or one starts where the other stops. The one that comes earlier in the export is taken as the older.

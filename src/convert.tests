@@ -574,11 +574,12 @@ test "a reference leads to the collection that its name means, whichever ids eac
   ordered = if is_rival_first { with_ids.reversed() } else { with_ids }
   conversion = convert(ordered + [collection("posts", posts)])
   line = "posts.{rivalry.subject}{holder.path} -> {rivalry.meant}.id"
+  declared = conversion.declared().filter(other => other.starts_with("posts."))
+  listed = conversion.not_declared().filter(other => other.starts_with("posts."))
   if not used.any(id => missing == id) {
-    expect conversion.declared() == [line] and conversion.not_declared().is_empty()
+    expect declared == [line] and listed.is_empty()
   } else {
-    expect conversion.declared().is_empty()
-    listed = conversion.not_declared().filter(other => other.contains(" -> "))
+    expect declared.is_empty()
 
     // A weak name whose values mostly resolve nowhere isn't worth a line.
     has_strays = used.any(id => missing_from_rival == id)

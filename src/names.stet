@@ -57,6 +57,19 @@ fn without_plural_s(word: Str) -> Str {
   if word.ends_with("ss") { word } else { word.trim_suffix("s") }
 }
 
+// Different nouns may share a stem, as state and stats do.
+pub fn is_same_noun(first: Str, second: Str) -> Bool {
+  first == second or is_plural_of(first, second) or is_plural_of(second, first)
+}
+
+fn is_plural_of(one: Str, many: Str) -> Bool {
+  takes_es = ["s", "x", "z", "ch", "sh", "o"].any(ending => one.ends_with(ending))
+  many == "{one}s"
+    or (takes_es and many == "{one}es")
+    or (one.strip_suffix("y") is some(start) and many == "{start}ies")
+    or (one == "person" and many == "people")
+}
+
 pub fn is_plural(word: Str) -> Bool {
   word == "people"
     or (word.ends_with("s") and not word.ends_with("ss") and not word.ends_with("us"))

@@ -25,7 +25,13 @@ test "a noun and its plural have the same stem" {
   for pair in "user:users category:categories movie:movies box:boxes status:statuses course:courses address:addresses person:people".words() {
     (one, some(many)) = pair.cut(':') else panic("that's a pair")
     expect stem(one) == stem(many) and is_plural(many) and not is_plural(one)
+    expect is_same_noun(one, many) and is_same_noun(many, one)
   }
+}
+
+test "nouns that only share a stem aren't the same" {
+  (first, second) = each(("state", "stats"), ("stat", "states"), ("plan", "plane"))
+  expect stem(first) == stem(second) and not is_same_noun(first, second)
 }
 
 test "a name that's taken, reserved, empty or long is changed" {

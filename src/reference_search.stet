@@ -1,6 +1,7 @@
 // Guesses which fields refer to which collections. references.stet checks each guess.
 import ./database { Column, ColumnId, Database, Table }
 import ./groups
+import ./name_fit { Fit }
 import ./names
 import ./references { Proposal, is_in }
 import ./resolving { is_column_of, is_path_of }
@@ -11,17 +12,27 @@ pub data Proposals { likely: List<Proposal> = [], possible: List<Proposal> = [] 
 
 // A column that may identify the documents of a collection. One that's called "id" or has no
 // repeats is credible. Any other, such as the email of an order, is more likely a reference itself.
+// A table of links, such as post_authors, is named for what it refers to.
 data Key {
   id: ColumnId,
   word: Text,
+  collection_words: List<Text>,
   collection_stems: List<Text>,
   values: Set<Text>,
   is_credible: Bool,
+  is_in_links: Bool = false,
 }
+
+// What a field's name may mean: the keys, and the words of each collection that has no documents.
+data Targets { keys: List<Key> = [], empty: List<List<Text>> = [] }
 
 // Why a field may refer to a key, from the weakest reason to the strongest. Small numbers match by
 // chance all the time, so `id_suffix` is never enough.
 type Evidence = id_suffix | distinctive_values | related_name | same_name
+
+// A key that a field may refer to, before its values are counted. It has a fit if the evidence is
+// the name.
+data Guess { field: read Field, key: read Key, evidence: Evidence, fit: Fit? }
 
 data Candidate { key: ColumnId, evidence: Evidence, hits: Int, has_type: Bool }
 
@@ -49,11 +60,11 @@ pub fn propose(database: Database) -> Proposals {
     are_columns_of(database, proposal.columns, proposal.fields)
   }
 
-  keys = find_keys(database)
+  targets = find_targets(database)
   var proposals = Proposals {}
   for columns in group_by_field(database) {
     fields = fields_of(database, columns)
-    candidates = rank_candidates(database, keys, fields, columns)
+    candidates = rank_candidates(database, targets, fields, columns)
     best = candidates.first() else continue
     var ties = List<ColumnId>()
     for other in candidates {
@@ -73,21 +84,38 @@ pub fn propose(database: Database) -> Proposals {
 // Any of the fields that are merged may be the evidence. The best candidate comes first.
 fn rank_candidates(
   database: Database,
-  keys: [Key],
+  targets: Targets,
   fields: [Source],
   columns: [ColumnId],
 ) -> List<Candidate> {
-  is_key = keys.any(key => key.is_credible and columns.has(key.id))
-  paths = columns.flat_map(id => database.column(id).paths())
-  named = fields.map(source => {
-    path = paths.first_where(other => field_of(other) == source) else panic("a field has a column")
-    Field { database, source, columns, is_key, is_single: path.steps_in_row().size > 0 }
-  })
-
-  var candidates = List<Candidate>()
-  for key in keys {
+  is_key = targets.keys.any(key => key.is_credible and columns.has(key.id))
+  named = fields.map(source => Field.new(database, source, columns, is_key))
+  var guesses = List<Guess>()
+  for key in targets.keys {
     for field in named {
-      if field.candidate(key) is some(candidate) { candidates.push(candidate) }
+      if field.guess(key) is some(guess) { guesses.push(guess) }
+    }
+  }
+
+  // The names are settled before the values are counted, or a missing id would move the reference.
+  fits = guesses.filter_map(guess => guess.fit) + named.flat_map(field => field.idle_fits(targets))
+  best_fit = fits.max() else name_fit.hint
+  var best_ranks = Map<Size, Int>()
+  for guess in guesses {
+    if guess.fit == best_fit
+        and guess.id_rank() > (best_ranks.get(guess.key.id.table) else 0)
+        and guess.field.has_any_in(guess.key) {
+      best_ranks[guess.key.id.table] = guess.id_rank()
+    }
+  }
+
+  // What displaces a plausible guess is worth a line in the report, however little resolves.
+  displaces = guesses.any(guess => guess.is_beaten(best_fit, best_ranks) and guess.is_plausible())
+  var candidates = List<Candidate>()
+  for guess in guesses {
+    if guess.is_beaten(best_fit, best_ranks) { continue }
+    if (displaces and guess.fit is not none) or guess.is_plausible() {
+      candidates.push(guess.candidate())
     }
   }
 
@@ -99,10 +127,18 @@ fn rank_candidates(
 
 fn is_among(word: Str, list: Str) -> Bool { list.words().has(word) }
 
+fn is_role(stem: Str) -> Bool { role_words.words().any(word => names.stem(word) == stem) }
+
 // A whole database in one document has its collections one level down.
 pub fn is_collection(database: Database, table: Table) -> Bool {
   parent = table.parent() else return true
   database.tables[parent].role is :collection and database.tables[parent].row_count == 1
+}
+
+// Returns the collection that a table is, or lies in.
+fn collection_of(database: Database, table: Size) -> Size {
+  if is_collection(database, database.tables[table]) { return table }
+  collection_of(database, database.tables[table].parent() else return table)
 }
 
 pub fn can_hold_ids(column: Column) -> Bool {
@@ -110,26 +146,45 @@ pub fn can_hold_ids(column: Column) -> Bool {
 }
 
 // Ids come before natural keys, so that they win a tie.
-fn find_keys(database: Database) -> List<Key> {
-  var keys = List<Key>()
+fn find_targets(database: Database) -> Targets {
+  var targets = Targets {}
   for index, table in database.tables {
     if not is_collection(database, table) { continue }
-    collection_stems = names.words(table.source.last_name()).map(word => names.stem(word))
-    for column_index, column in table.columns {
-      if not can_hold_ids(column) { continue }
-      words = Set.of(column.paths().filter_map(path => key_word(path, collection_stems)))
-      if words.is_empty() { continue }
-      var values = Set<Text>()
-      for cell in column.cells { values.add(cell.text) }
-      id = ColumnId { table: index, column: column_index }
-      is_credible = words.has("id") or values.size == column.cells.size
-      for word in words {
-        keys.push(Key { id, word, collection_stems, values, is_credible })
-      }
+    words = names.words(table.source.last_name())
+    if table.row_count == 0 { targets.empty.push(words) }
+    targets.keys.append(keys_in(table, index, words))
+  }
+
+  targets.keys.sort_by(key => not is_among(key.word, id_words))
+  targets
+}
+
+fn keys_in(table: Table, index: Size, collection_words: [Text]) -> List<Key> {
+  var keys = List<Key>()
+  collection_stems = collection_words.map(word => names.stem(word))
+  for column_index, column in table.columns {
+    if not can_hold_ids(column) { continue }
+    words = Set.of(column.paths().filter_map(path => key_word(path, collection_stems)))
+    if words.is_empty() { continue }
+    var values = Set<Text>()
+    for cell in column.cells { values.add(cell.text) }
+    id = ColumnId { table: index, column: column_index }
+    is_credible = words.has("id") or values.size == column.cells.size
+    for word in words {
+      keys.push(Key { id, word, collection_words, collection_stems, values, is_credible })
     }
   }
 
-  keys.sort_by(key => not is_among(key.word, id_words))
+  // In post_authors, author_id looks like the id, but it repeats or there's another.
+  ids = keys.count(key => key.word == "id")
+  is_links = keys.any(key => {
+    column = table.columns[key.id.column]
+    key.word == "id"
+      and names.step_words(column.source.steps_in_row()).size > 1
+      and (ids > 1 or key.values.size < column.cells.size)
+  })
+
+  for edit key in keys { key.is_in_links = is_links }
   keys
 }
 
@@ -193,38 +248,56 @@ pub fn group_by_field(database: Database) -> List<List<ColumnId>> {
   fields.values()
 }
 
-// `is_single` says that a row has the field once, as it doesn't a list's items.
+// `is_single` says that a row has the field once, as it doesn't a list's items. The first
+// `outer_count` of its words only name the collection that it's in.
 data Field {
   database: read Database,
-  source: Source,
   columns: [ColumnId],
+  words: List<Text>,
+  outer_count: Size,
   is_key: Bool,
   is_single: Bool,
 }
 
-fn Field.candidate(self, key: Key) -> Candidate? {
+fn Field.new(database: Database, source: Source, columns: [ColumnId], is_key: Bool) -> Field {
+  from database, columns
+
+  for id in columns {
+    paths = database.column(id).paths()
+    path = paths.first_where(other => field_of(other) == source) else continue
+    outer = database.tables[collection_of(database, id.table)].source
+
+    // The name of an object whose keys are data describes those keys, and not their values.
+    words: List<Text> = if source.steps is [.., :entry] {
+      []
+    } else {
+      names.step_words(source.steps)
+    }
+
+    return Field {
+      database,
+      columns,
+      words,
+      outer_count: names.step_words(outer.steps).size,
+      is_key,
+      is_single: path.steps_in_row().size > 0,
+    }
+  }
+
+  panic("a field has a column")
+}
+
+fn Field.guess(self, key: Key) -> Guess? {
   if not @columns.any(id => can_hold_ids(@database.column(id))) or @is_copy_of(key) { return none }
   if @is_key and @columns[0].table == key.id.table { return none }
-  (subject, has_suffix) = @subject(key)
+  (subject, has_suffix) = @subject(key.word)
 
   // `category` may refer to a category by name, but `author.name` is just a copy of one.
   if key.word == "name" and has_suffix { return none }
   evidence = try @evidence(key, subject, has_suffix)
   if not key.is_credible and evidence is not :same_name { return none }
-
-  // A name like user_id is worth a line in the report even if nothing resolves.
-  if not (evidence is :same_name and has_suffix) {
-    (sample_hits, tried) = @count_hits(key, sample_size)
-    if sample_hits * 2 < tried { return none }
-  }
-
-  key_type = @database.column(key.id).column_type
-  Candidate {
-    key: key.id,
-    evidence,
-    hits: @count_hits(key, Size.largest()).0,
-    has_type: @columns.all(id => @database.column(id).column_type == key_type),
-  }
+  fit = if evidence is :same_name | :related_name { @fit_to(key) } else { none }
+  Guess { field: self, key, evidence, fit }
 }
 
 // As when legacy_id repeats its own row's id.
@@ -238,13 +311,41 @@ fn Field.is_copy_of(self, key: Key) -> Bool {
 
 // Returns the field's words without the suffix of `user_id` or `user_email`, and whether it had
 // one.
-fn Field.subject(self, key: Key) -> (List<Text>, Bool) {
-  // The name of an object whose keys are data describes those keys, and not their values.
-  if @source.steps is [.., :entry] { return ([], false) }
-  var words = names.step_words(@source.steps)
-  has_suffix = words.last() is some(last) and (is_among(last, id_words) or last == key.word)
-  if has_suffix { _ = words.pop() }
-  (words, has_suffix)
+fn Field.subject(self, key_word: Str) -> ([Text], Bool) {
+  from self
+
+  has_suffix = @words.last() is some(last) and (is_among(last, id_words) or last == key_word)
+  (if has_suffix { @words[..@words.size - 1] } else { @words[..] }, has_suffix)
+}
+
+// The words of db.posts[].tag_id don't name post_tags, since `posts` only says where the field is.
+fn Field.fit(self, subject: [Text], collection: [Text]) -> Fit {
+  own = if @outer_count < subject.size { subject[@outer_count..] } else { subject }
+  name_fit.between(own, collection)
+}
+
+fn Field.fit_to(self, key: Key) -> Fit {
+  (subject, has_suffix) = @subject(key.word)
+  var fit = @fit(subject, key.collection_words)
+  if key.is_in_links and not fit.is_whole and ends_in_role(subject) { fit = name_fit.hint }
+  names_key = has_suffix and not is_among(@words[subject.size], id_words)
+  if names_key { fit.with_key_name() } else { fit }
+}
+
+fn ends_in_role(words: [Text]) -> Bool { is_role(names.stem(words.last() else "")) }
+
+// A collection that the field names whole counts though it has no key to offer, because it's empty
+// or the field is its key. But friends.friend_id is still a user's id.
+fn Field.idle_fits(self, targets: Targets) -> List<Fit> {
+  (subject, _) = @subject("id")
+  var fits = targets.empty.map(words => @fit(subject, words))
+  if @outer_count < subject.size and not ends_in_role(subject) {
+    for key in targets.keys {
+      if @columns.has(key.id) { fits.push(@fit(subject, key.collection_words)) }
+    }
+  }
+
+  fits.filter(fit => fit.is_whole)
 }
 
 fn Field.evidence(self, key: Key, subject: [Text], has_suffix: Bool) -> Evidence? {
@@ -258,8 +359,7 @@ fn Field.evidence(self, key: Key, subject: [Text], has_suffix: Bool) -> Evidence
   if not is_count {
     if stems.ends_with(key.collection_stems) { return :same_name }
     if last == collection or last == "{collection}id" { return :related_name }
-    is_role = role_words.words().any(word => names.stem(word) == last)
-    if is_role and is_among(collection, people_stems) { return :related_name }
+    if is_among(collection, people_stems) and is_role(last) { return :related_name }
     if last == "parent" and @columns[0].table == key.id.table { return :related_name }
   }
 
@@ -295,4 +395,49 @@ fn Field.count_hits(self, key: Key, limit: Int) -> (Int, Int) {
   }
 
   (hits, tried)
+}
+
+// A string isn't a number's id, but a key that's data may stand for either.
+fn Field.has_any_in(self, key: Key) -> Bool {
+  target = @database.column(key.id)
+  @columns.any(id => {
+    column = @database.column(id)
+    is_alike = column.column_type.kind == target.column_type.kind
+      or column.source.steps is [.., :key]
+      or target.source.steps is [.., :key]
+    is_alike and column.cells.any(cell => key.values.has(cell.text))
+  })
+}
+
+// Among one collection's keys, product_id means `id` before `uuid`, and that before `code`.
+fn Guess.id_rank(self) -> Int {
+  last = names.stem(@field.words.last() else "")
+  is_glued = last == "{@key.collection_stems.last() else ""}id"
+  suffix = if is_glued { "id" } else { last[..] }
+  if not is_among(suffix, id_words) or not is_among(@key.word, id_words) { return 0 }
+  is_data = @field.database.column(@key.id).source.steps is [.., :key]
+  if is_data or names.stem(@key.word) == suffix { 2 } else { 1 }
+}
+
+// `best_ranks` has the best rank, in each table, of a key that holds any of the field's values.
+fn Guess.is_beaten(self, best_fit: Fit, best_ranks: Map<Size, Int>) -> Bool {
+  fit = @fit else return false
+  fit < best_fit or (best_ranks.get(@key.id.table) is some(best) and @id_rank() < best)
+}
+
+fn Guess.is_plausible(self) -> Bool {
+  // A name like user_id is worth a line in the report even if nothing resolves.
+  if @evidence is :same_name and @field.subject(@key.word).1 { return true }
+  (hits, tried) = @field.count_hits(@key, sample_size)
+  hits * 2 >= tried
+}
+
+fn Guess.candidate(self) -> Candidate {
+  key_type = @field.database.column(@key.id).column_type
+  Candidate {
+    key: @key.id,
+    evidence: @evidence,
+    hits: @field.count_hits(@key, Size.largest()).0,
+    has_type: @field.columns.all(id => @field.database.column(id).column_type == key_type),
+  }
 }

@@ -66,6 +66,38 @@ test "the name wins over another collection that has all the values" {
     == ["likes.user_id > users.id"]
 }
 
+test "a collection that's empty, or has the field as its key, still counts" {
+  stats = `stats {"id":1} {"id":2}`
+  expect proposed([stats, "states", `orders {"state_id":1}`]).is_empty()
+  expect proposed([stats, `states {"state_id":1}`]).is_empty()
+}
+
+test "a table of links doesn't take a role from the users" {
+  links = each(`{"author_id":1} {"author_id":1}`, `{"id":7,"author_id":1}`, "")
+  expect proposed([users, "post_authors {links}", `books {"author_id":2}`])
+    .has("books.author_id > users.id")
+  expect proposed([users, `friends {"friend_id":2}`]) == ["friends.friend_id > users.id"]
+}
+
+test "a field that says a key's name fits that key, beside a collection with that name" {
+  name = each("user_email", "author_email")
+  expect proposed([users, `emails {"id":1}`, `posts {"` + name + `":"a@x"}`])
+    == ["posts.{name} > users.email"]
+}
+
+test "the list that a field is in doesn't count as part of its name" {
+  db = `db {"tags":[{"id":1}],"post_tags":[{"id":1},{"id":2}],"posts":[{"tag_id":2}]}`
+  expect proposed([db]).has("db.posts[].tag_id > db.tags[].id")
+}
+
+test "a field's suffix says which of a collection's ids it means, and a string isn't a number" {
+  products = `products {"id":1,"uuid":2,"code":"1"} {"id":2,"uuid":3,"code":"2"}`
+  expect proposed([products, `a {"product_uuid":1} {"product_uuid":2}`])
+    == ["a.product_uuid > products.uuid"]
+  expect proposed([products, `a {"productid":2} {"productid":3}`]) == ["a.productid > products.id"]
+  expect proposed([products, `a {"product_id":"1"}`]) == ["a.product_id > products.code"]
+}
+
 test "a field that fits two collections equally is only possible" {
   expect proposed([`a {"id":"k"} {"id":"l"}`, `b {"id":"k"} {"id":"m"}`, `c {"x":"k"}`])
     == ["c.x > a.id?", "c.x > b.id?"]
