@@ -367,6 +367,21 @@ test "generated ids are all keys, whatever their values and however common" (
   expect conversion.declared().has("posts.members.(key) -> users.id") == not is_founder_gone
 }
 
+test "a few words among keys that repeat are keys too, and have to resolve" {
+  (first, second) = (`"a1b2c3d4e5f60718"`, `"b1b2c3d4e5f60718"`)
+  conversion = convert(export([
+    "users \{\"id\":{first}} \{\"id\":{second}} " + `{"id":"ann"}`,
+    "teams "
+      + "\{\"members\":\{{first}:true,{second}:true}}".repeat(8)
+      + "\{\"members\":\{{first}:true,\"ann\":true}}"
+      + "\{\"members\":\{{second}:true,\"ghost\":true}}",
+  ]))
+  expect conversion.declared().is_empty()
+  expect conversion.not_declared()
+    == ["teams.members.(key) -> users.id", "  1 value does not resolve, such as ghost"]
+  expect conversion.summary.starts_with("13 documents became 33 rows in 3 tables.")
+}
+
 test "a string of digits resolves to the same digits as a key" {
   (users, posts, arrow) = each(
     (`{"7":{"n":1},"8":{"n":1}}`, `{"user_id":"7"}`, "posts.user_id -> users.(key)"),
