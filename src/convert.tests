@@ -382,6 +382,47 @@ test "a few words among keys that repeat are keys too, and have to resolve" {
   expect conversion.summary.starts_with("13 documents became 33 rows in 3 tables.")
 }
 
+type TeamCount = Int where 3 <= it <= 12
+type SmallId = Int where 1 <= it <= 4
+
+// How many teams have a word among their members, and whether its value is of the ids' kind.
+type Guests = List<(SmallId, Bool)> where it.size <= 4
+
+test "where ids have half of the entries, each rare word of their kind is a row that must resolve" (
+  team_count: TeamCount,
+  id_count: SmallId,
+  guests: Guests,
+) {
+  (usual, other) = each(("true", `"x"`), (`"admin"`, "1"), ("1", "true"))
+  ids = List.filled_by(id_count, at => "{at}1b2c3d4e5f60718")
+  words = ["ghost", "ann", "bo", "cy"]
+  if guests.sum(guest => min(guest.0, team_count)) > id_count * team_count { return }
+  posts = numbered(team_count, team => {
+    var members = ids.map(id => "\"{id}\":{usual}")
+    for at, (count, is_alike) in guests {
+      if team <= count {
+        members.push("\"{words[at]}\":{if is_alike { usual } else { other }}")
+      }
+    }
+
+    "\{\"members\":\{{members.join(",")}}}"
+  })
+
+  var keys = copy ids, row_count = id_count * team_count
+  for at, (count, is_alike) in guests {
+    if not is_alike or count * 2 >= team_count { continue }
+    keys.push(words[at])
+    row_count += count
+  }
+
+  users = (ids + ["ann", "bo", "cy"]).map(id => "\{\"id\":\"{id}\"}").join("")
+  conversion = convert_posts(posts, users)
+  rows = conversion.tables["tables/posts_members.csv"].lines()[1..].map(line => copy line)
+  expect rows.size == row_count
+  expect Set.of(rows.filter_map(row => copy try row.split(',').get(2))) == Set.of(keys)
+  expect conversion.declared().has("posts.members.(key) -> users.id") == not keys.has("ghost")
+}
+
 test "a string of digits resolves to the same digits as a key" {
   (users, posts, arrow) = each(
     (`{"7":{"n":1},"8":{"n":1}}`, `{"user_id":"7"}`, "posts.user_id -> users.(key)"),
@@ -560,8 +601,6 @@ table Holder | before: Str | after: Str | path: Str {
   list       | `_ids":[`   | "]"        | "_ids"
   object     | `":{"id":`  | "}"        | ".id"
 }
-
-type SmallId = Int where 1 <= it <= 4
 
 fn id_documents(ids: [Int], is_text: Bool, document: fn(Text) -> Text) -> Text {
   ids.map(id => document(if is_text { "\"k{id}\"" } else { "{id}" })).join("")
