@@ -50,7 +50,9 @@ Columns
 - Names are in snake_case, and cut to 120 bytes. A clash gets `_2`. MongoDB's wrappers, such as `$oid` and `$date`, are left out of names.
 
 Keys that are data
-- Dates, numbers, e-mail addresses, URLs, paths and generated ids are always data. Fields beside them stay columns.
+- Dates, numbers, e-mail addresses, URLs, paths and generated ids are always data.
+- A word beside those is a key too if at least half of the object's entries, over all the documents, are under them. It isn't if half of the objects have it, or its values are of another kind. Null is of no kind.
+- So is a word of their kind if they have more names than the words do, unless half of the objects, and at least two, have it.
 - An id of random letters may look like a word. So if a third of an object's names of one length, 16 or more, are jumbles of case or digits, all of that length are data.
 - Words are data if their values are of one kind, and they're numbered (`u1`, `u2`, `u3`), or vary widely between objects, or seldom repeat and are many or name similar records.
 - The `_key` column is INTEGER, DATE or TIMESTAMP only if every key is one. A key such as "07" isn't an integer.

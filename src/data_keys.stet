@@ -29,6 +29,7 @@ pub fn find(by_key: ByKey, object_count: Int) -> Set<Text> {
     }
   }
 
+  strays = stray_words(by_key, data_keys, words, object_count)
   if data_keys.size > words.size {
     // Among ids, the odd one that looks like a word is an id too.
     data_kind = main_kind(by_key, data_keys.keys())
@@ -45,7 +46,29 @@ pub fn find(by_key: ByKey, object_count: Int) -> Set<Text> {
     data_keys.extend(if words.size - rare.size > max_fields { words } else { rare })
   }
 
+  data_keys.extend(strays)
   data_keys
+}
+
+// A few ids that repeat may have most of the entries. Returns the words that are then ids too.
+fn stray_words(
+  by_key: ByKey,
+  data_keys: Set<Text>,
+  words: [Text],
+  object_count: Int,
+) -> List<Text> {
+  rare = words.filter(word => by_key[word].size * 2 < object_count)
+  if rare.is_empty() { return [] }
+  keys = data_keys.keys()
+  if keys.sum(key => by_key[key].size) < words.sum(word => by_key[word].size) { return [] }
+
+  // Where the keys' values have no main kind, none of their kinds is another.
+  kinds = main_kind(by_key, keys).map(kind => Set.of([kind]))
+    else Set.of(count_kinds(by_key, keys).keys())
+  rare.filter(word => {
+    own = by_key[word].filter_map(member => kind_of(member))
+    own.count(kind => kinds.has(kind)) * 2 >= own.size
+  })
 }
 
 fn is_common(count: Int, object_count: Int) -> Bool { count >= 2 and count * 2 >= object_count }
@@ -101,8 +124,7 @@ fn random_id_sizes(by_key: ByKey) -> Set<Int> {
   Set.of(jumbles.keys().filter(size => jumbles[size] * 3 >= counts[size]))
 }
 
-// Returns the kind that nine in ten of these keys' values have, nulls aside, if there is one.
-fn main_kind(by_key: ByKey, keys: [Text]) -> Kind? {
+fn count_kinds(by_key: ByKey, keys: [Text]) -> Map<Kind, Int> {
   var counts = Map<Kind, Int>()
   for key in keys {
     for member in by_key[key] {
@@ -110,6 +132,12 @@ fn main_kind(by_key: ByKey, keys: [Text]) -> Kind? {
     }
   }
 
+  counts
+}
+
+// Returns the kind that nine in ten of these keys' values have, nulls aside, if there is one.
+fn main_kind(by_key: ByKey, keys: [Text]) -> Kind? {
+  counts = count_kinds(by_key, keys)
   total = counts.values().sum()
   for kind, count in counts {
     if count * 10 >= total * 9 { return kind }

@@ -61,6 +61,22 @@ test "a field beside data keys stays a field" {
   expect found_in(`{"1":true,"2":true} {"guest":true}`) == ["1", "2", "guest"]
 }
 
+test "a rare word is a key if half of all the entries are under data keys" {
+  expect found_in(`{"1":1} {"1":2} {"ann":3} {"bo":4}`) == ["1", "ann", "bo"]
+  expect found_in(`{"1":1} {"1":2} {"ann":3} {"bo":4} {"cy":5}`) == ["1"]
+}
+
+test "it stays a field if half of the objects have it, or its values are of another kind" {
+  expect found_in(each(`{"1":1,"total":1}`, `{"1":1,"total":1} {"1":2}`)) == ["1"]
+  expect found_in(`{"1":1} {"1":2} {"1":3,"note":"x"}`) == ["1"]
+  expect found_in(`{"1":1} {"1":2} {"1":3,"ann":null}`) == ["1", "ann"]
+  expect found_in(`{"1":true} {"1":"admin"} {"1":true,"ann":"admin","size":2}`) == ["1", "ann"]
+}
+
+test "a word among more ids than words is a key, however few entries the ids have" {
+  expect found_in(`{"1":1,"n":1} {"2":1,"n":1} {"3":1,"n":1} {"n":1,"ann":1}`).has("ann")
+}
+
 test "a long name stays a field beside hex ids, and beside one jumbled field" {
   expect found_in(`{"507f1f77bcf86cd799439011":1,"lastUpdatedByTheImporter":"x"}`).size == 1
   expect found_in(
