@@ -51,6 +51,18 @@ test "a field that was renamed twice gives two steps" {
   ]
 }
 
+test "a renamed object's fields are paired by their names" {
+  places = `{"coords":{"lat":48.1,"lng":11.5}}`.repeat(3)
+    + `{"location":{"lng":11.5,"lat":48.1}}`.repeat(3)
+  expect found_in(places)
+    == ["c.coords.lng > c.location.lng: succession", "c.coords.lat > c.location.lat: succession"]
+
+  contacts = `{"name":{"first":"Ann","last":"Smith"}}`.repeat(3)
+    + `{"profile":{"first":"Carol","last":"Lee"}}`.repeat(3)
+  expect found_in(contacts)
+    == ["c.name.first > c.profile.first: succession", "c.name.last > c.profile.last: succession"]
+}
+
 test "fields that meet, or are just alternatives, aren't a rename" {
   expect found_in(
     each(
