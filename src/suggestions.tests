@@ -131,3 +131,49 @@ test "any suggestions work as printed, and so do the next ones, and a comment in
     _ = report_for(source, (kept + [merge]).join("\n"))
   }
 }
+
+type Part = lat | lng | alt | x
+type Width = Int where 1 <= it <= 3
+
+// Each field of one version of an object, with its values' size and whether they're wrapped.
+type Version = Map<Part, (Width, Bool)>
+type Versions = List<Version> where 2 <= it.size <= 3
+
+test "as an object is renamed, a field that it keeps is merged with itself, and never another" (
+  versions: Versions,
+) {
+  // A field may be wrapped or gain a level, or the whole object may move down one.
+  (objects, wrapper) = each(
+    (["coords", "location", "place"], "$oid"),
+    (["coords", "location", "place"], "deg"),
+    (["coords", "geo.point", "geo.place"], "$oid"),
+  )
+
+  var source = "", origins = Map<Text, (Size, Part)>()
+  for at, version in versions {
+    members = version.map((part, (width, is_wrapped)) => {
+      leaf = "\"{"v".repeat(width)}\""
+      "\"{part}\":{if is_wrapped { "\{\"{wrapper}\":{leaf}}" } else { leaf }}"
+    })
+
+    var document = "\{{members.join(",")}}"
+    for name in objects[at].split('.').list().reversed() { document = "\{\"{name}\":{document}}" }
+    source.add(document.repeat(3))
+    for part, (_, is_wrapped) in version {
+      origins["c.{objects[at]}.{part}{if is_wrapped { ".{wrapper}" } else { "" }}"] = (at, part)
+    }
+  }
+
+  merges =
+    suggested(source).map(line => line.words().filter_map(word => copy try origins.get(word)))
+  for merged in merges {
+    for (_, part) in merged {
+      for (at, other) in merged { expect other == part or not versions[at].has(part) }
+    }
+  }
+
+  [before, after] = versions else return
+  for part in before.keys().filter(part => after.has(part)) {
+    expect merges.has([(1, part), (0, part)])
+  }
+}
