@@ -72,6 +72,7 @@ References
 
 Renames
 - Two fields of one table are a likely rename if no row has them with different values, and their names are similar, or they share their values, or one starts where the other stops. The one that comes earlier in the export is taken as the older.
+- If two nested objects both have a field of some name, it's never paired with a differently named field of the other, nor joined to one by a chain of renames. That goes for whatever is inside those fields too.
 - A likely rename is merged only if I decide so. Paths that are merged together aren't a likely rename, but a merged column and another field can be.
 
 Decisions

@@ -1,8 +1,9 @@
 // Notices fields that were probably renamed: documents have one or the other, and something ties
 // the two together. This is only a guess, so merging them is left to the user.
 import ./column_type { Kind }
-import ./database { Cell, Database }
+import ./database { Cell, Database, Record, Slot }
 import ./names
+import ./reference_search { field_of }
 import ./source { Source, Step }
 
 // One name for a field. It's a column of the table, or else a child table. A merged column has
@@ -18,7 +19,10 @@ pub table Clue | weight: Int | phrase: Str {
 
 pub data Rename { table: Size, older: Spelling, newer: Spelling, clues: List<Clue> }
 
-data Name { steps: List<Step>, words: List<Text> }
+// One step of a path, from a nested object to its field.
+data Level { object_path: Str, object: read Record, field: Text }
+
+data Name { steps: List<Step>, words: List<Text>, levels: List<Level> }
 
 // Where one name occurs in a table. A child table has rows here, and no cells. `merged` has all the
 // paths of any merge that this one is in.
@@ -57,7 +61,7 @@ fn trails_in(database: Database, table: Size) -> List<Trail> {
     paths = column.paths()
     trails.push(Trail {
       spelling: Spelling { paths, name: column.name, is_column: true, row_count: rows.size },
-      names: names_of(paths),
+      names: names_of(database, table, paths),
       merged: column.merge?.paths else [],
       kind: column.column_type.kind,
       rows,
@@ -79,17 +83,43 @@ fn trails_in(database: Database, table: Size) -> List<Trail> {
 
     kind: Kind = if child.role is :items(_) { :list } else { :object }
     merged = trails.first_where(trail => trail.merged.has(source))?.merged else []
-    trails.push(Trail { spelling, names: names_of([source]), merged, kind, rows, cells: [] })
+    spelled = names_of(database, table, [source])
+    trails.push(Trail { spelling, names: spelled, merged, kind, rows, cells: [] })
   }
 
   trails.retain(trail => not trail.rows.is_empty() and not trail.names.is_empty())
   trails
 }
 
-fn names_of(paths: [Source]) -> List<Name> {
+fn names_of(database: Database, table: Size, paths: [Source]) -> List<Name> {
+  from database
+
   paths
-    .map(path => Name { steps: path.steps, words: names.step_words(path.steps_in_row()) })
+    .map(path => Name {
+      steps: path.steps,
+      words: names.step_words(path.steps_in_row()),
+      levels: levels_of(database.slots[table], path.steps_in_row()),
+    })
     .filter(name => not name.words.is_empty())
+}
+
+// The row itself isn't a nested object, and nor is one of MongoDB's wrappers.
+fn levels_of(row: Slot, steps: [Step]) -> List<Level> {
+  from row
+
+  var levels = List<Level>()
+  var slot: read Slot = row
+  for depth, step in steps {
+    :member(field) = step else break
+    object = slot.record() else break
+    if depth > 0 and step.enters_field() {
+      levels.push(Level { object_path: slot.path, object, field })
+    }
+
+    slot = object.fields.get(field) else break
+  }
+
+  levels
 }
 
 fn Trail.middle_row(self) -> Size { @rows[@rows.size / 2] }
@@ -116,14 +146,69 @@ fn best_pairs(trails: [Trail], row_count: Int) -> List<Pair> {
     (-pair.clues.sum(clue => clue.weight), size_gap, newer.middle_row() - older.middle_row())
   })
 
-  var chosen = List<Pair>()
+  var chosen = List<Pair>(), families = Families.new(trails)
   for pair in pairs {
-    if not chosen.any(other => other.older == pair.older or other.newer == pair.newer) {
-      chosen.push(pair)
-    }
+    if chosen.any(other => other.older == pair.older or other.newer == pair.newer) { continue }
+    would_cross = families.members[pair.older].any(older => {
+      families.members[pair.newer].any(newer => are_crossed(trails[older], trails[newer]))
+    })
+
+    if would_cross { continue }
+    chosen.push(pair)
+    families.join(pair.older, pair.newer)
   }
 
   chosen
+}
+
+// For each trail, those that one suggested merge would hold with it: its field's other shapes, and
+// the whole chain of its renames.
+data Families { members: List<List<Size>> }
+
+fn Families.new(trails: [Trail]) -> Families {
+  var families = Families { members: List.filled_by(trails.size, at => [at]) }
+  var first_trails = Map<Source, Size>()
+  for at, trail in trails {
+    for path in trail.spelling.paths {
+      families.join(first_trails.get_or_insert(field_of(path), at), at)
+    }
+  }
+
+  families
+}
+
+fn Families.join(edit self, first: Size, second: Size) {
+  if @members[first].has(second) { return }
+  joined = (copy @members[first]) + (copy @members[second])
+  for member in joined { @members[member] = joined }
+}
+
+fn are_crossed(older: Trail, newer: Trail) -> Bool {
+  older.names.any(
+    first => newer.names.any(second => cross_at_any_level(first.levels, second.levels))
+  )
+}
+
+// Paths of different depths are lined up from where they part, and also from their ends.
+fn cross_at_any_level(first: [Level], second: [Level]) -> Bool {
+  ([one, ..], [other, ..]) = (first, second) else return false
+  if one.object_path == other.object_path and one.field == other.field {
+    return cross_at_any_level(first[1..], second[1..])
+  }
+
+  for at in 0..min(first.size, second.size) {
+    if first[at].crosses(second[at]) { return true }
+    if first[first.size - 1 - at].crosses(second[second.size - 1 - at]) { return true }
+  }
+
+  false
+}
+
+// If coords and location both have a lat, then neither one's lat is the other's lng.
+fn Level.crosses(self, other: Level) -> Bool {
+  @object_path != other.object_path
+    and @field != other.field
+    and (other.object.fields.has(@field) or @object.fields.has(other.field))
 }
 
 fn clues_for(older: Trail, newer: Trail, row_count: Int) -> List<Clue> {

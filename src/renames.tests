@@ -63,6 +63,19 @@ test "a renamed object's fields are paired by their names" {
     == ["c.name.first > c.profile.first: succession", "c.name.last > c.profile.last: succession"]
 }
 
+test "a field can still be renamed inside an object, or along with it" {
+  object = each("user", "profile")
+  expect found_in(`{"user":{"id":1,"mail":"a"}} {"` + object + `":{"id":2,"user_mail":"b"}}`)
+    == ["c.user.mail > c.{object}.user_mail: similar_name"]
+  expect found_in(`{"a":{"name":"x","b":{"name":"y"}}} {"a":{"name":"x","b":{"full_name":"z"}}}`)
+    == ["c.a.b.name > c.a.b.full_name: similar_name"]
+}
+
+test "a list in a renamed object isn't paired with another list either" {
+  expect found_in(`{"a":{"x":[1],"y":[2]}}`.repeat(3) + `{"b":{"y":[2],"x":[1]}}`.repeat(3))
+    == ["c.a.y > c.b.y: succession", "c.a.x > c.b.x: succession"]
+}
+
 test "fields that meet, or are just alternatives, aren't a rename" {
   expect found_in(
     each(
