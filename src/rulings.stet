@@ -1,6 +1,7 @@
 // Applies `refer` and `norefer`. They replace guesses, and references.stet still checks each one.
 import ./database { ColumnId, Database }
 import ./decisions { Decision }
+import ./reference_keys
 import ./reference_search { Proposals, are_columns_of, field_of, fields_of }
 import ./references { Proposal }
 import ./source { Source }
@@ -95,11 +96,11 @@ fn choose_key(
 fn bar_to(database: Database, columns: [ColumnId], key: ColumnId) -> Bar? {
   if columns.is_empty() { return :no_column }
   if columns.has(key) { return :itself }
-  if not reference_search.is_collection(database, database.tables[key.table]) {
+  if not reference_keys.is_collection(database, database.tables[key.table]) {
     return :not_collection
   }
 
-  if reference_search.can_hold_ids(database.column(key)) { none } else { :not_ids }
+  if reference_keys.can_hold_ids(database.column(key)) { none } else { :not_ids }
 }
 
 // Returns the guesses about the fields that have no ruling, and the references that were asked for.
