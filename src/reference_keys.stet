@@ -70,17 +70,22 @@ fn keys_in(table: Table, index: Size, collection_words: [Text]) -> List<Key> {
     }
   }
 
-  // In post_authors, author_id looks like the id, but it repeats or there's another.
+  is_links = is_table_of_links(table, keys)
+  for edit key in keys { key.is_in_links = is_links }
+  keys
+}
+
+// An index such as db.posts_by_author has no fields. In post_authors, author_id looks like the id,
+// but it repeats or there's another.
+fn is_table_of_links(table: Table, keys: [Key]) -> Bool {
+  if table.columns.all(column => column.source.steps_in_row().is_empty()) { return true }
   ids = keys.count(key => key.word == "id")
-  is_links = keys.any(key => {
+  keys.any(key => {
     column = table.columns[key.id.column]
     key.word == "id"
       and names.step_words(column.source.steps_in_row()).size > 1
       and (ids > 1 or key.values.size < column.cells.size)
   })
-
-  for edit key in keys { key.is_in_links = is_links }
-  keys
 }
 
 // Returns the word that makes a column a key, such as the "id" of `_id`, or of `userId` in users.

@@ -161,11 +161,12 @@ pub fn group_by_field(database: Database) -> List<List<ColumnId>> {
 }
 
 // `is_single` says that a row has the field once, as it doesn't a list's items. The first
-// `outer_count` of its words only name the collection that it's in.
+// `outer_count` of its words only name `home`, the collection that it's in.
 data Field {
   database: read Database,
   columns: [ColumnId],
   words: List<Text>,
+  home: Size,
   outer_count: Size,
   is_key: Bool,
   is_single: Bool,
@@ -177,7 +178,7 @@ fn Field.new(database: Database, source: Source, columns: [ColumnId], is_key: Bo
   for id in columns {
     paths = database.column(id).paths()
     path = paths.first_where(other => field_of(other) == source) else continue
-    outer = database.tables[collection_of(database, id.table)].source
+    home = collection_of(database, id.table)
 
     // The name of an object whose keys are data describes those keys, and not their values.
     words: List<Text> = if source.steps is [.., :entry] {
@@ -190,7 +191,8 @@ fn Field.new(database: Database, source: Source, columns: [ColumnId], is_key: Bo
       database,
       columns,
       words,
-      outer_count: names.step_words(outer.steps).size,
+      home,
+      outer_count: names.step_words(database.tables[home].source.steps).size,
       is_key,
       is_single: path.steps_in_row().size > 0,
     }
@@ -239,7 +241,15 @@ fn Field.fit(self, subject: [Text], collection: [Text]) -> Fit {
 fn Field.fit_to(self, key: Key) -> Fit {
   (subject, has_suffix) = @subject(key.word)
   var fit = @fit(subject, key.collection_words)
-  if key.is_in_links and not fit.is_whole and ends_in_role(subject) { fit = name_fit.hint }
+
+  // Neither friends.friend nor db.user_posts.*.(key) names its own collection, and nor does
+  // `author` name post_authors.
+  is_home = key.id.table == @home
+  is_link = is_home or (key.is_in_links and not fit.is_whole)
+  if (is_link and ends_in_role(subject)) or (is_home and subject.size <= @outer_count) {
+    fit = name_fit.hint
+  }
+
   names_key = has_suffix and not is_among(@words[subject.size], id_words)
   if names_key { fit.with_key_name() } else { fit }
 }

@@ -76,7 +76,15 @@ test "a table of links doesn't take a role from the users" {
   links = each(`{"author_id":1} {"author_id":1}`, `{"id":7,"author_id":1}`, "")
   expect proposed([users, "post_authors {links}", `books {"author_id":2}`])
     .has("books.author_id > users.id")
+  expect proposed([users, `db {"posts_by_author":{"1":[7]}}`, `books {"author_id":2}`])
+    .has("books.author_id > users.id")
+}
+
+test "a collection doesn't take its own links for references to itself" {
   expect proposed([users, `friends {"friend_id":2}`]) == ["friends.friend_id > users.id"]
+  expect proposed([users, `friends {"id":7,"friend":2}`]) == ["friends.friend > users.id"]
+  expect proposed([`db {"posts":{"7":{"n":1}},"user_posts":{"1":{"7":true}}}`])
+    == ["db.user_posts.*.(key) > db.posts.(key)"]
 }
 
 test "a field that says a key's name fits that key, beside a collection with that name" {
