@@ -664,6 +664,28 @@ test "a field of ids leads to a collection's id if it holds any, and else to the
   expect lines.first() == "posts.{field} -> users.{key}"
 }
 
+test "files that each wrap a list refer to each other as bare lists do" {
+  conversion = convert(export([
+    `users {"data":[{"id":1},{"id":2},{"id":3}]}`,
+    `posts {"data":[{"id":1,"user_id":3},{"id":2,"user_id":3}]}`,
+  ]))
+  expect conversion.declared() == ["posts.data[].user_id -> users.data[].id"]
+  expect conversion.not_declared().is_empty()
+  expect conversion.summary.starts_with("2 documents became 7 rows in 4 tables.")
+}
+
+test "a document that has an id isn't just a wrapper for its list" {
+  conversion = convert(export([
+    `users {"count":2,"results":[{"id":1},{"id":2}]}`,
+    `posts {"count":2,"results":[{"id":1,"user_id":2,"order_id":1},`
+      + `{"id":2,"user_id":2,"order_id":1}]}`,
+    `orders {"id":1,"lines":[{"id":1},{"id":2}]}`,
+  ]))
+  expect conversion.declared()
+    == ["posts.results[].user_id -> users.results[].id", "posts.results[].order_id -> orders.id"]
+  expect conversion.not_declared().is_empty()
+}
+
 test "a merged field is one reference, and a merged id is one key" {
   conversion = convert_posts(
     `{"user":"u1"} {"userId":{"$oid":"a1"}} {"userId":{"$oid":"a2"}} {"userId":{"$oid":"a2"}}`,
