@@ -121,3 +121,44 @@ test "the collections of a database in one document refer to each other" {
   expect proposed([`db {"users":{"u1":{"n":1},"u2":{"n":1},"u3":{"n":1}},"posts":[{"user":"u2"}]}`])
     == ["db.posts[].user > db.users.(key)"]
 }
+
+// What a document may have beside its id.
+table Link | member: Str {
+  user     | `"user_id":2`
+  author   | `"author":1`
+  item     | `"itemId":3`
+  items    | `"item_ids":[1,2]`
+  parent   | `"parent_id":1`
+  owner    | `"owner":{"id":1}`
+  plan     | `"plan_id":1`
+  stars    | `"stars":2`
+  contact  | `"contact":"u2@x"`
+  ref      | `"ref":1`
+}
+
+type DocumentCount = Int where 2 <= it <= 4
+type Contents = (DocumentCount, Set<Link>)
+
+test "wrapping each file's list changes no reference, whatever the lists are called" (
+  contents: [Contents; 3],
+  has_own_ids: Bool,
+) {
+  list = each("data", "results", "items", "users", "friends")
+  beside = each("", `"count":2,"tags":["a"],`)
+  var bare = List<Text>(), wrapped = List<Text>()
+  for at, (file, own_id) in [("users", "user_id"), ("posts", "post_id"), ("items", "itemId")] {
+    (count, links) = contents[at]
+    id = if has_own_ids { own_id } else { "id" }
+    others = links.keys().filter(link => not link.member.starts_with("\"{id}\""))
+    documents = List.filled_by(count, number => {
+      own: List<Text> = ["\"{id}\":{number + 1}", "\"email\":\"{file.first_bytes(1)}{number}@x\""]
+      "\{{(own + others.map(link => copy link.member)).join(",")}}"
+    })
+
+    bare.push("{file} {documents.join("")}")
+    wrapped.push("{file} \{{beside}\"{list}\":[{documents.join(",")}]}")
+  }
+
+  unwrapped = proposed(wrapped).map(line => line.replace(".{list}[].", "."))
+  expect unwrapped.sorted() == proposed(bare).sorted()
+}
