@@ -69,6 +69,8 @@ References
 - Of the collections that fit a field's name, the same noun beats a like one (`states`, not `stats`), then a whole name beats the end of one, then more words beat fewer. Any of those beats a role, such as `author` for `users`, unless it's the field's own collection, as for `friends.friend`, or the end of the name of a table of links, such as `post_authors`.
 - A collection that a field names whole counts even if it's empty, or the field is its own key. The field then gets no reference by its name, and no line in the report.
 - A field such as `product_id` means the key that its suffix says, then another id such as `uuid`, then a natural key. It takes the first that holds any of its values.
+- That two files' lists have the same name is never evidence, and the same goes for objects whose keys are data. A list of plain ids inside documents, such as `teams.users[]`, is a field like any other, so it can still mean `db.users[]`.
+- If a file is one document with no id, and just one list at its top holds objects, references know that list by the file's name too. MongoDB's wrappers don't count as objects there. If several such lists are called `items`, and one is in `items.json`, only that one is known as `items`.
 
 Renames
 - Two fields of one table are a likely rename if no row has them with different values, and their names are similar, or they share their values, or one starts where the other stops. The one that comes earlier in the export is taken as the older.

@@ -1,7 +1,10 @@
 // Finds the collections, and the columns in them that a reference may lead to.
-import ./database { Column, ColumnId, Database, Table }
+import ./database { Column, ColumnId, Database, Slot, Table }
 import ./names
-import ./source { Source }
+import ./source { Source, is_wrapper }
+
+// A name that references know a collection by: its file's, or else its list's.
+pub data Title { words: List<Text>, stems: List<Text>, is_file: Bool }
 
 // A column that may identify the documents of a collection. One that's called "id" or has no
 // repeats is credible. Any other, such as the email of an order, is more likely a reference itself.
@@ -9,8 +12,9 @@ import ./source { Source }
 pub data Key {
   id: ColumnId,
   word: Text,
-  collection_words: List<Text>,
-  collection_stems: List<Text>,
+  collection: Size,  // Its table, or the document's if that only wraps the table's list.
+  titles: List<Title>,
+  list_stems: List<Text>,
   values: Set<Text>,
   is_credible: Bool,
   is_in_links: Bool = false,
@@ -42,31 +46,104 @@ pub fn can_hold_ids(column: Column) -> Bool {
 
 // Ids come before natural keys, so that they win a tie.
 pub fn find(database: Database) -> Targets {
+  wrappers = find_wrappers(database)
+
+  // If every file's list is called `items`, that word means the one in items.json.
+  var claimed = Set<List<Text>>()
+  for list, _ in wrappers {
+    table = database.tables[list]
+    stems = list_stems(table)
+    if stems == file_title(table).stems { claimed.add(stems) }
+  }
+
   var targets = Targets {}
   for index, table in database.tables {
     if not is_collection(database, table) { continue }
-    words = names.words(table.source.last_name())
-    if table.row_count == 0 { targets.empty.push(words) }
-    targets.keys.append(keys_in(table, index, words))
+    var titles = List<Title>()
+    is_wrapped = wrappers.has(index)
+    if is_wrapped or table.role is :collection { titles.push(file_title(table)) }
+    if table.role is not :collection and not (is_wrapped and claimed.has(list_stems(table))) {
+      titles.push(title_of(table.source.last_name(), is_file: false))
+    }
+
+    titles.retain(title => not title.words.is_empty())
+    if table.row_count == 0 { targets.empty.append(titles.map(title => copy title.words)) }
+    targets.keys.append(keys_in(table, index, wrappers.get(index) else index, titles))
   }
 
   targets.keys.sort_by(key => not is_among(key.word, id_words))
   targets
 }
 
-fn keys_in(table: Table, index: Size, collection_words: [Text]) -> List<Key> {
+fn title_of(name: Str, is_file: Bool) -> Title {
+  words = names.words(name)
+  Title { stems: words.map(word => names.stem(word)), words, is_file }
+}
+
+fn file_title(table: Table) -> Title { title_of(table.source.collection, is_file: true) }
+
+// Returns the name of the list, or of the object whose keys are data, that a child table holds.
+pub fn list_stems(table: Table) -> List<Text> {
+  if table.role is :collection { return [] }
+  title_of(table.source.last_name(), is_file: false).stems
+}
+
+// A file such as {"data": [...]} is one document with no id, and just one list at its top holds
+// objects. Returns the table of each such list, with its document's.
+fn find_wrappers(database: Database) -> Map<Size, Size> {
+  var lists = Map<Size, List<Size>>()
+  for index, table in database.tables {
+    :items(parent) = table.role else continue
+    if table.source.steps is [:member(_), :item]
+        and is_collection(database, table)
+        and holds_objects(database.slots[index]) {
+      lists.get_or_insert(parent, []).push(index)
+    }
+  }
+
+  var wrappers = Map<Size, Size>()
+  for document, held in lists {
+    if held is [list] and not has_id(database.tables[document]) { wrappers[list] = document }
+  }
+
+  wrappers
+}
+
+// A list of MongoDB's wrappers holds ids or dates.
+fn holds_objects(items: Slot) -> Bool {
+  record = items.record() else return false
+  record.fields.is_empty() or record.fields.any((name, _) => not is_wrapper(name))
+}
+
+fn has_id(document: Table) -> Bool {
+  titles: List<Title> = [file_title(document)]
+  document.columns.any(column => {
+    not column.cells.is_empty()
+      and column.paths()
+        .any(path => key_word(path, titles) is some(word) and is_among(word, id_words))
+  })
+}
+
+fn keys_in(table: Table, index: Size, collection: Size, titles: [Title]) -> List<Key> {
   var keys = List<Key>()
-  collection_stems = collection_words.map(word => names.stem(word))
   for column_index, column in table.columns {
     if not can_hold_ids(column) { continue }
-    words = Set.of(column.paths().filter_map(path => key_word(path, collection_stems)))
+    words = Set.of(column.paths().filter_map(path => key_word(path, titles)))
     if words.is_empty() { continue }
     var values = Set<Text>()
     for cell in column.cells { values.add(cell.text) }
     id = ColumnId { table: index, column: column_index }
     is_credible = words.has("id") or values.size == column.cells.size
     for word in words {
-      keys.push(Key { id, word, collection_words, collection_stems, values, is_credible })
+      keys.push(Key {
+        id,
+        word,
+        collection,
+        titles,
+        list_stems: list_stems(table),
+        values,
+        is_credible,
+      })
     }
   }
 
@@ -89,11 +166,12 @@ fn is_table_of_links(table: Table, keys: [Key]) -> Bool {
 }
 
 // Returns the word that makes a column a key, such as the "id" of `_id`, or of `userId` in users.
-fn key_word(path: Source, collection_stems: [Text]) -> Text? {
+fn key_word(path: Source, titles: [Title]) -> Text? {
   if path.steps is [.., :key] { return "key" }
   words = names.step_words(path.steps_in_row())
   last = try words.last()
   is_key = is_among(last, id_words) or is_among(last, natural_key_words)
-  is_own = collection_stems.ends_with(words[..words.size - 1].map(word => names.stem(word)))
+  owner = words[..words.size - 1].map(word => names.stem(word))
+  is_own = owner.is_empty() or titles.any(title => title.stems.ends_with(owner))
   if is_key and is_own { last } else { none }
 }

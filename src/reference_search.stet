@@ -3,7 +3,7 @@ import ./database { Column, ColumnId, Database }
 import ./groups
 import ./name_fit { Fit }
 import ./names
-import ./reference_keys { Key, Targets, can_hold_ids, collection_of, id_words, is_among }
+import ./reference_keys { Key, Targets, Title, can_hold_ids, collection_of, id_words, is_among }
 import ./references { Proposal, is_in }
 import ./resolving { is_column_of, is_path_of }
 import ./source { Source }
@@ -19,7 +19,7 @@ type Evidence = id_suffix | distinctive_values | related_name | same_name
 // the name.
 data Guess { field: read Field, key: read Key, evidence: Evidence, fit: Fit? }
 
-data Candidate { key: ColumnId, evidence: Evidence, hits: Int, has_type: Bool }
+data Candidate { key: ColumnId, collection: Size, evidence: Evidence, hits: Int, has_type: Bool }
 
 const people_stems = "user person account member"
 const role_words = "author owner creator by assignee sender recipient follower following friend"
@@ -49,12 +49,14 @@ pub fn propose(database: Database) -> Proposals {
     fields = fields_of(database, columns)
     candidates = rank_candidates(database, targets, fields, columns)
     best = candidates.first() else continue
-    var ties = List<ColumnId>()
+    var ties = List<ColumnId>(), has_rival = false
     for other in candidates {
-      if other.evidence == best.evidence and other.hits == best.hits { ties.push_unique(other.key) }
+      if other.evidence != best.evidence or other.hits != best.hits { continue }
+      ties.push_unique(other.key)
+      if other.collection != best.collection { has_rival = true }
     }
 
-    if best.evidence is :id_suffix or ties.any(key => key.table != best.key.table) {
+    if best.evidence is :id_suffix or has_rival {
       proposals.possible.append(ties.map(key => Proposal { fields, columns, key }))
     } else {
       proposals.likely.push(Proposal { fields, columns, key: best.key })
@@ -86,9 +88,9 @@ fn rank_candidates(
   var best_ranks = Map<Size, Int>()
   for guess in guesses {
     if guess.fit == best_fit
-        and guess.id_rank() > (best_ranks.get(guess.key.id.table) else 0)
+        and guess.id_rank() > (best_ranks.get(guess.key.collection) else 0)
         and guess.field.has_any_in(guess.key) {
-      best_ranks[guess.key.id.table] = guess.id_rank()
+      best_ranks[guess.key.collection] = guess.id_rank()
     }
   }
 
@@ -160,37 +162,38 @@ pub fn group_by_field(database: Database) -> List<List<ColumnId>> {
   fields.values()
 }
 
-// `is_single` says that a row has the field once, as it doesn't a list's items. The first
-// `outer_count` of its words only name `home`, the collection that it's in.
 data Field {
   database: read Database,
   columns: [ColumnId],
   words: List<Text>,
-  home: Size,
-  outer_count: Size,
+  stems: List<Text>,
+  table: Size,
+  list_stems: List<Text>,
+  row_word_count: Size,  // How many of its words come after the last list.
+  home: Size,            // The collection that it's in.
+  outer_count: Size,     // How many of its words only name that collection.
   is_key: Bool,
-  is_single: Bool,
+  is_single: Bool,  // A row has the field once, as it doesn't a list's items.
 }
 
 fn Field.new(database: Database, source: Source, columns: [ColumnId], is_key: Bool) -> Field {
   from database, columns
 
+  // The name of an object whose keys are data describes those keys, and not their values.
+  steps = if source.steps is [.., :entry] { source.steps[..0] } else { source.steps[..] }
+  words = names.step_words(steps)
   for id in columns {
     paths = database.column(id).paths()
     path = paths.first_where(other => field_of(other) == source) else continue
     home = collection_of(database, id.table)
-
-    // The name of an object whose keys are data describes those keys, and not their values.
-    words: List<Text> = if source.steps is [.., :entry] {
-      []
-    } else {
-      names.step_words(source.steps)
-    }
-
     return Field {
       database,
       columns,
+      stems: words.map(word => names.stem(word)),
       words,
+      table: id.table,
+      list_stems: reference_keys.list_stems(database.tables[id.table]),
+      row_word_count: names.step_words(path.steps_in_row()).size,
       home,
       outer_count: names.step_words(database.tables[home].source.steps).size,
       is_key,
@@ -203,15 +206,35 @@ fn Field.new(database: Database, source: Source, columns: [ColumnId], is_key: Bo
 
 fn Field.guess(self, key: Key) -> Guess? {
   if not @columns.any(id => can_hold_ids(@database.column(id))) or @is_copy_of(key) { return none }
-  if @is_key and @columns[0].table == key.id.table { return none }
+  if key.titles.is_empty() or (@is_key and @columns[0].table == key.id.table) { return none }
   (subject, has_suffix) = @subject(key.word)
 
   // `category` may refer to a category by name, but `author.name` is just a copy of one.
   if key.word == "name" and has_suffix { return none }
-  evidence = try @evidence(key, subject, has_suffix)
-  if not key.is_credible and evidence is not :same_name { return none }
-  fit = if evidence is :same_name | :related_name { @fit_to(key) } else { none }
-  Guess { field: self, key, evidence, fit }
+  var named: Evidence? = none, fit = name_fit.hint
+  for title in key.titles {
+    if @is_namesake(key, title, has_suffix) { continue }
+    evidence = @name_evidence(key, title, subject, has_suffix) else continue
+    if named is not some(:same_name) { named = evidence }
+    fit = max(fit, @fit_to(key, title))
+  }
+
+  if not key.is_credible and named is not some(:same_name) { return none }
+  if named is some(evidence) { return Guess { field: self, key, evidence, fit } }
+  Guess { field: self, key, evidence: try @value_evidence(key, has_suffix), fit: none }
+}
+
+// All that posts.data[].id says of users.data[].id is that their lists have one name. But
+// orders.items[].id may mean the file items.json, and teams.users[] any list of users.
+fn Field.is_namesake(self, key: Key, title: Title, has_suffix: Bool) -> Bool {
+  if @list_stems.is_empty() or @list_stems != key.list_stems { return false }
+  if @row_word_count != (if has_suffix { 1 } else { 0 }) { return false }
+  (file, key_file) =
+    (@database.tables[@table].source.collection, @database.tables[key.id.table].source.collection)
+  is_wrapped = key.collection != key.id.table
+  if file == key_file and not is_wrapped { return false }
+  is_collection = @table == @home
+  if title.is_file { is_collection and has_suffix } else { is_collection or has_suffix }
 }
 
 // As when legacy_id repeats its own row's id.
@@ -238,9 +261,9 @@ fn Field.fit(self, subject: [Text], collection: [Text]) -> Fit {
   name_fit.between(own, collection)
 }
 
-fn Field.fit_to(self, key: Key) -> Fit {
+fn Field.fit_to(self, key: Key, title: Title) -> Fit {
   (subject, has_suffix) = @subject(key.word)
-  var fit = @fit(subject, key.collection_words)
+  var fit = @fit(subject, title.words)
 
   // Neither friends.friend nor db.user_posts.*.(key) names its own collection, and nor does
   // `author` name post_authors.
@@ -263,27 +286,36 @@ fn Field.idle_fits(self, targets: Targets) -> List<Fit> {
   var fits = targets.empty.map(words => @fit(subject, words))
   if @outer_count < subject.size and not ends_in_role(subject) {
     for key in targets.keys {
-      if @columns.has(key.id) { fits.push(@fit(subject, key.collection_words)) }
+      if @columns.has(key.id) {
+        fits.append(key.titles.map(title => @fit(subject, title.words)))
+      }
     }
   }
 
   fits.filter(fit => fit.is_whole)
 }
 
-fn Field.evidence(self, key: Key, subject: [Text], has_suffix: Bool) -> Evidence? {
-  column = @database.column(@columns[0])
-  stems = subject.map(word => names.stem(word))
-  last = stems.last() else ""
-  collection = key.collection_stems.last() else return none
+fn Field.name_evidence(
+  self,
+  key: Key,
+  title: Title,
+  subject: [Text],
+  has_suffix: Bool,
+) -> Evidence? {
+  stems = @stems[..subject.size]
+  last = try stems.last()
+  collection = try title.stems.last()
 
   // A lone number called `posts` is a count of them.
-  is_count = @is_single and not has_suffix and names.is_plural(subject.last() else "")
-  if not is_count {
-    if stems.ends_with(key.collection_stems) { return :same_name }
-    if last == collection or last == "{collection}id" { return :related_name }
-    if is_among(collection, people_stems) and is_role(last) { return :related_name }
-    if last == "parent" and @columns[0].table == key.id.table { return :related_name }
-  }
+  if @is_single and not has_suffix and names.is_plural(subject.last() else "") { return none }
+  if stems.ends_with(title.stems) { return :same_name }
+  if last == collection or last.strip_suffix("id") == collection { return :related_name }
+  if is_among(collection, people_stems) and is_role(last) { return :related_name }
+  if last == "parent" and @columns[0].table == key.id.table { :related_name } else { none }
+}
+
+fn Field.value_evidence(self, key: Key, has_suffix: Bool) -> Evidence? {
+  column = @database.column(@columns[0])
 
   // Names repeat across collections by chance. And one collection's key only refers to another's
   // if the other has more, or two with the same ids would each refer to the other.
@@ -333,18 +365,19 @@ fn Field.has_any_in(self, key: Key) -> Bool {
 
 // Among one collection's keys, product_id means `id` before `uuid`, and that before `code`.
 fn Guess.id_rank(self) -> Int {
-  last = names.stem(@field.words.last() else "")
-  is_glued = last == "{@key.collection_stems.last() else ""}id"
-  suffix = if is_glued { "id" } else { last[..] }
+  last = @field.stems.last() else ""
+  is_glued = @key.titles.any(title => last.strip_suffix("id") == title.stems.last())
+  suffix = if is_glued { "id" } else { last }
   if not is_among(suffix, id_words) or not is_among(@key.word, id_words) { return 0 }
   is_data = @field.database.column(@key.id).source.steps is [.., :key]
   if is_data or names.stem(@key.word) == suffix { 2 } else { 1 }
 }
 
-// `best_ranks` has the best rank, in each table, of a key that holds any of the field's values.
+// `best_ranks` has the best rank, in each collection, of a key that holds any of the field's
+// values.
 fn Guess.is_beaten(self, best_fit: Fit, best_ranks: Map<Size, Int>) -> Bool {
   fit = @fit else return false
-  fit < best_fit or (best_ranks.get(@key.id.table) is some(best) and @id_rank() < best)
+  fit < best_fit or (best_ranks.get(@key.collection) is some(best) and @id_rank() < best)
 }
 
 fn Guess.is_plausible(self) -> Bool {
@@ -358,6 +391,7 @@ fn Guess.candidate(self) -> Candidate {
   key_type = @field.database.column(@key.id).column_type
   Candidate {
     key: @key.id,
+    collection: @key.collection,
     evidence: @evidence,
     hits: @field.count_hits(@key, Size.largest()).0,
     has_type: @field.columns.all(id => @field.database.column(id).column_type == key_type),

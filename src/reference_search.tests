@@ -122,6 +122,45 @@ test "the collections of a database in one document refer to each other" {
     == ["db.posts[].user > db.users.(key)"]
 }
 
+test "only the one list of objects, in one document with no id, is known by its file's name" {
+  posts = `posts {"user_id":1} {"user_id":1}`
+  beside = each(`"request_id":7`, `"code":1`, `"id":null`, `"ids":[{"$oid":"a"}]`, `"a":{"b":[{}]}`)
+  expect proposed([`users {"data":[{"id":1}],` + beside + "}", posts])
+    == ["posts.user_id > users.data[].id"]
+  users_file = each(
+    `{"data":[{"id":1}],"_id":{"$oid":"a"}}`,
+    `{"data":[{"id":1}],"errors":[{"text":"x"}]}`,
+    `{"data":[{"id":1}]} {"data":[{"id":2}]}`,
+    `{"all":{"data":[{"id":1}]}}`,
+  )
+  expect not proposed(["users {users_file}", posts]).has("posts.user_id > users.data[].id")
+}
+
+test "a wrapped list is still known by its own name" {
+  expect proposed([`export {"users":[{"id":1}]}`, `posts {"user_id":1}`])
+    == ["posts.user_id > export.users[].id"]
+}
+
+test "lists of one name aren't evidence in files that have more in them, or further down" {
+  document = each(
+    `{"id":9,"rows":[{"id":1}]}`,
+    `{"rows":[{"id":1}],"links":[{"url":"x"}]}`,
+    `{"page":{"rows":[{"id":1}]}}`,
+    `{"rows":{"1":{"n":1}}}`,
+    `{"rows":[{"id":1,"likes":{"rows":[{"id":1}]}}]}`,
+  )
+  expect proposed(["a {document}", "b {document}"]).all(line => line.ends_with("?"))
+}
+
+test "a list inside documents still refers to the collection that it's named for" {
+  items = `items {"items":[{"id":1}]}`
+  expect proposed([items, `orders {"items":[{"id":1}]} {}`])
+    == ["orders.items[].id > items.items[].id"]
+  expect proposed([items, `order {"items":[1]}`]) == ["order.items > items.items[].id"]
+  expect proposed([`db {"items":[{"id":1}]}`, `orders {"items":[1]} {}`])
+    == ["orders.items > db.items[].id"]
+}
+
 // What a document may have beside its id.
 table Link | member: Str {
   user     | `"user_id":2`
