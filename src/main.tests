@@ -74,6 +74,28 @@ test "bad input is refused, and nothing is written" with scenarios {
   })
 }
 
+test "an option that's given twice is refused, and nothing is written" with scenarios {
+  with_export(() => {
+    write_file("a.txt", "integer users.id\n")
+    write_file("b.txt", "merge users.zip as postcode\n")
+    expect run_command("convert export --out db").exit_code == 0
+    (command, option) = each(
+      ("convert export --decisions a.txt --decisions b.txt --out one", "--decisions"),
+      ("convert export --decisions=a.txt --out one --decisions a.txt", "--decisions"),
+      ("convert export --out one --out two", "--out"),
+      ("convert export -o one --out two", "--out"),
+      ("rebuild db --out one --out two", "--out"),
+      ("rebuild db --out one -o two", "--out"),
+    )
+    result = run_command(command)
+    expect result.exit_code == 2 and result.stdout.is_empty()
+    expect result.stderr.lines()[0].contains(option)
+    for folder in ["one", "two"] {
+      expect read_file("{folder}/report.txt") is none and read_file("{folder}/users.jsonl") is none
+    }
+  })
+}
+
 test "damaged tables aren't rebuilt" with scenarios {
   with_export(() => {
     expect run_command("convert export --out db").exit_code == 0
