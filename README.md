@@ -28,7 +28,7 @@ A NULL, or having no child rows, stands for whichever of missing, null and empty
 
 `rebuild` reads only `tables/` and `overflow.jsonl`, and writes a `.jsonl` file for each collection. Members of an object may come back in another order.
 
-The exit code is 0 even if some values did not fit, 1 for invalid JSON, a bad decision or other unusable input, 2 for a wrong command line or a file that can't be read, and 3 if the output can't be written.
+The exit code is 0 even if some values did not fit, 1 for invalid JSON, a bad decision or other unusable input, 2 for a wrong command line, such as one that gives an option twice, or a file that can't be read, and 3 if the output can't be written.
 
 The export is held in memory. One of 117 MB and 600,000 documents took 6 seconds and 1.6 GB. The time grows with the square of the number of collections: 1,000 files took 6 seconds, and 4,000 took two minutes.
 

@@ -156,7 +156,7 @@ fn report_error(exit_code: u8, message: Str) -> u8 {
 }
 
 fn main() -> u8 {
-  command = cli.read<Command>("doctables") catch e { return cli.report(e) }
+  command = cli.read<Command>("doctables", reject_repeats: true) catch e { return cli.report(e) }
   {
     match command {
       :convert(export, options) => run_convert(export, options.decisions, options.out.path())
