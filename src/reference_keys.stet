@@ -156,7 +156,7 @@ fn keys_in(table: Table, index: Size, collection: Size, titles: [Title]) -> List
 // but it repeats or there's another.
 fn is_table_of_links(table: Table, keys: [Key]) -> Bool {
   if table.columns.all(column => column.source.steps_in_row().is_empty()) { return true }
-  ids = keys.count(key => key.word == "id")
+  ids = keys.count(key => key.word is "id" | "key")
   keys.any(key => {
     column = table.columns[key.id.column]
     key.word == "id"

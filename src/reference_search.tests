@@ -76,8 +76,8 @@ test "a table of links doesn't take a role from the users" {
   links = each(`{"author_id":1} {"author_id":1}`, `{"id":7,"author_id":1}`, "")
   expect proposed([users, "post_authors {links}", `books {"author_id":2}`])
     .has("books.author_id > users.id")
-  expect proposed([users, `db {"posts_by_author":{"1":[7]}}`, `books {"author_id":2}`])
-    .has("books.author_id > users.id")
+  keyed = each(`{"posts_by_author":{"1":[7]}}`, `{"post_authors":{"7":{"author_id":1}}}`)
+  expect proposed([users, "db {keyed}", `books {"author_id":2}`]).has("books.author_id > users.id")
 }
 
 test "a collection doesn't take its own links for references to itself" {
