@@ -85,14 +85,7 @@ fn rank_candidates(
   // The names are settled before the values are counted, or a missing id would move the reference.
   fits = guesses.filter_map(guess => guess.fit) + named.flat_map(field => field.idle_fits(targets))
   best_fit = fits.max() else name_fit.hint
-  var best_ranks = Map<Size, Int>()
-  for guess in guesses {
-    if guess.fit == best_fit
-        and guess.id_rank() > (best_ranks.get(guess.key.collection) else 0)
-        and guess.field.has_any_in(guess.key) {
-      best_ranks[guess.key.collection] = guess.id_rank()
-    }
-  }
+  best_ranks = find_best_ranks(guesses, best_fit)
 
   // What displaces a plausible guess is worth a line in the report, however little resolves.
   displaces = guesses.any(guess => guess.is_beaten(best_fit, best_ranks) and guess.is_plausible())
@@ -108,6 +101,26 @@ fn rank_candidates(
     candidate => (-Int(candidate.evidence), -candidate.hits, not candidate.has_type)
   )
   candidates
+}
+
+// For each collection in which the field fits several keys, returns the best rank of one that holds
+// any of its values.
+fn find_best_ranks(guesses: [Guess], best_fit: Fit) -> Map<Size, Int> {
+  var counts = Map<Size, Int>(), ranks = Map<Size, Int>()
+  for guess in guesses {
+    if guess.fit == best_fit { counts.increment(guess.key.collection) }
+  }
+
+  for guess in guesses {
+    collection = guess.key.collection
+    if guess.fit != best_fit or counts[collection] == 1 { continue }
+    rank = guess.id_rank()
+    if rank > (ranks.get(collection) else 0) and guess.field.has_any_in(guess.key) {
+      ranks[collection] = rank
+    }
+  }
+
+  ranks
 }
 
 fn is_role(stem: Str) -> Bool { role_words.words().any(word => names.stem(word) == stem) }
@@ -373,8 +386,6 @@ fn Guess.id_rank(self) -> Int {
   if is_data or names.stem(@key.word) == suffix { 2 } else { 1 }
 }
 
-// `best_ranks` has the best rank, in each collection, of a key that holds any of the field's
-// values.
 fn Guess.is_beaten(self, best_fit: Fit, best_ranks: Map<Size, Int>) -> Bool {
   fit = @fit else return false
   fit < best_fit or (best_ranks.get(@key.collection) is some(best) and @id_rank() < best)
