@@ -33,6 +33,7 @@ These twelve stand as taken.
 ## Other rules
 
 Input
+- An option that's given twice is refused even with the same value, and `-o` counts as `--out`.
 - A `.jsonl` or `.ndjson` file is never taken for one list of documents, so its only line may be a list.
 - Invalid JSON anywhere stops the run, and so do two files with the same collection name. Nothing is skipped to get past them.
 - In a folder, hidden files are passed over, and other files and subfolders are skipped with a notice. A link that leads out of the folder is refused, so name such a file on the command line.
@@ -66,7 +67,7 @@ References
 - Any other object doesn't resolve, whatever is inside it, and the field then has no foreign key on any of its columns. The report counts the objects, unless there's another reason to give.
 - A field inside those objects, such as `author.id`, and the keys of an object whose keys are data, are judged on their own.
 - The evidence is the field's name (`user_id`, `author`, `parent_id`), or else values that wouldn't match by chance. Small numbers under an unexplained name like `plan_id`, and a field that fits two collections equally, are only reported, and only if every value resolves or objects are all that stands in the way.
-- Of the collections that fit a field's name, the same noun beats a like one (`states`, not `stats`), then a whole name beats the end of one, then more words beat fewer. Any of those beats a role, such as `author` for `users`, unless it's the field's own collection, as for `friends.friend`, or the end of the name of a table of links, such as `post_authors`.
+- Of the collections that fit a field's name, only the best counts. The same noun beats a like one (`states`, not `stats`), then a whole name beats the end of one, then more words beat fewer. Any of those beats a role, such as `author` for `users`, unless it's the field's own collection, as for `friends.friend`, or the end of the name of a table of links, such as `post_authors`.
 - A collection that a field names whole counts even if it's empty, or the field is its own key. The field then gets no reference by its name, and no line in the report.
 - A field such as `product_id` means the key that its suffix says, then another id such as `uuid`, then a natural key. It takes the first that holds any of its values.
 - That two files' lists have the same name is never evidence, and the same goes for objects whose keys are data. A list of plain ids inside documents, such as `teams.users[]`, is a field like any other, so it can still mean `db.users[]`.

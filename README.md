@@ -74,6 +74,15 @@ Renamed lists stay separate tables, since `merge` pools neither lists nor object
 
 `fields` on a very large object is slow, since each name that holds a list gets a table. One with 100,000 names took 35 seconds.
 
+### Where the guesses stop
+
+| The guess | Its limit | To overrule it |
+|-|-|-|
+| Of the collections that fit a field's name, only the one that it names most fully and exactly counts, whatever the values. `blog_category_id` means `blog_categories`, and `state_id` means `states` and not `stats`. `product_id` means `products.id` if any of its values is a product's id. | The name may mislead: `friends` means a `friends` collection if there is one, and not `users`. Plurals are English. Between two that fit equally, as `blog_categories` and `shop_categories` fit `category_id`, the values decide. One code that happens to be an id makes a field of codes mean `products.id`. | `refer PATH to PATH`, or `norefer PATH` |
+| If at least half of an object's entries, over all the documents, are under keys that are data, a word beside them is a key too. | A word stays a column if half of the objects have it, or its values are of another kind, and it may if most entries are under words. No reference checks it then. A rare field of the keys' kind, such as a `total` among daily counts, becomes a key. | `keys PATH`, or `fields PATH` |
+| If two nested objects both have a field of some name, it's never paired with a differently named field of the other. | The names have to be spelled alike, so `lat` and `lng` can still be crossed with `y` and `x`. So can fields at the top of a row, or in an object that both moved to another depth and gained a level inside. Read each suggested line before you paste it in. | Write your own `merge`, or leave the line out |
+| That two files' lists have the same name is no evidence. A file such as `{"data": [...]}` has its list known by the file's name too. | The file has to be one document with no id, and just one list at its top may hold objects. So pages of results one after another don't count, and nor does `{"data": {"items": [...]}}`. | `refer posts.data[].user_id to users.data[].id`, or `norefer PATH`. `refer` can't lead to a list in a file of several documents. |
+
 ## How far it's checked
 
 ### Checked on every run
@@ -101,7 +110,7 @@ It's proved that the first and third checks run on the very text that's passed o
 
 **Which values the proof covers.** `src/resolving.stet` says what a field's values are. It leaves these out:
 
-- **An id that's taken for a field's name.** If `ghost` in `"members": {ID: true, "ghost": true}` becomes a column, nothing checks it, and the other keys can still get a reference. `keys PATH` has every name checked.
+- **An id that's taken for a field's name.** If `ghost` in `"members": {ID: true, "ghost": true}` becomes a column, as it does if half of the objects have it, nothing checks it, and the other keys can still get a reference. `keys PATH` has every name checked.
 - **A value inside some misfits:** one of another shape, such as a rare `a[].by` where `a.by` is usual, or an object that repeats a name or has a NUL or half a surrogate pair in one. These cost the field its reference, but that's only tested.
 
 The proof also trusts `_layout` for which paths each column holds, and which of them are `integer`. That it's right about those is only tested.
