@@ -686,6 +686,83 @@ test "a document that has an id isn't just a wrapper for its list" {
   expect conversion.not_declared().is_empty()
 }
 
+test "the lists of a database in one document get no foreign keys between their own ids" {
+  roles = convert(export([
+    `db {"users":[{"id":1},{"id":2}],"roles":[{"id":1},{"id":2}],"user_roles":[`
+      + `{"id":1,"user_id":1,"role_id":2},{"id":2,"user_id":2,"role_id":1},`
+      + `{"id":3,"user_id":2,"role_id":2}]}`,
+  ]))
+  expect roles.declared()
+    == ["db.user_roles[].user_id -> db.users[].id", "db.user_roles[].role_id -> db.roles[].id"]
+  expect roles.not_declared().is_empty()
+  expect roles.summary.starts_with("1 document became 8 rows in 4 tables.")
+
+  tags = convert(export([
+    `db {"tags":[{"id":1},{"id":2},{"id":3}],`
+      + `"post_tags":[{"id":1,"tag_id":3},{"id":2,"tag_id":9}]}`,
+  ]))
+  expect tags.declared().is_empty()
+  expect tags.not_declared()
+    == ["db.post_tags[].tag_id -> db.tags[].id", "  1 value does not resolve, such as 9"]
+}
+
+test "nor do files that each wrap one list" {
+  conversion = convert(export([
+    `items {"items":[{"id":1},{"id":2},{"id":3}]}`,
+    `order_items {"order_items":[{"id":1,"item_id":3},{"id":2,"item_id":3}]}`,
+  ]))
+  expect conversion.declared() == ["order_items.order_items[].item_id -> items.items[].id"]
+  expect conversion.not_declared().is_empty()
+}
+
+const firebase_users = `"users":{"a1b2c3d4e5f60718":{"name":"Ann"},`
+  + `"b1b2c3d4e5f60718":{"name":"Bo"},"c1b2c3d4e5f60718":{"name":"Cy"}}`
+
+const firebase_posts = `"posts":{"-Nq3xK9aZbT7uW2eRfG1":{"uid":"a1b2c3d4e5f60718"},`
+  + `"-Nq3xK9aZbT7uW2eRfG2":{"uid":"a1b2c3d4e5f60718"},`
+  + `"-Nq3xK9aZbT7uW2eRfG3":{"uid":"b1b2c3d4e5f60718"}}`
+
+const firebase_index = `"user-posts":{`
+  + `"a1b2c3d4e5f60718":{"-Nq3xK9aZbT7uW2eRfG1":true,"-Nq3xK9aZbT7uW2eRfG2":true},`
+  + `"b1b2c3d4e5f60718":{"-Nq3xK9aZbT7uW2eRfG3":true}}`
+
+test "a post's uid in a Firebase export is judged by its values" {
+  plain = convert(export(["db \{{firebase_users},{firebase_posts}}"]))
+  expect plain.declared() == ["db.posts.*.uid -> db.users.(key)"]
+  expect plain.not_declared().is_empty()
+
+  indexed = convert(export(["db \{{firebase_users},{firebase_posts},{firebase_index}}"]))
+  expect indexed.declared() == ["db.user-posts.*.(key) -> db.posts.(key)"]
+  expect indexed.not_declared().filter(line => line.contains(" -> ")) == [
+    "db.user-posts.(key) -> db.posts.(key)",
+    "db.posts.*.uid -> db.users.(key)",
+    "db.posts.*.uid -> db.user-posts.(key)",
+  ]
+}
+
+test "a list's small ids need `refer` to lead to a list with a related name" {
+  db = export([`db {"users":[{"id":1},{"id":2},{"id":3}],"admin_users":[{"id":1},{"id":3}]}`])
+  guessed = convert(db)
+  expect guessed.declared().is_empty() and guessed.not_declared().is_empty()
+  decided = convert(db, decisions.parse("refer db.admin_users[].id to db.users[].id"))
+  expect decided.declared() == ["db.admin_users[].id -> db.users[].id"]
+  expect decided.not_declared().is_empty()
+}
+
+test "a list's name still explains what has no name of its own, and is in a document with an id" {
+  conversion = convert(export([
+    `db {"posts":{"7":{"n":1}},"user_posts":{"1":{"7":true}}}`,
+    `order {"id":1,"items":[{"id":2}]}`,
+    `items {"id":1} {"id":2}`,
+  ]))
+  expect conversion.declared()
+    == ["db.user_posts.*.(key) -> db.posts.(key)", "order.items[].id -> items.id"]
+  expect conversion.not_declared().is_empty()
+
+  expect convert(export([`db {"users":[{"id":2}],"user_ids":[2]}`])).declared()
+    == ["db.user_ids -> db.users[].id"]
+}
+
 test "a merged field is one reference, and a merged id is one key" {
   conversion = convert_posts(
     `{"user":"u1"} {"userId":{"$oid":"a1"}} {"userId":{"$oid":"a2"}} {"userId":{"$oid":"a2"}}`,
