@@ -201,3 +201,88 @@ test "wrapping each file's list changes no reference, whatever the lists are cal
   unwrapped = proposed(wrapped).map(line => line.replace(".{list}[].", "."))
   expect unwrapped.sorted() == proposed(bare).sorted()
 }
+
+// Collections whose names end in each other's, or in a role.
+table Node    | title: Str {
+  users       | "users"
+  admin_users | "admin_users"
+  roles       | "roles"
+  user_roles  | "user_roles"
+  posts       | "posts"
+  user_posts  | "user-posts"
+  items       | "items"
+  order_items | "orderItems"
+  friends     | "friends"
+}
+
+// A named field in one of their documents. ID stands for an id, and KEY for that id as a key.
+table Detail | member: Str {
+  user       | `"user_id":ID`
+  role       | `"role_id":ID`
+  post       | `"post":{"$oid":KEY}`
+  items      | `"item_ids":[ID]`
+  author     | `"author":ID`
+  friend     | `"friend":{"id":ID}`
+  parent     | `"parent_id":ID`
+  plan       | `"plan_id":ID`
+  uid        | `"uid":ID`
+  ref        | `"ref":ID`
+  refs       | `"refs":[ID]`
+  email      | `"email":"u@x"`
+  roles      | `"roles":{KEY:true}`
+  no_words   | `"#":ID`
+}
+
+// Its ids count from 1, and every field of every document holds the id `mentioned`.
+data Stored { is_keyed: Bool, count: DocumentCount, details: Set<Detail>, mentioned: DocumentCount }
+
+fn Stored.json(self, is_generated: Bool) -> Text {
+  documents = List.filled_by(@count, at => {
+    members = @details.map(detail => with_id(detail.member, @mentioned, is_generated))
+    start = if @is_keyed { `KEY:{"n":1` } else { `{"id":ID` }
+    ([with_id(start, at + 1, is_generated)] + members).join(",") + "}"
+  })
+
+  if @is_keyed { "\{{documents.join(",")}}" } else { "[{documents.join(",")}]" }
+}
+
+fn with_id(template: Str, number: Int, is_generated: Bool) -> Text {
+  key = if is_generated { "\"a1b2c3d4e5f6071{number}\"" } else { "\"{number}\"" }
+  template.replace("KEY", key).replace("ID", if is_generated { key } else { "{number}" })
+}
+
+// Returns the guesses about named fields, with each path as it would be in a file of its own.
+fn proposed_for_named(sources: [Str], nodes: [Node]) -> List<Text> {
+  var lines = proposed(sources)
+  for node in nodes {
+    for file in ["db", node.title] {
+      lines = lines.map(line => {
+        line
+          .replace("{file}.{node.title}[].", "{node.title}.")
+          .replace("{file}.{node.title}.", "{node.title}.")
+      })
+    }
+  }
+
+  lines.filter(line => not nodes.any(node => line.starts_with("{node.title}.(key) "))).sorted()
+}
+
+test "a named field gets the same guess in one document, in wrapped files and in bare ones" (
+  stored: Map<Node, Stored>,
+  is_generated: Bool,
+) {
+  if stored.size < 2 { return }
+  var bare = List<Text>(), wrapped = List<Text>(), members = List<Text>()
+  for node, contents in stored {
+    json = contents.json(is_generated)
+    member = "\"{node.title}\":{json}"
+    bare.push("{node.title} {json}")
+    wrapped.push("{node.title} \{{member}}")
+    members.push(member)
+  }
+
+  nodes = stored.keys()
+  expected = proposed_for_named(bare, nodes)
+  expect proposed_for_named(["db \{{members.join(",")}}"], nodes) == expected
+  expect proposed_for_named(wrapped, nodes) == expected
+}
