@@ -734,7 +734,7 @@ test "a post's uid in a Firebase export is judged by its values" {
   indexed = convert(export(["db \{{firebase_users},{firebase_posts},{firebase_index}}"]))
   expect indexed.declared() == ["db.user-posts.*.(key) -> db.posts.(key)"]
   expect indexed.not_declared().filter(line => line.contains(" -> ")) == [
-    "db.user-posts.(key) -> db.posts.(key)",
+    "db.user-posts.(key) -> db.posts.*.uid",
     "db.posts.*.uid -> db.users.(key)",
     "db.posts.*.uid -> db.user-posts.(key)",
   ]

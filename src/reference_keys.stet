@@ -21,7 +21,8 @@ pub data Key {
 }
 
 // What a field's name may mean: the keys, and the words of each collection that has no documents.
-pub data Targets { keys: List<Key> = [], empty: List<List<Text>> = [] }
+// `top_level` has the tables of the collections at the top of a document with no id.
+pub data Targets { keys: List<Key> = [], empty: List<List<Text>> = [], top_level: Set<Size> }
 
 pub const id_words = "id ids uid uids uuid guid key keys ref refs"
 const natural_key_words = "slug code sku isbn email username handle name"
@@ -46,7 +47,8 @@ pub fn can_hold_ids(column: Column) -> Bool {
 
 // Ids come before natural keys, so that they win a tie.
 pub fn find(database: Database) -> Targets {
-  wrappers = find_wrappers(database)
+  top_level = find_top_level(database)
+  wrappers = find_wrappers(database, top_level)
 
   // If every file's list is called `items`, that word means the one in items.json.
   var claimed = Set<List<Text>>()
@@ -56,7 +58,7 @@ pub fn find(database: Database) -> Targets {
     if stems == file_title(table).stems { claimed.add(stems) }
   }
 
-  var targets = Targets {}
+  var targets = Targets { top_level: Set.of(top_level.values().join([])) }
   for index, table in database.tables {
     if not is_collection(database, table) { continue }
     var titles = List<Title>()
@@ -88,22 +90,31 @@ pub fn list_stems(table: Table) -> List<Text> {
   title_of(table.source.last_name(), is_file: false).stems
 }
 
-// A file such as {"data": [...]} is one document with no id, and just one list at its top holds
-// objects. Returns the table of each such list, with its document's.
-fn find_wrappers(database: Database) -> Map<Size, Size> {
-  var lists = Map<Size, List<Size>>()
+// For each file that's one document with no id, returns the tables of the lists at its top, and of
+// the objects there whose keys are data.
+fn find_top_level(database: Database) -> Map<Size, List<Size>> {
+  var top_level = Map<Size, List<Size>>()
   for index, table in database.tables {
-    :items(parent) = table.role else continue
-    if table.source.steps is [:member(_), :item]
-        and is_collection(database, table)
-        and holds_objects(database.slots[index]) {
-      lists.get_or_insert(parent, []).push(index)
+    document = table.parent() else continue
+    if table.source.steps is [:member(_), _] and is_collection(database, table) {
+      top_level.get_or_insert(document, []).push(index)
     }
   }
 
+  top_level.retain((document, _) => not has_id(database.tables[document]))
+  top_level
+}
+
+// In a file such as {"data": [...]}, just one of those lists holds objects. Returns the table of
+// each such list, with its document's.
+fn find_wrappers(database: Database, top_level: Map<Size, List<Size>>) -> Map<Size, Size> {
   var wrappers = Map<Size, Size>()
-  for document, held in lists {
-    if held is [list] and not has_id(database.tables[document]) { wrappers[list] = document }
+  for document, tables in top_level {
+    lists = tables.filter(table => {
+      database.tables[table].role is :items(_) and holds_objects(database.slots[table])
+    })
+
+    if lists is [list] { wrappers[list] = document }
   }
 
   wrappers

@@ -74,7 +74,7 @@ fn rank_candidates(
   columns: [ColumnId],
 ) -> List<Candidate> {
   is_key = targets.keys.any(key => key.is_credible and columns.has(key.id))
-  named = fields.map(source => Field.new(database, source, columns, is_key))
+  named = fields.map(source => Field.new(database, targets, source, columns, is_key))
   var guesses = List<Guess>()
   for key in targets.keys {
     for field in named {
@@ -189,16 +189,29 @@ data Field {
   is_single: Bool,  // A row has the field once, as it doesn't a list's items.
 }
 
-fn Field.new(database: Database, source: Source, columns: [ColumnId], is_key: Bool) -> Field {
+fn Field.new(
+  database: Database,
+  targets: Targets,
+  source: Source,
+  columns: [ColumnId],
+  is_key: Bool,
+) -> Field {
   from database, columns
 
-  // The name of an object whose keys are data describes those keys, and not their values.
-  steps = if source.steps is [.., :entry] { source.steps[..0] } else { source.steps[..] }
-  words = names.step_words(steps)
   for id in columns {
     paths = database.column(id).paths()
     path = paths.first_where(other => field_of(other) == source) else continue
     home = collection_of(database, id.table)
+    outer = database.tables[home].source.steps
+
+    // The `roles` of db.roles[].id is no more a part of the field's name than a file's name is. But
+    // db.user_ids[] has no other name.
+    is_named = source.steps.count(step => step.field_name() is not none) > 1
+    start = if is_named and targets.top_level.has(home) { outer.size } else { 0 }
+
+    // The name of an object whose keys are data describes those keys, and not their values.
+    steps = if source.steps is [.., :entry] { source.steps[..0] } else { source.steps[start..] }
+    words = names.step_words(steps)
     return Field {
       database,
       columns,
@@ -208,7 +221,7 @@ fn Field.new(database: Database, source: Source, columns: [ColumnId], is_key: Bo
       list_stems: reference_keys.list_stems(database.tables[id.table]),
       row_word_count: names.step_words(path.steps_in_row()).size,
       home,
-      outer_count: names.step_words(database.tables[home].source.steps).size,
+      outer_count: names.step_words(outer[start..]).size,
       is_key,
       is_single: path.steps_in_row().size > 0,
     }
@@ -268,7 +281,7 @@ fn Field.subject(self, key_word: Str) -> ([Text], Bool) {
   (if has_suffix { @words[..@words.size - 1] } else { @words[..] }, has_suffix)
 }
 
-// The words of db.posts[].tag_id don't name post_tags, since `posts` only says where the field is.
+// The words of blog.data.posts[].tag_id don't name post_tags, since `posts` only says where it is.
 fn Field.fit(self, subject: [Text], collection: [Text]) -> Fit {
   own = if @outer_count < subject.size { subject[@outer_count..] } else { subject }
   name_fit.between(own, collection)

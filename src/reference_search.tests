@@ -236,14 +236,12 @@ table Detail | member: Str {
 // Its ids count from 1, and every field of every document holds the id `mentioned`.
 data Stored { is_keyed: Bool, count: DocumentCount, details: Set<Detail>, mentioned: DocumentCount }
 
-fn Stored.json(self, is_generated: Bool) -> Text {
-  documents = List.filled_by(@count, at => {
+fn Stored.documents(self, is_generated: Bool) -> List<Text> {
+  List.filled_by(@count, at => {
     members = @details.map(detail => with_id(detail.member, @mentioned, is_generated))
     start = if @is_keyed { `KEY:{"n":1` } else { `{"id":ID` }
     ([with_id(start, at + 1, is_generated)] + members).join(",") + "}"
   })
-
-  if @is_keyed { "\{{documents.join(",")}}" } else { "[{documents.join(",")}]" }
 }
 
 fn with_id(template: Str, number: Int, is_generated: Bool) -> Text {
@@ -251,20 +249,20 @@ fn with_id(template: Str, number: Int, is_generated: Bool) -> Text {
   template.replace("KEY", key).replace("ID", if is_generated { key } else { "{number}" })
 }
 
-// Returns the guesses about named fields, with each path as it would be in a file of its own.
-fn proposed_for_named(sources: [Str], nodes: [Node]) -> List<Text> {
-  var lines = proposed(sources)
-  for node in nodes {
-    for file in ["db", node.title] {
-      lines = lines.map(line => {
-        line
-          .replace("{file}.{node.title}[].", "{node.title}.")
-          .replace("{file}.{node.title}.", "{node.title}.")
-      })
-    }
-  }
+// Leaves out the guesses about the collections' own keys, which have no field's name.
+fn of_named_fields(lines: [Text]) -> List<Text> {
+  lines.filter(line => line.cut('.').1?.starts_with("(key) ") != true).sorted()
+}
 
-  lines.filter(line => not nodes.any(node => line.starts_with("{node.title}.(key) "))).sorted()
+// Writes both of a line's paths as they'd be if their collections were files.
+fn as_in_files(line: Str) -> Text {
+  paths = line.split_text(" > ").map(path => {
+    (_, some(inner)) = path.cut('.') else panic("a file's name comes first")
+    (collection, some(rest)) = inner.cut('.') else panic("a collection's name follows it")
+    "{collection.trim_suffix("[]")}.{rest}"
+  })
+
+  paths.join(" > ")
 }
 
 test "a named field gets the same guess in one document, in wrapped files and in bare ones" (
@@ -274,15 +272,16 @@ test "a named field gets the same guess in one document, in wrapped files and in
   if stored.size < 2 { return }
   var bare = List<Text>(), wrapped = List<Text>(), members = List<Text>()
   for node, contents in stored {
-    json = contents.json(is_generated)
+    documents = contents.documents(is_generated)
+    json = if contents.is_keyed { "\{{documents.join(",")}}" } else { "[{documents.join(",")}]" }
     member = "\"{node.title}\":{json}"
-    bare.push("{node.title} {json}")
+    bare.push("{node.title} {if contents.is_keyed { json } else { documents.join("") }}")
     wrapped.push("{node.title} \{{member}}")
     members.push(member)
   }
 
-  nodes = stored.keys()
-  expected = proposed_for_named(bare, nodes)
-  expect proposed_for_named(["db \{{members.join(",")}}"], nodes) == expected
-  expect proposed_for_named(wrapped, nodes) == expected
+  expected = of_named_fields(proposed(bare))
+  expect of_named_fields(proposed(["db \{{members.join(",")}}"]).map(line => as_in_files(line)))
+    == expected
+  expect of_named_fields(proposed(wrapped).map(line => as_in_files(line))) == expected
 }
