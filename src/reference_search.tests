@@ -161,6 +161,17 @@ test "a list inside documents still refers to the collection that it's named for
     == ["orders.items > db.items[].id"]
 }
 
+test "and so it does in a database whose other collections are keyed" {
+  items = `"items":[{"id":1},{"id":2}]`
+  expect proposed([`db {` + items + `,"orders":{"7":{"items":[{"id":1}]}}}`])
+    == ["db.orders.*.items[].id > db.items[].id"]
+
+  // A file's only collection is in a file of its own already, so its list's name says nothing.
+  beside = each("", `,"errors":[]`, `,"counts":{"2024-01-01":3}`)
+  expect proposed([`users {"data":[{"id":1,"likes":{"data":[{"id":1}]}}]` + beside + "}"])
+    == ["users.data[].likes.data[].id > users.data[].id?"]
+}
+
 // What a document may have beside its id.
 table Link | member: Str {
   user     | `"user_id":2`
