@@ -242,6 +242,8 @@ table Detail | member: Str {
   email      | `"email":"u@x"`
   roles      | `"roles":{KEY:true}`
   no_words   | `"#":ID`
+  lines      | `"items":[{"id":ID}]`
+  members    | `"team":{"users":[{"id":ID}]}`
 }
 
 // Its ids count from 1, and every field of every document holds the id `mentioned`.
@@ -260,9 +262,24 @@ fn with_id(template: Str, number: Int, is_generated: Bool) -> Text {
   template.replace("KEY", key).replace("ID", if is_generated { key } else { "{number}" })
 }
 
-// Leaves out the guesses about the collections' own keys, which have no field's name.
-fn of_named_fields(lines: [Text]) -> List<Text> {
-  lines.filter(line => line.cut('.').1?.starts_with("(key) ") != true).sorted()
+// NOTES.md has an open question about this.
+test "a list of objects that's named for a keyed collection refers to it only in one document" {
+  (items, order) = (`{"1":{"n":1},"2":{"n":1}}`, `{"items":[{"id":1}]}`)
+  expect proposed(["db \{\"items\":{items},\"orders\":[{order},{order}]}"])
+    == ["db.orders[].items[].id > db.items.(key)"]
+  expect proposed(["items {items}", "orders {order} {order}"])
+    == ["orders.items[].id > items.(key)?"]
+}
+
+// Leaves out the guesses about those lists, and about the keyed collections' own keys, which have
+// no field's name.
+fn comparable(lines: [Text], keyed: [Node]) -> List<Text> {
+  lines
+    .filter(line => {
+      field = line.cut(' ').0
+      not keyed.any(node => field == "{node.title}.(key)" or field.ends_with(".{node.title}[].id"))
+    })
+    .sorted()
 }
 
 // Writes both of a line's paths as they'd be if their collections were files.
@@ -291,8 +308,9 @@ test "a named field gets the same guess in one document, in wrapped files and in
     members.push(member)
   }
 
-  expected = of_named_fields(proposed(bare))
-  expect of_named_fields(proposed(["db \{{members.join(",")}}"]).map(line => as_in_files(line)))
-    == expected
-  expect of_named_fields(proposed(wrapped).map(line => as_in_files(line))) == expected
+  keyed = stored.keys().filter(node => stored[node].is_keyed)
+  expected = comparable(proposed(bare), keyed)
+  in_one = proposed(["db \{{members.join(",")}}"])
+  expect comparable(in_one.map(line => as_in_files(line)), keyed) == expected
+  expect comparable(proposed(wrapped).map(line => as_in_files(line)), keyed) == expected
 }
