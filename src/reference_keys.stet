@@ -21,8 +21,15 @@ pub data Key {
 }
 
 // What a field's name may mean: the keys, and the words of each collection that has no documents.
-// `top_level` has the tables of the collections at the top of a document with no id.
-pub data Targets { keys: List<Key> = [], empty: List<List<Text>> = [], top_level: Set<Size> }
+// `top_level` has the table of each collection at the top of a document with no id.
+pub data Targets {
+  keys: List<Key> = [],
+  empty: List<List<Text>> = [],
+  top_level: Map<Size, Standing> = Map(),
+}
+
+// Whether another collection at the top of the same document holds objects.
+pub type Standing = alone | among_others
 
 pub const id_words = "id ids uid uids uuid guid key keys ref refs"
 const natural_key_words = "slug code sku isbn email username handle name"
@@ -58,7 +65,15 @@ pub fn find(database: Database) -> Targets {
     if stems == file_title(table).stems { claimed.add(stems) }
   }
 
-  var targets = Targets { top_level: Set.of(top_level.values().join([])) }
+  var targets = Targets {}
+  for _, tables in top_level {
+    holders = tables.filter(table => holds_objects(database.slots[table]))
+    for table in tables {
+      is_alone = holders.all(other => other == table)
+      targets.top_level[table] = if is_alone { :alone } else { :among_others }
+    }
+  }
+
   for index, table in database.tables {
     if not is_collection(database, table) { continue }
     var titles = List<Title>()

@@ -182,9 +182,10 @@ data Field {
   stems: List<Text>,
   table: Size,
   list_stems: List<Text>,
-  row_word_count: Size,  // How many of its words come after the last list.
-  home: Size,            // The collection that it's in.
-  outer_count: Size,     // How many of its words only name that collection.
+  row_word_count: Size,        // How many of its words come after the last list.
+  home: Size,                  // The collection that it's in.
+  outer_count: Size,           // How many of its words only name that collection.
+  is_among_collections: Bool,  // It's a named field in one of a document's several collections.
   is_key: Bool,
   is_single: Bool,  // A row has the field once, as it doesn't a list's items.
 }
@@ -207,7 +208,8 @@ fn Field.new(
     // The `roles` of db.roles[].id is no more a part of the field's name than a file's name is. But
     // db.user_ids[] has no other name.
     is_named = source.steps.count(step => step.field_name() is not none) > 1
-    start = if is_named and targets.top_level.has(home) { outer.size } else { 0 }
+    standing = if is_named { targets.top_level.get(home) } else { none }
+    start = if standing is none { 0 } else { outer.size }
 
     // The name of an object whose keys are data describes those keys, and not their values.
     steps = if source.steps is [.., :entry] { source.steps[..0] } else { source.steps[start..] }
@@ -222,6 +224,7 @@ fn Field.new(
       row_word_count: names.step_words(path.steps_in_row()).size,
       home,
       outer_count: names.step_words(outer[start..]).size,
+      is_among_collections: standing is some(:among_others),
       is_key,
       is_single: path.steps_in_row().size > 0,
     }
@@ -258,7 +261,7 @@ fn Field.is_namesake(self, key: Key, title: Title, has_suffix: Bool) -> Bool {
   (file, key_file) =
     (@database.tables[@table].source.collection, @database.tables[key.id.table].source.collection)
   is_wrapped = key.collection != key.id.table
-  if file == key_file and not is_wrapped { return false }
+  if file == key_file and (@is_among_collections or not is_wrapped) { return false }
   is_collection = @table == @home
   if title.is_file { is_collection and has_suffix } else { is_collection or has_suffix }
 }
