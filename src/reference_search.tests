@@ -96,6 +96,12 @@ test "a field that says a key's name fits that key, beside a collection with tha
 test "the list that a field is in doesn't count as part of its name" {
   db = `db {"tags":[{"id":1}],"post_tags":[{"id":1},{"id":2}],"posts":[{"tag_id":2}]}`
   expect proposed([db]).has("db.posts[].tag_id > db.tags[].id")
+  expect proposed([db.replace(`db {`, `db {"id":9,`)]).has("db.posts[].tag_id > db.tags[].id")
+}
+
+test "a list's name still explains its ids below a document's top, or in several documents" {
+  expect proposed([users, `db {"team":{"users":[{"id":1}]}}`]) == ["db.team.users[].id > users.id"]
+  expect proposed([users, `db {"users":[{"id":1}]} {}`]) == ["db.users[].id > users.id"]
 }
 
 test "a field's suffix says which of a collection's ids it means, and a string isn't a number" {

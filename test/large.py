@@ -87,6 +87,14 @@ def main():
     report = Path("quoted.db/report.txt").read_text()
     assert " 0 values did not fit.\n1 reference declared, 0 not declared" in report, report
 
+    database = {"users": [{"id": number} for number in range(count)],
+                "roles": [{"id": number} for number in range(10)],
+                "user_roles": [{"id": number, "user_id": rng.randrange(count), "role_id": rng.randrange(10)}
+                               for number in range(2 * count)]}
+    check_same("whole", {"db": [database]})
+    report = Path("whole.db/report.txt").read_text()
+    assert "2 references declared, 0 not declared" in report, report
+
     words = ["".join(rng.choices("abcdefghijklmnop", k=9)) for _ in range(100_000)]
     check_same("dictionary", {"c": [{word: rng.choice([1, "a", [1]]) for word in words}]})
     started = time.monotonic()
