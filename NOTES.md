@@ -1,9 +1,14 @@
 # Notes
 
 ## Open questions about the spec
-- **Which counts, if a field names two collections equally well,** as `category_id` does `blog_categories` and `shop_categories`? Taken as the one that has more of its values, since the name can't say. With a tie, neither is declared. So a missing id can decide between the two, but it never turns a declared reference into a declared one to the other.
+- **Should rule 12 hold even where that would change other exports, or drop a reference that's right?** Taken as no. So one document and separate files can still differ in these ways:
+  - `orders.items[].id` refers by its name to keyed `items` in the same document, but not to an `items.json` whose keys are the ids. Nor does it refer by its name to a list `items` in another file's database, since two files' lists of one name are no evidence.
+  - A collection of just one document offers the ids in its own lists as keys only if it's a file.
+  - A document's only list of objects is still known by the file's name too, even beside keyed collections. So `shop_id` can mean `shop.orders[].id`.
+  - What has no name of its own, such as `db.user_ids[]`, has a reference only in one document. That can decide whether keys such as "7" are INTEGER or TEXT, and so whether a named field has their type.
 
-These twelve stand as taken.
+These thirteen stand as taken.
+- **Which counts, if a field names two collections equally well,** as `category_id` does `blog_categories` and `shop_categories`? Taken as the one that has more of its values, since the name can't say. With a tie, neither is declared. So a missing id can decide between the two, but it never turns a declared reference into a declared one to the other.
 - **Should `integer` put "007" in as 7?** Taken as no, though it's a string of digits. SPEC.md and rules 2 and 9 say that leading zeros survive and that no value is altered. So "007" is a misfit, and so are "-0" and a string beyond 64 bits. The report gives them a reason of their own.
 - **Does "1" in a field with no `integer` line resolve to "1" in a key that has one?** Taken as no, since the key's string counts as its number. The report says that the types differ, and an `integer` line for the field brings the reference back.
 - **Should merging `author` with `author.id` let the field have a reference?** Taken as no. The objects at `author` are values at one of the merged paths, and an object doesn't resolve. The report gives that reason.
@@ -28,7 +33,8 @@ These twelve stand as taken.
 8. No decision is silently ignored: it's carried out, or I'm told why not.
 9. No decision alters a value, or declares a reference that a value fails to resolve. `integer` only takes the quotes off, and `rebuild` puts them back.
 10. A field that I call `integer` has one INTEGER column, and I can add it up whether or not its numbers were quoted.
-11. A missing id never moves a reference to another collection that also fits its field's name. For two that fit it equally, see the open question.
+11. A missing id never moves a reference to another collection that also fits its field's name. For two that fit it equally, see the questions above.
+12. A named field gets the same reference whether my collections come in one document or in separate files. For the exceptions, see the open question.
 
 ## Other rules
 
@@ -70,6 +76,7 @@ References
 - Of the collections that fit a field's name, only the best counts. The same noun beats a like one (`states`, not `stats`), then a whole name beats the end of one, then more words beat fewer. Any of those beats a role, such as `author` for `users`, unless it's the field's own collection, as for `friends.friend`, or the end of the name of a table of links, such as `post_authors`.
 - A collection that a field names whole counts even if it's empty, or the field is its own key. The field then gets no reference by its name, and no line in the report.
 - A field such as `product_id` means the key that its suffix says, then another id such as `uuid`, then a natural key. It takes the first that holds any of its values.
+- Keys count as a named field if they lie in one, as `db.users[].roles.(key)` does. So a top-level collection's name is no evidence about them either.
 - That two files' lists have the same name is never evidence, and the same goes for objects whose keys are data. A list of plain ids inside documents, such as `teams.users[]`, is a field like any other, so it can still mean `db.users[]`.
 - If a file is one document with no id, and just one list at its top holds objects, references know that list by the file's name too. MongoDB's wrappers don't count as objects there. If several such lists are called `items`, and one is in `items.json`, only that one is known as `items`.
 

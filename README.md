@@ -82,6 +82,7 @@ Renamed lists stay separate tables, since `merge` pools neither lists nor object
 | If at least half of an object's entries, over all the documents, are under keys that are data, a word beside them is a key too. | A word stays a column if half of the objects have it, or its values are of another kind, and it may if most entries are under words. No reference checks it then. A rare field of the keys' kind, such as a `total` among daily counts, becomes a key. | `keys PATH`, or `fields PATH` |
 | If two nested objects both have a field of some name, it's never paired with a differently named field of the other. | The names have to be spelled alike, so `lat` and `lng` can still be crossed with `y` and `x`. So can fields at the top of a row, or in an object that both moved to another depth and gained a level inside. Read each suggested line before you paste it in. | Write your own `merge`, or leave the line out |
 | That two files' lists have the same name is no evidence. A file such as `{"data": [...]}` has its list known by the file's name too. | The file has to be one document with no id, and just one list at its top may hold objects. So pages of results one after another don't count, and nor does `{"data": {"items": [...]}}`. | `refer posts.data[].user_id to users.data[].id`, or `norefer PATH`. `refer` can't lead to a list in a file of several documents. |
+| In a file that's one document with no id, each list at the top is a collection, and so is each object there whose keys are data. Its name is no evidence about a named field in its documents, which gets the reference that it would if each collection were a file. | With small numbers, `db.admin_users[].id` needs `refer` to lead to `db.users[].id`. The name still counts for what has no name of its own, such as `db.user_ids[]` and `db.user_posts.*.(key)`, and for lists further down or in a document with an id. So `db.app.roles[].id` can be taken to refer to `db.app.user_roles[].id`. NOTES.md has the few ways in which one document and separate files still differ. | `refer db.admin_users[].id to db.users[].id`, or `norefer PATH` |
 
 ## How far it's checked
 
@@ -122,5 +123,6 @@ The proof also trusts `_layout` for which paths each column holds, and which of 
 - That the real SQLite loads the SQL. A script loads awkward and random exports with `sqlite3`, and rebuilds the documents from the database with separate code. It's skipped where `sqlite3` isn't installed.
 - That each value is in a cell or is marked as a misfit, and that the report counts the misfits.
 - That each decision is carried out or refused as NOTES.md says, and that the suggested lines work. Merged and `integer` columns are compared with plain models, and with the documents through `sqlite3`.
+- That a named field gets the same guess in one document as in separate files, which is compared on drawn collections.
 - The rest of the report, and the guesses about types, keys, references and renames. NOTES.md has their rules.
 - That an existing folder is refused unless it's empty, and that a kill, a power loss or a failing disk leaves either command's output whole or absent.
