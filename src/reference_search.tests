@@ -268,7 +268,7 @@ fn with_id(template: Str, number: Int, is_generated: Bool) -> Text {
   template.replace("KEY", key).replace("ID", if is_generated { key } else { "{number}" })
 }
 
-// NOTES.md has an open question about this.
+// This is one of the differences that NOTES.md lists.
 test "a list of objects that's named for a keyed collection refers to it only in one document" {
   (items, order) = (`{"1":{"n":1},"2":{"n":1}}`, `{"items":[{"id":1}]}`)
   expect proposed(["db \{\"items\":{items},\"orders\":[{order},{order}]}"])
