@@ -150,6 +150,8 @@ pub fn Column.paths(self) -> List<Source> {
   paths
 }
 
+pub fn Column.distinct_cells(self) -> Set<Str> { Set.of(@cells.map(cell => cell.text[..])) }
+
 pub fn Column.cell_at(self, row: Size) -> Str? {
   // In a column with no NULLs, a row's cell is at its own index.
   if @cells.get(row) is some(cell) and cell.row == row { return cell.text }

@@ -81,30 +81,16 @@ fn follow(database: Database, slot: Slot, values: [read Value], steps: [Step]) -
     return found
   }
 
-  rest = steps[1..]
-  match step {
-    :item => follow(database, database.slots[list_home(slot)], items_of(values), rest)
-    :member(name) =>
-      follow(database, object_home(slot).fields[name], members_of(values, name), rest)
-    :entry => {
-      record = object_home(slot)
-      child = record.entries else panic("each step to a field has a home")
-      follow(database, database.slots[child], entries_of(values, record), rest)
-    }
-    :key => FieldValues { keys: keys_of(values, object_home(slot)) }
+  inner = match (step, slot.record()) {
+    (:item, _) => items_of(values)
+    (:member(name), _) => members_of(values, name)
+    (:entry, some(record)) => entries_of(values, record)
+    (:key, some(record)) => return FieldValues { keys: keys_of(values, record) }
+    (:entry | :key, none) => panic("each step to a field has a home")
   }
-}
 
-fn list_home(slot: Slot) -> Size {
-  some(:list(child)) =
-    slot.homes.first_where(home => home is :list(_)) else panic("each step to a field has a home")
-  child
-}
-
-fn object_home(slot: Slot) -> read Record {
-  some(:object(record)) =
-    slot.homes.first_where(home => home is :object(_)) else panic("each step to a field has a home")
-  record
+  inner_slot = database.slot_after(slot, step) else panic("each step to a field has a home")
+  follow(database, inner_slot, inner, steps[1..])
 }
 
 spec fn holds(values: [read Value], sought: Value) -> Bool {

@@ -25,7 +25,7 @@ pub fn suit_references(
 }
 
 fn holds_integer_keys(column: Column) -> Bool {
-  column.column_type is :integer and column.source.steps is [.., :key]
+  column.column_type is :integer and column.source.ends_in_key()
 }
 
 // Returns the columns of integer keys that are tied to any other column of this type, whether

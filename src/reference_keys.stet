@@ -15,7 +15,7 @@ pub data Key {
   collection: Size,  // Its table, or the document's if that only wraps the table's list.
   titles: List<Title>,
   list_stems: List<Text>,
-  values: Set<Text>,
+  values: Set<Str>,
   is_credible: Bool,
   is_in_links: Bool = false,
 }
@@ -151,13 +151,14 @@ fn has_id(document: Table) -> Bool {
 }
 
 fn keys_in(table: Table, index: Size, collection: Size, titles: [Title]) -> List<Key> {
+  from table
+
   var keys = List<Key>()
   for column_index, column in table.columns {
     if not can_hold_ids(column) { continue }
     words = Set.of(column.paths().filter_map(path => key_word(path, titles)))
     if words.is_empty() { continue }
-    var values = Set<Text>()
-    for cell in column.cells { values.add(cell.text) }
+    values = column.distinct_cells()
     id = ColumnId { table: index, column: column_index }
     is_credible = words.has("id") or values.size == column.cells.size
     for word in words {
@@ -193,7 +194,7 @@ fn is_table_of_links(table: Table, keys: [Key]) -> Bool {
 
 // Returns the word that makes a column a key, such as the "id" of `_id`, or of `userId` in users.
 fn key_word(path: Source, titles: [Title]) -> Text? {
-  if path.steps is [.., :key] { return "key" }
+  if path.ends_in_key() { return "key" }
   words = names.step_words(path.steps_in_row())
   last = try words.last()
   is_key = is_among(last, id_words) or is_among(last, natural_key_words)

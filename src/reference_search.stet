@@ -357,8 +357,7 @@ fn Field.value_evidence(self, key: Key, has_suffix: Bool) -> Evidence? {
 }
 
 fn has_as_many_values(column: Column, key: Key) -> Bool {
-  column.cells.size >= key.values.size
-    and Set.of(column.cells.map(cell => cell.text[..])).size >= key.values.size
+  column.cells.size >= key.values.size and column.distinct_cells().size >= key.values.size
 }
 
 fn is_distinctive(cell: Str) -> Bool {
@@ -386,8 +385,8 @@ fn Field.has_any_in(self, key: Key) -> Bool {
   @columns.any(id => {
     column = @database.column(id)
     is_alike = column.column_type.kind == target.column_type.kind
-      or column.source.steps is [.., :key]
-      or target.source.steps is [.., :key]
+      or column.source.ends_in_key()
+      or target.source.ends_in_key()
     is_alike and column.cells.any(cell => key.values.has(cell.text))
   })
 }
@@ -398,7 +397,7 @@ fn Guess.id_rank(self) -> Int {
   is_glued = @key.titles.any(title => last.strip_suffix("id") == title.stems.last())
   suffix = if is_glued { "id" } else { last }
   if not is_among(suffix, id_words) or not is_among(@key.word, id_words) { return 0 }
-  is_data = @field.database.column(@key.id).source.steps is [.., :key]
+  is_data = @field.database.column(@key.id).source.ends_in_key()
   if is_data or names.stem(@key.word) == suffix { 2 } else { 1 }
 }
 

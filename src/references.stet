@@ -145,7 +145,7 @@ fn value_obstacle(field: FieldValues, key: Column) -> Obstacle? {
   claim if result is none { field.are_in(key) }
   claim if field.are_in(key) and key.has_valid_cells() { result is none }
 
-  targets = Set.of(key.cells.map(target => target.text[..]))
+  targets = key.distinct_cells()
   var object_count = 0, dangling = List<Text>()
   for held in field.values {
     if held is :object(_) {

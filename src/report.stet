@@ -24,8 +24,7 @@ const max_examples = 10
 const max_example_bytes = 80
 
 pub fn summary(database: Database, findings: Findings) -> Text {
-  documents =
-    database.tables.sum(table => if table.role is :collection { table.row_count } else { 0 })
+  documents = database.document_count()
   rows = database.tables.sum(table => table.row_count)
   misfits = database.misfit_count(_ => true)
   declared = findings.verdicts.declared.size.with_noun("reference", "references")

@@ -80,7 +80,7 @@ fn choose_key(
 
   key = named.min_by(id => {
     column = database.column(id)
-    values = Set.of(column.cells.map(cell => cell.text[..]))
+    values = column.distinct_cells()
     (
       bar_to(database, columns, id) is not none,
       -columns.sum(other => database.column(other).cells.count(cell => values.has(cell.text))),

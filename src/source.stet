@@ -20,6 +20,9 @@ pub fn Source.cut_to(self, depth: Int) -> Source {
   Source { collection: @collection, steps: copy @steps[..depth] }
 }
 
+// Returns whether this is the path of an object's keys, as users.visits.(key) is.
+pub fn Source.ends_in_key(self) -> Bool { @steps is [.., :key] }
+
 // Returns the last field's name. With no field, that's the collection's name.
 pub fn Source.last_name(self) -> Str {
   for step in reverse @steps {

@@ -7,7 +7,7 @@ import ./documents { Collection }
 import ./merges
 import ./names { Names }
 import ./source { Source }
-import ./value { Members, Value }
+import ./value { Value }
 
 // Anything beyond these goes to the overflow file. SQLite allows 2,000 columns in a table.
 const max_columns = 1900
