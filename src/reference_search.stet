@@ -1,11 +1,10 @@
 // Guesses which fields refer to which collections. references.stet checks each guess.
 import ./database { Column, ColumnId, Database }
-import ./groups
+import ./field_columns { are_columns_of, field_of, fields_of }
 import ./name_fit { Fit }
 import ./names
 import ./reference_keys { Key, Targets, Title, can_hold_ids, collection_of, id_words, is_among }
-import ./references { Proposal, is_in }
-import ./resolving { is_column_of, is_path_of }
+import ./references { Proposal }
 import ./source { Source }
 
 // A possible reference has too little evidence to be declared, even if it resolves.
@@ -27,16 +26,6 @@ const role_words = "author owner creator by assignee sender recipient follower f
 // A field that its name doesn't explain is first tried on about this many values.
 const sample_size = 200
 
-pub spec fn are_columns_of(database: Database, columns: [ColumnId], fields: [Source]) -> Bool {
-  every id in columns {
-    is_in(database, id) and every path: Source {
-      if is_path_of(path, database.tables[id.table].columns[id.column]) {
-        any field in fields { is_column_of(path, field) }
-      }
-    }
-  }
-}
-
 pub fn propose(database: Database) -> Proposals {
   // A column is judged by the whole of each field that it came from.
   claim every proposal in result.likely {
@@ -45,7 +34,7 @@ pub fn propose(database: Database) -> Proposals {
 
   targets = reference_keys.find(database)
   var proposals = Proposals {}
-  for columns in group_by_field(database) {
+  for columns in field_columns.group_by_field(database) {
     fields = fields_of(database, columns)
     candidates = rank_candidates(database, targets, fields, columns)
     best = candidates.first() else continue
@@ -124,56 +113,6 @@ fn find_best_ranks(guesses: [Guess], best_fit: Fit) -> Map<Size, Int> {
 }
 
 fn is_role(stem: Str) -> Bool { role_words.words().any(word => names.stem(word) == stem) }
-
-// A field's values may be bare, wrapped as MongoDB wraps them, or in a list.
-pub fn field_of(path: Source) -> Source {
-  claim is_column_of(path, result)
-
-  last = path.steps.find_last_where(step => step.enters_field())
-  path.cut_to(last.map(at => at + 1) else 0)
-}
-
-pub fn fields_of(database: Database, columns: [ColumnId]) -> List<Source> {
-  claim are_columns_of(database, columns, result)
-
-  var fields = List<Source>()
-  for id in columns {
-    paths = database.column(id).paths()
-    for done, path in paths {
-      invariant every earlier in paths[..done] {
-        any field in fields { is_column_of(earlier, field) }
-      }
-
-      fields.push_unique(field_of(path))
-    }
-  }
-
-  fields
-}
-
-// Returns the columns of each field. A merge makes one field of all that it takes values from.
-pub fn group_by_field(database: Database) -> List<List<ColumnId>> {
-  merged = database.tables.flat_map(table => {
-    table.columns.filter_map(column => (try column.merge).paths.map(field_of))
-  })
-
-  var leaders = Map<Source, Source>()
-  for group in groups.join(merged) {
-    for field in group { leaders[field] = group[0] }
-  }
-
-  var fields = Map<Source, List<ColumnId>>()
-  for table_index, table in database.tables {
-    for index, column in table.columns {
-      if column.cells.is_empty() { continue }
-      field = field_of(column.source)
-      fields.get_or_insert(leaders.get(field) else field, [])
-        .push(ColumnId { table: table_index, column: index })
-    }
-  }
-
-  fields.values()
-}
 
 data Field {
   database: read Database,

@@ -2,8 +2,8 @@
 // the two together. This is only a guess, so merging them is left to the user.
 import ./column_type { Kind }
 import ./database { Cell, Database, Record, Slot }
+import ./field_columns { field_of }
 import ./names
-import ./reference_search { field_of }
 import ./source { Source, Step }
 
 // One name for a field. It's a column of the table, or else a child table. A merged column has

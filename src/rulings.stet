@@ -1,8 +1,9 @@
 // Applies `refer` and `norefer`. They replace guesses, and references.stet still checks each one.
 import ./database { ColumnId, Database }
 import ./decisions { Decision }
+import ./field_columns { are_columns_of, field_of, fields_of }
 import ./reference_keys
-import ./reference_search { Proposals, are_columns_of, field_of, fields_of }
+import ./reference_search { Proposals }
 import ./references { Proposal }
 import ./source { Source }
 
@@ -30,7 +31,7 @@ pub fn find(database: Database, decisions: [Decision]) -> List<Ruling> {
   var rulings = List<Ruling>()
   if not decisions.any(decision => decision.action is :refer(_, _) | :norefer(_)) { return rulings }
   var columns_of = Map<Source, List<ColumnId>>()
-  for columns in reference_search.group_by_field(database) {
+  for columns in field_columns.group_by_field(database) {
     for field in fields_of(database, columns) { columns_of[field] = columns }
   }
 

@@ -2,9 +2,9 @@
 import ./data_keys
 import ./database { Column, Database, Slot, Table }
 import ./decisions { Decision }
+import ./field_columns { field_of }
 import ./groups
 import ./names { Names }
-import ./reference_search { field_of }
 import ./renames { Rename }
 import ./rulings { Ruling }
 import ./source { Source, is_wrapper }
