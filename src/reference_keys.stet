@@ -3,6 +3,23 @@ import ./database { Column, ColumnId, Database, Slot, Table }
 import ./names
 import ./source { Source, is_wrapper }
 
+// Where a collection is in its file, which decides the names that it goes by.
+//
+// Keyed objects beside a document's only list of objects may be mere counts, so the list keeps the
+// file's name. But they may also be the rest of a database, so inside that file the list's own name
+// still means something, as the `data` of a lone list doesn't.
+pub type Standing =
+  | file              // The file's own documents.
+  | lone_list         // All that holds objects at the top of a document with no id.
+  | list_among_keyed  // The only list of objects there, but keyed collections hold objects too.
+  | one_of_several    // Any other list there, or object whose keys are data.
+  | nested            // One that's further down, or in a document that has an id.
+
+pub fn Standing.is_top_level(self) -> Bool { self is :one_of_several or @is_wrapped() }
+
+// The document counts as just a wrapper for the list, as in {"data": [...]}.
+pub fn Standing.is_wrapped(self) -> Bool { self is :lone_list | :list_among_keyed }
+
 // A name that references know a collection by: its file's, or else its list's.
 pub data Title { words: List<Text>, stems: List<Text>, is_file: Bool }
 
@@ -13,6 +30,7 @@ pub data Key {
   id: ColumnId,
   word: Text,
   collection: Size,  // Its table, or the document's if that only wraps the table's list.
+  standing: Standing,
   titles: List<Title>,
   list_stems: List<Text>,
   values: Set<Str>,
@@ -21,15 +39,12 @@ pub data Key {
 }
 
 // What a field's name may mean: the keys, and the words of each collection that has no documents.
-// `top_level` has the table of each collection at the top of a document with no id.
+// `standings` has every collection, by its table.
 pub data Targets {
   keys: List<Key> = [],
   empty: List<List<Text>> = [],
-  top_level: Map<Size, Standing> = Map(),
+  standings: Map<Size, Standing>,
 }
-
-// Whether another collection at the top of the same document holds objects.
-pub type Standing = alone | among_others
 
 pub const id_words = "id ids uid uids uuid guid key keys ref refs"
 const natural_key_words = "slug code sku isbn email username handle name"
@@ -54,38 +69,29 @@ pub fn can_hold_ids(column: Column) -> Bool {
 
 // Ids come before natural keys, so that they win a tie.
 pub fn find(database: Database) -> Targets {
-  top_level = find_top_level(database)
-  wrappers = find_wrappers(database, top_level)
+  standings = find_standings(database)
 
   // If every file's list is called `items`, that word means the one in items.json.
   var claimed = Set<List<Text>>()
-  for list, _ in wrappers {
-    table = database.tables[list]
+  for index, standing in standings {
+    if not standing.is_wrapped() { continue }
+    table = database.tables[index]
     stems = list_stems(table)
     if stems == file_title(table).stems { claimed.add(stems) }
   }
 
-  var targets = Targets {}
-  for _, tables in top_level {
-    holders = tables.filter(table => holds_objects(database.slots[table]))
-    for table in tables {
-      is_alone = holders.all(other => other == table)
-      targets.top_level[table] = if is_alone { :alone } else { :among_others }
-    }
-  }
-
-  for index, table in database.tables {
-    if not is_collection(database, table) { continue }
+  var targets = Targets { standings }
+  for index, standing in standings {
+    table = database.tables[index]
     var titles = List<Title>()
-    is_wrapped = wrappers.has(index)
-    if is_wrapped or table.role is :collection { titles.push(file_title(table)) }
-    if table.role is not :collection and not (is_wrapped and claimed.has(list_stems(table))) {
+    if standing is :file or standing.is_wrapped() { titles.push(file_title(table)) }
+    if standing is not :file and not (standing.is_wrapped() and claimed.has(list_stems(table))) {
       titles.push(title_of(table.source.last_name(), is_file: false))
     }
 
     titles.retain(title => not title.words.is_empty())
     if table.row_count == 0 { targets.empty.append(titles.map(title => copy title.words)) }
-    targets.keys.append(keys_in(table, index, wrappers.get(index) else index, titles))
+    targets.keys.append(keys_in(table, index, standing, titles))
   }
 
   targets.keys.sort_by(key => not is_among(key.word, id_words))
@@ -105,34 +111,26 @@ pub fn list_stems(table: Table) -> List<Text> {
   title_of(table.source.last_name(), is_file: false).stems
 }
 
-// For each file that's one document with no id, returns the tables of the lists at its top, and of
-// the objects there whose keys are data.
-fn find_top_level(database: Database) -> Map<Size, List<Size>> {
-  var top_level = Map<Size, List<Size>>()
+fn find_standings(database: Database) -> Map<Size, Standing> {
+  var standings = Map<Size, Standing>(), by_document = Map<Size, List<Size>>()
   for index, table in database.tables {
-    document = table.parent() else continue
-    if table.source.steps is [:member(_), _] and is_collection(database, table) {
-      top_level.get_or_insert(document, []).push(index)
+    if not is_collection(database, table) { continue }
+    standings[index] = if table.role is :collection { :file } else { :nested }
+    if table.parent() is some(document) and table.source.steps is [:member(_), _] {
+      by_document.get_or_insert(document, []).push(index)
     }
   }
 
-  top_level.retain((document, _) => not has_id(database.tables[document]))
-  top_level
-}
-
-// In a file such as {"data": [...]}, just one of those lists holds objects. Returns the table of
-// each such list, with its document's.
-fn find_wrappers(database: Database, top_level: Map<Size, List<Size>>) -> Map<Size, Size> {
-  var wrappers = Map<Size, Size>()
-  for document, tables in top_level {
-    lists = tables.filter(table => {
-      database.tables[table].role is :items(_) and holds_objects(database.slots[table])
-    })
-
-    if lists is [list] { wrappers[list] = document }
+  for document, tables in by_document {
+    if has_id(database.tables[document]) { continue }
+    for table in tables { standings[table] = :one_of_several }
+    holders = tables.filter(table => holds_objects(database.slots[table]))
+    if holders.filter(table => database.tables[table].role is :items(_)) is [list] {
+      standings[list] = if holders.size == 1 { :lone_list } else { :list_among_keyed }
+    }
   }
 
-  wrappers
+  standings
 }
 
 // A list of MongoDB's wrappers holds ids or dates.
@@ -150,9 +148,10 @@ fn has_id(document: Table) -> Bool {
   })
 }
 
-fn keys_in(table: Table, index: Size, collection: Size, titles: [Title]) -> List<Key> {
+fn keys_in(table: Table, index: Size, standing: Standing, titles: [Title]) -> List<Key> {
   from table
 
+  collection = if standing.is_wrapped() and table.parent() is some(parent) { parent } else { index }
   var keys = List<Key>()
   for column_index, column in table.columns {
     if not can_hold_ids(column) { continue }
@@ -166,6 +165,7 @@ fn keys_in(table: Table, index: Size, collection: Size, titles: [Title]) -> List
         id,
         word,
         collection,
+        standing,
         titles,
         list_stems: list_stems(table),
         values,

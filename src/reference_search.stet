@@ -147,8 +147,8 @@ fn Field.new(
     // The `roles` of db.roles[].id is no more a part of the field's name than a file's name is. But
     // db.user_ids[] has no other name.
     is_named = source.steps.count(step => step.field_name() is not none) > 1
-    standing = if is_named { targets.top_level.get(home) } else { none }
-    start = if standing is none { 0 } else { outer.size }
+    standing = targets.standings[home]
+    start = if is_named and standing.is_top_level() { outer.size } else { 0 }
 
     // The name of an object whose keys are data describes those keys, and not their values.
     steps = if source.steps is [.., :entry] { source.steps[..0] } else { source.steps[start..] }
@@ -163,7 +163,7 @@ fn Field.new(
       row_word_count: names.step_words(path.steps_in_row()).size,
       home,
       outer_count: names.step_words(outer[start..]).size,
-      is_among_collections: standing is some(:among_others),
+      is_among_collections: is_named and standing is :list_among_keyed | :one_of_several,
       is_key,
       is_single: path.steps_in_row().size > 0,
     }
@@ -199,8 +199,7 @@ fn Field.is_namesake(self, key: Key, title: Title, has_suffix: Bool) -> Bool {
   if @row_word_count != (if has_suffix { 1 } else { 0 }) { return false }
   (file, key_file) =
     (@database.tables[@table].source.collection, @database.tables[key.id.table].source.collection)
-  is_wrapped = key.collection != key.id.table
-  if file == key_file and (@is_among_collections or not is_wrapped) { return false }
+  if file == key_file and (@is_among_collections or not key.standing.is_wrapped()) { return false }
   is_collection = @table == @home
   if title.is_file { is_collection and has_suffix } else { is_collection or has_suffix }
 }
