@@ -1,9 +1,10 @@
 // Guesses which fields refer to which collections. references.stet checks each guess.
-import ./database { Column, ColumnId, Database }
+import ./database { ColumnId, Database }
 import ./field_columns { are_columns_of, field_of, fields_of }
 import ./name_fit { Fit }
 import ./names
-import ./reference_keys { Key, Targets, Title, can_hold_ids, collection_of, id_words, is_among }
+import ./reference_cells { FieldCells }
+import ./reference_keys { Key, Targets, Title, collection_of, id_words, is_among }
 import ./references { Proposal }
 import ./source { Source }
 
@@ -22,9 +23,6 @@ data Candidate { key: ColumnId, collection: Size, evidence: Evidence, hits: Int,
 
 const people_stems = "user person account member"
 const role_words = "author owner creator by assignee sender recipient follower following friend"
-
-// A field that its name doesn't explain is first tried on about this many values.
-const sample_size = 200
 
 pub fn propose(database: Database) -> Proposals {
   // A column is judged by the whole of each field that it came from.
@@ -104,7 +102,7 @@ fn find_best_ranks(guesses: [Guess], best_fit: Fit) -> Map<Size, Int> {
     collection = guess.key.collection
     if guess.fit != best_fit or counts[collection] == 1 { continue }
     rank = guess.id_rank()
-    if rank > (ranks.get(collection) else 0) and guess.field.has_any_in(guess.key) {
+    if rank > (ranks.get(collection) else 0) and guess.field.cells.have_any_in(guess.key) {
       ranks[collection] = rank
     }
   }
@@ -117,6 +115,7 @@ fn is_role(stem: Str) -> Bool { role_words.words().any(word => names.stem(word) 
 data Field {
   database: read Database,
   columns: [ColumnId],
+  cells: FieldCells,
   words: List<Text>,
   stems: List<Text>,
   table: Size,
@@ -156,6 +155,7 @@ fn Field.new(
     return Field {
       database,
       columns,
+      cells: FieldCells { database, columns },
       stems: words.map(word => names.stem(word)),
       words,
       table: id.table,
@@ -173,7 +173,7 @@ fn Field.new(
 }
 
 fn Field.guess(self, key: Key) -> Guess? {
-  if not @columns.any(id => can_hold_ids(@database.column(id))) or @is_copy_of(key) { return none }
+  if not @cells.can_be_ids() or @cells.are_copy_of(key) { return none }
   if key.titles.is_empty() or (@is_key and @columns[0].table == key.id.table) { return none }
   (subject, has_suffix) = @subject(key.word)
 
@@ -202,15 +202,6 @@ fn Field.is_namesake(self, key: Key, title: Title, has_suffix: Bool) -> Bool {
   if file == key_file and (@is_among_collections or not key.standing.is_wrapped()) { return false }
   is_collection = @table == @home
   if title.is_file { is_collection and has_suffix } else { is_collection or has_suffix }
-}
-
-// As when legacy_id repeats its own row's id.
-fn Field.is_copy_of(self, key: Key) -> Bool {
-  target = @database.column(key.id)
-  @columns.any(id => {
-    id.table == key.id.table
-      and @database.column(id).cells.all(cell => target.cell_at(cell.row) == cell.text[..])
-  })
 }
 
 // Returns the field's words without the suffix of `user_id` or `user_email`, and whether it had
@@ -282,51 +273,11 @@ fn Field.name_evidence(
 }
 
 fn Field.value_evidence(self, key: Key, has_suffix: Bool) -> Evidence? {
-  column = @database.column(@columns[0])
-
   // Names repeat across collections by chance. And one collection's key only refers to another's
   // if the other has more, or two with the same ids would each refer to the other.
-  if key.word == "name" or (@is_key and has_as_many_values(column, key)) { return none }
-  if column.cells.first_items(sample_size).any(cell => is_distinctive(cell.text)) {
-    return :distinctive_values
-  }
-
+  if key.word == "name" or (@is_key and @cells.have_as_many_values_as(key)) { return none }
+  if @cells.are_distinctive() { return :distinctive_values }
   if has_suffix and not @is_key { :id_suffix } else { none }
-}
-
-fn has_as_many_values(column: Column, key: Key) -> Bool {
-  column.cells.size >= key.values.size and column.distinct_cells().size >= key.values.size
-}
-
-fn is_distinctive(cell: Str) -> Bool {
-  cell.size >= 7 or cell.bytes.any(byte => byte.is_letter() or byte >= 128)
-}
-
-// Returns how many of up to about `limit` values in each column are in the key, and how many it
-// tried.
-fn Field.count_hits(self, key: Key, limit: Int) -> (Int, Int) {
-  var hits = 0, tried = 0
-  for id in @columns {
-    cells = @database.column(id).cells
-    for at in 0..cells.size by cells.size.ceil_div(limit) {
-      tried += 1
-      if key.values.has(cells[at].text) { hits += 1 }
-    }
-  }
-
-  (hits, tried)
-}
-
-// A string isn't a number's id, but a key that's data may stand for either.
-fn Field.has_any_in(self, key: Key) -> Bool {
-  target = @database.column(key.id)
-  @columns.any(id => {
-    column = @database.column(id)
-    is_alike = column.column_type.kind == target.column_type.kind
-      or column.source.ends_in_key()
-      or target.source.ends_in_key()
-    is_alike and column.cells.any(cell => key.values.has(cell.text))
-  })
 }
 
 // Among one collection's keys, product_id means `id` before `uuid`, and that before `code`.
@@ -347,17 +298,15 @@ fn Guess.is_beaten(self, best_fit: Fit, best_ranks: Map<Size, Int>) -> Bool {
 fn Guess.is_plausible(self) -> Bool {
   // A name like user_id is worth a line in the report even if nothing resolves.
   if @evidence is :same_name and @field.subject(@key.word).1 { return true }
-  (hits, tried) = @field.count_hits(@key, sample_size)
-  hits * 2 >= tried
+  @field.cells.are_mostly_in(@key)
 }
 
 fn Guess.candidate(self) -> Candidate {
-  key_type = @field.database.column(@key.id).column_type
   Candidate {
     key: @key.id,
     collection: @key.collection,
     evidence: @evidence,
-    hits: @field.count_hits(@key, Size.largest()).0,
-    has_type: @field.columns.all(id => @field.database.column(id).column_type == key_type),
+    hits: @field.cells.count_in(@key),
+    has_type: @field.cells.have_type_of(@key),
   }
 }
