@@ -1,5 +1,5 @@
 fn fit_of(field: Str, collection: Str) -> Fit {
-  between(names.words(field), names.words(collection))
+  between(with_stems(names.words(field)), with_stems(names.words(collection))) else hint
 }
 
 test "each of these collections fits blog_state better than the next" {

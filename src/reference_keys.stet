@@ -1,13 +1,14 @@
 // Finds the collections, and the columns in them that a reference may lead to.
 import ./database { Column, ColumnId, Database, Slot, Table }
+import ./name_fit { Word }
 import ./names
 import ./source { Source, is_wrapper }
 
 // Where a collection is in its file, which decides the names that it goes by.
 //
 // Keyed objects beside a document's only list of objects may be mere counts, so the list keeps the
-// file's name. But they may also be the rest of a database, so inside that file the list's own name
-// still means something, as the `data` of a lone list doesn't.
+// file's name. But they may also be the rest of a database, so a list of its name elsewhere in the
+// document may refer to it. Inside a lone list, such as `data`, that's the same wrapping again.
 pub type Standing =
   | file              // The file's own documents.
   | lone_list         // All that holds objects at the top of a document with no id.
@@ -21,7 +22,7 @@ pub fn Standing.is_top_level(self) -> Bool { self is :one_of_several or @is_wrap
 pub fn Standing.is_wrapped(self) -> Bool { self is :lone_list | :list_among_keyed }
 
 // A name that references know a collection by: its file's, or else its list's.
-pub data Title { words: List<Text>, stems: List<Text>, is_file: Bool }
+pub data Title { words: List<Word>, is_file: Bool }
 
 // A column that may identify the documents of a collection. One that's called "id" or has no
 // repeats is credible. Any other, such as the email of an order, is more likely a reference itself.
@@ -30,21 +31,19 @@ pub data Key {
   id: ColumnId,
   word: Text,
   collection: Size,  // Its table, or the document's if that only wraps the table's list.
+  file: Str,
   standing: Standing,
   titles: List<Title>,
   list_stems: List<Text>,
   values: Set<Str>,
+  is_data: Bool,  // It's the keys of an object.
   is_credible: Bool,
   is_in_links: Bool = false,
 }
 
-// What a field's name may mean: the keys, and the words of each collection that has no documents.
+// What a field's name may mean: the keys, and the titles of each collection that has no documents.
 // `standings` has every collection, by its table.
-pub data Targets {
-  keys: List<Key> = [],
-  empty: List<List<Text>> = [],
-  standings: Map<Size, Standing>,
-}
+pub data Targets { keys: List<Key> = [], empty: List<Title> = [], standings: Map<Size, Standing> }
 
 pub const id_words = "id ids uid uids uuid guid key keys ref refs"
 const natural_key_words = "slug code sku isbn email username handle name"
@@ -77,7 +76,7 @@ pub fn find(database: Database) -> Targets {
     if not standing.is_wrapped() { continue }
     table = database.tables[index]
     stems = list_stems(table)
-    if stems == file_title(table).stems { claimed.add(stems) }
+    if stems == file_title(table).stems() { claimed.add(stems) }
   }
 
   var targets = Targets { standings }
@@ -90,7 +89,7 @@ pub fn find(database: Database) -> Targets {
     }
 
     titles.retain(title => not title.words.is_empty())
-    if table.row_count == 0 { targets.empty.append(titles.map(title => copy title.words)) }
+    if table.row_count == 0 { targets.empty.extend(titles) }
     targets.keys.append(keys_in(table, index, standing, titles))
   }
 
@@ -99,16 +98,17 @@ pub fn find(database: Database) -> Targets {
 }
 
 fn title_of(name: Str, is_file: Bool) -> Title {
-  words = names.words(name)
-  Title { stems: words.map(word => names.stem(word)), words, is_file }
+  Title { words: name_fit.with_stems(names.words(name)), is_file }
 }
+
+fn Title.stems(self) -> List<Text> { @words.map(word => copy word.stem) }
 
 fn file_title(table: Table) -> Title { title_of(table.source.collection, is_file: true) }
 
 // Returns the name of the list, or of the object whose keys are data, that a child table holds.
 pub fn list_stems(table: Table) -> List<Text> {
   if table.role is :collection { return [] }
-  title_of(table.source.last_name(), is_file: false).stems
+  title_of(table.source.last_name(), is_file: false).stems()
 }
 
 fn find_standings(database: Database) -> Map<Size, Standing> {
@@ -165,10 +165,12 @@ fn keys_in(table: Table, index: Size, standing: Standing, titles: [Title]) -> Li
         id,
         word,
         collection,
+        file: table.source.collection,
         standing,
         titles,
         list_stems: list_stems(table),
         values,
+        is_data: column.source.ends_in_key(),
         is_credible,
       })
     }
@@ -198,7 +200,7 @@ fn key_word(path: Source, titles: [Title]) -> Text? {
   words = names.step_words(path.steps_in_row())
   last = try words.last()
   is_key = is_among(last, id_words) or is_among(last, natural_key_words)
-  owner = words[..words.size - 1].map(word => names.stem(word))
-  is_own = owner.is_empty() or titles.any(title => title.stems.ends_with(owner))
+  owner = name_fit.with_stems(words[..words.size - 1])
+  is_own = owner.is_empty() or titles.any(title => name_fit.ends_in(title.words, owner))
   if is_key and is_own { last } else { none }
 }
