@@ -63,8 +63,8 @@ test "each value is in a cell or a misfit, and the report lists each field's mis
   for table in files.read_back(conversion.tables).tables {
     placed += table.columns.sum(column => if column.name == "_key" { 0 } else { column.cells.size })
     for entry in table.overflow {
-      if entry.misfit is none { continue }
-      placed += leaf_count(entry.value else panic("a misfit has a value"))
+      :misfit(held, _) = entry.note else continue
+      placed += leaf_count(held)
       misfits.increment(entry.path)
     }
   }

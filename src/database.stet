@@ -41,18 +41,14 @@ pub data ColumnId { table: Size, column: Size }
 // A column lists just the cells that aren't NULL, in the order of their rows.
 pub data Cell { row: Size, text: Text }
 
-// What a row has at a slot's path, where the tables can't show it. No value means that it's
-// missing. A misfit says why the value has no home. Without one, this is just a blank of the less
-// usual sort, or it names the merged `column` whose cell has the value, or `is_quoted` says that
-// the number in the slot's cell was a string.
-pub data Overflow {
-  row: Size,
-  path: Text,
-  value: Value?,
-  misfit: Text? = none,
-  column: Text? = none,
-  is_quoted: Bool = false,
-}
+// A line of the overflow file: what a row has at a slot's path, where the tables can't show it.
+pub data Overflow { row: Size, path: Text, note: Note }
+
+pub type Note =
+  | misfit(value: Value, reason: Text)  // A value that has no home.
+  | blank(value: Value?)                // A blank of the less usual sort. None means missing.
+  | merged(column: Text)                // The value is this merged column's cell.
+  | quoted                              // The number in the slot's cell was a string.
 
 // One place in a row's value, such as a field. It has a home for each kind of value that it takes.
 // `decided_type` is the type that the user gave its column, which can only be integer.
@@ -88,10 +84,8 @@ pub fn Database.document_count(self) -> Int {
   @tables.sum(table => if table.role is :collection { table.row_count } else { 0 })
 }
 
-pub fn Database.misfit_count(self, is_counted: fn(Overflow) -> Bool) -> Int {
-  @tables.sum(
-    table => table.overflow.count(entry => entry.misfit is not none and is_counted(entry))
-  )
+pub fn Database.misfit_count(self, is_counted: fn(Str, Value) -> Bool) -> Int {
+  @tables.sum(table => table.misfit_count(is_counted))
 }
 
 pub fn Database.slot_at(self, path: Source) -> read Slot? {
@@ -159,6 +153,11 @@ pub fn Column.cell_at(self, row: Size) -> Str? {
   if cell.row == row { cell.text } else { none }
 }
 
+// `is_counted` is given each misfit's path and value.
+pub fn Table.misfit_count(self, is_counted: fn(Str, Value) -> Bool) -> Int {
+  @overflow.count(entry => entry.note is :misfit(held, _) and is_counted(entry.path, held))
+}
+
 // Returns the paths that the overflow names as having held a merged column's cell.
 pub fn Table.holders_of(self, column: Column, row: Size) -> List<Str> {
   from self
@@ -166,7 +165,7 @@ pub fn Table.holders_of(self, column: Column, row: Size) -> List<Str> {
   var paths = List<Str>()
   for entry in @overflow[@overflow.partition_point(entry => entry.row < row)..] {
     if entry.row != row { break }
-    if entry.column == column.name { paths.push(entry.path) }
+    if entry.note is :merged(name) and name == column.name { paths.push(entry.path) }
   }
 
   paths

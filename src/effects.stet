@@ -10,7 +10,7 @@ pub fn of_merge(database: Database, paths: [Source]) -> List<Text> {
   columns = pool.columns.map(index => "{table.name}.{table.columns[index].name}").join(" and ")
   filled = pool.cells_filled(table)
   pool.slot_paths.map(path => {
-    misfits = table.overflow.count(entry => entry.misfit is not none and entry.path == path)
+    misfits = table.misfit_count((other, _) => other == path)
     "{path} filled {filled[path].with_noun("cell", "cells")} of {columns}" + and_misfits(misfits)
   })
 }
@@ -20,8 +20,8 @@ pub fn of_integer(database: Database, field: Source) -> Text {
   column =
     table.columns.first_where(column => column.paths().has(field)) else return no_room_in(table)
   paths = column.paths().map(path => path.path())
-  strings = table.overflow.count(entry => entry.is_quoted and paths.has(entry.path))
-  misfits = table.overflow.count(entry => entry.misfit is not none and paths.has(entry.path))
+  strings = table.overflow.count(entry => entry.note is :quoted and paths.has(entry.path))
+  misfits = table.misfit_count((path, _) => paths.has(path))
   became = strings.with_noun("string became a number", "strings became numbers")
   "{became} in {table.name}.{column.name}" + and_misfits(misfits)
 }
@@ -52,6 +52,6 @@ pub fn of_keys(database: Database, object: Source) -> Text {
 pub fn of_fields(database: Database, object: Source) -> Text {
   fields = record_at(database, object).fields.size.with_noun("field", "fields")
   prefix = "{object.path()}."
-  misfits = database.misfit_count(entry => entry.path.starts_with(prefix))
+  misfits = database.misfit_count((path, _) => path.starts_with(prefix))
   "its names are {fields}, and {misfits.with_noun("value", "values")} in them did not fit"
 }

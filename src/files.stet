@@ -1,10 +1,10 @@
 // The files that documents are rebuilt from: a CSV file for each table, and the overflow file.
 import csv
 import json { Json }
-import ./database { Cell, Column, Database, Overflow, Slot, Table }
+import ./database { Cell, Column, Database, Note, Overflow, Slot, Table }
 import ./rebuild { Damaged }
 import ./source { Source }
-import ./value { Value }
+import ./value { Members, Value }
 
 // Each file's path in the output folder, and its contents.
 pub type Files = Map<Text, Text>
@@ -85,13 +85,14 @@ fn encode_rows(table: Table) -> Text {
 fn overflow_line(table: Table, entry: Overflow) -> Text {
   var line = `{"table":` + json.quote(table.name) + `,"row":` + "{entry.row + 1}"
   line.add(`,"path":` + json.quote(entry.path))
-  line.add(match (entry.column, entry.value) {
-    (some(column), _) => `,"column":` + json.quote(column)
-    (none, some(found)) => `,"value":` + found.json()
-    (none, none) => if entry.is_quoted { `,"quoted":true` } else { `,"missing":true` }
+  line.add(match entry.note {
+    :misfit(held, reason) => `,"value":` + held.json() + `,"misfit":` + json.quote(reason)
+    :blank(some(held)) => `,"value":` + held.json()
+    :blank(none) => `,"missing":true`
+    :merged(column) => `,"column":` + json.quote(column)
+    :quoted => `,"quoted":true`
   })
 
-  if entry.misfit is some(reason) { line.add(`,"misfit":` + json.quote(reason)) }
   line + "}\n"
 }
 
@@ -248,11 +249,21 @@ fn parse_overflow_line(line: Str) -> (Text, Overflow)? {
   :text(path) = try members.get("path") else return none
   :number(digits) = try members.get("row") else return none
   number = try digits.to_int()
-  column: Text? = if members.get("column") is some(:text(name)) { name } else { none }
-  is_quoted = members.get("quoted") is some(:boolean(true))
-  forms = [members.has("value"), members.has("missing"), column is not none, is_quoted]
-  if number < 1 or forms.count(is_given => is_given) != 1 { return none }
-  misfit: Text? = if members.get("misfit") is some(:text(reason)) { reason } else { none }
-  row = try Size.of(number - 1)
-  (table, Overflow { row, path, value: members.get("value"), misfit, column, is_quoted })
+  if number < 1 { return none }
+  (table, Overflow { row: try Size.of(number - 1), path, note: try parse_note(members) })
+}
+
+// A line has to be of just one kind.
+fn parse_note(members: Members) -> Note? {
+  var notes = List<Note>()
+  match (members.get("value"), members.get("misfit")) {
+    (some(held), some(:text(reason))) => notes.push(:misfit(held, reason))
+    (some(held), _) => notes.push(:blank(held))
+    (none, _) => {}
+  }
+
+  if members.has("missing") { notes.push(:blank(none)) }
+  if members.get("column") is some(:text(name)) { notes.push(:merged(name)) }
+  if members.get("quoted") is some(:boolean(true)) { notes.push(:quoted) }
+  if notes.size == 1 { notes.pop() } else { none }
 }

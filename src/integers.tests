@@ -240,9 +240,9 @@ test "the column, the misfits and the report's count are those of a plain model"
     strings += stored.count(held => held.source.starts_with("\""))
     expect offered.size - stored.size == table.overflow.count(entry => {
       entry.row == at
-        and entry.misfit is not none
+        and entry.note is :misfit(misfit, _)
         and paths.has(entry.path)
-        and (entry.value?.is_scalar() else false)
+        and misfit.is_scalar()
     })
   }
 

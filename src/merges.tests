@@ -23,7 +23,10 @@ fn csv_of(database: Database, table: Str = "c") -> List<Text> {
 
 fn misfits_of(database: Database) -> List<Text> {
   database.tables.flat_map(table => {
-    table.overflow.filter_map(entry => "{entry.row + 1} {entry.path} {try entry.misfit}")
+    table.overflow.filter_map(entry => {
+      :misfit(_, reason) = entry.note else return none
+      "{entry.row + 1} {entry.path} {reason}"
+    })
   })
 }
 
@@ -182,9 +185,8 @@ test "a merged column is the one that a field of each row's first value would ge
     has_cell = model.columns.any(column => column.cell_at(row) is not none)
     misfits = table.overflow.count(entry => {
       entry.row == row
-        and entry.misfit is not none
+        and entry.note is :misfit(misfit, _)
         and paths.has(entry.path)
-        and entry.value is some(misfit)
         and misfit.is_scalar()
     })
 

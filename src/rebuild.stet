@@ -60,13 +60,19 @@ fn Rebuilder.slot_value(edit self, table: Size, row: Size, slot: Slot) -> Value?
   var is_quoted = false
   for entry in overflow[overflow.partition_point(entry => entry.row < row)..] {
     if entry.row != row { break }
-    if entry.path != slot.path or entry.column is not none { continue }
-    if not entry.is_quoted {
-      @used += 1
-      return entry.value
+    if entry.path != slot.path { continue }
+    match entry.note {
+      :misfit(held, _) => {
+        @used += 1
+        return held
+      }
+      :blank(held) => {
+        @used += 1
+        return held
+      }
+      :merged(_) => {}  // `merged_value` reads these.
+      :quoted => is_quoted = slot.is_integer()
     }
-
-    is_quoted = slot.is_integer()
   }
 
   if is_quoted { @used += 1 }

@@ -181,9 +181,8 @@ fn misfit_count(database: Database, fields: [Source], own_paths: [Text]) -> Int 
     }
   }
 
-  database.misfit_count(entry => {
-    ways = steps_left.get(entry.path) else return false
-    misfit = entry.value else panic("a misfit has a value")
+  database.misfit_count((path, misfit) => {
+    ways = steps_left.get(path) else return false
 
     // As JSON, since a Value doesn't show what's inside an object that repeats a name.
     parsed = value.parse_json(misfit.json()) catch _ { panic("a misfit was read from JSON") }

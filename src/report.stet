@@ -1,7 +1,7 @@
 // The report for a person to read: what didn't fit, what was guessed, and where each field went.
 import printf
 import unicode
-import ./database { Database, Overflow, Table }
+import ./database { Database, Table }
 import ./decisions { Decision }
 import ./effects
 import ./references { Obstacle, Proposal, Refusal, Verdicts }
@@ -10,6 +10,7 @@ import ./rulings { Ruling }
 import ./source { Source }
 import ./sql { quote_name }
 import ./suggestions
+import ./value { Value }
 
 // `possible` holds the references that resolve, but that may do so by chance.
 pub data Findings {
@@ -19,6 +20,8 @@ pub data Findings {
   renames: List<Rename>,
 }
 
+data Misfit { row: Size, value: read Value }
+
 // The overflow file has them all, and in full.
 const max_examples = 10
 const max_example_bytes = 80
@@ -26,7 +29,7 @@ const max_example_bytes = 80
 pub fn summary(database: Database, findings: Findings) -> Text {
   documents = database.document_count()
   rows = database.tables.sum(table => table.row_count)
-  misfits = database.misfit_count(_ => true)
+  misfits = database.misfit_count((_, _) => true)
   declared = findings.verdicts.declared.size.with_noun("reference", "references")
   undeclared = findings.verdicts.refused.size
     + findings.possible.size
@@ -112,20 +115,20 @@ fn shorten(text: Str) -> Text {
 }
 
 fn misfit_lines(database: Database, table: Table) -> List<Text> {
-  var groups = Map<(Text, Text), List<read Overflow>>(), lines = List<Text>()
+  var groups = Map<(Text, Text), List<Misfit>>(), lines = List<Text>()
   for entry in table.overflow {
-    if entry.misfit is some(reason) { groups.get_or_insert((entry.path, reason), []).push(entry) }
+    :misfit(held, reason) = entry.note else continue
+    groups.get_or_insert((entry.path, reason), []).push(Misfit { row: entry.row, value: held })
   }
 
-  for (path, reason), entries in groups {
-    lines.push("{path}: {entries.size.with_noun("value", "values, each of which")} {reason}")
-    for entry in entries.first_items(max_examples) {
-      misfit = entry.value else panic("a misfit has a value")
-      lines.push("  {location(database, table, entry.row)}: {shorten(misfit.json())}")
+  for (path, reason), misfits in groups {
+    lines.push("{path}: {misfits.size.with_noun("value", "values, each of which")} {reason}")
+    for misfit in misfits.first_items(max_examples) {
+      lines.push("  {location(database, table, misfit.row)}: {shorten(misfit.value.json())}")
     }
 
-    if entries.size > max_examples {
-      lines.push("  and {(entries.size - max_examples).with_commas()} more in overflow.jsonl")
+    if misfits.size > max_examples {
+      lines.push("  and {(misfits.size - max_examples).with_commas()} more in overflow.jsonl")
     }
   }
 

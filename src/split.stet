@@ -1,6 +1,6 @@
 // Splits documents into rows. rebuild.stet is the inverse.
 import ./column_type { integer_cell_for, kind_of }
-import ./database { Blank, Cell, Column, Database, Home, Overflow, Record, Slot, Table }
+import ./database { Blank, Cell, Column, Database, Home, Note, Overflow, Record, Slot, Table }
 import ./decision_paths
 import ./decisions { Decision }
 import ./documents { Collection }
@@ -47,20 +47,23 @@ fn Splitter.put_merged(edit self, place: Place, pool: Pooled, row_value: Value) 
   column = @fill_merged_cell(place, pool, taken.value)
   holder_count = offers.count(offer => pool.are_same(offer.value, taken.value))
   for offer in offers {
-    var entry = Overflow { row: place.row, path: pool.slot_paths[offer.path], value: none }
+    path = pool.slot_paths[offer.path]
     if not pool.are_same(offer.value, taken.value) {
-      entry.misfit = "differs from the value at {pool.slot_paths[taken.path]}, which comes first"
-    } else if column is none {
-      homes = pool.columns.map(index => Home.column(index))
-      entry.misfit = @misfit_reason(place, homes, offer.value, pool.is_integer)
+      reason = "differs from the value at {pool.slot_paths[taken.path]}, which comes first"
+      @add_note(place, path, :misfit(offer.value, reason))
+    } else if column is some(name) {
+      if pool.is_integer { @note_quotes(place, path, offer.value) }
+      if holder_count > 1 or path != pool.merge.usual { @add_note(place, path, :merged(name)) }
     } else {
-      if pool.is_integer { @note_quotes(place, entry.path, offer.value) }
-      if holder_count == 1 and entry.path == pool.merge.usual { continue }
+      homes = pool.columns.map(index => Home.column(index))
+      reason = @misfit_reason(place, homes, offer.value, pool.is_integer)
+      @add_note(place, path, :misfit(offer.value, reason))
     }
-
-    if entry.misfit is none { entry.column = column } else { entry.value = offer.value }
-    @tables[place.table].overflow.push(entry)
   }
+}
+
+fn Splitter.add_note(edit self, place: Place, path: Str, take note: Note) {
+  @tables[place.table].overflow.push(Overflow { row: place.row, path, note })
 }
 
 // Returns the name of the column that took the value.
@@ -89,23 +92,17 @@ fn Splitter.put(edit self, place: Place, slot: Slot, found: read Value?) -> Bool
     :blank(:missing)
   }
 
-  misfit: Text? = match outcome {
+  note: Note = match outcome {
     :stored => return true
     :blank(blank) if blank == slot.blank => return false
-    :blank(_) => none
+    :blank(_) => :blank(found)
     :homeless => {
       present = found else panic("a missing value is blank")
-      @misfit_reason(place, slot.homes, present, slot.is_integer())
+      :misfit(present, @misfit_reason(place, slot.homes, present, slot.is_integer()))
     }
   }
 
-  @tables[place.table].overflow.push(Overflow {
-    row: place.row,
-    path: slot.path,
-    value: found,
-    misfit,
-  })
-
+  @add_note(place, slot.path, note)
   true
 }
 
@@ -144,13 +141,7 @@ fn cell_for(column: Column, present: Value, is_integer: Bool) -> Text? {
 
 // An INTEGER cell can't show that its value was a string.
 fn Splitter.note_quotes(edit self, place: Place, path: Str, stored: Value) {
-  if stored is not :text(_) { return }
-  @tables[place.table].overflow.push(Overflow {
-    row: place.row,
-    path,
-    value: none,
-    is_quoted: true,
-  })
+  if stored is :text(_) { @add_note(place, path, :quoted) }
 }
 
 fn Splitter.put_members(edit self, place: Place, record: Record, members: Members) -> Bool {

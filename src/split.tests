@@ -7,8 +7,10 @@ fn cells_of(table: Table, column: Int) -> List<Text> {
 }
 
 fn overflow_of(table: Table) -> List<Text> {
-  table.overflow.map(entry => {
-    "{entry.row} {entry.path} {entry.value?.json() else "missing"}: {entry.misfit else "blank"}"
+  table.overflow.map(entry => match entry.note {
+    :misfit(held, reason) => "{entry.row} {entry.path} {held.json()}: {reason}"
+    :blank(held) => "{entry.row} {entry.path} {held?.json() else "missing"}: blank"
+    :merged(_) | :quoted => panic("nothing was decided")
   })
 }
 

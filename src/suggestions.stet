@@ -133,9 +133,7 @@ fn new_name(edit taken: Names, path: Source) -> Text {
 fn misfits_of(table: Table) -> Misfits {
   var misfits = Misfits()
   for entry in table.overflow {
-    if entry.misfit is not none and entry.value is some(misfit) {
-      misfits.get_or_insert(entry.path, []).push(misfit)
-    }
+    if entry.note is :misfit(held, _) { misfits.get_or_insert(entry.path, []).push(held) }
   }
 
   misfits
