@@ -8,10 +8,9 @@ pub fn of_merge(database: Database, paths: [Source]) -> List<Text> {
   pool = merges.find(database, table).first_where(pool => pool.merge.paths == paths)
     else return [no_room_in(table)]
   columns = pool.columns.map(index => "{table.name}.{table.columns[index].name}").join(" and ")
-  filled = pool.cells_filled(table)
-  pool.slot_paths.map(path => {
+  pool.cells_filled(table).map((path, filled) => {
     misfits = table.misfit_count((other, _) => other == path)
-    "{path} filled {filled[path].with_noun("cell", "cells")} of {columns}" + and_misfits(misfits)
+    "{path} filled {filled.with_noun("cell", "cells")} of {columns}" + and_misfits(misfits)
   })
 }
 

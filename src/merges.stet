@@ -1,14 +1,13 @@
 // Finds a table's merges, and the values that a row offers them.
-import ./column_type { integer_cell_for }
-import ./database { Database, Merge, Table }
+import ./database { Database, Merge, Slot, Table }
 import ./source { Source }
 import ./value { Value }
 
 // A string, a number or a boolean, and the position of its path in the merge.
 pub data Offer { path: Size, value: read Value }
 
-// A merge has a column for each kind of value that it takes. `slot_paths` are its paths as text.
-pub data Pooled { merge: Merge, slot_paths: List<Text>, is_integer: Bool, columns: List<Size> = [] }
+// A merge has a column for each kind of value that it takes. `slots` has one for each of its paths.
+pub data Pooled { merge: Merge, slots: List<read Slot>, columns: List<Size> = [] }
 
 // They're in the order of the paths, so the row takes the first.
 pub fn offers(row_value: read Value, paths: [Source]) -> List<Offer> {
@@ -37,27 +36,25 @@ fn value_at(row_value: read Value, path: Source) -> read Value? {
 }
 
 pub fn find(database: Database, table: Table) -> List<Pooled> {
+  from database
+
   var by_source = Map<Source, Pooled>()
   for index, column in table.columns {
     merge = column.merge else continue
-    slot = database.slot_at(column.source) else panic("a column's path has a slot")
-    slot_paths = merge.paths.map(path => path.path())
-    pool = Pooled { merge, slot_paths, is_integer: slot.is_integer() }
-    by_source.get_or_insert(column.source, pool).columns.push(index)
+    var slots = List<read Slot>()
+    for path in merge.paths {
+      slots.push(database.slot_at(path) else panic("a merge's paths were checked"))
+    }
+
+    by_source.get_or_insert(column.source, Pooled { merge, slots }).columns.push(index)
   }
 
   by_source.values()
 }
 
-// In a field of integers, a string that goes in counts as its number.
-pub fn Pooled.are_same(self, first: Value, second: Value) -> Bool {
-  first == second
-    or (@is_integer and integer_cell_for(first) is some(cell) and integer_cell_for(second) == cell)
-}
-
 // Returns how many cells were taken from each path.
 pub fn Pooled.cells_filled(self, table: Table) -> Map<Text, Int> {
-  var counts = Map.of(@slot_paths, path => (path, 0))
+  var counts = Map.of(@slots, slot => (slot.path, 0))
   for index in @columns {
     column = table.columns[index]
     for cell in column.cells {

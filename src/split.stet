@@ -1,9 +1,10 @@
 // Splits documents into rows. rebuild.stet is the inverse.
-import ./column_type { integer_cell_for, kind_of }
+import ./column_type { kind_of }
 import ./database { Blank, Cell, Column, Database, Home, Note, Overflow, Record, Slot, Table }
 import ./decision_paths
 import ./decisions { Decision }
 import ./documents { Collection }
+import ./integers
 import ./merges { Pooled }
 import ./survey
 import ./value { Members, Value }
@@ -21,14 +22,13 @@ pub fn split(collections: [Collection], decisions: [Decision] = []) -> Database 
   empty = survey.survey(collections, decisions)
   decision_paths.check(empty, collections, decisions)
   pools = empty.tables.map(table => merges.find(empty, table))
-  Database { tables, slots } = take empty
-  var splitter = Splitter { slots, pools, tables }
+  var splitter = Splitter { slots: empty.slots, pools, tables: empty.tables }
   for table, collection in collections {
     for document in collection.documents { splitter.add_row(table, document) }
   }
 
   filled = take splitter.tables
-  Database { tables: filled, slots }
+  Database { tables: filled, slots: take empty.slots }
 }
 
 fn Splitter.add_row(edit self, table: Size, row_value: Value) {
@@ -44,38 +44,46 @@ fn Splitter.add_row(edit self, table: Size, row_value: Value) {
 fn Splitter.put_merged(edit self, place: Place, pool: Pooled, row_value: Value) {
   offers = merges.offers(row_value, pool.merge.paths)
   taken = offers.first() else return
-  column = @fill_merged_cell(place, pool, taken.value)
-  holder_count = offers.count(offer => pool.are_same(offer.value, taken.value))
+  taken_slot = pool.slots[taken.path]
+  column = @fill_merged_cell(place, taken_slot, pool.columns, taken.value)
+  holder_count = offers.count(offer => integers.are_same(taken_slot, offer.value, taken.value))
   for offer in offers {
-    path = pool.slot_paths[offer.path]
-    if not pool.are_same(offer.value, taken.value) {
-      reason = "differs from the value at {pool.slot_paths[taken.path]}, which comes first"
-      @add_note(place, path, :misfit(offer.value, reason))
+    slot = pool.slots[offer.path]
+    if not integers.are_same(slot, offer.value, taken.value) {
+      reason = "differs from the value at {taken_slot.path}, which comes first"
+      @add_note(place, slot, :misfit(offer.value, reason))
     } else if column is some(name) {
-      if pool.is_integer { @note_quotes(place, path, offer.value) }
-      if holder_count > 1 or path != pool.merge.usual { @add_note(place, path, :merged(name)) }
+      if integers.loses_quotes(slot, offer.value) { @add_note(place, slot, :quoted) }
+      is_implied = holder_count == 1 and slot.path == pool.merge.usual
+      if not is_implied { @add_note(place, slot, :merged(name)) }
     } else {
       homes = pool.columns.map(index => Home.column(index))
-      reason = @misfit_reason(place, homes, offer.value, pool.is_integer)
-      @add_note(place, path, :misfit(offer.value, reason))
+      reason = @misfit_reason(place, slot, homes, offer.value)
+      @add_note(place, slot, :misfit(offer.value, reason))
     }
   }
 }
 
-fn Splitter.add_note(edit self, place: Place, path: Str, take note: Note) {
-  @tables[place.table].overflow.push(Overflow { row: place.row, path, note })
-}
-
 // Returns the name of the column that took the value.
-fn Splitter.fill_merged_cell(edit self, place: Place, pool: Pooled, taken: Value) -> Text? {
-  for index in pool.columns {
+fn Splitter.fill_merged_cell(
+  edit self,
+  place: Place,
+  slot: Slot,
+  columns: [Size],
+  taken: Value,
+) -> Text? {
+  for index in columns {
     edit column = @tables[place.table].columns[index]
-    text = cell_for(column, taken, pool.is_integer) else continue
+    text = integers.cell_for(slot, column, taken) else continue
     column.cells.push(Cell { row: place.row, text })
     return copy column.name
   }
 
   none
+}
+
+fn Splitter.add_note(edit self, place: Place, slot: Slot, take note: Note) {
+  @tables[place.table].overflow.push(Overflow { row: place.row, path: slot.path, note })
 }
 
 fn Splitter.add_child_row(edit self, parent: Place, child: Size, row_value: Value) {
@@ -98,11 +106,11 @@ fn Splitter.put(edit self, place: Place, slot: Slot, found: read Value?) -> Bool
     :blank(_) => :blank(found)
     :homeless => {
       present = found else panic("a missing value is blank")
-      :misfit(present, @misfit_reason(place, slot.homes, present, slot.is_integer()))
+      :misfit(present, @misfit_reason(place, slot, slot.homes, present))
     }
   }
 
-  @add_note(place, slot.path, note)
+  @add_note(place, slot, note)
   true
 }
 
@@ -115,9 +123,9 @@ fn Splitter.put_in_homes(edit self, place: Place, slot: Slot, present: Value) ->
 
         // `put_merged` has seen to it.
         if column.merge is not none and present.is_scalar() { return :stored }
-        text = cell_for(column, present, slot.is_integer()) else continue
+        text = integers.cell_for(slot, column, present) else continue
         column.cells.push(Cell { row: place.row, text })
-        if slot.is_integer() { @note_quotes(place, slot.path, present) }
+        if integers.loses_quotes(slot, present) { @add_note(place, slot, :quoted) }
         return :stored
       }
       :list(child) => {
@@ -133,15 +141,6 @@ fn Splitter.put_in_homes(edit self, place: Place, slot: Slot, present: Value) ->
   }
 
   :homeless
-}
-
-fn cell_for(column: Column, present: Value, is_integer: Bool) -> Text? {
-  if is_integer { integer_cell_for(present) } else { column.column_type.cell_for(present) }
-}
-
-// An INTEGER cell can't show that its value was a string.
-fn Splitter.note_quotes(edit self, place: Place, path: Str, stored: Value) {
-  if stored is :text(_) { @add_note(place, path, :quoted) }
 }
 
 fn Splitter.put_members(edit self, place: Place, record: Record, members: Members) -> Bool {
@@ -162,16 +161,10 @@ fn Splitter.put_members(edit self, place: Place, record: Record, members: Member
   has_trace
 }
 
-fn Splitter.misfit_reason(
-  self,
-  place: Place,
-  homes: [Home],
-  present: Value,
-  is_integer: Bool,
-) -> Text {
+fn Splitter.misfit_reason(self, place: Place, slot: Slot, homes: [Home], present: Value) -> Text {
   kind = kind_of(present) else return "has a NUL, half a surrogate pair or a repeated name"
   if homes.is_empty() { return "is too deep, or its table has too many columns" }
-  if is_integer and would_be_altered(present) {
+  if integers.would_alter(slot, present) {
     return "is a string of digits that a 64-bit integer would alter"
   }
 
@@ -182,13 +175,4 @@ fn Splitter.misfit_reason(
   })
 
   "is {kind.phrase}, where the tables take {expected.join(" or ")}"
-}
-
-// As "007" and "-0" would be, or more digits than 64 bits hold.
-fn would_be_altered(present: Value) -> Bool {
-  :text(text) = present else return false
-  digits = text.trim_prefix("-")
-  not digits.is_empty()
-    and digits.bytes.all(byte => byte.is_digit())
-    and integer_cell_for(present) is none
 }

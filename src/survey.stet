@@ -4,6 +4,7 @@ import ./data_keys { ByKey }
 import ./database { Blank, Column, Database, Home, Merge, Record, Role, Slot, Table }
 import ./decisions { Decision }
 import ./documents { Collection }
+import ./integers
 import ./merges
 import ./names { Names }
 import ./source { Source }
@@ -17,13 +18,12 @@ const max_steps_in_row = 16
 // A field that the user calls `integer` may have any column that the tool's own three leave.
 const max_columns_with_integers = 1997
 
-// What the user has decided about one path. The kinds that are `needed` have homes however rare,
-// and with `needs_column` so has the commonest that a column takes.
+// What the user has decided about one path's shape. The kinds that are `needed` have homes however
+// rare, and with `needs_column` so has the commonest that a column takes.
 // `merges` are those in the rows at this path.
 data Decided {
   needed: List<Kind> = [],
   needs_column: Bool = false,
-  is_integer: Bool = false,
   are_names_data: Bool? = none,
   merges: List<(List<Source>, Text)> = [],
 }
@@ -31,8 +31,11 @@ data Decided {
 // A merge, and the columns that its values call for. They're added at the first of its paths.
 data Pool { merge: Merge, name: Text, column_types: List<ColumnType>, homes: List<Home>? = none }
 
+type ByKind = Map<Kind, List<read Value>>
+
 type Surveyor {
   decided: Map<Source, Decided>,
+  integer_paths: Set<Source>,
   database: Database = Database {},
   table_names: Names = Names.new(),
   column_names: List<Names> = [],  // One for each table.
@@ -42,7 +45,10 @@ type Surveyor {
 
 // Returns empty tables. The first ones are the collections', in the same order.
 pub fn survey(collections: [Collection], decisions: [Decision] = []) -> Database {
-  var surveyor = Surveyor { decided: by_path(decisions) }
+  var surveyor = Surveyor {
+    decided: by_path(decisions),
+    integer_paths: integers.covered_paths(decisions),
+  }
 
   // Collections are named first, so that a child table never takes the name of one.
   for collection in collections {
@@ -75,21 +81,12 @@ fn by_path(decisions: [Decision]) -> Map<Source, Decided> {
       :refer(field, key) => for path in [field, key] {
         decided.get_or_insert(path, Decided {}).needs_column = true
       }
-      :norefer(_) => {}
-      :integer(field) => decided.get_or_insert(field, Decided {}).is_integer = true
+      :norefer(_) | :integer(_) => {}
       :keys(object) | :fields(object) => {
         edit here = decided.get_or_insert(object, Decided {})
         here.needed.push_unique(:object)
         here.are_names_data = decision.action is :keys(_)
       }
-    }
-  }
-
-  // Any path of a merge stands for the merged field.
-  for decision in decisions {
-    :merge(paths, _) = decision.action else continue
-    if paths.any(path => decided.get(path)?.is_integer else false) {
-      for path in paths { decided.get_or_insert(path, Decided {}).is_integer = true }
     }
   }
 
@@ -121,7 +118,7 @@ fn Surveyor.plan_pool(edit self, table: Size, paths: [Source], name: Str, rows: 
   }
 
   by_kind = group_by_kind(taken)
-  var column_types: List<ColumnType> = if @decided.get(paths[0])?.is_integer else false {
+  var column_types: List<ColumnType> = if @integer_paths.has(paths[0]) {
     [:integer]
   } else {
     kinds_with_homes(by_kind, Decided {}).map(kind => choose_type(kind, by_kind[kind]))
@@ -136,12 +133,12 @@ fn Surveyor.plan_pool(edit self, table: Size, paths: [Source], name: Str, rows: 
   @pools.push(Pool { merge, name: @column_names[table].add(names.words(name)), column_types })
 }
 
-fn Surveyor.pool_homes(edit self, table: Size, index: Size, is_integer: Bool) -> List<Home> {
+fn Surveyor.pool_homes(edit self, table: Size, index: Size) -> List<Home> {
   pool = copy @pools[index]
   if pool.homes is some(homes) { return homes }
   var homes = List<Home>()
   for column_type in pool.column_types {
-    if not @has_room(table, is_integer) { break }
+    if not @has_room(table, pool.merge.paths[0]) { break }
     name = if homes.is_empty() {
       copy pool.name
     } else {
@@ -165,44 +162,35 @@ fn Surveyor.plan_slot(
   missing_count: Int,
 ) -> Slot {
   by_kind = group_by_kind(values)
-  decided = @decided.get(source) else Decided {}
-  pool = copy @pool_at.get(source)
-  var homes: List<Home> = if pool is some(index) {
-    @pool_homes(table, index, decided.is_integer)
-  } else {
-    []
+  var kinds = kinds_with_homes(by_kind, @decided.get(source) else Decided {})
+  if @integer_paths.has(source) { kinds = integers.with_one_column(kinds) }
+  var homes = List<Home>()
+  if @pool_at.get(source) is some(index) {
+    homes = @pool_homes(table, index)
+    kinds.retain(kind => not kind.is_scalar())
   }
 
-  for kind in kinds_with_homes(by_kind, decided) {
-    if pool is not none and kind.is_scalar() { continue }
-    if decided.is_integer and kind.is_scalar() {
-      @add_integer_home(edit homes, table, source)
-    } else if @plan_home(table, source, kind, by_kind[kind]) is some(home) {
-      homes.push(home)
-    }
+  for kind in kinds {
+    home = @plan_home(table, source, kind, by_kind) else continue
+    homes.push(home)
   }
-
-  // It gets its column however rare its strings, numbers and booleans are.
-  if decided.is_integer { @add_integer_home(edit homes, table, source) }
 
   // A field that's always null still gets a column, since the app will expect one.
-  if homes.is_empty() and by_kind.is_empty() and not values.is_empty() and @has_room(table) {
+  is_always_null = by_kind.is_empty() and not values.is_empty()
+  if is_always_null and homes.is_empty() and @has_room(table, source) {
     homes.push(:column(@add_column(table, source, :text)))
   }
 
   blank = commonest_blank(values, missing_count, homes)
-  decided_type: ColumnType? = if decided.is_integer { :integer } else { none }
-  Slot { path: source.path(), homes, blank, decided_type }
+  Slot { path: source.path(), homes, blank, decided_type: @decided_type(source) }
 }
 
-// Adds the field's one column, unless it has it already.
-fn Surveyor.add_integer_home(edit self, edit homes: List<Home>, table: Size, source: Source) {
-  if homes.any(home => home is :column(_)) or not @has_room(table, is_integer: true) { return }
-  homes.push(:column(@add_column(table, source, :integer)))
+fn Surveyor.decided_type(self, source: Source) -> ColumnType? {
+  if @integer_paths.has(source) { :integer } else { none }
 }
 
-fn group_by_kind(values: [read Value]) -> Map<Kind, List<read Value>> {
-  var by_kind = Map<Kind, List<read Value>>()
+fn group_by_kind(values: [read Value]) -> ByKind {
+  var by_kind = ByKind()
   for candidate in values {
     if kind_of(candidate) is some(kind) { by_kind.get_or_insert(kind, []).push(candidate) }
   }
@@ -213,7 +201,7 @@ fn group_by_kind(values: [read Value]) -> Map<Kind, List<read Value>> {
 // The commonest kind has a home. So has any other with ten values and a tenth of the total, which
 // is how a field looks when its type was changed along the way. The rest are misfits, unless a
 // decision needs them.
-fn kinds_with_homes(by_kind: Map<Kind, List<read Value>>, decided: Decided) -> List<Kind> {
+fn kinds_with_homes(by_kind: ByKind, decided: Decided) -> List<Kind> {
   counts = Kind.all.filter_map(kind => (kind, (try by_kind.get(kind)).size))
   total = counts.sum(((_, count)) => count)
   var kinds = List<Kind>()
@@ -231,20 +219,21 @@ fn Surveyor.plan_home(
   table: Size,
   source: Source,
   kind: Kind,
-  values: [read Value],
+  by_kind: ByKind,
 ) -> Home? {
   match kind {
     :text | :number | :boolean => {
-      if not @has_room(table) { return none }
-      :column(@add_column(table, source, choose_type(kind, values)))
+      if not @has_room(table, source) { return none }
+      column_type = @decided_type(source) else choose_type(kind, by_kind[kind])
+      :column(@add_column(table, source, column_type))
     }
     :list => {
       if source.steps.size >= max_steps { return none }
-      :list(@plan_list(table, source, values))
+      :list(@plan_list(table, source, by_kind[kind]))
     }
     :object => {
       if not can_flatten(source) { return none }
-      :object(@plan_record(table, source, values))
+      :object(@plan_record(table, source, by_kind[kind]))
     }
   }
 }
@@ -254,8 +243,8 @@ pub fn can_flatten(source: Source) -> Bool {
   source.steps.size < max_steps and source.steps_in_row().size < max_steps_in_row
 }
 
-fn Surveyor.has_room(self, table: Size, is_integer: Bool = false) -> Bool {
-  limit = if is_integer { max_columns_with_integers } else { max_columns }
+fn Surveyor.has_room(self, table: Size, source: Source) -> Bool {
+  limit = if @integer_paths.has(source) { max_columns_with_integers } else { max_columns }
   @database.tables[table].columns.size < limit
 }
 
