@@ -31,9 +31,9 @@ pub data Column {
   cells: List<Cell> = [],
 }
 
-// The paths whose values share a column, in the order that a row tries them. Each one's slot has
-// the column as a home. A cell is the value of the slot whose path is `usual`, unless the row's
-// overflow names the slots that held it.
+// What the layout saves of a merge: the paths whose values share a column, in the order that a row
+// tries them. Each one's slot has the column as a home. A cell is the value of the slot whose path
+// is `usual`, unless the row's overflow names the slots that held it.
 pub data Merge { paths: List<Source>, usual: Text }
 
 pub data ColumnId { table: Size, column: Size }

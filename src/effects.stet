@@ -5,10 +5,10 @@ import ./source { Source }
 
 pub fn of_merge(database: Database, paths: [Source]) -> List<Text> {
   table = table_of(database, paths[0])
-  pool = merges.find(database, table).first_where(pool => pool.merge.paths == paths)
+  placed = merges.find(database, table).first_where(placed => placed.merge.paths == paths)
     else return [no_room_in(table)]
-  columns = pool.columns.map(index => "{table.name}.{table.columns[index].name}").join(" and ")
-  pool.cells_filled(table).map((path, filled) => {
+  columns = placed.columns.map(index => "{table.name}.{table.columns[index].name}").join(" and ")
+  placed.cells_filled(table).map((path, filled) => {
     misfits = table.misfit_count((other, _) => other == path)
     "{path} filled {filled.with_noun("cell", "cells")} of {columns}" + and_misfits(misfits)
   })

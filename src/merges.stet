@@ -6,8 +6,9 @@ import ./value { Value }
 // A string, a number or a boolean, and the position of its path in the merge.
 pub data Offer { path: Size, value: read Value }
 
-// A merge has a column for each kind of value that it takes. `slots` has one for each of its paths.
-pub data Pooled { merge: Merge, slots: List<read Slot>, columns: List<Size> = [] }
+// A merge with its places in a finished layout: a slot for each of its paths, and a column for each
+// kind of value that it takes.
+pub data PlacedMerge { merge: Merge, slots: List<read Slot>, columns: List<Size> = [] }
 
 // They're in the order of the paths, so the row takes the first.
 pub fn offers(row_value: read Value, paths: [Source]) -> List<Offer> {
@@ -35,10 +36,10 @@ fn value_at(row_value: read Value, path: Source) -> read Value? {
   held
 }
 
-pub fn find(database: Database, table: Table) -> List<Pooled> {
+pub fn find(database: Database, table: Table) -> List<PlacedMerge> {
   from database
 
-  var by_source = Map<Source, Pooled>()
+  var by_source = Map<Source, PlacedMerge>()
   for index, column in table.columns {
     merge = column.merge else continue
     var slots = List<read Slot>()
@@ -46,14 +47,14 @@ pub fn find(database: Database, table: Table) -> List<Pooled> {
       slots.push(database.slot_at(path) else panic("a merge's paths were checked"))
     }
 
-    by_source.get_or_insert(column.source, Pooled { merge, slots }).columns.push(index)
+    by_source.get_or_insert(column.source, PlacedMerge { merge, slots }).columns.push(index)
   }
 
   by_source.values()
 }
 
 // Returns how many cells were taken from each path.
-pub fn Pooled.cells_filled(self, table: Table) -> Map<Text, Int> {
+pub fn PlacedMerge.cells_filled(self, table: Table) -> Map<Text, Int> {
   var counts = Map.of(@slots, slot => (slot.path, 0))
   for index in @columns {
     column = table.columns[index]

@@ -5,12 +5,12 @@ import ./decision_paths
 import ./decisions { Decision }
 import ./documents { Collection }
 import ./integers
-import ./merges { Pooled }
+import ./merges { PlacedMerge }
 import ./survey
 import ./value { Members, Value }
 
-// `pools` has each table's merges.
-type Splitter { slots: [Slot], pools: [List<Pooled>], tables: List<Table> }
+// `placed_merges` has each table's merges.
+type Splitter { slots: [Slot], placed_merges: [List<PlacedMerge>], tables: List<Table> }
 
 // A row that's being filled.
 data Place { table: Size, row: Size }
@@ -21,8 +21,8 @@ type Outcome = stored | blank(Blank) | homeless
 pub fn split(collections: [Collection], decisions: [Decision] = []) -> Database {
   empty = survey.survey(collections, decisions)
   decision_paths.check(empty, collections, decisions)
-  pools = empty.tables.map(table => merges.find(empty, table))
-  var splitter = Splitter { slots: empty.slots, pools, tables: empty.tables }
+  placed_merges = empty.tables.map(table => merges.find(empty, table))
+  var splitter = Splitter { slots: empty.slots, placed_merges, tables: empty.tables }
   for table, collection in collections {
     for document in collection.documents { splitter.add_row(table, document) }
   }
@@ -34,30 +34,30 @@ pub fn split(collections: [Collection], decisions: [Decision] = []) -> Database 
 fn Splitter.add_row(edit self, table: Size, row_value: Value) {
   place = Place { table, row: @tables[table].row_count }
   @tables[table].row_count += 1
-  (slots, pools) = (@slots, @pools)
-  for pool in pools[table] { @put_merged(place, pool, row_value) }
+  (slots, placed_merges) = (@slots, @placed_merges)
+  for placed in placed_merges[table] { @put_merged(place, placed, row_value) }
   _ = @put(place, slots[table], row_value)
 }
 
 // Each string, number and boolean at the merge's paths leaves a trace. The path that the cell was
 // taken from has the first of its lines of overflow.
-fn Splitter.put_merged(edit self, place: Place, pool: Pooled, row_value: Value) {
-  offers = merges.offers(row_value, pool.merge.paths)
+fn Splitter.put_merged(edit self, place: Place, placed: PlacedMerge, row_value: Value) {
+  offers = merges.offers(row_value, placed.merge.paths)
   taken = offers.first() else return
-  taken_slot = pool.slots[taken.path]
-  column = @fill_merged_cell(place, taken_slot, pool.columns, taken.value)
+  taken_slot = placed.slots[taken.path]
+  column = @fill_merged_cell(place, taken_slot, placed.columns, taken.value)
   holder_count = offers.count(offer => integers.are_same(taken_slot, offer.value, taken.value))
   for offer in offers {
-    slot = pool.slots[offer.path]
+    slot = placed.slots[offer.path]
     if not integers.are_same(slot, offer.value, taken.value) {
       reason = "differs from the value at {taken_slot.path}, which comes first"
       @add_note(place, slot, :misfit(offer.value, reason))
     } else if column is some(name) {
       if integers.loses_quotes(slot, offer.value) { @add_note(place, slot, :quoted) }
-      is_implied = holder_count == 1 and slot.path == pool.merge.usual
+      is_implied = holder_count == 1 and slot.path == placed.merge.usual
       if not is_implied { @add_note(place, slot, :merged(name)) }
     } else {
-      homes = pool.columns.map(index => Home.column(index))
+      homes = placed.columns.map(index => Home.column(index))
       reason = @misfit_reason(place, slot, homes, offer.value)
       @add_note(place, slot, :misfit(offer.value, reason))
     }

@@ -28,8 +28,14 @@ data Decided {
   merges: List<(List<Source>, Text)> = [],
 }
 
-// A merge, and the columns that its values call for. They're added at the first of its paths.
-data Pool { merge: Merge, name: Text, column_types: List<ColumnType>, homes: List<Home>? = none }
+// A merge whose columns are chosen, but wait for the survey to reach one of its paths. From then
+// on, they're its `homes`.
+data PlannedMerge {
+  merge: Merge,
+  name: Text,
+  column_types: List<ColumnType>,
+  homes: List<Home>? = none,
+}
 
 type ByKind = Map<Kind, List<read Value>>
 
@@ -39,8 +45,8 @@ type Surveyor {
   database: Database = Database {},
   table_names: Names = Names.new(),
   column_names: List<Names> = [],  // One for each table.
-  pools: List<Pool> = [],
-  pool_at: Map<Source, Size> = Map(),
+  planned_merges: List<PlannedMerge> = [],
+  planned_merge_at: Map<Source, Size> = Map(),
 }
 
 // Returns empty tables. The first ones are the collections', in the same order.
@@ -103,13 +109,13 @@ fn Surveyor.add_table(edit self, name_words: [Text], take source: Source, role: 
 fn Surveyor.plan_rows(edit self, table: Size, values: [read Value]) {
   source = copy @database.tables[table].source
   decided = copy (@decided.get(source) else Decided {})
-  for (paths, name) in decided.merges { @plan_pool(table, paths, name, values) }
+  for (paths, name) in decided.merges { @plan_merge(table, paths, name, values) }
   slot = @plan_slot(table, source, values, 0)
   @database.slots[table] = slot
 }
 
 // This comes before the table's columns, so that no guessed name takes the one that was given.
-fn Surveyor.plan_pool(edit self, table: Size, paths: [Source], name: Str, rows: [read Value]) {
+fn Surveyor.plan_merge(edit self, table: Size, paths: [Source], name: Str, rows: [read Value]) {
   var taken = List<read Value>(), counts = List.filled(paths.size, 0)
   for row in rows {
     first = merges.offers(row, paths).first() else continue
@@ -129,28 +135,32 @@ fn Surveyor.plan_pool(edit self, table: Size, paths: [Source], name: Str, rows: 
   // Every other path needs a line in the overflow file, so the commonest keeps that file short.
   usual = counts.find_min_by(count => -count) else panic("a merge has a path")
   merge = Merge { paths, usual: paths[usual].path() }
-  for path in paths { @pool_at[path] = @pools.size }
-  @pools.push(Pool { merge, name: @column_names[table].add(names.words(name)), column_types })
+  for path in paths { @planned_merge_at[path] = @planned_merges.size }
+  @planned_merges.push(PlannedMerge {
+    merge,
+    name: @column_names[table].add(names.words(name)),
+    column_types,
+  })
 }
 
-fn Surveyor.pool_homes(edit self, table: Size, index: Size) -> List<Home> {
-  pool = copy @pools[index]
-  if pool.homes is some(homes) { return homes }
+fn Surveyor.merged_homes(edit self, table: Size, index: Size) -> List<Home> {
+  planned = copy @planned_merges[index]
+  if planned.homes is some(homes) { return homes }
   var homes = List<Home>()
-  for column_type in pool.column_types {
-    if not @has_room(table, pool.merge.paths[0]) { break }
+  for column_type in planned.column_types {
+    if not @has_room(table, planned.merge.paths[0]) { break }
     name = if homes.is_empty() {
-      copy pool.name
+      copy planned.name
     } else {
-      @column_names[table].add([pool.name, column_type.name])
+      @column_names[table].add([planned.name, column_type.name])
     }
 
     edit columns = @database.tables[table].columns
     homes.push(:column(columns.size))
-    columns.push(Column { name, column_type, source: pool.merge.paths[0], merge: pool.merge })
+    columns.push(Column { name, column_type, source: planned.merge.paths[0], merge: planned.merge })
   }
 
-  @pools[index].homes = homes
+  @planned_merges[index].homes = homes
   homes
 }
 
@@ -165,8 +175,8 @@ fn Surveyor.plan_slot(
   var kinds = kinds_with_homes(by_kind, @decided.get(source) else Decided {})
   if @integer_paths.has(source) { kinds = integers.with_one_column(kinds) }
   var homes = List<Home>()
-  if @pool_at.get(source) is some(index) {
-    homes = @pool_homes(table, index)
+  if @planned_merge_at.get(source) is some(index) {
+    homes = @merged_homes(table, index)
     kinds.retain(kind => not kind.is_scalar())
   }
 
