@@ -256,10 +256,12 @@ fn parse_overflow_line(line: Str) -> (Text, Overflow)? {
 // A line has to be of just one kind.
 fn parse_note(members: Members) -> Note? {
   var notes = List<Note>()
-  match (members.get("value"), members.get("misfit")) {
-    (some(held), some(:text(reason))) => notes.push(:misfit(held, reason))
-    (some(held), _) => notes.push(:blank(held))
-    (none, _) => {}
+  if members.get("value") is some(held) {
+    if members.get("misfit") is some(:text(reason)) {
+      notes.push(:misfit(held, reason))
+    } else {
+      notes.push(:blank(held))
+    }
   }
 
   if members.has("missing") { notes.push(:blank(none)) }
