@@ -7,6 +7,15 @@ import ./value { Value }
 // The values that each key has, among all the objects at one path.
 pub type ByKey = Map<Text, List<read Value>>
 
+// The names in all the objects at one path. The `ids` are those that look like data, even if
+// they're dates or addresses, and the `words` are the rest.
+data Keys { by_key: read ByKey, object_count: Int, ids: List<Text> = [], words: List<Text> = [] }
+
+// Ids may outnumber the words by their names. Or a few that repeat may have half of the entries.
+type Majority = of_names | of_entries
+
+type KindCounts = Map<Kind, Int>
+
 // An object with more names than this is used as a dictionary, whatever they look like.
 const max_fields = 500
 
@@ -19,56 +28,83 @@ const months: List<Text> = [
 
 // An object may have both sorts of key, as {"2024-01-01": 3, "unit": "km"} does.
 pub fn find(by_key: ByKey, object_count: Int) -> Set<Text> {
-  var data_keys = Set<Text>(), words = List<Text>()
+  keys = sort_by_looks(by_key, object_count)
+  var found = Set.of(keys.ids)
+  if keys.ids_have(:of_names) {
+    found.extend(keys.stray_words(:of_names))
+  } else if is_vocabulary(by_key, keys.words, object_count) {
+    found.extend(keys.words)
+  }
+
+  words = keys.words.filter(word => not found.has(word))
+  if words.size > max_fields {
+    rare = words.filter(word => not is_common(by_key[word].size, object_count))
+    found.extend(if words.size - rare.size > max_fields { words } else { rare })
+  }
+
+  // This comes last so that it only ever adds keys. Any earlier, it could bring the other words
+  // under the limit above, and make fields of them.
+  if keys.ids_have(:of_entries) { found.extend(keys.stray_words(:of_entries)) }
+  found
+}
+
+fn sort_by_looks(by_key: read ByKey, object_count: Int) -> Keys {
+  var keys = Keys { by_key, object_count }
   id_sizes = random_id_sizes(by_key)
   for key, _ in by_key {
     if looks_like_data(key) or id_sizes.has(key.size) {
-      data_keys.add(key)
+      keys.ids.push(key)
     } else {
-      words.push(key)
+      keys.words.push(key)
     }
   }
 
-  strays = stray_words(by_key, data_keys, words, object_count)
-  if data_keys.size > words.size {
-    // Among ids, the odd one that looks like a word is an id too.
-    data_kind = main_kind(by_key, data_keys.keys())
-    data_keys.extend(words.filter(word => {
-      not is_common(by_key[word].size, object_count) and main_kind(by_key, [word]) == data_kind
-    }))
-  } else if is_vocabulary(by_key, words, object_count) {
-    data_keys.extend(words)
-  }
-
-  words.retain(word => not data_keys.has(word))
-  if words.size > max_fields {
-    rare = words.filter(word => not is_common(by_key[word].size, object_count))
-    data_keys.extend(if words.size - rare.size > max_fields { words } else { rare })
-  }
-
-  data_keys.extend(strays)
-  data_keys
+  keys
 }
 
-// A few ids that repeat may have most of the entries. Returns the words that are then ids too.
-fn stray_words(
-  by_key: ByKey,
-  data_keys: Set<Text>,
-  words: [Text],
-  object_count: Int,
-) -> List<Text> {
-  rare = words.filter(word => by_key[word].size * 2 < object_count)
-  if rare.is_empty() { return [] }
-  keys = data_keys.keys()
-  if keys.sum(key => by_key[key].size) < words.sum(word => by_key[word].size) { return [] }
+fn Keys.ids_have(self, majority: Majority) -> Bool {
+  match majority {
+    :of_names => @ids.size > @words.size
+    :of_entries => {
+      var entry_count = 0
+      for _, values in @by_key { entry_count += values.size }
+      not @ids.is_empty() and @words.sum(word => @by_key[word].size) * 2 <= entry_count
+    }
+  }
+}
 
-  // Where the keys' values have no main kind, none of their kinds is another.
-  kinds = main_kind(by_key, keys).map(kind => Set.of([kind]))
-    else Set.of(count_kinds(by_key, keys).keys())
-  rare.filter(word => {
-    own = by_key[word].filter_map(member => kind_of(member))
-    own.count(kind => kinds.has(kind)) * 2 >= own.size
-  })
+// Where ids have a majority, a word is an id too if it's rare and its values are like theirs.
+fn Keys.stray_words(self, majority: Majority) -> List<Text> {
+  rare = @words.filter(word => majority.is_rare(@by_key[word].size, @object_count))
+  if rare.is_empty() { return [] }
+  id_kinds = count_kinds(@by_key, @ids)
+  rare.filter(word => majority.are_alike(count_kinds(@by_key, [word]), id_kinds))
+}
+
+// Among one or two objects, only a majority of names makes a word that comes once rare.
+fn Majority.is_rare(self, count: Int, object_count: Int) -> Bool {
+  match self {
+    :of_names => not is_common(count, object_count)
+    :of_entries => count * 2 < object_count
+  }
+}
+
+// A majority of names asks for the same main kind, or for none on either side. One of entries only
+// asks that half of the word's values have the ids' main kind, or if there's none, any of theirs.
+fn Majority.are_alike(self, word: KindCounts, ids: KindCounts) -> Bool {
+  id_kind = main_kind(ids)
+  match self {
+    :of_names => main_kind(word) == id_kind
+    :of_entries => {
+      var alike = 0, unlike = 0
+      for kind, count in word {
+        is_theirs = if id_kind is none { ids.has(kind) } else { id_kind == kind }
+        if is_theirs { alike += count } else { unlike += count }
+      }
+
+      alike >= unlike
+    }
+  }
 }
 
 fn is_common(count: Int, object_count: Int) -> Bool { count >= 2 and count * 2 >= object_count }
@@ -124,8 +160,8 @@ fn random_id_sizes(by_key: ByKey) -> Set<Int> {
   Set.of(jumbles.keys().filter(size => jumbles[size] * 3 >= counts[size]))
 }
 
-fn count_kinds(by_key: ByKey, keys: [Text]) -> Map<Kind, Int> {
-  var counts = Map<Kind, Int>()
+fn count_kinds(by_key: ByKey, keys: [Text]) -> KindCounts {
+  var counts = KindCounts()
   for key in keys {
     for member in by_key[key] {
       if kind_of(member) is some(kind) { counts.increment(kind) }
@@ -135,9 +171,8 @@ fn count_kinds(by_key: ByKey, keys: [Text]) -> Map<Kind, Int> {
   counts
 }
 
-// Returns the kind that nine in ten of these keys' values have, nulls aside, if there is one.
-fn main_kind(by_key: ByKey, keys: [Text]) -> Kind? {
-  counts = count_kinds(by_key, keys)
+// Returns the kind that nine in ten of the values have, nulls aside, if there is one.
+fn main_kind(counts: KindCounts) -> Kind? {
   total = counts.values().sum()
   for kind, count in counts {
     if count * 10 >= total * 9 { return kind }
@@ -150,7 +185,7 @@ fn main_kind(by_key: ByKey, keys: [Text]) -> Kind? {
 // many or too changeable to be a record's fields.
 fn is_vocabulary(by_key: ByKey, words: [Text], object_count: Int) -> Bool {
   if words.size < 3 { return false }
-  kind = main_kind(by_key, words) else return false
+  kind = main_kind(count_kinds(by_key, words)) else return false
   if words.all(word => without_digits(word) == without_digits(words[0])) { return true }
 
   // A record has some field, such as its id, that it nearly always carries. Records of optional

@@ -77,6 +77,13 @@ test "a word among more ids than words is a key, however few entries the ids hav
   expect found_in(`{"1":1,"n":1} {"2":1,"n":1} {"3":1,"n":1} {"n":1,"ann":1}`).has("ann")
 }
 
+test "the two majorities differ over a word in one object of two, and over one that's always null" {
+  expect found_in(`{"1":1,"2":1} {"ann":1}`).has("ann")
+  expect not found_in(`{"1":1} {"1":1,"ann":1}`).has("ann")
+  expect found_in(`{"1":1} {"1":1} {"ann":null}`).has("ann")
+  expect not found_in(`{"1":1,"n":1} {"2":1,"n":1} {"3":1,"n":1} {"ann":null}`).has("ann")
+}
+
 test "a long name stays a field beside hex ids, and beside one jumbled field" {
   expect found_in(`{"507f1f77bcf86cd799439011":1,"lastUpdatedByTheImporter":"x"}`).size == 1
   expect found_in(
@@ -111,4 +118,13 @@ test "a profile of optional strings is a record, and counts of tags are data" {
 
 test "an object with hundreds of names keeps only its common ones as fields" {
   expect found_in(numbered(600, number => `{"id":1,` + word(number) + `:"y"}`)).size == 600
+}
+
+test "a word that's a key for the ids' many entries still counts toward those hundreds" {
+  source = numbered(
+    500,
+    number => `{"1":1,"2":1,` + word(number) + if number % 2 == 0 { `:"y"}` } else { ":true}" },
+  )
+  expect found_in(source) == ["1", "2"]
+  expect found_in(source + `{"ann":1}`).size == 503
 }
