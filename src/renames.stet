@@ -1,9 +1,11 @@
 // Notices fields that were probably renamed: documents have one or the other, and something ties
 // the two together. This is only a guess, so merging them is left to the user.
 import ./column_type { Kind }
-import ./database { Cell, Database, Record, Slot }
+import ./database { Database, Record, Slot }
 import ./field_columns { field_of }
+import ./groups { Groups }
 import ./names
+import ./presence { Presence }
 import ./source { Source, Step }
 
 // One name for a field. It's a column of the table, or else a child table. A merged column has
@@ -24,15 +26,13 @@ data Level { object_path: Str, object: read Record, field: Text }
 
 data Name { steps: List<Step>, words: List<Text>, levels: List<Level> }
 
-// Where one name occurs in a table. A child table has rows here, and no cells. `merged` has all the
-// paths of any merge that this one is in.
+// Where one name occurs in a table. `merged` has all the paths of any merge that this one is in.
 data Trail {
   spelling: Spelling,
   names: List<Name>,
   merged: List<Source>,
   kind: Kind,
-  rows: List<Size>,
-  cells: [Cell],
+  presence: Presence,
 }
 
 data Pair { older: Size, newer: Size, clues: List<Clue> }
@@ -43,8 +43,7 @@ const min_rows = 3
 pub fn find(database: Database) -> List<Rename> {
   var renames = List<Rename>()
   for index, table in database.tables {
-    // An export is usually in the order that its documents were made.
-    trails = trails_in(database, index).sorted_by(trail => trail.middle_row())
+    trails = trails_in(database, index).sorted_by(trail => trail.presence.middle_row())
     for pair in best_pairs(trails, table.row_count) {
       (older, newer) = (trails[pair.older].spelling, trails[pair.newer].spelling)
       renames.push(Rename { table: index, older, newer, clues: pair.clues })
@@ -57,37 +56,39 @@ pub fn find(database: Database) -> List<Rename> {
 fn trails_in(database: Database, table: Size) -> List<Trail> {
   var trails = List<Trail>()
   for column in database.tables[table].columns {
-    rows = column.cells.map(cell => cell.row)
     paths = column.paths()
     trails.push(Trail {
-      spelling: Spelling { paths, name: column.name, is_column: true, row_count: rows.size },
+      spelling: Spelling {
+        paths,
+        name: column.name,
+        is_column: true,
+        row_count: column.cells.size,
+      },
       names: names_of(database, table, paths),
       merged: column.merge?.paths else [],
       kind: column.column_type.kind,
-      rows,
-      cells: column.cells,
+      presence: presence.of_column(column),
     })
   }
 
   for child in database.tables {
     if child.parent() != table { continue }
-    var rows = copy child.parent_rows
-    rows.dedup()
+    parents = presence.of_child(child)
     source = child.source.cut_to(child.source.steps.size - 1)
     spelling = Spelling {
       paths: [source],
       name: child.name,
       is_column: false,
-      row_count: rows.size,
+      row_count: parents.rows.size,
     }
 
     kind: Kind = if child.role is :items(_) { :list } else { :object }
     merged = trails.first_where(trail => trail.merged.has(source))?.merged else []
     spelled = names_of(database, table, [source])
-    trails.push(Trail { spelling, names: spelled, merged, kind, rows, cells: [] })
+    trails.push(Trail { spelling, names: spelled, merged, kind, presence: parents })
   }
 
-  trails.retain(trail => not trail.rows.is_empty() and not trail.names.is_empty())
+  trails.retain(trail => not trail.presence.rows.is_empty() and not trail.names.is_empty())
   trails
 }
 
@@ -122,12 +123,9 @@ fn levels_of(row: Slot, steps: [Step]) -> List<Level> {
   levels
 }
 
-fn Trail.middle_row(self) -> Size { @rows[@rows.size / 2] }
-
-// The average distance from one of its rows to the next, rounded up.
-fn Trail.spacing(self) -> Int { (@rows[@rows.size - 1] - @rows[0] + 1).ceil_div(@rows.size) }
-
-fn Trail.average_size(self) -> Int { @cells.sum(cell => cell.text.size) / @rows.size }
+fn average_size(field: Presence) -> Int {
+  field.cells().sum(cell => cell.text.size) / field.rows.size
+}
 
 // A name has at most one successor and one predecessor, so the best-supported pairs go first.
 fn best_pairs(trails: [Trail], row_count: Int) -> List<Pair> {
@@ -140,17 +138,17 @@ fn best_pairs(trails: [Trail], row_count: Int) -> List<Pair> {
   }
 
   pairs.sort_by(pair => {
-    older = trails[pair.older]
-    newer = trails[pair.newer]
-    size_gap = (newer.average_size() - older.average_size()).abs()
+    older = trails[pair.older].presence
+    newer = trails[pair.newer].presence
+    size_gap = (average_size(newer) - average_size(older)).abs()
     (-pair.clues.sum(clue => clue.weight), size_gap, newer.middle_row() - older.middle_row())
   })
 
-  var chosen = List<Pair>(), families = Families.new(trails)
+  var chosen = List<Pair>(), families = families_by_field(trails)
   for pair in pairs {
     if chosen.any(other => other.older == pair.older or other.newer == pair.newer) { continue }
-    would_cross = families.members[pair.older].any(older => {
-      families.members[pair.newer].any(newer => are_crossed(trails[older], trails[newer]))
+    would_cross = families.containing(pair.older).any(older => {
+      families.containing(pair.newer).any(newer => are_crossed(trails[older], trails[newer]))
     })
 
     if would_cross { continue }
@@ -161,12 +159,10 @@ fn best_pairs(trails: [Trail], row_count: Int) -> List<Pair> {
   chosen
 }
 
-// For each trail, those that one suggested merge would hold with it: its field's other shapes, and
-// the whole chain of its renames.
-data Families { members: List<List<Size>> }
-
-fn Families.new(trails: [Trail]) -> Families {
-  var families = Families { members: List.filled_by(trails.size, at => [at]) }
+// A family is the trails that one suggested merge would hold. It starts as one field's shapes, and
+// each rename joins two families.
+fn families_by_field(trails: [Trail]) -> Groups {
+  var families = Groups.new(trails.size)
   var first_trails = Map<Source, Size>()
   for at, trail in trails {
     for path in trail.spelling.paths {
@@ -175,12 +171,6 @@ fn Families.new(trails: [Trail]) -> Families {
   }
 
   families
-}
-
-fn Families.join(edit self, first: Size, second: Size) {
-  if @members[first].has(second) { return }
-  joined = (copy @members[first]) + (copy @members[second])
-  for member in joined { @members[member] = joined }
 }
 
 fn are_crossed(older: Trail, newer: Trail) -> Bool {
@@ -216,8 +206,8 @@ fn clues_for(older: Trail, newer: Trail, row_count: Int) -> List<Clue> {
 
   if not older.merged.is_empty() and older.merged == newer.merged { return clues }
   if not any_two_names(older, newer, (_, _) => true) { return clues }
-  overlap = agreeing_overlap(older, newer) else return clues
-  (old_only, new_only) = (older.rows.size - overlap, newer.rows.size - overlap)
+  overlap = older.presence.agreeing_overlap(newer.presence) else return clues
+  (old_only, new_only) = (older.presence.rows.size - overlap, newer.presence.rows.size - overlap)
   if old_only == 0 or new_only == 0 { return clues }
 
   has_same_words = any_two_names(older, newer, (a, b) => a.join("") == b.join(""))
@@ -235,7 +225,7 @@ fn clues_for(older: Trail, newer: Trail, row_count: Int) -> List<Clue> {
 
   if min(old_only, new_only) < min_rows { return clues }
   if covered * 20 >= row_count * 19 and share_values(older, newer) { clues.push(:same_values) }
-  if is_succession(older, newer, overlap) { clues.push(:succession) }
+  if is_succession(older.presence.rows, newer.presence.rows, overlap) { clues.push(:succession) }
   clues
 }
 
@@ -247,21 +237,6 @@ fn any_two_names(older: Trail, newer: Trail, is_match: fn([Text], [Text]) -> Boo
       and not second.steps.starts_with(first.steps)
       and is_match(first.words, second.words)
   }))
-}
-
-// Returns how many rows have both names, or none if one has them with different values. An app may
-// write both for a while.
-fn agreeing_overlap(older: Trail, newer: Trail) -> Int? {
-  var overlap = 0, at = 0
-  for index, row in older.rows {
-    while at < newer.rows.size and newer.rows[at] < row { at += 1 }
-    if at == newer.rows.size { break }
-    if newer.rows[at] != row { continue }
-    if (try older.cells.get(index)).text != (try newer.cells.get(at)).text { return none }
-    overlap += 1
-  }
-
-  overlap
 }
 
 // One name has a word more, as with name and full_name, or they differ in a word that's misspelled
@@ -296,18 +271,22 @@ fn is_subsequence(short: [u8], long: [u8]) -> Bool {
 
 fn share_values(older: Trail, newer: Trail) -> Bool {
   if older.kind is :boolean { return false }
-  old_values = Set.of(older.cells.map(cell => cell.text[..]))
-  new_values = Set.of(newer.cells.map(cell => cell.text[..]))
+  old_values = older.presence.column?.distinct_cells() else return false
+  new_values = newer.presence.column?.distinct_cells() else return false
   shared = old_values.count(text => new_values.has(text))
   shared >= 2 and shared * 2 >= min(old_values.size, new_values.size)
 }
 
 // The newer name picks up about where the older one ends, and is about as frequent.
-fn is_succession(older: Trail, newer: Trail, overlap: Int) -> Bool {
-  old_end = older.rows[older.rows.size - 1]
-  (dense, sparse) = (min(older.spacing(), newer.spacing()), max(older.spacing(), newer.spacing()))
-  older.rows[older.rows.size - 1 - overlap] < newer.rows[0]
-    and old_end < newer.rows[overlap]
-    and newer.rows[0] - old_end <= 4 * sparse
+fn is_succession(old_rows: [Size], new_rows: [Size], overlap: Int) -> Bool {
+  old_end = old_rows[old_rows.size - 1]
+  (old_spacing, new_spacing) = (spacing(old_rows), spacing(new_rows))
+  (dense, sparse) = (min(old_spacing, new_spacing), max(old_spacing, new_spacing))
+  old_rows[old_rows.size - 1 - overlap] < new_rows[0]
+    and old_end < new_rows[overlap]
+    and new_rows[0] - old_end <= 4 * sparse
     and sparse <= 2 * dense
 }
+
+// The average distance from one row to the next, rounded up.
+fn spacing(rows: [Size]) -> Int { (rows[rows.size - 1] - rows[0] + 1).ceil_div(rows.size) }

@@ -5,6 +5,7 @@ import ./decisions { Decision }
 import ./field_columns { field_of }
 import ./groups
 import ./names { Names }
+import ./presence { Presence }
 import ./renames { Rename }
 import ./rulings { Ruling }
 import ./source { Source, is_wrapper }
@@ -60,7 +61,7 @@ fn with_shapes(paths: [Source], wrapped: [List<Source>]) -> Set<Source> {
 }
 
 fn disagree(first: Column, second: Column) -> Bool {
-  first.cells.any(cell => second.cell_at(cell.row) is some(text) and text != cell.text)
+  presence.of_column(first).agreeing_overlap(presence.of_column(second)) is none
 }
 
 // A path can be merged only once, so merges that overlap become one line.
@@ -82,7 +83,7 @@ fn table_lines(
   joined = groups.join(made.map(decision => decision.paths()) + wanted)
   var taken = names_in_use(table, made, Set.of(joined.flat_map(group => copy group)))
   joined.filter_map(group => {
-    paths = group.sorted_by(path => -(first_columns.get(path).map(middle_row) else -1))
+    paths = newest_first(group, first_columns)
     listed = paths.map(path => path.path()).join(" ")
     replaced = made.filter(decision => group.has(decision.paths()[0]))
     if replaced is [only] and only.paths().size == group.size { return none }
@@ -107,8 +108,14 @@ fn contradicted_lines(paths: [Source], ruled: [Ruling]) -> List<Int> {
   about.filter(ruling => ruling.target != about[0].target).map(ruling => ruling.decision.line)
 }
 
-// An export is usually in the order that its documents were made, so the newest is the highest.
-fn middle_row(column: Column) -> Int { column.cells.get(column.cells.size / 2)?.row else -1 }
+fn newest_first(paths: [Source], columns: Map<Source, read Column>) -> List<Source> {
+  middle_rows = Map.of(paths, path => {
+    field = if columns.get(path) is some(column) { presence.of_column(column) } else { Presence {} }
+    (path, field.middle_row())
+  })
+
+  paths.sorted_by(path => -middle_rows[path])
+}
 
 // A suggestion takes no name that was given, nor that of a column which it leaves alone.
 fn names_in_use(table: Table, made: [Decision], merged: Set<Source>) -> Names {
