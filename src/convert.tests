@@ -1,5 +1,6 @@
 import random
-import ./samples { Sample, collection, collections_of, export, numbered, rebuilt }
+import ./conversions { converted, declared_in, not_declared_in, section_of }
+import ./samples { Sample, collection, collections_of, export, numbered, rebuilt_from }
 import ./value { Value }
 
 const example = embed "../example/"
@@ -71,7 +72,7 @@ test "each value is in a cell or a misfit, and the report lists each field's mis
 
   expect placed == collections.sum(one => one.documents.sum(leaf_count))
   var listed = Map<Text, Int>()
-  for line in conversion.section("Values that did not fit") {
+  for line in section_of(conversion, "Values that did not fit") {
     if line.starts_with(" ") { continue }
     (path, some(rest)) = line.cut_text(": ") else panic("a path comes first")
     count = rest.cut(' ').0.replace(",", "").to_int() else panic("a count follows it")
@@ -89,16 +90,9 @@ fn convert_posts(posts: Str, users: Str = two_users, decided: Str = "") -> Conve
 
 fn authors(author: Str, count: Int = 10) -> Text { (`{"author":` + author + "}").repeat(count) }
 
-// Returns the lines under one of the report's titles.
-fn Conversion.section(self, title: Str) -> List<Text> {
-  (_, rest) = @report.cut_text("\n{title}\n{"-".repeat(title.size)}\n")
-  body = (rest else panic("the report has every section")).cut_text("\n\n").0
-  if body == "None." { [] } else { body.lines().map(line => copy line) }
+fn foreign_key_count(conversion: Conversion) -> Int {
+  conversion.schema.count(`REFERENCES "users"`)
 }
-
-fn Conversion.declared(self) -> List<Text> { @section("References") }
-fn Conversion.not_declared(self) -> List<Text> { @section("References that were not declared") }
-fn Conversion.foreign_key_count(self) -> Int { @schema.count(`REFERENCES "users"`) }
 
 test "a field that also holds objects gets no reference" {
   (posts, field, sizes) = each(
@@ -127,9 +121,9 @@ test "a field that also holds objects gets no reference" {
   conversion = convert_posts(posts)
   expect conversion.summary
     == "{sizes}. 0 values did not fit.\n0 references declared, 1 not declared, 0 likely renames."
-  expect conversion.not_declared()
+  expect not_declared_in(conversion)
     == ["posts.{field} -> users.id", "  it has 10 values that are objects"]
-  expect conversion.foreign_key_count() == 0
+  expect foreign_key_count(conversion) == 0
 }
 
 test "one object among MongoDB's wrappers is enough, whatever is inside it" {
@@ -141,9 +135,9 @@ test "one object among MongoDB's wrappers is enough, whatever is inside it" {
   expect conversion.summary
     == "5 documents became 5 rows in 2 tables. 0 values did not fit.\n"
       + "0 references declared, 1 not declared, 0 likely renames."
-  expect conversion.not_declared()
+  expect not_declared_in(conversion)
     == ["posts.user -> users._id.$oid", "  it has 1 value that is an object"]
-  expect conversion.foreign_key_count() == 0
+  expect foreign_key_count(conversion) == 0
 }
 
 test "a field inside the objects, and their keys, are judged on their own" {
@@ -152,10 +146,10 @@ test "a field inside the objects, and their keys, are judged on their own" {
     (authors(`{"u1":true,"u2":true,"u3":true}`), "(key)"),
   )
   conversion = convert_posts(authors(`"u1"`) + objects, users: two_users + `{"id":"u3"}`)
-  expect conversion.declared() == ["posts.author.{inner} -> users.id"]
-  expect conversion.not_declared()
+  expect declared_in(conversion) == ["posts.author.{inner} -> users.id"]
+  expect not_declared_in(conversion)
     == ["posts.author -> users.id", "  it has 10 values that are objects"]
-  expect conversion.foreign_key_count() == 1
+  expect foreign_key_count(conversion) == 1
 }
 
 test "a field whose values all resolve keeps its reference, in any shape" {
@@ -165,7 +159,7 @@ test "a field whose values all resolve keeps its reference, in any shape" {
   expect conversion.summary
     == "36 documents became 56 rows in 3 tables. 0 values did not fit.\n"
       + "1 reference declared, 0 not declared, 0 likely renames."
-  expect conversion.foreign_key_count() == 3
+  expect foreign_key_count(conversion) == 3
 }
 
 test "any other reason is given before the objects" {
@@ -175,13 +169,13 @@ test "any other reason is given before the objects" {
     (authors("7", 1), "it has 1 value that did not fit"),
     (authors(`[{"n":1}]`) + authors(`["gone"]`, 1), "it has 1 value that did not fit"),
   )
-  expect convert_posts(authors(`"u1"`) + authors(`{"n":1}`) + others).not_declared()
+  expect not_declared_in(convert_posts(authors(`"u1"`) + authors(`{"n":1}`) + others))
     == ["posts.author -> users.id", "  {reason}"]
 }
 
 test "the report doesn't say that every value resolves, of a possible reference with objects" {
   posts = `{"plan_id":1} {"plan_id":{"n":1}}`.repeat(10)
-  expect convert_posts(posts, users: `{"id":1}`).not_declared()
+  expect not_declared_in(convert_posts(posts, users: `{"id":1}`))
     == ["posts.plan_id -> users.id", "  it has 10 values that are objects"]
 }
 
@@ -199,14 +193,14 @@ test "a value that's in none of the field's columns still has to resolve" {
     ),
   )
   conversion = convert_posts(authors(`"u1"`) + others)
-  expect conversion.not_declared() == ["posts.author -> users.id", "  {reason}"]
-  expect conversion.foreign_key_count() == 0
+  expect not_declared_in(conversion) == ["posts.author -> users.id", "  {reason}"]
+  expect foreign_key_count(conversion) == 0
 }
 
 test "the values beside keys that are data are a field, and named fields aren't part of it" {
   shifts = `{"shifts":{"2024-01-01":"u1","note":{"n":1}}}`.repeat(10)
-  expect convert_posts(shifts).declared() == ["posts.shifts.* -> users.id"]
-  expect convert_posts(shifts + `{"shifts":{"2024-01-02":{"n":1}}}`.repeat(10)).not_declared()
+  expect declared_in(convert_posts(shifts)) == ["posts.shifts.* -> users.id"]
+  expect not_declared_in(convert_posts(shifts + `{"shifts":{"2024-01-02":{"n":1}}}`.repeat(10)))
     == ["posts.shifts.* -> users.id", "  it has 10 values that are objects"]
 }
 
@@ -265,8 +259,8 @@ fn Shape.count(self, meaning: Meaning) -> Int {
 }
 
 // Returns whether the report has a misfit in the field, or in its lists and wrappers.
-fn Conversion.has_misfit_in(self, field: Str) -> Bool {
-  @section("Values that did not fit").any(line => {
+fn has_misfit_in(conversion: Conversion, field: Str) -> Bool {
+  section_of(conversion, "Values that did not fit").any(line => {
     line
       .replace("[]", "")
       .replace(".$oid", "")
@@ -287,11 +281,11 @@ fn check_reference(nesting: Nesting, drift: [(Shape, Copies)]) {
   conversion = convert_posts(posts)
   field = "{nesting.path}.user_id"
   arrow = "{field} -> users.id"
-  has_other_reason = dangling > 0 or conversion.has_misfit_in(field)
+  has_other_reason = dangling > 0 or has_misfit_in(conversion, field)
   is_sound = objects == 0 and not has_other_reason
-  expect conversion.declared().has(arrow) == is_sound
+  expect declared_in(conversion).has(arrow) == is_sound
 
-  lines = conversion.not_declared()
+  lines = not_declared_in(conversion)
   reason = lines.find(arrow).map(at => copy lines[at + 1])
   expect (reason is none) == is_sound
   counted = "  it has {objects.with_noun("value that is an object", "values that are objects")}"
@@ -326,8 +320,8 @@ test "an id that looks like a word has to resolve too" {
     members.replace("ANN", ann).replace("BO", bo).replace("GONE", gone),
     users: `{"id":"ANN"} {"id":"BO"}`.replace("ANN", ann).replace("BO", bo),
   )
-  expect conversion.foreign_key_count() == 0
-  expect conversion.not_declared()
+  expect foreign_key_count(conversion) == 0
+  expect not_declared_in(conversion)
     == ["posts.members.(key) -> users.id", "  1 value does not resolve, such as {gone}"]
 }
 
@@ -364,20 +358,20 @@ test "generated ids are all keys, whatever their values and however common" (
 
   conversion = convert_posts(posts, users)
   expect conversion.tables["tables/posts.csv"].cut('\n').0 == "_row,members_is_open"
-  expect conversion.declared().has("posts.members.(key) -> users.id") == not is_founder_gone
+  expect declared_in(conversion).has("posts.members.(key) -> users.id") == not is_founder_gone
 }
 
 test "a few words among keys that repeat are keys too, and have to resolve" {
   (first, second) = (`"a1b2c3d4e5f60718"`, `"b1b2c3d4e5f60718"`)
-  conversion = convert(export([
+  conversion = converted([
     "users \{\"id\":{first}} \{\"id\":{second}} " + `{"id":"ann"}`,
     "teams "
       + "\{\"members\":\{{first}:true,{second}:true}}".repeat(8)
       + "\{\"members\":\{{first}:true,\"ann\":true}}"
       + "\{\"members\":\{{second}:true,\"ghost\":true}}",
-  ]))
-  expect conversion.declared().is_empty()
-  expect conversion.not_declared()
+  ])
+  expect declared_in(conversion).is_empty()
+  expect not_declared_in(conversion)
     == ["teams.members.(key) -> users.id", "  1 value does not resolve, such as ghost"]
   expect conversion.summary.starts_with("13 documents became 33 rows in 3 tables.")
 }
@@ -420,7 +414,7 @@ test "where ids have half of the entries, each rare word of their kind is a row 
   rows = conversion.tables["tables/posts_members.csv"].lines()[1..].map(line => copy line)
   expect rows.size == row_count
   expect Set.of(rows.filter_map(row => copy try row.split(',').get(2))) == Set.of(keys)
-  expect conversion.declared().has("posts.members.(key) -> users.id") == not keys.has("ghost")
+  expect declared_in(conversion).has("posts.members.(key) -> users.id") == not keys.has("ghost")
 }
 
 test "a string of digits resolves to the same digits as a key" {
@@ -428,12 +422,12 @@ test "a string of digits resolves to the same digits as a key" {
     (`{"7":{"n":1},"8":{"n":1}}`, `{"user_id":"7"}`, "posts.user_id -> users.(key)"),
     (`{"id":"7"} {"id":"8"}`, `{"by_user":{"7":1}}`, "posts.by_user.(key) -> users.id"),
   )
-  expect convert_posts(posts, users).declared() == [arrow]
+  expect declared_in(convert_posts(posts, users)) == [arrow]
 }
 
 test "a number resolves to an id that's a number, beside one that's a string" {
   users = `{"_id":"7","id":7} {"_id":"8","id":8}`
-  expect convert_posts(`{"user_id":7}`, users).declared() == ["posts.user_id -> users.id"]
+  expect declared_in(convert_posts(`{"user_id":7}`, users)) == ["posts.user_id -> users.id"]
 }
 
 // One export spells all of its ids alike, though a key is a string whatever the others are.
@@ -478,7 +472,7 @@ test "a reference is declared just when its ids resolve, however they're spelled
 
   conversion = convert_posts(posts, users)
   for mention, has_gone in dangles {
-    is_declared = conversion.declared().any(line => line.starts_with("{mention.field} -> users."))
+    is_declared = declared_in(conversion).any(line => line.starts_with("{mention.field} -> users."))
     expect is_declared == not has_gone
   }
 
@@ -487,7 +481,7 @@ test "a reference is declared just when its ids resolve, however they're spelled
 
 test "an empty list where the keys usually are doesn't cost them their reference" {
   posts = `{"by_user":{"u1":1,"u2":1,"u3":1}}`.repeat(20) + `{"by_user":[]}`
-  expect convert_posts(posts, users: two_users + `{"id":"u3"}`).declared()
+  expect declared_in(convert_posts(posts, users: two_users + `{"id":"u3"}`))
     == ["posts.by_user.(key) -> users.id"]
 }
 
@@ -536,29 +530,29 @@ test "a misfit around a field costs it its reference just if it holds one of its
   posts = numbered(3, id => `{"a":` + inner.holder.replace("ID", "\"u{id}\"") + "}").repeat(10)
   conversion =
     convert_posts(posts + `{"a":` + stray.json(inner) + "}", users: two_users + `{"id":"u3"}`)
-  expect conversion.declared().has("{inner.path} -> users.id") == not stray.has_holder()
+  expect declared_in(conversion).has("{inner.path} -> users.id") == not stray.has_holder()
 }
 
 const categories = `categories {"id":1} {"id":2} {"id":3}`
 const blog_posts = `posts {"blog_category_id":1} {"blog_category_id":2} {"blog_category_id":3}`
 
 test "a missing id doesn't move a reference to a collection with a shorter name" {
-  conversion = convert(export([`blog_categories {"id":1} {"id":2}`, categories, blog_posts]))
-  expect conversion.declared().is_empty()
-  expect conversion.not_declared()
+  conversion = converted([`blog_categories {"id":1} {"id":2}`, categories, blog_posts])
+  expect declared_in(conversion).is_empty()
+  expect not_declared_in(conversion)
     == ["posts.blog_category_id -> blog_categories.id", "  1 value does not resolve, such as 3"]
 }
 
 test "a missing id doesn't move a reference to a collection with a like name, or to another key" {
-  conversion = convert(export([
+  conversion = converted([
     `states {"id":1} {"id":2}`,
     `stats {"id":1} {"id":2} {"id":3}`,
     `products {"id":11,"code":13} {"id":12,"code":11} {"id":14,"code":12}`,
     `orders {"state_id":1,"product_id":11} {"state_id":2,"product_id":12}`
       + `{"state_id":3,"product_id":13}`,
-  ]))
-  expect conversion.declared().is_empty()
-  expect conversion.not_declared() == [
+  ])
+  expect declared_in(conversion).is_empty()
+  expect not_declared_in(conversion) == [
     "orders.state_id -> states.id",
     "  1 value does not resolve, such as 3",
     "orders.product_id -> products.id",
@@ -567,16 +561,16 @@ test "a missing id doesn't move a reference to a collection with a like name, or
 }
 
 test "with no id missing it's declared, and to a natural key if no value is an id" {
-  conversion = convert(export([
+  conversion = converted([
     `blog_categories {"id":1} {"id":2} {"id":3}`,
     categories,
     blog_posts,
     `products {"id":1,"sku":"PEN-01"} {"id":2,"sku":"INK-02"}`,
     `orders {"product_id":"PEN-01"} {"product_id":"INK-02"}`,
-  ]))
-  expect conversion.declared()
+  ])
+  expect declared_in(conversion)
     == ["posts.blog_category_id -> blog_categories.id", "orders.product_id -> products.sku"]
-  expect conversion.not_declared().is_empty()
+  expect not_declared_in(conversion).is_empty()
 }
 
 // A name, the collection that it means, and another that fits it less well.
@@ -628,8 +622,8 @@ test "a reference leads to the collection that its name means, whichever ids eac
   ordered = if is_rival_first { with_ids.reversed() } else { with_ids }
   conversion = convert(ordered + [collection("posts", posts)])
   line = "posts.{rivalry.subject}{holder.path} -> {rivalry.meant}.id"
-  declared = conversion.declared().filter(other => other.starts_with("posts."))
-  listed = conversion.not_declared().filter(other => other.starts_with("posts."))
+  declared = declared_in(conversion).filter(other => other.starts_with("posts."))
+  listed = not_declared_in(conversion).filter(other => other.starts_with("posts."))
   if not used.any(id => missing == id) {
     expect declared == [line] and listed.is_empty()
   } else {
@@ -660,59 +654,59 @@ test "a field of ids leads to a collection's id if it holds any, and else to the
   conversion = convert_posts(posts, users.join(""))
   key = if used.any(id => ids.has(id)) { "id" } else { other }
   resolves = key == other or used.all(id => ids.has(id))
-  lines = if resolves { conversion.declared() } else { conversion.not_declared() }
+  lines = if resolves { declared_in(conversion) } else { not_declared_in(conversion) }
   expect lines.first() == "posts.{field} -> users.{key}"
 }
 
 test "files that each wrap a list refer to each other as bare lists do" {
-  conversion = convert(export([
+  conversion = converted([
     `users {"data":[{"id":1},{"id":2},{"id":3}]}`,
     `posts {"data":[{"id":1,"user_id":3},{"id":2,"user_id":3}]}`,
-  ]))
-  expect conversion.declared() == ["posts.data[].user_id -> users.data[].id"]
-  expect conversion.not_declared().is_empty()
+  ])
+  expect declared_in(conversion) == ["posts.data[].user_id -> users.data[].id"]
+  expect not_declared_in(conversion).is_empty()
   expect conversion.summary.starts_with("2 documents became 7 rows in 4 tables.")
 }
 
 test "a document that has an id isn't just a wrapper for its list" {
-  conversion = convert(export([
+  conversion = converted([
     `users {"count":2,"results":[{"id":1},{"id":2}]}`,
     `posts {"count":2,"results":[{"id":1,"user_id":2,"order_id":1},`
       + `{"id":2,"user_id":2,"order_id":1}]}`,
     `orders {"id":1,"lines":[{"id":1},{"id":2}]}`,
-  ]))
-  expect conversion.declared()
+  ])
+  expect declared_in(conversion)
     == ["posts.results[].user_id -> users.results[].id", "posts.results[].order_id -> orders.id"]
-  expect conversion.not_declared().is_empty()
+  expect not_declared_in(conversion).is_empty()
 }
 
 test "the lists of a database in one document get no foreign keys between their own ids" {
-  roles = convert(export([
+  roles = converted([
     `db {"users":[{"id":1},{"id":2}],"roles":[{"id":1},{"id":2}],"user_roles":[`
       + `{"id":1,"user_id":1,"role_id":2},{"id":2,"user_id":2,"role_id":1},`
       + `{"id":3,"user_id":2,"role_id":2}]}`,
-  ]))
-  expect roles.declared()
+  ])
+  expect declared_in(roles)
     == ["db.user_roles[].user_id -> db.users[].id", "db.user_roles[].role_id -> db.roles[].id"]
-  expect roles.not_declared().is_empty()
+  expect not_declared_in(roles).is_empty()
   expect roles.summary.starts_with("1 document became 8 rows in 4 tables.")
 
-  tags = convert(export([
+  tags = converted([
     `db {"tags":[{"id":1},{"id":2},{"id":3}],`
       + `"post_tags":[{"id":1,"tag_id":3},{"id":2,"tag_id":9}]}`,
-  ]))
-  expect tags.declared().is_empty()
-  expect tags.not_declared()
+  ])
+  expect declared_in(tags).is_empty()
+  expect not_declared_in(tags)
     == ["db.post_tags[].tag_id -> db.tags[].id", "  1 value does not resolve, such as 9"]
 }
 
 test "nor do files that each wrap one list" {
-  conversion = convert(export([
+  conversion = converted([
     `items {"items":[{"id":1},{"id":2},{"id":3}]}`,
     `order_items {"order_items":[{"id":1,"item_id":3},{"id":2,"item_id":3}]}`,
-  ]))
-  expect conversion.declared() == ["order_items.order_items[].item_id -> items.items[].id"]
-  expect conversion.not_declared().is_empty()
+  ])
+  expect declared_in(conversion) == ["order_items.order_items[].item_id -> items.items[].id"]
+  expect not_declared_in(conversion).is_empty()
 }
 
 const firebase_users = `"users":{"a1b2c3d4e5f60718":{"name":"Ann"},`
@@ -727,13 +721,13 @@ const firebase_index = `"user-posts":{`
   + `"b1b2c3d4e5f60718":{"-Nq3xK9aZbT7uW2eRfG3":true}}`
 
 test "a post's uid in a Firebase export is judged by its values" {
-  plain = convert(export(["db \{{firebase_users},{firebase_posts}}"]))
-  expect plain.declared() == ["db.posts.*.uid -> db.users.(key)"]
-  expect plain.not_declared().is_empty()
+  plain = converted(["db \{{firebase_users},{firebase_posts}}"])
+  expect declared_in(plain) == ["db.posts.*.uid -> db.users.(key)"]
+  expect not_declared_in(plain).is_empty()
 
-  indexed = convert(export(["db \{{firebase_users},{firebase_posts},{firebase_index}}"]))
-  expect indexed.declared() == ["db.user-posts.*.(key) -> db.posts.(key)"]
-  expect indexed.not_declared().filter(line => line.contains(" -> ")) == [
+  indexed = converted(["db \{{firebase_users},{firebase_posts},{firebase_index}}"])
+  expect declared_in(indexed) == ["db.user-posts.*.(key) -> db.posts.(key)"]
+  expect not_declared_in(indexed).filter(line => line.contains(" -> ")) == [
     "db.user-posts.(key) -> db.posts.*.uid",
     "db.posts.*.uid -> db.users.(key)",
     "db.posts.*.uid -> db.user-posts.(key)",
@@ -743,23 +737,23 @@ test "a post's uid in a Firebase export is judged by its values" {
 test "a list's small ids need `refer` to lead to a list with a related name" {
   db = export([`db {"users":[{"id":1},{"id":2},{"id":3}],"admin_users":[{"id":1},{"id":3}]}`])
   guessed = convert(db)
-  expect guessed.declared().is_empty() and guessed.not_declared().is_empty()
+  expect declared_in(guessed).is_empty() and not_declared_in(guessed).is_empty()
   decided = convert(db, decisions.parse("refer db.admin_users[].id to db.users[].id"))
-  expect decided.declared() == ["db.admin_users[].id -> db.users[].id"]
-  expect decided.not_declared().is_empty()
+  expect declared_in(decided) == ["db.admin_users[].id -> db.users[].id"]
+  expect not_declared_in(decided).is_empty()
 }
 
 test "a list's name still explains what has no name of its own, and is in a document with an id" {
-  conversion = convert(export([
+  conversion = converted([
     `db {"posts":{"7":{"n":1}},"user_posts":{"1":{"7":true}}}`,
     `order {"id":1,"items":[{"id":2}]}`,
     `items {"id":1} {"id":2}`,
-  ]))
-  expect conversion.declared()
+  ])
+  expect declared_in(conversion)
     == ["db.user_posts.*.(key) -> db.posts.(key)", "order.items[].id -> items.id"]
-  expect conversion.not_declared().is_empty()
+  expect not_declared_in(conversion).is_empty()
 
-  expect convert(export([`db {"users":[{"id":2}],"user_ids":[2]}`])).declared()
+  expect declared_in(converted([`db {"users":[{"id":2}],"user_ids":[2]}`]))
     == ["db.user_ids -> db.users[].id"]
 }
 
@@ -774,8 +768,8 @@ test "a merged field is one reference, and a merged id is one key" {
   expect conversion.summary
     == "7 documents became 7 rows in 2 tables. 0 values did not fit.\n"
       + "1 reference declared, 0 not declared, 0 likely renames."
-  expect conversion.declared() == ["posts.userId + posts.user -> users._id.$oid + users._id"]
-  expect conversion.foreign_key_count() == 1
+  expect declared_in(conversion) == ["posts.userId + posts.user -> users._id.$oid + users._id"]
+  expect foreign_key_count(conversion) == 1
 }
 
 test "any path of a merge can be the evidence, or make it the id" {
@@ -802,8 +796,8 @@ test "the values at all of a merge's paths have to resolve" {
   )
   posts = `{"user":"u1"} {"user":"u2"} {"userId":"u1"} {"userId":"u2"}` + other
   conversion = convert_posts(posts, decided: "merge posts.userId posts.user as user_id")
-  expect conversion.not_declared() == ["posts.userId + posts.user -> users.id", "  {reason}"]
-  expect conversion.foreign_key_count() == 0
+  expect not_declared_in(conversion) == ["posts.userId + posts.user -> users.id", "  {reason}"]
+  expect foreign_key_count(conversion) == 0
 }
 
 test "merges that share a field are one field, and a weak guess is counted once" {
@@ -812,7 +806,7 @@ test "merges that share a field are one field, and a weak guess is counted once"
     users: `{"id":1}`,
     decided: "merge posts.a_id posts.b_id as a\nmerge posts.b_id.$oid posts.c_id as c",
   )
-  expect conversion.not_declared() == [
+  expect not_declared_in(conversion) == [
     "posts.a_id + posts.b_id + posts.c_id -> users.id",
     "  every value resolves, but that may be chance",
   ]
@@ -832,7 +826,7 @@ test "a merged field's reference is declared just when every value resolves, wha
   conversion = convert_posts(posts, decided: "merge {paths} as who")
   is_declared = conversion.schema.lines()
     .any(line => line.starts_with(`  "who" `) and line.contains("REFERENCES"))
-  expect is_declared == (is_sound and not conversion.has_misfit_in("posts.x"))
+  expect is_declared == (is_sound and not has_misfit_in(conversion, "posts.x"))
 }
 
 // Adds the path of each value in a document, both as if its names were fields and as if they were
@@ -890,8 +884,8 @@ test "any decisions are listed or refused, and the documents come back" (
     }
 
     kept.push(line)
-    expect rebuilt(files.read_back(conversion.tables)) == collections
-    listed = conversion.section("Decisions")
+    expect rebuilt_from(conversion.tables) == collections
+    listed = section_of(conversion, "Decisions")
     for at, text in kept {
       expect listed[(try listed.find("line {at + 1}: {text}")) + 1].starts_with("  ")
     }

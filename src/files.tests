@@ -1,8 +1,5 @@
-import ./documents { Collection }
-import ./samples { Sample, collection, collections_of, rebuilt }
+import ./samples { Sample, collection, collections_of, rebuilt_from }
 import ./split { split }
-
-fn rebuild_from(files: Files) -> List<Collection> { rebuilt(read_back(files)) }
 
 fn small_files() -> Files {
   source =
@@ -34,17 +31,17 @@ test "a key that's lost or repeated is refused" {
   var files = keyed_files()
   (key, problem) = each(("", "has no _key"), ("2024-01-02", "repeats a key"))
   files["tables/c_entries.csv"] = files["tables/c_entries.csv"].replace("2024-01-01", key)
-  expect rebuild_from(files) fails Damaged { reason: "row 2 of c_entries {problem}" }
+  expect rebuilt_from(files) fails Damaged { reason: "row 2 of c_entries {problem}" }
 }
 
 test "the files alone rebuild every document" (samples: List<(Sample, Bool)>) {
   original = collections_of(samples)
-  expect rebuild_from(encode(split(original))) == original
+  expect rebuilt_from(encode(split(original))) == original
 }
 
 test "the deepest layout can be read back" {
   original = [collection("c", `{"a":`.repeat(40) + "1" + "}".repeat(40))]
-  expect rebuild_from(encode(split(original))) == original
+  expect rebuilt_from(encode(split(original))) == original
 }
 
 test "a file that has lost its last line is refused" {
@@ -52,7 +49,7 @@ test "a file that has lost its last line is refused" {
   name = each("tables/c.csv", "tables/c_tags.csv", "tables/_layout.csv", "overflow.jsonl")
   lines = files[name].lines()
   files[name] = lines[..lines.size - 1].join("\n") + "\n"
-  expect rebuild_from(files) fails Damaged { .. }
+  expect rebuilt_from(files) fails Damaged { .. }
 }
 
 test "a layout that has lost or gained a collection is refused" {
@@ -64,20 +61,20 @@ test "a layout that has lost or gained a collection is refused" {
     (lines.join("") + "3" + lines[2].trim_prefix("2"), "has 3 rows, and had 2"),
   )
   files["tables/_layout.csv"] = layout
-  expect rebuild_from(files) fails Damaged { reason: "tables/_layout.csv: {problem}" }
+  expect rebuilt_from(files) fails Damaged { reason: "tables/_layout.csv: {problem}" }
 }
 
 test "a layout from before its tables were counted is still read" {
   var files = small_files()
   files["tables/_layout.csv"] = files["tables/_layout.csv"].replace(`,""table_count"":2`, "")
   expect not files["tables/_layout.csv"].contains("table_count")
-  expect rebuild_from(files) == rebuild_from(small_files())
+  expect rebuilt_from(files) == rebuilt_from(small_files())
 }
 
 test "a file that's cut short in its last cell is refused" {
   var files = encode(split([collection("c", `{"cents":123456}`)]))
   files["tables/c.csv"] = "_row,cents\n1,123"
-  expect rebuild_from(files) fails Damaged {
+  expect rebuilt_from(files) fails Damaged {
     reason: "tables/c.csv: doesn't end with a line break, so it may have been cut short",
   }
 }
@@ -91,7 +88,7 @@ test "no file that's cut short gives other documents" (samples: FewSamples, lost
     for count in [1, 2, 3, Int(lost)] {
       var files = copy whole
       files[name] = text.first_bytes(max(text.size - count, 0))
-      expect (rebuild_from(files) catch Damaged { .. } { continue }) == original
+      expect (rebuilt_from(files) catch Damaged { .. } { continue }) == original
     }
   }
 }
@@ -104,7 +101,7 @@ test "a row that's out of place or mistyped is refused, with its line" {
     ("tables/c_tags.csv", "2,1,2", "2,1,1", "line 3 is out of order, or follows a gap"),
   )
   files[name] = files[name].replace(before, after)
-  expect rebuild_from(files) fails Damaged { reason: "{name}: {reason}" }
+  expect rebuilt_from(files) fails Damaged { reason: "{name}: {reason}" }
 }
 
 test "no damage to one byte causes a panic" (
@@ -119,5 +116,5 @@ test "no damage to one byte causes a panic" (
   at = Int(position) % contents.size
   if new_byte is some(byte) { contents[at] = byte } else { contents.truncate(at) }
   files[name] = contents.utf8_lossy()
-  _ = rebuild_from(files) catch _ { return }
+  _ = rebuilt_from(files) catch _ { return }
 }

@@ -1,23 +1,12 @@
 // Tests of the decision `integer`, from the documents to the files and back.
 import ./column_type { ColumnType }
 import ./convert { Conversion }
-import ./decisions
-import ./documents { Collection }
-import ./files { Files }
+import ./conversions { converted }
+import ./files
 import ./rebuild { Damaged }
-import ./samples { collection, numbered, rebuilt }
+import ./samples { collection, numbered, rebuilt_from }
 
-fn rebuilt_from(saved: Files) -> List<Collection> { rebuilt(files.read_back(saved)) }
-
-// Each source is a collection's name, a space and its documents.
-fn decide_all(sources: [Str], decided: Str) -> Conversion {
-  original = sources.map(source => collection(source.cut(' ').0, source.cut(' ').1 else ""))
-  conversion = convert.convert(original, decisions.parse(decided))
-  expect rebuilt_from(conversion.tables) == original
-  conversion
-}
-
-fn decide(source: Str, decided: Str) -> Conversion { decide_all(["c {source}"], decided) }
+fn decide(source: Str, decided: Str) -> Conversion { converted(["c {source}"], decided) }
 
 fn Conversion.csv(self, table: Str = "c") -> List<Text> {
   @tables["tables/{table}.csv"].lines().map(line => copy line)
@@ -250,7 +239,7 @@ test "the column, the misfits and the report's count are those of a plain model"
 }
 
 test "a string that goes in refers as its number" {
-  conversion = decide_all(
+  conversion = converted(
     [`users {"id":1} {"id":2}`, `posts {"user_id":1} {"user_id":"2"} {"user_id":"1"}`],
     "integer posts.user_id",
   )
@@ -261,7 +250,7 @@ test "a string that goes in refers as its number" {
 }
 
 test "a string that goes in is a key as its number" {
-  conversion = decide_all(
+  conversion = converted(
     [
       `users {"id":"1"} {"id":"2"} {"id":3}`,
       `posts {"user_id":1} {"user_id":2} {"user_id":3}`,
@@ -290,14 +279,14 @@ test "a string counts as a number just at the paths that are integer, in any sha
   sources = [`users {"id":1}`, "c " + "\{\"user_id\":\"1\"}\{\"user_id\":{shape}}".repeat(10)]
   names = sources.map(source => source[..])
   declared = "\nReferences\n----------\nc.user_id -> users.id\n"
-  expect decide_all(names, "integer c.user_id\ninteger {path}").report.contains(declared)
-  expect decide_all(names, "integer {each("c.user_id", path)}").report
+  expect converted(names, "integer c.user_id\ninteger {path}").report.contains(declared)
+  expect converted(names, "integer {each("c.user_id", path)}").report
     .contains("c.user_id -> users.id\n  the field has values of another type than the key's\n")
 }
 
 test "a quoted number that's in none of the field's columns still has to resolve" {
   posts = `{"user_id":1}`.repeat(10) + "\{\"user_id\":{keyed_wrappers.replace(`"1"`, `"9"`)}}"
-  expect decide_all([`users {"id":1}`, "c {posts}"], "integer c.user_id.*").report
+  expect converted([`users {"id":1}`, "c {posts}"], "integer c.user_id.*").report
     .contains("c.user_id -> users.id\n  1 value does not resolve, such as 9\n")
 }
 
@@ -309,7 +298,7 @@ test "a reference is refused for what didn't go in, for a key in both forms, and
     (`{"id":"7"}`, `{"by":"7"}`, "u.id", "the field has values of another type than the key's"),
     (`{"id":"7"}`, `{"by":"7"}`, "c.by", "the field has values of another type than the key's"),
   )
-  conversion = decide_all(["u {users}", "c {posts}"], "integer {integers}\nrefer c.by to u.id")
+  conversion = converted(["u {users}", "c {posts}"], "integer {integers}\nrefer c.by to u.id")
   expect conversion.report.contains("\n  not declared: {reason}\n")
   expect not conversion.schema.contains("REFERENCES")
 }
@@ -321,6 +310,6 @@ test "merged fields, merged keys and keys that are data resolve as numbers" {
     (`{"7":{"n":1},"8":{"n":1}}`, `{"user_id":"7"} {"user_id":8}`, "integer c.user_id"),
     (`{"id":"7"} {"id":8}`, `{"by_user":{"7":true,"8":true}}`, "integer users.id"),
   )
-  expect decide_all(["users {users}", "c {posts}"], decided).summary
+  expect converted(["users {users}", "c {posts}"], decided).summary
     .contains(" 0 values did not fit.\n1 reference declared, 0 not declared")
 }

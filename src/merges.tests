@@ -1,13 +1,9 @@
-import ./database { Database }
-import ./documents { Collection }
-import ./files { Files }
-import ./samples { Leaf, collection, numbered, rebuilt }
-import ./split { split }
 import ./decisions
-import ./rebuild
 import ./effects
-
-fn rebuilt_from(saved: Files) -> List<Collection> { rebuilt(files.read_back(saved)) }
+import ./files
+import ./rebuild
+import ./samples { Leaf, collection, numbered, rebuilt, rebuilt_from }
+import ./split { split }
 
 // Whatever is merged, the files alone give the documents back.
 fn merged(source: Str, decided: Str) -> Database {

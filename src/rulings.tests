@@ -1,16 +1,9 @@
-import ./convert { Conversion }
+import ./conversions { converted }
 import ./decisions { BadDecision }
-import ./samples { collection }
-
-// Each source is a collection's name, a space and its documents.
-fn decide(sources: [Str], decided: Str) -> Conversion {
-  collections = sources.map(source => collection(source.cut(' ').0, source.cut(' ').1 else ""))
-  convert.convert(collections, decisions.parse(decided))
-}
 
 // Returns what the report says that the last line did.
 fn effect(sources: [Str], decided: Str) -> Text {
-  lines = decide(sources, decided).report.lines().map(line => copy line)
+  lines = converted(sources, decided).report.lines().map(line => copy line)
   at = lines.find_last_where(line => line.starts_with("line ")) else panic("it's listed")
   lines[at + 1].trim()
 }
@@ -18,7 +11,7 @@ fn effect(sources: [Str], decided: Str) -> Text {
 const users = `users {"id":"u1","n":7} {"id":"u2","n":8}`
 
 test "refer stands in for the evidence, and norefer drops a guess" {
-  conversion = decide(
+  conversion = converted(
     [
       `orders {"id":1} {"id":2} {"id":3}`,
       `menu {"dish":"Soup","order":1} {"dish":"Pie","order":2}`,
@@ -48,9 +41,9 @@ test "a ruling replaces any guess, whether that was declared, refused or only po
   (name, value) = each(("user_id", `"u1"`), ("user_id", `"a"`), ("plan_id", "1"))
   sources = [users, `old {"id":1}`, `teams {"code":"a"}`, "posts \{\"{name}\":{value}}"]
   names = sources.map(source => source[..])
-  expect not decide(names, "").summary.contains("0 references declared, 0 not")
-  expect decide(names, "norefer posts.{name}").summary.contains("0 references declared, 0 not")
-  report = decide(names, "refer posts.{name} to teams.code").report
+  expect not converted(names, "").summary.contains("0 references declared, 0 not")
+  expect converted(names, "norefer posts.{name}").summary.contains("0 references declared, 0 not")
+  report = converted(names, "refer posts.{name} to teams.code").report
   expect report.count(" -> ") == 1 and report.contains("posts.{name} -> teams.code\n")
 }
 
@@ -63,7 +56,8 @@ test "a closing list and wrappers may be left off, and any path stands for its m
   field = each("posts.x", "posts.x[]", "posts.x[].$oid", "posts.y", "posts.z")
   key = each("users._id", "users._id.$oid", "users.uid")
   expect effect(sources, "{merges}refer {field} to {key}") == "declared"
-  expect decide(sources, "{merges}norefer {field}").summary.contains("1 reference declared, 0 not")
+  expect converted(sources, "{merges}norefer {field}").summary
+    .contains("1 reference declared, 0 not")
 }
 
 test "a reference that was asked for is listed and counted with the reason, if it can't be declared" {
@@ -80,7 +74,7 @@ test "a reference that was asked for is listed and counted with the reason, if i
     (`{"x":1.0,"k":1.0}`, "posts.k", Bar.not_ids.phrase),
     (`{"x":"2024-01-01","k":"2024-01-01"}`, "posts.k", Bar.not_ids.phrase),
   )
-  conversion = decide([users, "posts {posts}"], "refer posts.x to {key}\n".repeat(2))
+  conversion = converted([users, "posts {posts}"], "refer posts.x to {key}\n".repeat(2))
   expect conversion.summary.contains("0 references declared, 1 not declared")
   expect conversion.report.count("\n  not declared: {reason}\n") == 2
   expect conversion.report.contains("\nposts.x -> {key}\n  {reason}\n")
@@ -94,7 +88,7 @@ test "the shapes that refer spells out are no misfits" {
     ("true", `{"by":"u2"}`, "posts.x.by"),
   )
   posts = "posts " + "\{\"x\":{common}}".repeat(20) + "\{\"x\":{rare}}"
-  conversion = decide([users, posts], "refer {path} to users.id")
+  conversion = converted([users, posts], "refer {path} to users.id")
   expect conversion.summary.contains(" 0 values did not fit.\n1 reference declared, 0 not")
 }
 
@@ -109,7 +103,7 @@ test "rulings settle the type of keys, as guesses do" {
   keyed = `users {"7":{"n":1},"8":{"n":1}}`
   expect effect([keyed, `posts {"x":"7"}`], "refer posts.x to users.(key)") == "declared"
   expect effect([`u {"id":"7"}`, `p {"x":{"7":1}}`], "refer p.x.(key) to u.id") == "declared"
-  expect decide([keyed, `posts {"user_id":"7"}`], "norefer posts.user_id").schema
+  expect converted([keyed, `posts {"user_id":"7"}`], "norefer posts.user_id").schema
     .contains(`"_key" INTEGER`)
 }
 
@@ -120,8 +114,8 @@ test "two rulings on one field contradict each other, however they spell it" {
     ("norefer posts.b", "refer posts.a to users.id"),
     ("refer posts.a to users.id", "refer posts.b to users.n"),
   )
-  expect decide(sources, "{first}\n{second}\nmerge posts.a.$oid posts.b as a") fails BadDecision {
-    line: 2,
-    reason: "contradicts an earlier decision: {first}",
-  }
+  expect converted(
+    sources,
+    "{first}\n{second}\nmerge posts.a.$oid posts.b as a",
+  ) fails BadDecision { line: 2, reason: "contradicts an earlier decision: {first}" }
 }

@@ -1,6 +1,7 @@
 // Helpers that the tests of several modules share.
 import ./database { Database }
 import ./documents { Collection }
+import ./files { Files }
 import ./rebuild
 
 // Makes a collection from JSON documents that are written one after another.
@@ -17,6 +18,8 @@ pub fn export(sources: [Str]) -> List<Collection> {
 pub fn rebuilt(database: Database) -> List<Collection> {
   rebuild.json_lines(database).map((name, lines) => collection(name, lines))
 }
+
+pub fn rebuilt_from(saved: Files) -> List<Collection> { rebuilt(files.read_back(saved)) }
 
 // Writes `count` documents, numbered from 1.
 pub fn numbered(count: Int, document: fn(Int) -> Text) -> Text {

@@ -1,18 +1,11 @@
-import ./convert
-import ./samples { Leaf, collection }
+import ./conversions { converted, find_section }
+import ./samples { Leaf }
 
-fn report_for(source: Str, decided: Str) -> Text {
-  convert.convert([collection("c", source)], decisions.parse(decided)).report
-}
-
-fn lines_in(report: Str) -> List<Text> {
-  (_, some(rest)) = report.cut_text("\nSuggested decisions\n-------------------\n") else return []
-  rest.cut_text("\n\n").0.lines().map(line => copy line)
-}
+fn report_for(source: Str, decided: Str) -> Text { converted(["c {source}"], decided).report }
 
 // The lines are always tried as they were printed, all together.
 fn suggested(source: Str, decided: Str = "") -> List<Text> {
-  found = lines_in(report_for(source, decided))
+  found = find_section(converted(["c {source}"], decided), "Suggested decisions") else []
   expect not report_for(source, "{decided}\n{found.join("\n")}").contains("not carried out")
   found
 }
