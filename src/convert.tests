@@ -205,23 +205,23 @@ test "the values beside keys that are data are a field, and named fields aren't 
 }
 
 // What a document may hold in a field that refers to `two_users`.
-type Shape = leaf(Leaf) | list(List<Shape>) | wrapped(Wrapper, Shape)
+type IdShape = leaf(IdSample) | list(List<IdShape>) | wrapped(Wrapper, IdShape)
 
 type Wrapper = oid | uuid
 type Meaning = resolves | need_not_resolve | dangles | object
 
-table Leaf | source: Str                  | meaning: Meaning {
-  first    | `"u1"`                       | :resolves
-  second   | `"u2"`                       | :resolves
-  null     | "null"                       | :need_not_resolve
-  empty    | `{}`                         | :need_not_resolve
-  gone     | `"gone"`                     | :dangles
-  number   | "7"                          | :dangles
-  broken   | `"\ud83d"`                   | :dangles
-  record   | `{"id":"u2","of":[{"n":1}]}` | :object
-  hollow   | `{"id":null}`                | :object
-  keyed    | `{"7":"u1","8":"u2"}`        | :object
-  mixed    | `{"$oid":"u1","karma":3}`    | :object
+table IdSample | source: Str                  | meaning: Meaning {
+  first        | `"u1"`                       | :resolves
+  second       | `"u2"`                       | :resolves
+  null         | "null"                       | :need_not_resolve
+  empty        | `{}`                         | :need_not_resolve
+  gone         | `"gone"`                     | :dangles
+  number       | "7"                          | :dangles
+  broken       | `"\ud83d"`                   | :dangles
+  record       | `{"id":"u2","of":[{"n":1}]}` | :object
+  hollow       | `{"id":null}`                | :object
+  keyed        | `{"7":"u1","8":"u2"}`        | :object
+  mixed        | `{"$oid":"u1","karma":3}`    | :object
 }
 
 // A second kind of value is a misfit until there are ten of it.
@@ -240,9 +240,9 @@ table Nesting | before: Str      | after: Str | path: Str {
 }
 
 // No more than this, so that the ids which every export starts with stay a tenth of the field.
-type Drift = List<(Shape, Copies)> where it.size <= 4
+type Drift = List<(IdShape, Copies)> where it.size <= 4
 
-fn Shape.json(self) -> Text {
+fn IdShape.json(self) -> Text {
   match self {
     :leaf(leaf) => leaf.source
     :list(items) => "[" + items.map(item => item.json()).join(",") + "]"
@@ -250,7 +250,7 @@ fn Shape.json(self) -> Text {
   }
 }
 
-fn Shape.count(self, meaning: Meaning) -> Int {
+fn IdShape.count(self, meaning: Meaning) -> Int {
   match self {
     :leaf(leaf) => if leaf.meaning == meaning { 1 } else { 0 }
     :list(items) => items.sum(item => item.count(meaning))
@@ -269,7 +269,7 @@ fn has_misfit_in(conversion: Conversion, field: Str) -> Bool {
   })
 }
 
-fn check_reference(nesting: Nesting, drift: [(Shape, Copies)]) {
+fn check_reference(nesting: Nesting, drift: [(IdShape, Copies)]) {
   document = nesting.before + `{"user_id":VALUE}` + nesting.after
   var posts = document.replace("VALUE", `"u1"`).repeat(10), objects = 0, dangling = 0
   for (shape, copies) in drift {
@@ -304,9 +304,9 @@ test "a reference is declared just when every value resolves, whatever the shape
 }
 
 test "each sort of value is judged in a list and a wrapper, both as a misfit and with a home" {
-  leaf = Shape.leaf(each(Leaf.all))
-  in_list = Shape.list([leaf])
-  wrapped = Shape.wrapped(:oid, leaf)
+  leaf = IdShape.leaf(each(IdSample.all))
+  in_list = IdShape.list([leaf])
+  wrapped = IdShape.wrapped(:oid, leaf)
   for shape in [leaf, in_list, wrapped, :list([wrapped]), :wrapped(:oid, in_list)] {
     for copies in [Copies.nine, :ten] { check_reference(:top, [(shape, copies)]) }
   }
@@ -338,7 +338,7 @@ fn IdFormat.draw(self, edit rng: random.Rng) -> Text {
   List.filled_by(@size, _ => "{Char(@alphabet[rng.below(@alphabet.size)])}").join("")
 }
 
-type Memberships = List<Leaf> where 1 <= it.size <= 4
+type Memberships = List<IdSample> where 1 <= it.size <= 4
 
 test "generated ids are all keys, whatever their values and however common" (
   format: IdFormat,
@@ -431,10 +431,10 @@ test "a number resolves to an id that's a number, beside one that's a string" {
 }
 
 // One export spells all of its ids alike, though a key is a string whatever the others are.
-table Spelling | key: Str | value: Str {
-  word         | `"u#"`   | `"u#"`
-  digits       | `"#"`    | `"#"`
-  number       | `"#"`    | "#"
+table IdSpelling | key: Str | value: Str {
+  word           | `"u#"`   | `"u#"`
+  digits         | `"#"`    | `"#"`
+  number         | `"#"`    | "#"
 }
 
 table Owner | document: Str {
@@ -450,14 +450,14 @@ table Mention | document: Str            | field: Str {
 }
 
 // Writes the document once for each of the ids from 1 to `count`.
-fn Spelling.fill(self, document: Str, count: Int) -> Text {
+fn IdSpelling.fill(self, document: Str, count: Int) -> Text {
   numbered(count, id => {
     document.replace("KEY", @key).replace("VALUE", @value).replace("#", "{id}")
   })
 }
 
 test "a reference is declared just when its ids resolve, however they're spelled and held" (
-  spelling: Spelling,
+  spelling: IdSpelling,
   owner: Owner,
   dangles: Map<Mention, Bool>,
 ) {
@@ -588,12 +588,12 @@ table Rivalry | subject: Str    | meant: Str        | rival: Str {
   part_role   | "author"        | "blog_authors"    | "users"
 }
 
-table Holder | before: Str | after: Str | path: Str {
-  suffix     | `_id":`     | ""         | "_id"
-  camel      | `Id":`      | ""         | "Id"
-  bare       | `":`        | ""         | ""
-  list       | `_ids":[`   | "]"        | "_ids"
-  object     | `":{"id":`  | "}"        | ".id"
+table FieldForm | before: Str | after: Str | path: Str {
+  suffix        | `_id":`     | ""         | "_id"
+  camel         | `Id":`      | ""         | "Id"
+  bare          | `":`        | ""         | ""
+  list          | `_ids":[`   | "]"        | "_ids"
+  object        | `":{"id":`  | "}"        | ".id"
 }
 
 fn id_documents(ids: [Int], is_text: Bool, document: fn(Text) -> Text) -> Text {
@@ -602,7 +602,7 @@ fn id_documents(ids: [Int], is_text: Bool, document: fn(Text) -> Text) -> Text {
 
 test "a reference leads to the collection that its name means, whichever ids each one has" (
   rivalry: Rivalry,
-  holder: Holder,
+  holder: FieldForm,
   used: List<SmallId>,
   missing: SmallId?,
   missing_from_rival: SmallId?,

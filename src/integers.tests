@@ -179,22 +179,22 @@ test "an edited cell of a merge goes back to each path as that had it" {
 }
 
 // What a drawn document has at one path, and the number that the decision should make of it.
-table Held     | source: Str | number: Int? | is_scalar: Bool {
-  null         | "null"      | none         | false
-  list         | `["7"]`     | none         | false
-  object       | `{"n":"7"}` | none         | false
-  seven        | "7"         | 7            | true
-  quoted_seven | `"7"`       | 7            | true
-  minus        | "-2"        | -2           | true
-  quoted_minus | `"-2"`      | -2           | true
-  padded       | `"07"`      | none         | true
-  word         | `"lots"`    | none         | true
-  fraction     | "7.0"       | none         | true
-  yes          | "true"      | none         | true
-  broken       | `"\ud83d"`  | none         | true
+table IntegerSample | source: Str | number: Int? | is_scalar: Bool {
+  null              | "null"      | none         | false
+  list              | `["7"]`     | none         | false
+  object            | `{"n":"7"}` | none         | false
+  seven             | "7"         | 7            | true
+  quoted_seven      | `"7"`       | 7            | true
+  minus             | "-2"        | -2           | true
+  quoted_minus      | `"-2"`      | -2           | true
+  padded            | `"07"`      | none         | true
+  word              | `"lots"`    | none         | true
+  fraction          | "7.0"       | none         | true
+  yes               | "true"      | none         | true
+  broken            | `"\ud83d"`  | none         | true
 }
 
-data Row { a: Held?, b: Held?, is_common: Bool }
+data Row { a: IntegerSample?, b: IntegerSample?, is_common: Bool }
 
 fn Row.json(self) -> Text {
   members = [("a", @a), ("b", @b)].filter_map(((name, held)) => "\"{name}\":{(try held).source}")

@@ -135,11 +135,11 @@ test "the report says what each path filled, or that the table had no room" {
 }
 
 // What a drawn document has at one path. Only a leaf that isn't null can be merged.
-type Held = missing | leaf(Leaf) | list(Leaf) | object(Leaf)
+type MergeSample = missing | leaf(Leaf) | list(Leaf) | object(Leaf)
 
-data Row { a: Held, b: Held, is_common: Bool }
+data Row { a: MergeSample, b: MergeSample, is_common: Bool }
 
-fn Held.member(self, name: Str) -> List<Text> {
+fn MergeSample.member(self, name: Str) -> List<Text> {
   match self {
     :missing => []
     :leaf(leaf) => ["\"{name}\":{leaf.source}"]

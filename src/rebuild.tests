@@ -3,24 +3,24 @@ import ./database { Cell }
 import ./samples { Sample, collection, collections_of, rebuilt }
 import ./split { split }
 
-table Shape | member: Str {
-  missing   | ""
-  null      | `"a":null`
-  text      | `"a":""`
-  number    | `"a":0`
-  no_items  | `"a":[]`
-  null_item | `"a":[null]`
-  blanks    | `"a":[[],{},null,{"b":null}]`
-  no_fields | `"a":{}`
-  null_in   | `"a":{"b":null}`
-  empty_in  | `"a":{"b":{}}`
-  filled    | `"a":{"b":1}`
+table NearBlank | member: Str {
+  missing       | ""
+  null          | `"a":null`
+  text          | `"a":""`
+  number        | `"a":0`
+  no_items      | `"a":[]`
+  null_item     | `"a":[null]`
+  blanks        | `"a":[[],{},null,{"b":null}]`
+  no_fields     | `"a":{}`
+  null_in       | `"a":{"b":null}`
+  empty_in      | `"a":{"b":{}}`
+  filled        | `"a":{"b":1}`
 }
 
 test "any three blank or nearly blank documents come back apart" {
-  for first in Shape.all {
-    for second in Shape.all {
-      for third in Shape.all {
+  for first in NearBlank.all {
+    for second in NearBlank.all {
+      for third in NearBlank.all {
         source = [first, second, third].map(shape => "\{{shape.member}}").join("\n")
         original = [collection("c", source)]
         expect rebuilt(split(original)) == original

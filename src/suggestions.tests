@@ -82,14 +82,14 @@ test "so is a merge that would make two rulings contradict each other" {
     == ["# in place of line 2: {line}"]
 }
 
-table Name | source: Str {
-  name     | `"name"`
-  camel    | `"fullName"`
-  snake    | `"full_name"`
-  odd      | `"full name\u200f"`
-  oid      | `"$oid"`
-  date     | `"$date"`
-  day      | `"2024-01-01"`
+table DriftingName | source: Str {
+  name             | `"name"`
+  camel            | `"fullName"`
+  snake            | `"full_name"`
+  odd              | `"full name\u200f"`
+  oid              | `"$oid"`
+  date             | `"$date"`
+  day              | `"2024-01-01"`
 }
 
 table Holder | before: Str                | after: Str {
@@ -99,7 +99,7 @@ table Holder | before: Str                | after: Str {
   list       | "["                        | "]"
 }
 
-type Members = Map<Name, (Holder, Holder, Leaf)>
+type Members = Map<DriftingName, (Holder, Holder, Leaf)>
 
 test "any suggestions work as printed, and so do the next ones, and a comment in its lines' place" (
   documents: List<(Members, Bool)>,
