@@ -1,5 +1,6 @@
 import random
 import ./conversions { converted, declared_in, not_declared_in, section_of }
+import ./reference_samples { IdSample, SmallId, convert_posts, foreign_key_count }
 import ./samples { Sample, collection, collections_of, export, numbered, rebuilt_from }
 import ./value { Value }
 
@@ -82,236 +83,6 @@ test "each value is in a cell or a misfit, and the report lists each field's mis
   expect listed == misfits
 }
 
-const two_users = `{"id":"u1"} {"id":"u2"}`
-
-fn convert_posts(posts: Str, users: Str = two_users, decided: Str = "") -> Conversion {
-  convert([collection("users", users), collection("posts", posts)], decisions.parse(decided))
-}
-
-fn authors(author: Str, count: Int = 10) -> Text { (`{"author":` + author + "}").repeat(count) }
-
-fn foreign_key_count(conversion: Conversion) -> Int {
-  conversion.schema.count(`REFERENCES "users"`)
-}
-
-test "a field that also holds objects gets no reference" {
-  (posts, field, sizes) = each(
-    (
-      authors(`"u1"`) + authors(`{"id":"gone","name":"Cy"}`),
-      "author",
-      "22 documents became 22 rows in 2 tables",
-    ),
-    (
-      `{"friends":["u1"]}`.repeat(10)
-        + numbered(10, n => `{"friends":{"g` + "{n - 1}" + `":true}}`),
-      "friends",
-      "22 documents became 42 rows in 4 tables",
-    ),
-    (
-      `{"members":[`
-        + `"u1",`.repeat(9)
-        + `"u1"]}`
-        + `{"members":[`
-        + `{"id":"gone","rank":1},`.repeat(9)
-        + `{"id":"gone","rank":1}]}`,
-      "members",
-      "4 documents became 24 rows in 3 tables",
-    ),
-  )
-  conversion = convert_posts(posts)
-  expect conversion.summary
-    == "{sizes}. 0 values did not fit.\n0 references declared, 1 not declared, 0 likely renames."
-  expect not_declared_in(conversion)
-    == ["posts.{field} -> users.id", "  it has 10 values that are objects"]
-  expect foreign_key_count(conversion) == 0
-}
-
-test "one object among MongoDB's wrappers is enough, whatever is inside it" {
-  object = each(`{"karma":3}`, `{"karma":null}`, `{"$oid":"a1","karma":3}`)
-  conversion = convert_posts(
-    `{"user":{"$oid":"a1"}} {"user":{"$oid":"a2"}} {"user":` + object + "}",
-    users: `{"_id":{"$oid":"a1"}} {"_id":{"$oid":"a2"}}`,
-  )
-  expect conversion.summary
-    == "5 documents became 5 rows in 2 tables. 0 values did not fit.\n"
-      + "0 references declared, 1 not declared, 0 likely renames."
-  expect not_declared_in(conversion)
-    == ["posts.user -> users._id.$oid", "  it has 1 value that is an object"]
-  expect foreign_key_count(conversion) == 0
-}
-
-test "a field inside the objects, and their keys, are judged on their own" {
-  (objects, inner) = each(
-    (authors(`{"id":"u2","name":"Bo"}`), "id"),
-    (authors(`{"u1":true,"u2":true,"u3":true}`), "(key)"),
-  )
-  conversion = convert_posts(authors(`"u1"`) + objects, users: two_users + `{"id":"u3"}`)
-  expect declared_in(conversion) == ["posts.author.{inner} -> users.id"]
-  expect not_declared_in(conversion)
-    == ["posts.author -> users.id", "  it has 10 values that are objects"]
-  expect foreign_key_count(conversion) == 1
-}
-
-test "a field whose values all resolve keeps its reference, in any shape" {
-  blanks = `{"author":null} {} {"author":[]} {"author":{}}`
-  conversion =
-    convert_posts(authors(`"u1"`) + authors(`{"$oid":"u2"}`) + authors(`["u1","u2"]`) + blanks)
-  expect conversion.summary
-    == "36 documents became 56 rows in 3 tables. 0 values did not fit.\n"
-      + "1 reference declared, 0 not declared, 0 likely renames."
-  expect foreign_key_count(conversion) == 3
-}
-
-test "any other reason is given before the objects" {
-  (others, reason) = each(
-    (authors(`"gone"`, 1), "1 value does not resolve, such as gone"),
-    (authors("7"), "the field has values of another type than the key's"),
-    (authors("7", 1), "it has 1 value that did not fit"),
-    (authors(`[{"n":1}]`) + authors(`["gone"]`, 1), "it has 1 value that did not fit"),
-  )
-  expect not_declared_in(convert_posts(authors(`"u1"`) + authors(`{"n":1}`) + others))
-    == ["posts.author -> users.id", "  {reason}"]
-}
-
-test "the report doesn't say that every value resolves, of a possible reference with objects" {
-  posts = `{"plan_id":1} {"plan_id":{"n":1}}`.repeat(10)
-  expect not_declared_in(convert_posts(posts, users: `{"id":1}`))
-    == ["posts.plan_id -> users.id", "  it has 10 values that are objects"]
-}
-
-test "a value that's in none of the field's columns still has to resolve" {
-  (others, reason) = each(
-    (authors(`{"id":null}`), "it has 10 values that are objects"),
-    (authors(`{"n":1}`, 9), "it has 9 values that did not fit"),
-    (authors(`["\u0000"]`), "it has 10 values that did not fit"),
-    (authors(`{"$oid":"\u0000"}`), "it has 10 values that did not fit"),
-    (authors("[[]]") + authors(each(`["gone"]`, "[\{}]"), 1), "it has 1 value that did not fit"),
-    // These names are wrappers, and are also taken for keys that are data.
-    (
-      authors(`{"$number1":"gone","$number2":null,"$number3":null}`),
-      "10 values do not resolve, such as gone",
-    ),
-  )
-  conversion = convert_posts(authors(`"u1"`) + others)
-  expect not_declared_in(conversion) == ["posts.author -> users.id", "  {reason}"]
-  expect foreign_key_count(conversion) == 0
-}
-
-test "the values beside keys that are data are a field, and named fields aren't part of it" {
-  shifts = `{"shifts":{"2024-01-01":"u1","note":{"n":1}}}`.repeat(10)
-  expect declared_in(convert_posts(shifts)) == ["posts.shifts.* -> users.id"]
-  expect not_declared_in(convert_posts(shifts + `{"shifts":{"2024-01-02":{"n":1}}}`.repeat(10)))
-    == ["posts.shifts.* -> users.id", "  it has 10 values that are objects"]
-}
-
-// What a document may hold in a field that refers to `two_users`.
-type IdShape = leaf(IdSample) | list(List<IdShape>) | wrapped(Wrapper, IdShape)
-
-type Wrapper = oid | uuid
-type Meaning = resolves | need_not_resolve | dangles | object
-
-table IdSample | source: Str                  | meaning: Meaning {
-  first        | `"u1"`                       | :resolves
-  second       | `"u2"`                       | :resolves
-  null         | "null"                       | :need_not_resolve
-  empty        | `{}`                         | :need_not_resolve
-  gone         | `"gone"`                     | :dangles
-  number       | "7"                          | :dangles
-  broken       | `"\ud83d"`                   | :dangles
-  record       | `{"id":"u2","of":[{"n":1}]}` | :object
-  hollow       | `{"id":null}`                | :object
-  keyed        | `{"7":"u1","8":"u2"}`        | :object
-  mixed        | `{"$oid":"u1","karma":3}`    | :object
-}
-
-// A second kind of value is a misfit until there are ten of it.
-table Copies | count: Int {
-  one        | 1
-  nine       | 9
-  ten        | 10
-  twenty     | 20
-}
-
-table Nesting | before: Str      | after: Str | path: Str {
-  top         | ""               | ""         | "posts"
-  in_object   | `{"a":`          | "}"        | "posts.a"
-  in_list     | `{"a":[`         | "]}"       | "posts.a[]"
-  in_entry    | `{"2024-01-01":` | "}"        | "posts.*"
-}
-
-// No more than this, so that the ids which every export starts with stay a tenth of the field.
-type Drift = List<(IdShape, Copies)> where it.size <= 4
-
-fn IdShape.json(self) -> Text {
-  match self {
-    :leaf(leaf) => leaf.source
-    :list(items) => "[" + items.map(item => item.json()).join(",") + "]"
-    :wrapped(wrapper, inner) => "\{\"${wrapper.name}\":{inner.json()}}"
-  }
-}
-
-fn IdShape.count(self, meaning: Meaning) -> Int {
-  match self {
-    :leaf(leaf) => if leaf.meaning == meaning { 1 } else { 0 }
-    :list(items) => items.sum(item => item.count(meaning))
-    :wrapped(_, inner) => inner.count(meaning)
-  }
-}
-
-// Returns whether the report has a misfit in the field, or in its lists and wrappers.
-fn has_misfit_in(conversion: Conversion, field: Str) -> Bool {
-  section_of(conversion, "Values that did not fit").any(line => {
-    line
-      .replace("[]", "")
-      .replace(".$oid", "")
-      .replace(".$uuid", "")
-      .starts_with("{field.replace("[]", "")}: ")
-  })
-}
-
-fn check_reference(nesting: Nesting, drift: [(IdShape, Copies)]) {
-  document = nesting.before + `{"user_id":VALUE}` + nesting.after
-  var posts = document.replace("VALUE", `"u1"`).repeat(10), objects = 0, dangling = 0
-  for (shape, copies) in drift {
-    posts.add(document.replace("VALUE", shape.json()).repeat(copies.count))
-    objects += shape.count(:object) * copies.count
-    dangling += shape.count(:dangles) * copies.count
-  }
-
-  conversion = convert_posts(posts)
-  field = "{nesting.path}.user_id"
-  arrow = "{field} -> users.id"
-  has_other_reason = dangling > 0 or has_misfit_in(conversion, field)
-  is_sound = objects == 0 and not has_other_reason
-  expect declared_in(conversion).has(arrow) == is_sound
-
-  lines = not_declared_in(conversion)
-  reason = lines.find(arrow).map(at => copy lines[at + 1])
-  expect (reason is none) == is_sound
-  counted = "  it has {objects.with_noun("value that is an object", "values that are objects")}"
-  if has_other_reason {
-    expect reason is some(text) and not text.contains("object") and not text.contains("every value")
-  } else if objects > 0 {
-    expect reason == counted
-  }
-}
-
-test "a reference is declared just when every value resolves, whatever the shapes" (
-  nesting: Nesting,
-  drift: Drift,
-) {
-  check_reference(nesting, drift)
-}
-
-test "each sort of value is judged in a list and a wrapper, both as a misfit and with a home" {
-  leaf = IdShape.leaf(each(IdSample.all))
-  in_list = IdShape.list([leaf])
-  wrapped = IdShape.wrapped(:oid, leaf)
-  for shape in [leaf, in_list, wrapped, :list([wrapped]), :wrapped(:oid, in_list)] {
-    for copies in [Copies.nine, :ten] { check_reference(:top, [(shape, copies)]) }
-  }
-}
-
 test "an id that looks like a word has to resolve too" {
   (ann, bo) = ("hG7tR2sDq9WzXcVbNm4K1LpOi8Uy", "k3Jd8sLq0PzX4vBn7MwE2rTy6UaC")
   gone = "qHTzbnWWrkdLPPaxvuYYTRmmeoZZ"
@@ -377,7 +148,6 @@ test "a few words among keys that repeat are keys too, and have to resolve" {
 }
 
 type TeamCount = Int where 3 <= it <= 12
-type SmallId = Int where 1 <= it <= 4
 
 // How many teams have a word among their members, and whether its value is of the ids' kind.
 type Guests = List<(SmallId, Bool)> where it.size <= 4
@@ -477,60 +247,6 @@ test "a reference is declared just when its ids resolve, however they're spelled
   }
 
   expect not conversion.report.contains("another type")
-}
-
-test "an empty list where the keys usually are doesn't cost them their reference" {
-  posts = `{"by_user":{"u1":1,"u2":1,"u3":1}}`.repeat(20) + `{"by_user":[]}`
-  expect declared_in(convert_posts(posts, users: two_users + `{"id":"u3"}`))
-    == ["posts.by_user.(key) -> users.id"]
-}
-
-// A field inside `a`, and what `a` is when it holds that id.
-table Inner | path: Str         | holder: Str {
-  member    | "posts.a.user_id" | `{"user_id":ID}`
-  key       | "posts.a.(key)"   | `{ID:true}`
-  entry     | "posts.a.*"       | `{"2024-01-01":ID}`
-}
-
-// What else `a` may have been. A namesake has the name `user_id`, and no value of that field. A
-// holder has an id that dangles.
-type Stray = scalar(Scalar) | list(List<Stray>) | namesake(Namesake) | holder
-
-table Scalar | source: Str {
-  no         | "false"
-  zero       | "0"
-  gone       | `"gone"`
-  broken     | `"\ud83d"`
-}
-
-table Namesake | source: Str {
-  null         | `{"user_id":null}`
-  deeper       | `{"of":{"user_id":"gone"}}`
-  wrapped      | `{"$oid":{"user_id":null}}`
-  in_irregular | `{"n":1,"n":{"user_id":"gone"}}`
-}
-
-fn Stray.json(self, inner: Inner) -> Text {
-  match self {
-    :scalar(scalar) => scalar.source
-    :list(items) => "[" + items.map(item => item.json(inner)).join(",") + "]"
-    :namesake(namesake) => if inner is :member { namesake.source } else { `{}` }
-    :holder => inner.holder.replace("ID", `"u4"`)
-  }
-}
-
-fn Stray.has_holder(self) -> Bool {
-  self is :holder or (self is :list(items) and items.any(item => item.has_holder()))
-}
-
-test "a misfit around a field costs it its reference just if it holds one of its values" (
-  inner: Inner,
-  stray: Stray,
-) {
-  posts = numbered(3, id => `{"a":` + inner.holder.replace("ID", "\"u{id}\"") + "}").repeat(10)
-  conversion =
-    convert_posts(posts + `{"a":` + stray.json(inner) + "}", users: two_users + `{"id":"u3"}`)
-  expect declared_in(conversion).has("{inner.path} -> users.id") == not stray.has_holder()
 }
 
 const categories = `categories {"id":1} {"id":2} {"id":3}`
@@ -755,78 +471,6 @@ test "a list's name still explains what has no name of its own, and is in a docu
 
   expect declared_in(converted([`db {"users":[{"id":2}],"user_ids":[2]}`]))
     == ["db.user_ids -> db.users[].id"]
-}
-
-test "a merged field is one reference, and a merged id is one key" {
-  conversion = convert_posts(
-    `{"user":"u1"} {"userId":{"$oid":"a1"}} {"userId":{"$oid":"a2"}} {"userId":{"$oid":"a2"}}`,
-    users: `{"_id":"u1","name":"Ann"} {"_id":{"$oid":"a1"},"displayName":"Bo"}`
-      + `{"_id":{"$oid":"a2"},"displayName":"Cy"}`,
-    decided: "# ids were plain at first\nmerge users._id.$oid users._id as id\n\n"
-      + "merge users.displayName users.name as name\nmerge posts.userId.$oid posts.user as user_id\n",
-  )
-  expect conversion.summary
-    == "7 documents became 7 rows in 2 tables. 0 values did not fit.\n"
-      + "1 reference declared, 0 not declared, 0 likely renames."
-  expect declared_in(conversion) == ["posts.userId + posts.user -> users._id.$oid + users._id"]
-  expect foreign_key_count(conversion) == 1
-}
-
-test "any path of a merge can be the evidence, or make it the id" {
-  (fields, ids) = each(
-    ("posts.user_id posts.x", "users.id users.n"),
-    ("posts.x posts.user_id", "users.n users.id"),
-  )
-  conversion = convert_posts(
-    `{"x":1} {"user_id":2}`,
-    users: `{"n":1} {"id":2}`,
-    decided: "merge {fields} as a\nmerge {ids} as b",
-  )
-  expect conversion.schema.contains(`"a" INTEGER NOT NULL REFERENCES "users" ("b")`)
-}
-
-test "the values at all of a merge's paths have to resolve" {
-  (other, reason) = each(
-    (`{"user":"gone"}`, "1 value does not resolve, such as gone"),
-    (`{"userId":"u1","user":"gone"}`, "it has 1 value that did not fit"),
-    (`{"userId":"u1","user":"u2"}`, "it has 1 value that did not fit"),
-    (`{"user":["gone"]}`.repeat(10), "10 values do not resolve, such as gone"),
-    (`{"user":{"n":1}}`.repeat(10), "it has 10 values that are objects"),
-    (`{"user":"u1","user":"u1","userId":"u1"}`, "it has 1 value that did not fit"),
-  )
-  posts = `{"user":"u1"} {"user":"u2"} {"userId":"u1"} {"userId":"u2"}` + other
-  conversion = convert_posts(posts, decided: "merge posts.userId posts.user as user_id")
-  expect not_declared_in(conversion) == ["posts.userId + posts.user -> users.id", "  {reason}"]
-  expect foreign_key_count(conversion) == 0
-}
-
-test "merges that share a field are one field, and a weak guess is counted once" {
-  conversion = convert_posts(
-    `{"a_id":1} {"b_id":1} {"b_id":{"$oid":1}} {"c_id":1}`,
-    users: `{"id":1}`,
-    decided: "merge posts.a_id posts.b_id as a\nmerge posts.b_id.$oid posts.c_id as c",
-  )
-  expect not_declared_in(conversion) == [
-    "posts.a_id + posts.b_id + posts.c_id -> users.id",
-    "  every value resolves, but that may be chance",
-  ]
-}
-
-test "a merged field's reference is declared just when every value resolves, whatever the shapes" (
-  drift: Drift,
-  is_first: Bool,
-) {
-  var posts = `{"user_id":"u1"} {"x":"u2"}`.repeat(10), is_sound = true
-  for (shape, copies) in drift {
-    posts.add((`{"x":` + shape.json() + "}").repeat(copies.count))
-    if shape.count(:object) + shape.count(:dangles) > 0 { is_sound = false }
-  }
-
-  paths = if is_first { "posts.x posts.user_id" } else { "posts.user_id posts.x" }
-  conversion = convert_posts(posts, decided: "merge {paths} as who")
-  is_declared = conversion.schema.lines()
-    .any(line => line.starts_with(`  "who" `) and line.contains("REFERENCES"))
-  expect is_declared == (is_sound and not has_misfit_in(conversion, "posts.x"))
 }
 
 // Adds the path of each value in a document, both as if its names were fields and as if they were
