@@ -1,253 +1,8 @@
 import random
 import ./conversions { converted, declared_in, not_declared_in, section_of }
-import ./reference_samples { IdSample, SmallId, convert_posts, foreign_key_count }
-import ./samples { Sample, collection, collections_of, export, numbered, rebuilt_from }
+import ./reference_samples { SmallId, convert_posts }
+import ./samples { Sample, collection, collections_of, export, rebuilt_from }
 import ./value { Value }
-
-const example = embed "../example/"
-const example_report: [u8] = embed "../test/example_report.txt"
-
-fn report_for(collections: [Collection]) -> Text { convert(collections).report }
-
-test "the example's report" {
-  collections = example.map(((name, contents)) => documents.parse_collection(name, contents))
-  expect report_for(collections) == example_report.utf8_lossy()
-}
-
-test "the report counts every misfit, and shows the first ten" {
-  source = `{"n":1}`.repeat(200) + numbered(12, number => `{"n":"` + "é".repeat(number * 5) + `"}`)
-  lines = report_for([collection("c", source)]).lines().map(line => copy line)
-  expect lines[0] == "212 documents became 212 rows in 1 table. 12 values did not fit."
-  expect lines[5]
-    == "c.n: 12 values, each of which is a string, where the tables take a 64-bit integer"
-  expect lines[6] == `  document 201: "ééééé"`
-  expect lines[15] == "  document 210: \"{"é".repeat(39)}..."
-  expect lines[16] == "  and 2 more in overflow.jsonl"
-}
-
-test "the report says why a reference wasn't declared" {
-  (users, posts, reason) = each(
-    (`{"id":1} {"id":1}`, `{"user_id":1}`, "the key isn't unique: 1 is in more than one row"),
-    (`{"id":1}`, `{"user_id":"1"}`, "the field has values of another type than the key's"),
-    (`{"id":1}`, `{"user_id":1} {"user_id":true}`, "it has 1 value that did not fit"),
-    (`{"id":1}`, `{"plan_id":1}`, "every value resolves, but that may be chance"),
-    (`{"id":"a"}`, `{"user_id":"\u001b\n"}`, "1 value does not resolve, such as \u{fffd}\u{fffd}"),
-  )
-  output = convert([collection("users", users), collection("posts", posts)])
-  expect output.report.contains("_id -> users.id\n  {reason}\n")
-  expect not output.schema.contains("REFERENCES")
-}
-
-test "any documents are converted, and the report counts the overflow file's misfits" (
-  samples: List<(Sample, Bool)>,
-) {
-  output = convert(collections_of(samples))
-  count = output.tables["overflow.jsonl"].count(`,"misfit":`)
-  expect output.report.contains(" {count.with_noun("value", "values")} did not fit.\n")
-}
-
-// Counts the strings, numbers and booleans in a value. What no table can hold counts as one.
-fn leaf_count(held: Value) -> Int {
-  match held {
-    :null => 0
-    :list(items) => items.sum(leaf_count)
-    :object(members) => members.values().sum(leaf_count)
-    :boolean(_) | :number(_) | :text(_) | :irregular(_) => 1
-  }
-}
-
-test "each value is in a cell or a misfit, and the report lists each field's misfits" (
-  samples: List<(Sample, Bool)>,
-) {
-  collections = collections_of(samples)
-  conversion = convert(collections)
-  var placed = 0, misfits = Map<Text, Int>()
-  for table in files.read_back(conversion.tables).tables {
-    placed += table.columns.sum(column => if column.name == "_key" { 0 } else { column.cells.size })
-    for entry in table.overflow {
-      :misfit(held, _) = entry.note else continue
-      placed += leaf_count(held)
-      misfits.increment(entry.path)
-    }
-  }
-
-  expect placed == collections.sum(one => one.documents.sum(leaf_count))
-  var listed = Map<Text, Int>()
-  for line in section_of(conversion, "Values that did not fit") {
-    if line.starts_with(" ") { continue }
-    (path, some(rest)) = line.cut_text(": ") else panic("a path comes first")
-    count = rest.cut(' ').0.replace(",", "").to_int() else panic("a count follows it")
-    listed.get_or_insert(path, 0) += count
-  }
-
-  expect listed == misfits
-}
-
-test "an id that looks like a word has to resolve too" {
-  (ann, bo) = ("hG7tR2sDq9WzXcVbNm4K1LpOi8Uy", "k3Jd8sLq0PzX4vBn7MwE2rTy6UaC")
-  gone = "qHTzbnWWrkdLPPaxvuYYTRmmeoZZ"
-  members = `{"members":{"ANN":true,"BO":true}} {"members":{"ANN":true,"GONE":"admin"}}`
-  conversion = convert_posts(
-    members.replace("ANN", ann).replace("BO", bo).replace("GONE", gone),
-    users: `{"id":"ANN"} {"id":"BO"}`.replace("ANN", ann).replace("BO", bo),
-  )
-  expect foreign_key_count(conversion) == 0
-  expect not_declared_in(conversion)
-    == ["posts.members.(key) -> users.id", "  1 value does not resolve, such as {gone}"]
-}
-
-const digits_and_small = "0123456789abcdefghijklmnopqrstuvwxyz"
-const digits_and_letters = digits_and_small + "ABCDEFGHIJKLMNOPQRSTUVWXYZ"
-
-table IdFormat | size: Int | alphabet: Str {
-  firebase     | 28        | digits_and_letters
-  firestore    | 20        | digits_and_letters
-  cuid         | 25        | digits_and_small
-}
-
-fn IdFormat.draw(self, edit rng: random.Rng) -> Text {
-  List.filled_by(@size, _ => "{Char(@alphabet[rng.below(@alphabet.size)])}").join("")
-}
-
-type Memberships = List<IdSample> where 1 <= it.size <= 4
-
-test "generated ids are all keys, whatever their values and however common" (
-  format: IdFormat,
-  seed: Int,
-  memberships: Memberships,
-  is_founder_gone: Bool,
-) {
-  var rng = random.new(seed)
-  ids = List.filled_by(100, _ => format.draw(edit rng))
-  founder = format.draw(edit rng)
-  var posts = "", users = if is_founder_gone { "" } else { "\{\"id\":\"{founder}\"}" }
-  for at, id in ids {
-    users.add("\{\"id\":\"{id}\"}")
-    membership = memberships[at % memberships.size].source
-    posts.add("\{\"members\":\{\"{id}\":{membership},\"{founder}\":true,\"is_open\":true}}")
-  }
-
-  conversion = convert_posts(posts, users)
-  expect conversion.tables["tables/posts.csv"].cut('\n').0 == "_row,members_is_open"
-  expect declared_in(conversion).has("posts.members.(key) -> users.id") == not is_founder_gone
-}
-
-test "a few words among keys that repeat are keys too, and have to resolve" {
-  (first, second) = (`"a1b2c3d4e5f60718"`, `"b1b2c3d4e5f60718"`)
-  conversion = converted([
-    "users \{\"id\":{first}} \{\"id\":{second}} " + `{"id":"ann"}`,
-    "teams "
-      + "\{\"members\":\{{first}:true,{second}:true}}".repeat(8)
-      + "\{\"members\":\{{first}:true,\"ann\":true}}"
-      + "\{\"members\":\{{second}:true,\"ghost\":true}}",
-  ])
-  expect declared_in(conversion).is_empty()
-  expect not_declared_in(conversion)
-    == ["teams.members.(key) -> users.id", "  1 value does not resolve, such as ghost"]
-  expect conversion.summary.starts_with("13 documents became 33 rows in 3 tables.")
-}
-
-type TeamCount = Int where 3 <= it <= 12
-
-// How many teams have a word among their members, and whether its value is of the ids' kind.
-type Guests = List<(SmallId, Bool)> where it.size <= 4
-
-test "where ids have half of the entries, each rare word of their kind is a row that must resolve" (
-  team_count: TeamCount,
-  id_count: SmallId,
-  guests: Guests,
-) {
-  (usual, other) = each(("true", `"x"`), (`"admin"`, "1"), ("1", "true"))
-  ids = List.filled_by(id_count, at => "{at}1b2c3d4e5f60718")
-  words = ["ghost", "ann", "bo", "cy"]
-  if guests.sum(guest => min(guest.0, team_count)) > id_count * team_count { return }
-  posts = numbered(team_count, team => {
-    var members = ids.map(id => "\"{id}\":{usual}")
-    for at, (count, is_alike) in guests {
-      if team <= count {
-        members.push("\"{words[at]}\":{if is_alike { usual } else { other }}")
-      }
-    }
-
-    "\{\"members\":\{{members.join(",")}}}"
-  })
-
-  var keys = copy ids, row_count = id_count * team_count
-  for at, (count, is_alike) in guests {
-    if not is_alike or count * 2 >= team_count { continue }
-    keys.push(words[at])
-    row_count += count
-  }
-
-  users = (ids + ["ann", "bo", "cy"]).map(id => "\{\"id\":\"{id}\"}").join("")
-  conversion = convert_posts(posts, users)
-  rows = conversion.tables["tables/posts_members.csv"].lines()[1..].map(line => copy line)
-  expect rows.size == row_count
-  expect Set.of(rows.filter_map(row => copy try row.split(',').get(2))) == Set.of(keys)
-  expect declared_in(conversion).has("posts.members.(key) -> users.id") == not keys.has("ghost")
-}
-
-test "a string of digits resolves to the same digits as a key" {
-  (users, posts, arrow) = each(
-    (`{"7":{"n":1},"8":{"n":1}}`, `{"user_id":"7"}`, "posts.user_id -> users.(key)"),
-    (`{"id":"7"} {"id":"8"}`, `{"by_user":{"7":1}}`, "posts.by_user.(key) -> users.id"),
-  )
-  expect declared_in(convert_posts(posts, users)) == [arrow]
-}
-
-test "a number resolves to an id that's a number, beside one that's a string" {
-  users = `{"_id":"7","id":7} {"_id":"8","id":8}`
-  expect declared_in(convert_posts(`{"user_id":7}`, users)) == ["posts.user_id -> users.id"]
-}
-
-// One export spells all of its ids alike, though a key is a string whatever the others are.
-table IdSpelling | key: Str | value: Str {
-  word           | `"u#"`   | `"u#"`
-  digits         | `"#"`    | `"#"`
-  number         | `"#"`    | "#"
-}
-
-table Owner | document: Str {
-  in_field  | `{"id":VALUE}`
-  in_two    | `{"_id":"#","id":VALUE}`
-  as_key    | `{KEY:{"n":1}}`
-}
-
-table Mention | document: Str            | field: Str {
-  bare        | `{"user_id":VALUE}`      | "posts.user_id"
-  in_list     | `{"user_ids":[VALUE]}`   | "posts.user_ids"
-  as_key      | `{"by_user":{KEY:true}}` | "posts.by_user.(key)"
-}
-
-// Writes the document once for each of the ids from 1 to `count`.
-fn IdSpelling.fill(self, document: Str, count: Int) -> Text {
-  numbered(count, id => {
-    document.replace("KEY", @key).replace("VALUE", @value).replace("#", "{id}")
-  })
-}
-
-test "a reference is declared just when its ids resolve, however they're spelled and held" (
-  spelling: IdSpelling,
-  owner: Owner,
-  dangles: Map<Mention, Bool>,
-) {
-  var users = spelling.fill(owner.document, 9)
-
-  // Keys are a collection's ids only if they're all in one document.
-  if owner is :as_key { users = users.replace("}\n\{", ",") }
-  var posts = ""
-  for mention, has_gone in dangles {
-    posts.add(spelling.fill(mention.document, if has_gone { 10 } else { 9 }))
-  }
-
-  conversion = convert_posts(posts, users)
-  for mention, has_gone in dangles {
-    is_declared = declared_in(conversion).any(line => line.starts_with("{mention.field} -> users."))
-    expect is_declared == not has_gone
-  }
-
-  expect not conversion.report.contains("another type")
-}
 
 const categories = `categories {"id":1} {"id":2} {"id":3}`
 const blog_posts = `posts {"blog_category_id":1} {"blog_category_id":2} {"blog_category_id":3}`

@@ -1,3 +1,6 @@
+import random
+import ./conversions { converted, declared_in, not_declared_in }
+import ./reference_samples { IdSample, SmallId, convert_posts, foreign_key_count }
 import ./samples { collection, numbered }
 
 fn found_in(source: Str) -> List<Text> {
@@ -127,4 +130,108 @@ test "a word that's a key for the ids' many entries still counts toward those hu
   )
   expect found_in(source) == ["1", "2"]
   expect found_in(source + `{"ann":1}`).size == 503
+}
+
+test "an id that looks like a word has to resolve too" {
+  (ann, bo) = ("hG7tR2sDq9WzXcVbNm4K1LpOi8Uy", "k3Jd8sLq0PzX4vBn7MwE2rTy6UaC")
+  gone = "qHTzbnWWrkdLPPaxvuYYTRmmeoZZ"
+  members = `{"members":{"ANN":true,"BO":true}} {"members":{"ANN":true,"GONE":"admin"}}`
+  conversion = convert_posts(
+    members.replace("ANN", ann).replace("BO", bo).replace("GONE", gone),
+    users: `{"id":"ANN"} {"id":"BO"}`.replace("ANN", ann).replace("BO", bo),
+  )
+  expect foreign_key_count(conversion) == 0
+  expect not_declared_in(conversion)
+    == ["posts.members.(key) -> users.id", "  1 value does not resolve, such as {gone}"]
+}
+
+const digits_and_small = "0123456789abcdefghijklmnopqrstuvwxyz"
+const digits_and_letters = digits_and_small + "ABCDEFGHIJKLMNOPQRSTUVWXYZ"
+
+table IdFormat | size: Int | alphabet: Str {
+  firebase     | 28        | digits_and_letters
+  firestore    | 20        | digits_and_letters
+  cuid         | 25        | digits_and_small
+}
+
+fn IdFormat.draw(self, edit rng: random.Rng) -> Text {
+  List.filled_by(@size, _ => "{Char(@alphabet[rng.below(@alphabet.size)])}").join("")
+}
+
+type Memberships = List<IdSample> where 1 <= it.size <= 4
+
+test "generated ids are all keys, whatever their values and however common" (
+  format: IdFormat,
+  seed: Int,
+  memberships: Memberships,
+  is_founder_gone: Bool,
+) {
+  var rng = random.new(seed)
+  ids = List.filled_by(100, _ => format.draw(edit rng))
+  founder = format.draw(edit rng)
+  var posts = "", users = if is_founder_gone { "" } else { "\{\"id\":\"{founder}\"}" }
+  for at, id in ids {
+    users.add("\{\"id\":\"{id}\"}")
+    membership = memberships[at % memberships.size].source
+    posts.add("\{\"members\":\{\"{id}\":{membership},\"{founder}\":true,\"is_open\":true}}")
+  }
+
+  conversion = convert_posts(posts, users)
+  expect conversion.tables["tables/posts.csv"].cut('\n').0 == "_row,members_is_open"
+  expect declared_in(conversion).has("posts.members.(key) -> users.id") == not is_founder_gone
+}
+
+test "a few words among keys that repeat are keys too, and have to resolve" {
+  (first, second) = (`"a1b2c3d4e5f60718"`, `"b1b2c3d4e5f60718"`)
+  conversion = converted([
+    "users \{\"id\":{first}} \{\"id\":{second}} " + `{"id":"ann"}`,
+    "teams "
+      + "\{\"members\":\{{first}:true,{second}:true}}".repeat(8)
+      + "\{\"members\":\{{first}:true,\"ann\":true}}"
+      + "\{\"members\":\{{second}:true,\"ghost\":true}}",
+  ])
+  expect declared_in(conversion).is_empty()
+  expect not_declared_in(conversion)
+    == ["teams.members.(key) -> users.id", "  1 value does not resolve, such as ghost"]
+  expect conversion.summary.starts_with("13 documents became 33 rows in 3 tables.")
+}
+
+type TeamCount = Int where 3 <= it <= 12
+
+// How many teams have a word among their members, and whether its value is of the ids' kind.
+type Guests = List<(SmallId, Bool)> where it.size <= 4
+
+test "where ids have half of the entries, each rare word of their kind is a row that must resolve" (
+  team_count: TeamCount,
+  id_count: SmallId,
+  guests: Guests,
+) {
+  (usual, other) = each(("true", `"x"`), (`"admin"`, "1"), ("1", "true"))
+  ids = List.filled_by(id_count, at => "{at}1b2c3d4e5f60718")
+  words = ["ghost", "ann", "bo", "cy"]
+  if guests.sum(guest => min(guest.0, team_count)) > id_count * team_count { return }
+  posts = numbered(team_count, team => {
+    var members = ids.map(id => "\"{id}\":{usual}")
+    for at, (count, is_alike) in guests {
+      if team <= count {
+        members.push("\"{words[at]}\":{if is_alike { usual } else { other }}")
+      }
+    }
+
+    "\{\"members\":\{{members.join(",")}}}"
+  })
+
+  var keys = copy ids, row_count = id_count * team_count
+  for at, (count, is_alike) in guests {
+    if not is_alike or count * 2 >= team_count { continue }
+    keys.push(words[at])
+    row_count += count
+  }
+
+  users = (ids + ["ann", "bo", "cy"]).map(id => "\{\"id\":\"{id}\"}").join("")
+  conversion = convert_posts(posts, users)
+  rows = conversion.tables["tables/posts_members.csv"].lines()[1..].map(line => copy line)
+  expect rows.size == row_count
+  expect Set.of(rows.filter_map(row => copy try row.split(',').get(2))) == Set.of(keys)
+  expect declared_in(conversion).has("posts.members.(key) -> users.id") == not keys.has("ghost")
 }
