@@ -1,6 +1,25 @@
 // Exports and helpers that the tests of references share.
 import ./conversions { converted, section_of }
 import ./convert { Conversion }
+import ./database { Database }
+import ./reference_search { propose }
+import ./references { Proposal }
+import ./samples { export }
+import ./split { split }
+
+// Returns the guesses, before they're checked. A "?" marks what's only possible.
+pub fn proposed(sources: [Str]) -> List<Text> {
+  database = split(export(sources))
+  proposals = propose(database)
+  proposals.likely.map(proposal => describe(database, proposal))
+    + proposals.possible.map(proposal => "{describe(database, proposal)}?")
+}
+
+fn describe(database: Database, proposal: Proposal) -> Text {
+  "{proposal.fields.map(field => field.path()).join(" + ")} > {database.column(proposal.key).source.path()}"
+}
+
+pub const three_users = `users {"id":1,"email":"a@x"} {"id":2,"email":"b@x"} {"id":3,"email":"c@x"}`
 
 pub const two_users = `{"id":"u1"} {"id":"u2"}`
 
