@@ -36,6 +36,38 @@ test "an export is converted and rebuilt" with scenarios {
   })
 }
 
+fn summary(sizes: Str) -> Text {
+  "{sizes}. 0 values did not fit.\n0 references declared, 0 not declared, 0 likely renames.\n"
+}
+
+test "zeros, dated keys and lists of lists are saved, and survive a second run" with scenarios {
+  with_export(() => {
+    habits = `{"id":1,"zip":"02134","log":{"2024-01-01":3,"2024-01-02":4},"grid":[[1,2],[]]}`
+      + `{"id":2,"zip":null,"log":{},"grid":[]} {"id":3,"log":{"2024-01-03":5}}`
+    write_file("own/habits.jsonl", habits)
+    expect run_command("convert own --out db")
+      == CommandResult { stdout: summary("3 documents became 10 rows in 4 tables") }
+    expect run_command("convert own --out db")
+      == refusal(3, "db already exists, so name a new or empty folder")
+    expect read_file("db/tables/habits.csv") == "_row,id,zip\n1,1,02134\n2,2,\n3,3,\n"
+    expect read_file("db/tables/habits_log.csv")
+      == "_row,_parent,_key,value\n1,1,2024-01-01,3\n2,1,2024-01-02,4\n3,3,2024-01-03,5\n"
+    expect read_file("db/tables/habits_grid_items.csv")
+      == "_row,_parent,_position,value\n1,1,1,1\n2,1,2,2\n"
+  })
+}
+
+test "a lone list holds a .json file's documents, and is a .jsonl file's only one" with scenarios {
+  with_export(() => {
+    for name in ["a.json", "b.jsonl"] { write_file("own/{name}", `[{"n":1},{"n":2}]` + "\n") }
+    write_file("own/notes.txt", "not JSON\n")
+    expect run_command("convert own --out db") == CommandResult {
+      stdout: summary("3 documents became 5 rows in 3 tables"),
+      stderr: "doctables: skipped own/notes.txt, which isn't a .json, .jsonl or .ndjson file\n",
+    }
+  })
+}
+
 test "the files that are saved are the ones that were checked" with scenarios {
   with_export(() => {
     expect run_command("convert export --out db").exit_code == 0
@@ -70,6 +102,19 @@ test "bad input is refused, and nothing is written" with scenarios {
       == refusal(1, "hidden has no .json, .jsonl or .ndjson files")
     expect run_command("convert nowhere --out db") == refusal(2, "nowhere: no such file or folder")
     expect run_command("convert export").exit_code == 2
+    expect read_file("db/overflow.jsonl") is none
+  })
+}
+
+test "a folder is refused for one invalid line, or for two files of one collection" with scenarios {
+  with_export(() => {
+    write_file("own/users.jsonl", "\{\"id\":1}\n\{\"id\":2,}\n\{\"id\":3}\n")
+    expect run_command("convert own --out db")
+      == refusal(1, "own/users.jsonl: line 2: isn't valid JSON")
+    write_file("own/users.json", `[{"id":1}]`)
+    write_file("own/users.jsonl", `{"id":2}`)
+    expect run_command("convert own --out db")
+      == refusal(1, "own/users.jsonl: there's already a collection named users")
     expect read_file("db/overflow.jsonl") is none
   })
 }

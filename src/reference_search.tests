@@ -33,6 +33,27 @@ test "a field that fits two collections equally is only possible" {
     == ["c.x > a.id?", "c.x > b.id?"]
 }
 
+test "so is one whose name fits two equally" {
+  conversion = converted([
+    `blog_categories {"id":1} {"id":2}`,
+    `shop_categories {"id":1} {"id":2}`,
+    `posts {"category_id":1} {"category_id":2}`,
+  ])
+  expect conversion.summary
+    == "6 documents became 6 rows in 3 tables. 0 values did not fit.\n"
+      + "0 references declared, 2 not declared, 0 likely renames."
+}
+
+test "one collection's fields can refer to another and to itself" {
+  conversion = converted([
+    `users {"id":1} {"id":2}`,
+    `comments {"id":11,"userid":2,"parent_id":null} {"id":12,"userid":1,"parent_id":11}`,
+  ])
+  expect declared_in(conversion)
+    == ["comments.userid -> users.id", "comments.parent_id -> comments.id"]
+  expect not_declared_in(conversion).is_empty()
+}
+
 test "a collection can refer to itself, but a copy of its id doesn't" {
   expect proposed([`c {"id":1,"parent_id":null} {"id":2,"parent_id":1}`]) == ["c.parent_id > c.id"]
   expect proposed([`db {"users":[{"id":1,"username":"ann"}]}`]).is_empty()

@@ -1,4 +1,4 @@
-import ./conversions { section_of }
+import ./conversions { converted, section_of }
 import ./convert { convert }
 import ./documents { Collection }
 import ./files
@@ -23,6 +23,13 @@ test "the report counts every misfit, and shows the first ten" {
   expect lines[6] == `  document 201: "ééééé"`
   expect lines[15] == "  document 210: \"{"é".repeat(39)}..."
   expect lines[16] == "  and 2 more in overflow.jsonl"
+}
+
+test "a string with a NUL is one misfit, and so is an object that repeats a name" {
+  notes = `notes {"text":"a","meta":{"x":1}} {"text":"a\u0000b","meta":{"x":1,"x":2}}`
+  expect converted([notes]).summary
+    == "2 documents became 2 rows in 1 table. 2 values did not fit.\n"
+      + "0 references declared, 0 not declared, 0 likely renames."
 }
 
 test "the report says why a reference wasn't declared" {
