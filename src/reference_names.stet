@@ -18,7 +18,8 @@ pub data Match {
 
 pub type FieldName {
   words: List<Word>,
-  place_size: Size,   // How many of the first words only name the collection that it's in.
+  place_size: Size,  // How many of the first words only name the collection that it's in.
+  ends_in_id: Bool,
   home: Size,         // That collection's table.
   first_table: Size,  // The table of its first column.
   is_single: Bool,    // A row has the field once, as it doesn't a list's items.
@@ -59,9 +60,11 @@ pub fn FieldName.new(
   // db.user_ids[] has no other name.
   (collection, own) = split_words(field, database.tables[home].source)
   place: List<Text> = if is_named and standing.is_top_level() { [] } else { collection }
+  words = place + own
   FieldName {
-    words: name_fit.with_stems(place + own),
+    words: name_fit.with_stems(words),
     place_size: place.size,
+    ends_in_id: words.last() is some(last) and is_among(last, id_words),
     home,
     first_table: columns[0].table,
     is_single: not path.steps_in_row().is_empty(),
@@ -97,8 +100,8 @@ fn split_words(field: Source, collection: Source) -> (List<Text>, List<Text>) {
 pub fn FieldName.has_suffix_for(self, key: Key) -> Bool { @suffix(key.word) is not none }
 
 fn FieldName.suffix(self, key_word: Str) -> Suffix? {
-  last = try @words.last()
-  if is_among(last.text, id_words) { :id } else if last.text == key_word { :name } else { none }
+  if @ends_in_id { return :id }
+  if (try @words.last()).text == key_word { :name } else { none }
 }
 
 fn FieldName.subject(self, key_word: Str) -> Subject {

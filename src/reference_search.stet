@@ -47,19 +47,26 @@ pub fn propose(database: Database) -> Proposals {
 }
 
 // The values alone count only if the name leads nowhere. Small numbers match by chance all the
-// time, so they're never enough.
+// time, so they need a suffix such as `_id` to be tried at all, and they're never enough.
 fn Field.guess(self, targets: Targets) -> Guess {
   if not @cells.can_be_ids() { return :nothing }
-  var keys = List<read Key>()
+  are_distinctive = @cells.are_distinctive()
+  var matches = List<Match>(), unnamed = List<read Key>()
   for key in targets.keys {
-    if @can_refer_to(key) { keys.push(key) }
+    if not @can_refer_to(key) { continue }
+    for name in @names {
+      if name.match_to(key) is some(found) {
+        matches.push(found)
+      } else if are_distinctive or (not @is_key and name.has_suffix_for(key)) {
+        unnamed.push(key)
+      }
+    }
   }
 
-  named = @keys_by_name(keys, targets)
+  named = @keys_by_name(matches, targets)
   if not named.is_empty() { return @choose(named, is_enough: true) }
-  are_distinctive = @cells.are_distinctive()
-  keys.retain(key => @is_suggested_by_values(key, are_distinctive))
-  @choose(keys, is_enough: are_distinctive)
+  unnamed.retain(key => @is_suggested_by_values(key))
+  @choose(unnamed, is_enough: are_distinctive)
 }
 
 fn Field.can_refer_to(self, key: Key) -> Bool {
@@ -68,17 +75,11 @@ fn Field.can_refer_to(self, key: Key) -> Bool {
 }
 
 // The names are settled before the values are counted, or a missing id would move the reference.
-fn Field.keys_by_name(self, keys: [read Key], targets: Targets) -> List<read Key> {
-  from keys
+fn Field.keys_by_name(self, take matches: List<Match>, targets: Targets) -> List<read Key> {
+  from matches
 
-  var contest = Contest { leading: [] }
-  for key in keys {
-    for name in @names {
-      if name.match_to(key) is some(found) { contest.leading.push(found) }
-    }
-  }
-
-  if contest.leading.is_empty() { return [] }
+  if matches.is_empty() { return [] }
+  var contest = Contest { leading: matches }
 
   // Every collection competes for the name, whether or not it has a key to offer.
   fits = contest.leading.map(found => found.fit)
@@ -128,18 +129,13 @@ fn is_plausible(found: Match, cells: FieldCells) -> Bool {
   (found.is_same_name and found.has_suffix) or cells.are_mostly_in(found.key)
 }
 
-fn Field.is_suggested_by_values(self, key: Key, are_distinctive: Bool) -> Bool {
+fn Field.is_suggested_by_values(self, key: Key) -> Bool {
   // Names repeat across collections by chance.
   if not key.is_credible or key.word == "name" { return false }
 
-  // Small numbers need a suffix such as `_id`, and a name that matched has had its turn.
-  is_open = @names.any(name => {
-    (are_distinctive or (not @is_key and name.has_suffix_for(key))) and name.match_to(key) is none
-  })
-
   // One collection's key only refers to another's if the other has more, or two with the same ids
   // would each refer to the other.
-  is_open and not (@is_key and @cells.have_as_many_values_as(key)) and @cells.are_mostly_in(key)
+  not (@is_key and @cells.have_as_many_values_as(key)) and @cells.are_mostly_in(key)
 }
 
 // Of keys with equal evidence, the one that has the most values wins. It's only possible if that
