@@ -62,12 +62,7 @@ pub data Record { fields: Map<Text, Slot>, entries: Size? }
 
 // What a slot holds when its homes have nothing and the overflow file doesn't mention it. A blank
 // object is one whose fields are all blank.
-pub table Blank | phrase: Str {
-  missing       | "missing"
-  null          | "null"
-  list          | "an empty list"
-  object        | "an empty object"
-}
+pub type Blank = missing | null | list | object
 
 pub Slot is Json
 

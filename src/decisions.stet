@@ -1,5 +1,5 @@
 // Reads the decisions file, in which the user overrules the guesses.
-import scan { Scanner }
+import scan
 import ./names
 import ./source { Source }
 

@@ -4,7 +4,7 @@ import json { Json }
 import ./database { Cell, Column, Database, Note, Overflow, Slot, Table }
 import ./rebuild { Damaged }
 import ./source { Source }
-import ./value { Members, Value }
+import ./value { Members }
 
 // Each file's path in the output folder, and its contents.
 pub type Files = Map<Text, Text>

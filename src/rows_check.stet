@@ -6,7 +6,7 @@ import scan { Scanner }
 import ./column_type { ColumnType }
 import ./database { Database, Table }
 import ./files
-import ./schema { ColumnDefinition, TableDefinition }
+import ./schema { TableDefinition }
 import ./sqlite { Affinity }
 
 // A value as SQLite holds it.

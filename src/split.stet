@@ -1,6 +1,6 @@
 // Splits documents into rows. rebuild.stet is the inverse.
 import ./column_type { kind_of }
-import ./database { Blank, Cell, Column, Database, Home, Note, Overflow, Record, Slot, Table }
+import ./database { Blank, Cell, Database, Home, Note, Overflow, Record, Slot, Table }
 import ./decision_paths
 import ./decisions { Decision }
 import ./documents { Collection }
