@@ -5,7 +5,7 @@
 2. Neither a guess nor a decision misstates my data. No value is altered: "02134" stays "02134", no number is rounded, and `integer` only takes off quotes, which `rebuild` puts back. A reference is declared only when every value of the field resolves, whatever shapes the field has had and however many of each. If they all resolve and none is a misfit, those shapes don't cost the field its reference.
 3. Every value that didn't fit is in the overflow file, and the report counts it.
 4. The SQL loads, whatever my fields are called and whatever they hold.
-5. My export is never changed, nothing of mine is overwritten, and the output folder is whole or absent. A kill can leave a hidden partial folder beside it.
+5. My export is never changed, nothing of mine is overwritten, and the output folder is whole or absent. That doesn't cover the hidden partial folder that a kill can leave.
 6. No decision is silently ignored: it's carried out, or I'm told why not.
 7. A field that I call `integer` has one INTEGER column if SQLite has room for it, and I can add it up whether or not its numbers were quoted.
 8. A missing id never moves a declared reference to another collection that also fits its field's name.
@@ -14,7 +14,7 @@
 ## Other rules
 
 Input
-- An option that's given twice is refused even with the same value, and `-o` counts as `--out`.
+- An option counts as given twice even with the same value, and `-o` counts as `--out`.
 - A `.jsonl` or `.ndjson` file is never taken for one list of documents, so its only line may be a list.
 - Invalid JSON anywhere stops the run, and so do two files with the same collection name. Nothing is skipped to get past them.
 - In a folder, hidden files are passed over, and other files and subfolders are skipped with a notice. A link that leads out of the folder is refused, so name such a file on the command line.
@@ -23,9 +23,8 @@ Input
 
 Columns
 - A field's commonest kind of value (object, list, string, number or boolean) gets a column or a table. So does any other with at least ten values and a tenth of the field's, as in `zip` and `zip_integer`. The rest are misfits.
-- A string is never read as a boolean, nor as a number unless I write `integer`.
 - A column is INTEGER, REAL, DATE or TIMESTAMP if that holds 19 in 20 of its values unchanged, and the others are misfits. Otherwise it's TEXT, which the report calls `numeral` if the values are numbers.
-- REAL holds a number if the nearest double prints as the same number, and it's 0 or from 1e-250 to 2^53 in size. It doesn't hold -0. SQLite keeps `1.50` there as 1.5, and the CSV files and the rebuilt documents keep the spelling.
+- REAL holds a number if the nearest double prints as the same number, and it's 0 or from 1e-250 to 2^53 in size. It doesn't hold -0. The CSV files and the rebuilt documents keep a spelling such as `1.50`.
 - A field that's always null gets a TEXT column. A column with no NULLs is NOT NULL.
 - A string with a NUL or half a surrogate pair is a misfit. So is a whole object that has such a name, or repeats a name.
 - Whatever lies beyond 1,900 columns in a table, 16 objects deep in a row or 64 levels deep in a document is a misfit. `integer` has more room for columns, as below.
@@ -54,7 +53,7 @@ References
 - If a field names two collections equally well, the one that has more of its values counts. With a tie, neither is declared.
 - A collection that a field names whole counts even if it's empty, or the field is its own key. The field then gets no reference by its name, and no line in the report.
 - A field such as `product_id` means the key that its suffix says, then another id such as `uuid`, then a natural key. It takes the first that holds any of its values.
-- Keys count as a named field if they lie in one, as `db.users[].roles.(key)` does. So a top-level collection's name is no evidence about them either.
+- In a file that's one document with no id, each list at the top is a collection, and so is each object there whose keys are data. Its name is no evidence about a named field in its documents, or about keys that lie in one, such as `db.users[].roles.(key)`. It still counts for what has no name of its own, such as `db.user_ids[]` and `db.user_posts.*.(key)`, as does the name of a list in a document with an id.
 - That two files' lists have the same name is never evidence, and the same goes for objects whose keys are data. A list of plain ids inside documents, such as `teams.users[]`, is a field like any other, so it can still mean `db.users[]`.
 - If a file is one document with no id, and just one list at its top holds objects, references know that list by the file's name too. MongoDB's wrappers don't count as objects there. If several such lists are called `items`, and one is in `items.json`, only that one is known as `items`.
 
@@ -91,7 +90,7 @@ Decisions
 - A likely rename gets no suggested line if either field is both plain and wrapped, and a row has different values in any columns of the two. Renames that form a chain become one line, and only the neighbors in it are compared.
 
 Rebuilding
-- `rebuild` refuses tables that have lost or gained rows, whose rows are out of order, or whose last line has no line break, as when a file is cut short. It accepts an edited cell that suits its column's type, unless the cell was NULL and has a line in the overflow file.
-- An edited cell of an `integer` column comes back as a string if it was one. One that was NULL comes back as a number.
-- An edited cell of a merged column goes back to each path that held it. One that was NULL goes to the path that was taken most often.
+- `rebuild` refuses tables whose rows are out of order, or whose last line has no line break. It accepts an edited cell that suits its column's type, except for the NULL cells that README.md's limits name.
+- An edited cell of an `integer` column comes back as a string if it was one. One that was NULL comes back as a number, if it's accepted.
+- An edited cell of a merged column goes back to each path that held it. One that was NULL goes to the path that was taken most often, if it's accepted.
 - `rebuild` exits with 3 if a collection's name is too long for a file once `.jsonl` is added, as when it came from a `.json` file with a 255-byte name.
