@@ -86,13 +86,13 @@ fn overflow_line(table: Table, entry: Overflow) -> Text {
   var line = `{"table":` + json.quote(table.name) + `,"row":` + "{entry.row + 1}"
   line.add(`,"path":` + json.quote(entry.path))
   line.add(match entry.note {
-    :misfit(held, reason) => `,"value":` + held.json() + `,"misfit":` + json.quote(reason)
-    :blank(some(held)) => `,"value":` + held.json()
+    :misfit(held, _) | :blank(some(held)) => `,"value":` + held.json()
     :blank(none) => `,"missing":true`
     :merged(column) => `,"column":` + json.quote(column)
     :quoted => `,"quoted":true`
   })
 
+  if entry.note is :misfit(_, reason) { line.add(`,"misfit":` + json.quote(reason)) }
   line + "}\n"
 }
 
